@@ -1,0 +1,11 @@
+// A day's temperature, as an adviser reads it from a thermometer.
+
+// The range has room for Fahrenheit and for Celsius.
+pub type Degrees = Decimal(1) where -80 <= it <= 140, "Enter a temperature from -80 to 140."
+
+pub data Reading { low: Degrees, high: Degrees }
+  where low <= high, "The low can't be above the high."
+
+pub fn show_degrees(degrees: Degrees) -> Text { "{degrees.text().without_trailing_zeros()}°" }
+
+expect show_degrees(-3.5) == "-3.5°" and show_degrees(70.0) == "70°"

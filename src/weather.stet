@@ -1,0 +1,47 @@
+// The district's daily temperatures. Everyone reads them, and advisers enter them.
+import calls { Edit }
+import time { Date, YearMonth }
+import server/backend { Now, Staff, Tx, User }
+import ../share/temperature { Reading }
+import ./account
+import ./state { State, Temperature }
+
+// A day only counts as missing once it's over.
+pub data WeatherDay { key date: Date, reading: Reading?, entered_by: Text?, is_missing: Bool }
+
+pub data WeatherMonth { month: YearMonth, today: Date, days: List<WeatherDay> }
+
+fn weather_on(db: State, date: Date, today: Date) -> WeatherDay {
+  saved = db.temperatures.get(date)
+  WeatherDay {
+    date,
+    reading: saved?.reading,
+    entered_by: saved.map(it => account.name_of(db, it.adviser_id)),
+    is_missing: saved is none and date < today,
+  }
+}
+
+// Gives this month unless another is asked for.
+export query month(_user: User, db: State, now: Now, wanted: YearMonth?) -> WeatherMonth {
+  today = time.date(now)
+  shown = wanted else today.year_month()
+  days = shown.first_day().through(shown.last_day()).map(date => weather_on(db, date, today))
+  WeatherMonth { month: shown, today, days }
+}
+
+// The Edit begins from none for a day that had no temperature. So if two advisers fill in the same
+// day, the second is shown what the first entered.
+export mutation record(
+  _adviser: Staff,
+  edit db: State,
+  edit tx: Tx,
+  day: Date,
+  change: Edit<Reading?>,
+) -> Reading? {
+  reading = change.over(db.temperatures.get(day)?.reading)
+    else fail calls.invalid("Enter the day's low and its high.")
+
+  if day > time.date(tx.now) { fail calls.invalid("That day hasn't come yet.") }
+  db.temperatures.put(day, Temperature { reading, adviser_id: tx.user_id })
+  reading
+}
