@@ -1,5 +1,11 @@
 // A day's temperature, as an adviser reads it from a thermometer.
 
+// `hottest` is above any temperature that has been measured on Earth.
+pub table Unit | title: Str   | symbol: Str | hottest: Degrees {
+  fahrenheit   | "Fahrenheit" | "°F"        | 140
+  celsius      | "Celsius"    | "°C"        | 60
+}
+
 // The range has room for Fahrenheit and for Celsius.
 pub type Degrees = Decimal(1) where -80 <= it <= 140, "Enter a temperature from -80 to 140."
 

@@ -2,6 +2,7 @@
 import calls
 import server/backend { Password, Session, User }
 import ../share/joining { anyone_may_join }
+import ../share/temperature { Unit }
 import ./account_mail
 import ./roles { Role }
 import ./state { database, State }
@@ -11,7 +12,7 @@ pub type UserName = state.UserName
 pub fn name_of(db: State, user_id: Str) -> Text { db.names.get(user_id) else "" }
 
 // The page goes by these answers, and doesn't test roles itself.
-pub data Me { name: Text, role: Role, is_adviser: Bool, is_admin: Bool }
+pub data Me { name: Text, role: Role, is_adviser: Bool, is_admin: Bool, district: Text, unit: Unit }
 
 export query me(user: User, db: State) -> Me {
   Me {
@@ -19,6 +20,8 @@ export query me(user: User, db: State) -> Me {
     role: roles.with_rank(user.role),
     is_adviser: user.role >= Role.adviser.rank(),
     is_admin: user.role >= Role.admin.rank(),
+    district: db.district.name,
+    unit: db.district.unit,
   }
 }
 

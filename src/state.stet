@@ -5,6 +5,7 @@ import server/members
 import server/saved_state
 import server/store
 import ../share/temperature { Reading }
+import ./district { District }
 import ./roles { Role }
 
 // A form shows the message that follows each `where`.
@@ -14,12 +15,17 @@ pub type UserName = Text
 pub data Temperature { reading: Reading, adviser_id: Text }
 
 pub type State {
+  pub district: District = District { name: "Your district", zone: "UTC", unit: :fahrenheit },
+
   // By user id. Others are shown these, and not email addresses.
   pub names: store.Table<Text, UserName> = store.Table(),
   pub temperatures: store.Table<Date, Temperature> = store.Table(),
 }
 
 pub State is store.Tables
+
+// Whether anything has been saved that's measured in the district's unit.
+pub fn State.has_degrees(self) -> Bool { @temperatures.size() > 0 }
 
 pub const database = saved_state.Database<State>.new()
 
@@ -42,11 +48,23 @@ pub State is saved_state.Stored {
   // This runs after every change, whichever mutation made it. If a rule is broken, nothing is
   // saved. Each `proved require` has `stet prove` show that no mutation can break that rule.
   fn rules(before: State, after: State, edit tx: saved_state.Tx) {
-    State { names, temperatures } = after
+    State { district: settings, names, temperatures } = after
     is_adviser = tx.role >= Role.adviser.rank()
 
     only_own_name = names.all_changes(before.names, (member_id, _, _) => member_id == tx.user_id)
     tx.guard_rule("only an adviser can set someone else's name", only_own_name or is_adviser)
+
+    kept_settings = tx.keeps_rule(
+      "only an admin can change the settings",
+      settings == before.district or tx.role >= Role.admin.rank(),
+    )
+    proved require kept_settings
+
+    kept_unit = tx.keeps_rule(
+      "saved temperatures never change their unit",
+      settings.unit == before.district.unit or not before.has_degrees(),
+    )
+    proved require kept_unit
 
     kept_weather = tx.keeps_rule(
       "only an adviser can change a temperature",
@@ -54,7 +72,7 @@ pub State is saved_state.Stored {
     )
     proved require kept_weather
 
-    today = time.date(tx.now)
+    today = settings.date_at(tx.now)
     kept_no_forecasts = tx.keeps_rule(
       "a day that hasn't come has no temperature",
       temperatures.all_changes(

@@ -36,3 +36,12 @@ test "a day that hasn't come has no temperature" {
   expect is_allowed("vi", :adviser, db => db.temperatures.put(march(10), mild))
   expect not is_allowed("vi", :admin, db => db.temperatures.put(march(11), mild))
 }
+
+test "only an admin can change the settings" {
+  expect is_allowed("al", :admin, db => { db.district.name = "Elm Valley" })
+  expect not is_allowed("vi", :adviser, db => { db.district.name = "Elm Valley" })
+}
+
+test "saved temperatures never change their unit" {
+  expect not is_allowed("al", :admin, db => { db.district.unit = :celsius })
+}

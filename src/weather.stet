@@ -2,7 +2,7 @@
 import calls { Edit }
 import time { Date, YearMonth }
 import server/backend { Now, Staff, Tx, User }
-import ../share/temperature { Reading }
+import ../share/temperature { Reading, Unit, show_degrees }
 import ./account
 import ./state { State, Temperature }
 
@@ -23,10 +23,17 @@ fn weather_on(db: State, date: Date, today: Date) -> WeatherDay {
 
 // Gives this month unless another is asked for.
 export query month(_user: User, db: State, now: Now, wanted: YearMonth?) -> WeatherMonth {
-  today = time.date(now)
+  today = db.district.date_at(now)
   shown = wanted else today.year_month()
   days = shown.first_day().through(shown.last_day()).map(date => weather_on(db, date, today))
   WeatherMonth { month: shown, today, days }
+}
+
+// Says why a reading can't be right, or gives none if it can.
+fn objection(day: Date, reading: Reading, today: Date, unit: Unit) -> Text? {
+  if day > today { return "That day hasn't come yet." }
+  if reading.high <= unit.hottest { return none }
+  "{show_degrees(reading.high)} is too hot to be in {unit.symbol}."
 }
 
 // The Edit begins from none for a day that had no temperature. So if two advisers fill in the same
@@ -41,7 +48,10 @@ export mutation record(
   reading = change.over(db.temperatures.get(day)?.reading)
     else fail calls.invalid("Enter the day's low and its high.")
 
-  if day > time.date(tx.now) { fail calls.invalid("That day hasn't come yet.") }
+  if objection(day, reading, db.district.date_at(tx.now), db.district.unit) is some(reason) {
+    fail calls.invalid(reason)
+  }
+
   db.temperatures.put(day, Temperature { reading, adviser_id: tx.user_id })
   reading
 }

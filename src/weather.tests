@@ -20,8 +20,8 @@ test "an adviser enters a day, and a farmer sees it and the days that are missin
 
     office.click("Earlier month")
     office.click("Enter Feb 27")
-    office.type("High", "41.5")
-    office.type("Low", "-3")
+    office.type("High (°F)", "41.5")
+    office.type("Low (°F)", "-3")
     office.click("Save")
     expect becomes_true(15s, () => farm.is_visible("27 days missing"))
     expect farm.texts(css(".reading")) == ["41.5° -3°"]
@@ -33,8 +33,8 @@ test "a low above the high is explained, and not saved" with test_tabs {
   play(() => {
     office = signed_in("admin").open_tab("/")
     office.click("Enter Mar 1")
-    office.type("High", "40")
-    office.type("Low", "60")
+    office.type("High (°F)", "40")
+    office.type("Low (°F)", "60")
     office.click("Save")
     expect office.has_text(css("dialog"), "The low can't be above the high.")
     expect office.count(css(".reading")) == 0

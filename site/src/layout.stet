@@ -30,6 +30,14 @@ pub view Shell(children: view()) in Layout {
 
   task live { await Server.follow_changes() }
 
+  // Nothing is saved at midnight, but the day changes, and with it what's missing.
+  task follow_the_date {
+    loop {
+      await sleep(10m)
+      Server.refresh()
+    }
+  }
+
   <div class="shell side">
     <header>
       <a class="brand" href="/"><Icon name={icons.sprout}/>"Crop Clock"</a>
@@ -37,6 +45,11 @@ pub view Shell(children: view()) in Layout {
         <a href="/" aria-current={current("")}><Icon name={icons.thermometer_sun}/>"Weather"</a>
         if @me.is_adviser {
           <a href="/people" aria-current={current("people")}><Icon name={icons.users}/>"People"</a>
+        }
+        if @me.is_admin {
+          <a href="/settings" aria-current={current("settings")}>
+            <Icon name={icons.settings}/>"Settings"
+          </a>
         }
       </nav>
       <div class="row account">

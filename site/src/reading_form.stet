@@ -2,10 +2,11 @@
 import editing { Draft }
 import locale
 import widgets/dialog
+import ../../share/temperature { Unit }
 import ../../src/weather { WeatherDay }
 import ./layout { Field }
 
-pub view ReadingDialog(day: WeatherDay, on.close) {
+pub view ReadingDialog(day: WeatherDay, unit: Unit, on.close) {
   var draft = Draft.of(day.reading)
 
   <dialog.Dialog aria-label="A day's temperature" on.close={on.close()}>
@@ -19,8 +20,21 @@ pub view ReadingDialog(day: WeatherDay, on.close) {
       }
     >
       <div class="pair">
-        <Field label="High" type="number" step="0.1" value={edit @draft.high} required autofocus/>
-        <Field label="Low" type="number" step="0.1" value={edit @draft.low} required/>
+        <Field
+          label="High ({unit.symbol})"
+          type="number"
+          step="0.1"
+          value={edit @draft.high}
+          required
+          autofocus
+        />
+        <Field
+          label="Low ({unit.symbol})"
+          type="number"
+          step="0.1"
+          value={edit @draft.low}
+          required
+        />
       </div>
       if day.entered_by is some(name) { <p class="muted">"Entered by {name}."</p> }
       <footer>

@@ -18,7 +18,9 @@ view WeatherScreen(month: YearMonth? = none) at "/" in Shell {
   <header>
     <hgroup>
       <h1>"Weather"</h1>
-      <p>"Each day's high and low, from which every field's warmth is added up."</p>
+      <p>
+        "Each day's high and low in {@me.unit.symbol}, from which every field's warmth is added up."
+      </p>
     </hgroup>
   </header>
   <div class="row">
@@ -41,7 +43,7 @@ view WeatherScreen(month: YearMonth? = none) at "/" in Shell {
     }
   </ol>
   for day in @shown.days if day.date == @open_date {
-    <ReadingDialog day={day} on.close={@open_date = none}/>
+    <ReadingDialog day={day} unit={@me.unit} on.close={@open_date = none}/>
   }
 }
 

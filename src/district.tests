@@ -1,0 +1,70 @@
+import test_tabs { css }
+import server/scenarios { TestClient, becomes_true, wait }
+import ./account { joined, signed_in }
+import ./helpers { february, march }
+import ./main { play }
+import ./people { invited }
+import ./weather { enter }
+
+with scenarios
+
+pub fn configure(admin: TestClient, zone: Str = "UTC", unit: Unit = :fahrenheit) {
+  was = admin.send(Server.district.settings()).settings
+  _ = admin.send(Server.district.update(Edit.of(was, Settings { name: "Elm Valley", zone, unit })))
+}
+
+test "an admin names the district, and picks its zone and its unit" with test_tabs {
+  play(() => {
+    admin = signed_in("admin")
+    tab = admin.open_tab("/settings")
+    tab.type("District name", "Elm Valley")
+    tab.type("Time zone", "buenos a")
+    tab.click(css("[role=option]", text: "America/Buenos_Aires"))
+    tab.type("Unit", "celsius")
+    tab.click("Save")
+    expect admin.send(Server.district.settings()).settings
+      == Settings { name: "Elm Valley", zone: "America/Buenos_Aires", unit: :celsius }
+  })
+}
+
+test "today is the district's, and an open page follows it past midnight" with test_tabs {
+  play(() => {
+    // It's 23:00 on February 28 in Honolulu.
+    admin = signed_in("admin")
+    configure(admin, zone: "Pacific/Honolulu")
+    expect enter(admin, march(1), 70, 80) fails e and e.message == "That day hasn't come yet."
+    tab = admin.open_tab("/?month=2027-02")
+    expect tab.is_visible("27 days missing")
+    wait(71m)
+    expect tab.is_visible("28 days missing")
+    enter(admin, march(1), 70, 80)
+  })
+}
+
+test "an unknown zone is refused, and so is a new unit for saved temperatures" {
+  play(() => {
+    admin = signed_in("admin")
+    expect configure(admin, zone: "Mars/Olympus") fails e and e.message.contains("from the list")
+    enter(admin, february(1), 50, 70)
+    expect configure(admin, unit: :celsius) fails e and e.message.contains("can't be changed")
+  })
+}
+
+test "a Celsius board refuses what must be Fahrenheit" {
+  play(() => {
+    admin = signed_in("admin")
+    configure(admin, unit: :celsius)
+    expect enter(admin, february(1), 55, 75) fails e and e.message == "75° is too hot to be in °C."
+    enter(admin, february(1), 13, 24)
+  })
+}
+
+test "only an admin changes the settings" {
+  play(() => {
+    was = signed_in("admin").send(Server.district.settings()).settings
+    renaming = Server.district.update(Edit.of(was, Settings { ..was, name: "Mine" }))
+    for person in [joined("ann"), invited("vi", :adviser).0] {
+      expect person.send(renaming) fails e and e.kind is :forbidden
+    }
+  })
+}
