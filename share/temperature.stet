@@ -6,8 +6,10 @@ pub table Unit | title: Str   | symbol: Str | hottest: Degrees {
   celsius      | "Celsius"    | "°C"        | 60
 }
 
+pub type Tenths = Decimal(1)
+
 // The range has room for Fahrenheit and for Celsius.
-pub type Degrees = Decimal(1) where -80 <= it <= 140, "Enter a temperature from -80 to 140."
+pub type Degrees = Tenths where -80 <= it <= 140, "Enter a temperature from -80 to 140."
 
 pub data Reading { low: Degrees, high: Degrees }
   where low <= high, "The low can't be above the high."

@@ -4,6 +4,7 @@ import server/two_worlds
 import ./account { joined, signed_in }
 import ./main { play }
 import ./people { invited }
+import ./weather
 
 // This fails if a user can see or change what's another's, or use what's only for advisers. It
 // finds each export by itself. What the whole district shares is listed here.
@@ -13,6 +14,7 @@ test "each route keeps users apart" with scenarios {
     :shared("/_calls/account/join"),
     :shared("/_calls/reset/*"),
     :shared("/_calls/weather/month"),
+    :shared("/_calls/weather/gaps"),
   ])
 }
 
@@ -28,6 +30,8 @@ test "only advisers can tell what a farmer's email address is" with scenarios {
       () => admin.post_call(Server.people.invite("Ann", "ann@example.com", :farmer)),
       () => admin.post_call(Server.people.invite("Ann", "amy@example.com", :farmer)),
     )
+
+    _ = bo.post_call(Server.weather.paste("2027-02-01,60,40"))
   })
 }
 
@@ -47,7 +51,10 @@ fn set_up_users(name: Str) -> Customer {
   Customer {
     people: [user],
     staff: [copy admin, copy clerk],  // They may see every user's data.
-    staff_only: ["/_calls/district/*", "/_calls/people/*", "/_calls/weather/record"],
+    staff_only: [
+      "/_calls/district/*", "/_calls/people/*", "/_calls/weather/record", "/_calls/weather/remove",
+      "/_calls/weather/paste",
+    ],
     refused: [(signed_out, "/_calls/account/me"), (clerk, only_for_admins)],
     leavers: [(leaver, admin.new_call(Server.people.set_disabled(leaver_id, true)))],
   }

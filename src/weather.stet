@@ -1,9 +1,10 @@
 // The district's daily temperatures. Everyone reads them, and advisers enter them.
-import calls { Edit }
+import calls { Edit, Seen }
 import time { Date, YearMonth }
 import server/backend { Now, Staff, Tx, User }
 import ../share/temperature { Reading, Unit, show_degrees }
 import ./account
+import ./pasted_readings
 import ./state { State, Temperature }
 
 // A day only counts as missing once it's over.
@@ -27,6 +28,21 @@ export query month(_user: User, db: State, now: Now, wanted: YearMonth?) -> Weat
   shown = wanted else today.year_month()
   days = shown.first_day().through(shown.last_day()).map(date => weather_on(db, date, today))
   WeatherMonth { month: shown, today, days }
+}
+
+pub data Gap { key month: YearMonth, missing_days: Int }
+
+// The months of the past year that have days missing. This starts at the first temperature, so that
+// a new board isn't blamed for the time before it.
+export query gaps(_user: User, db: State, now: Now) -> List<Gap> {
+  today = db.district.date_at(now)
+  first = db.temperatures.all().limit(1).keys().first() else return []
+  var missing = Map<YearMonth, Int>()
+  for date in max(first, today.plus_months(-12) else first).through(today) {
+    if weather_on(db, date, today).is_missing { missing.get_or_insert(date.year_month(), 0) += 1 }
+  }
+
+  missing.map((gap_month, missing_days) => Gap { month: gap_month, missing_days })
 }
 
 // Says why a reading can't be right, or gives none if it can.
@@ -54,4 +70,37 @@ export mutation record(
 
   db.temperatures.put(day, Temperature { reading, adviser_id: tx.user_id })
   reading
+}
+
+// The day goes back to being missing.
+export mutation remove(_adviser: Staff, edit db: State, day: Date, seen: Seen<Reading?>) {
+  saved = db.temperatures.get(day) else return
+  seen.check_unchanged(some(saved.reading))
+  db.temperatures.remove(day)
+}
+
+pub type PastedText = Text where it.size <= 40_000, "Paste up to a few years at a time."
+
+pub data Pasted { added: Int, kept: Int }
+
+// A day that already has a temperature keeps it, since the adviser can't see what they'd replace.
+export mutation paste(_adviser: Staff, edit db: State, edit tx: Tx, text: PastedText) -> Pasted {
+  today = db.district.date_at(tx.now)
+  readings = pasted_readings.read(text)
+  var added = 0
+  for day, reading in readings {
+    invariant every date: Date {
+      date <= today or db.temperatures.row(date) == (old db).temperatures.row(date)
+    }
+
+    if objection(day, reading, today, db.district.unit) is some(reason) {
+      fail pasted_readings.mistake("{day}: {reason}")
+    }
+
+    if db.temperatures.has(day) { continue }
+    db.temperatures.insert(day, Temperature { reading, adviser_id: tx.user_id })
+    added += 1
+  }
+
+  Pasted { added, kept: readings.size - added }
 }

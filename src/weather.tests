@@ -48,3 +48,48 @@ test "a farmer can't enter a temperature, and nobody can enter tomorrow's" {
       and e.message == "That day hasn't come yet."
   })
 }
+
+test "pasted days fill the gaps, and leave the rest alone" with test_tabs {
+  play(() => {
+    admin = signed_in("admin")
+    enter(admin, february(2), 30, 40)
+    office = admin.open_tab("/?month=2027-02")
+    office.click("Paste many days")
+    office.type("Temperatures", "2027-01-29,50,20\n2027-02-02,99,90\n2027-02-03,45,35")
+    office.click("Add these days")
+    expect office.is_visible("Added 2 days. 1 already had a temperature.")
+    expect office.texts(css(".reading")) == ["40° 30°", "45° 35°"]
+    expect office.texts(css(".gaps a")) == ["2 in January 2027", "26 in February 2027"]
+  })
+}
+
+test "one bad line refuses all that was pasted" {
+  play(() => {
+    admin = signed_in("admin")
+    expect admin.send(Server.weather.paste("2027-03-01,50,40\n2027-03-02,50,40")) fails e
+      and e.message == "2027-03-02: That day hasn't come yet."
+    expect admin.send(Server.weather.month(none)).days.all(day => day.reading is none)
+  })
+}
+
+test "a removed temperature is missing again" with test_tabs {
+  play(() => {
+    admin = signed_in("admin")
+    enter(admin, february(2), 30, 40)
+    office = admin.open_tab("/?month=2027-02")
+    office.click("Enter Feb 2")
+    expect office.is_visible("Entered by Admin.")
+    office.click("Remove")
+    expect office.is_visible("28 days missing") and office.count(css("dialog")) == 0
+  })
+}
+
+test "an adviser who is behind can't replace or remove a colleague's temperature" {
+  play(() => {
+    admin = signed_in("admin")
+    enter(admin, february(2), 30, 40)
+    expect enter(admin, february(2), 31, 41) fails e and e.code == "changed_elsewhere"
+    removing = Server.weather.remove(february(2), Seen.of(some(Reading { low: 1, high: 2 })))
+    expect admin.send(removing) fails e and e.code == "changed_elsewhere"
+  })
+}

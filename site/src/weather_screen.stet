@@ -4,15 +4,17 @@ import locale
 import time { Date, YearMonth }
 import ../../share/temperature { show_degrees }
 import ../../src/account
-import ../../src/weather { WeatherDay }
+import ../../src/weather { Gap, WeatherDay }
 import ./layout { Shell }
-import ./reading_form { ReadingDialog }
+import ./reading_form { PasteDialog, ReadingDialog }
 
 view WeatherScreen(month: YearMonth? = none) at "/" in Shell {
   live me = await Server.account.me()
   live shown = await Server.weather.month(month)
+  live gaps = await Server.weather.gaps()
   live missing = @shown.days.count(day => day.is_missing)
   var open_date: Date? = none
+  var is_pasting = false
 
   <title>"Weather"</title>
   <header>
@@ -22,7 +24,13 @@ view WeatherScreen(month: YearMonth? = none) at "/" in Shell {
         "Each day's high and low in {@me.unit.symbol}, from which every field's warmth is added up."
       </p>
     </hgroup>
+    if @me.is_adviser {
+      <button on.click={@is_pasting = true}>
+        <Icon name={icons.clipboard_paste}/>"Paste many days"
+      </button>
+    }
   </header>
+  <GapNotice gaps={@gaps}/>
   <div class="row">
     <MonthPicker month={@shown.month} today={@shown.today}/>
     if @missing > 0 {
@@ -42,8 +50,26 @@ view WeatherScreen(month: YearMonth? = none) at "/" in Shell {
       />
     }
   </ol>
+  if @is_pasting {
+    <PasteDialog unit={@me.unit} on.close={@is_pasting = false}/>
+  }
   for day in @shown.days if day.date == @open_date {
     <ReadingDialog day={day} unit={@me.unit} on.close={@open_date = none}/>
+  }
+}
+
+pub view GapNotice(gaps: List<Gap>) {
+  if not gaps.is_empty() {
+    <div class="alert warning">
+      <p class="row gaps">
+        <strong>"Days without a temperature:"</strong>
+        for gap in gaps {
+          <a href="/?month={gap.month}">
+            "{gap.missing_days} in {locale.date(gap.month.first_day(), :month_and_year)}"
+          </a>
+        }
+      </p>
+    </div>
   }
 }
 

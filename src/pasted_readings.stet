@@ -1,0 +1,38 @@
+// Reads temperatures that were copied from a spreadsheet or a weather station's log.
+import calls
+import csv
+import time { Date }
+import ../share/temperature { Degrees, Reading, Tenths }
+
+// Each row has a date and two temperatures, in either order, since logs differ on which comes
+// first. The first row may be headings. Any other mistake refuses the whole text.
+pub fn read(text: Str) -> Map<Date, Reading> {
+  rows = csv.rows(text, csv.guess_separator(text)) catch e { fail mistake("{e}") }
+  var readings = Map<Date, Reading>()
+  for index, cells in rows {
+    if cells.all(cell => cell.is_blank()) or (index == 0 and is_heading(cells)) { continue }
+    (day, reading) =
+      read_row(cells) else fail mistake("“{cells.join(", ")}” should be like “2027-05-14, 78, 55”.")
+
+    if readings.has(day) { fail mistake("{day} is there twice.") }
+    readings[day] = reading
+  }
+
+  if readings.size == 0 { fail mistake("Paste at least one day.") }
+  readings
+}
+
+fn is_heading(cells: [Text]) -> Bool { not cells[0].bytes.any(byte => byte.is_digit()) }
+
+fn read_row(cells: [Text]) -> (Date, Reading)? {
+  [date, first, second] = cells else return none
+  (one, other) = (try read_degrees(first), try read_degrees(second))
+  (try Date.parse(date.trim()), Reading { low: min(one, other), high: max(one, other) })
+}
+
+// A file whose cells are split by semicolons or tabs may have decimal commas.
+fn read_degrees(cell: Str) -> Degrees? {
+  Degrees.of(try Tenths.read(cell.trim().replace(",", ".")))
+}
+
+pub fn mistake(message: Str) -> calls.CallError { calls.invalid(message, field: "text") }

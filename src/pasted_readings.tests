@@ -1,0 +1,25 @@
+import ./helpers { february }
+
+test "a day is read whatever its separator, and whichever temperature is first" {
+  text = each(
+    "2027-02-03, 41.5, -3",
+    "Date\tLow\tHigh\r\n2027-02-03\t-3\t41.5\r\n\r\n",
+    "Date;High;Low\n2027-02-03;41,5;-3",
+  )
+
+  readings = read(text)
+  expect readings.size == 1 and readings.get(february(3)) == Reading { low: -3, high: 41.5 }
+}
+
+test "a mistake is named" {
+  expect read("2027-02-30, 50, 40") fails e and e.message.contains("“2027-02-30,")
+  expect read("2027-02-03, 500, 40") fails e and e.message.contains("should be like")
+  expect read("2027-02-03, 50") fails e and e.message.contains("should be like")
+  expect read("2027-02-03,50,40\n2027-02-03,51,40") fails e
+    and e.message == "2027-02-03 is there twice."
+  expect read(each("", "Date,High,Low")) fails e and e.message == "Paste at least one day."
+}
+
+test "no text causes a panic" (text: Text) {
+  _ = read(text) catch _ { return }
+}
