@@ -16,4 +16,8 @@ pub data Reading { low: Degrees, high: Degrees }
 
 pub fn show_degrees(degrees: Degrees) -> Text { "{degrees.text().without_trailing_zeros()}°" }
 
+pub fn Unit.show(self, degrees: Degrees) -> Text {
+  "{degrees.text().without_trailing_zeros()}{@symbol}"
+}
+
 expect show_degrees(-3.5) == "-3.5°" and show_degrees(70.0) == "70°"

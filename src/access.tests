@@ -1,7 +1,10 @@
+import calls { Edit }
 import server/access_test { Customer }
 import server/scenarios { anonymous }
 import server/two_worlds
 import ./account { joined, signed_in }
+import ./crops
+import ./helpers { corn }
 import ./main { play }
 import ./people { invited }
 import ./weather
@@ -13,6 +16,7 @@ test "each route keeps users apart" with scenarios {
   access_test.run(play, set_up_users, [
     :shared("/_calls/account/join"),
     :shared("/_calls/reset/*"),
+    :shared("/_calls/crops/list"),
     :shared("/_calls/weather/month"),
     :shared("/_calls/weather/gaps"),
   ])
@@ -32,8 +36,23 @@ test "only advisers can tell what a farmer's email address is" with scenarios {
     )
 
     _ = bo.post_call(Server.weather.paste("2027-02-01,60,40"))
+    _ = bo.post_call(Server.crops.add(corn))
+    _ = bo.post_call(Server.crops.update("corn", Edit.of(corn, corn)))
   })
 }
+
+const for_advisers: List<Text> = [
+  "/_calls/account/check_is_adviser",
+  "/_calls/crops/add",
+  "/_calls/crops/one",
+  "/_calls/crops/set_retired",
+  "/_calls/crops/update",
+  "/_calls/district/*",
+  "/_calls/people/*",
+  "/_calls/weather/paste",
+  "/_calls/weather/record",
+  "/_calls/weather/remove",
+]
 
 // List what a lower role may use after `except`, so that a route that's added later is refused too.
 const only_for_admins = """
@@ -51,10 +70,7 @@ fn set_up_users(name: Str) -> Customer {
   Customer {
     people: [user],
     staff: [copy admin, copy clerk],  // They may see every user's data.
-    staff_only: [
-      "/_calls/district/*", "/_calls/people/*", "/_calls/weather/record", "/_calls/weather/remove",
-      "/_calls/weather/paste",
-    ],
+    staff_only: for_advisers,
     refused: [(signed_out, "/_calls/account/me"), (clerk, only_for_admins)],
     leavers: [(leaver, admin.new_call(Server.people.set_disabled(leaver_id, true)))],
   }

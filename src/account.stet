@@ -25,6 +25,9 @@ export query me(user: User, db: State) -> Me {
   }
 }
 
+// The advisers' screens await this, so that a farmer isn't shown a form that would be refused.
+export query check_is_adviser(user: User) { roles.check_at_least(user.role, :adviser) }
+
 // The page calls this twice: the first call mails a code, and the second brings it. Without that, a
 // stranger could take someone's address, and be given their records by advisers who go by it. The
 // function that's passed last runs in the transaction that adds the user. It can refuse them or

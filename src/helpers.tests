@@ -1,5 +1,20 @@
-// Dates for tests. A scene starts on Monday, March 1, 2027, just after 09:00 UTC.
+// Dates and a crop for tests. A scene starts on Monday, March 1, 2027, just after 09:00 UTC.
 import time { Date }
+import ../share/crop { Crop, Stage }
 
 pub fn february(day: Int) -> Date { Date.of(2027, 2, day) else panic("no such day") }
 pub fn march(day: Int) -> Date { Date.of(2027, 3, day) else panic("no such day") }
+
+// Its totals are small, so that a test can work them out by hand. A day from 60° to 80° adds 20.
+pub const corn = Crop {
+  name: "Corn",
+  base: 50,
+  cap: 86,
+  stages: [
+    Stage { name: "Planted", starts_at: 0 },
+    Stage { name: "Emerged", starts_at: 50 },
+    Stage { name: "Six leaves", starts_at: 150 },
+    Stage { name: "Silking", starts_at: 300 },
+    Stage { name: "Mature", starts_at: 500 },
+  ],
+}

@@ -4,6 +4,7 @@ import time { Date }
 import server/members
 import server/saved_state
 import server/store
+import ../share/crop { Crop }
 import ../share/temperature { Reading }
 import ./district { District }
 import ./roles { Role }
@@ -14,18 +15,22 @@ pub type UserName = Text
 
 pub data Temperature { reading: Reading, adviser_id: Text }
 
+// A retired crop can't be chosen for a new field.
+pub data SavedCrop { crop: Crop, is_retired: Bool = false }
+
 pub type State {
   pub district: District = District { name: "Your district", zone: "UTC", unit: :fahrenheit },
 
   // By user id. Others are shown these, and not email addresses.
   pub names: store.Table<Text, UserName> = store.Table(),
   pub temperatures: store.Table<Date, Temperature> = store.Table(),
+  pub crops: store.Table<Text, SavedCrop> = store.Table(),
 }
 
 pub State is store.Tables
 
 // Whether anything has been saved that's measured in the district's unit.
-pub fn State.has_degrees(self) -> Bool { @temperatures.size() > 0 }
+pub fn State.has_degrees(self) -> Bool { @temperatures.size() > 0 or @crops.size() > 0 }
 
 pub const database = saved_state.Database<State>.new()
 
@@ -48,7 +53,7 @@ pub State is saved_state.Stored {
   // This runs after every change, whichever mutation made it. If a rule is broken, nothing is
   // saved. Each `proved require` has `stet prove` show that no mutation can break that rule.
   fn rules(before: State, after: State, edit tx: saved_state.Tx) {
-    State { district: settings, names, temperatures } = after
+    State { district: settings, names, temperatures, crops } = after
     is_adviser = tx.role >= Role.adviser.rank()
 
     only_own_name = names.all_changes(before.names, (member_id, _, _) => member_id == tx.user_id)
@@ -81,5 +86,18 @@ pub State is saved_state.Stored {
       ),
     )
     proved require kept_no_forecasts
+
+    kept_crops = tx.keeps_rule(
+      "only an adviser can change a crop",
+      crops.all_changes(before.crops, (_, _, _) => is_adviser),
+    )
+    proved require kept_crops
+
+    keeps_stages = crops.all_changes(before.crops, (_, was, saved) => {
+      was is none or was?.crop.stages.size == saved?.crop.stages.size
+    })
+
+    kept_stages = tx.keeps_rule("a crop is never removed, and keeps its stages", keeps_stages)
+    proved require kept_stages
   }
 }

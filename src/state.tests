@@ -1,6 +1,6 @@
 // These tests break each rule in `State.rules` on purpose. The mutations never do, so nothing else
 // would notice if a rule were weakened or removed.
-import ./helpers { march }
+import ./helpers { corn, march }
 
 // Returns whether the rules let this person make this edit to the sample, at noon on March 10.
 fn is_allowed(user_id: Str, role: Role, make_edit: fn(edit State)) -> Bool {
@@ -17,6 +17,7 @@ const mild = Temperature { reading: Reading { low: 50, high: 70 }, adviser_id: "
 fn sample() -> State {
   var db = State {}
   db.temperatures.insert(march(1), mild)
+  db.crops.insert("corn", SavedCrop { crop: corn })
   db
 }
 
@@ -44,4 +45,16 @@ test "only an admin can change the settings" {
 
 test "saved temperatures never change their unit" {
   expect not is_allowed("al", :admin, db => { db.district.unit = :celsius })
+}
+
+test "only an adviser can change a crop" {
+  retired = SavedCrop { crop: corn, is_retired: true }
+  expect is_allowed("vi", :adviser, db => db.crops.put("corn", retired))
+  expect not is_allowed("ann", :farmer, db => db.crops.put(each("corn", "new"), retired))
+}
+
+test "a crop is never removed, and keeps its stages" {
+  shorter = Crop { ..corn, stages: corn.stages.filter(stage => stage.starts_at < 500) }
+  expect not is_allowed("al", :admin, db => db.crops.put("corn", SavedCrop { crop: shorter }))
+  expect not is_allowed("al", :admin, db => db.crops.remove("corn"))
 }

@@ -3,6 +3,8 @@ import calls { CallError }
 import site
 import ./layout { Layout }
 import ./account_screen
+import ./crop_forms
+import ./crops_screen
 import ./people_screen
 import ./reset_screens
 import ./settings_screen

@@ -43,6 +43,7 @@ pub view Shell(children: view()) in Layout {
       <a class="brand" href="/"><Icon name={icons.sprout}/>"Crop Clock"</a>
       <nav aria-label="Main">
         <a href="/" aria-current={current("")}><Icon name={icons.thermometer_sun}/>"Weather"</a>
+        <a href="/crops" aria-current={current("crops")}><Icon name={icons.wheat}/>"Crops"</a>
         if @me.is_adviser {
           <a href="/people" aria-current={current("people")}><Icon name={icons.users}/>"People"</a>
         }
@@ -64,6 +65,13 @@ pub view Shell(children: view()) in Layout {
     </header>
     <main class="flow">children()</main>
   </div>
+}
+
+// Goes around the screens that are only for advisers.
+pub view AdviserShell(children: view()) in Shell {
+  live _is_adviser = await Server.account.check_is_adviser()
+
+  children()
 }
 
 // The `aria-current` of the link to a section, which is the first part of an address.

@@ -1,0 +1,64 @@
+import test_tabs { css }
+import server/scenarios
+import ./account { joined, signed_in }
+import ./district { configure }
+import ./helpers { corn }
+import ./main { play }
+
+with scenarios
+
+test "an adviser sets up a crop, and a farmer can read it" with test_tabs {
+  play(() => {
+    office = signed_in("admin").open_tab("/crops")
+    expect office.is_visible("No adviser has set up a crop yet.")
+    office.click("Add a crop")
+    office.type("Crop name", "Peas")
+    office.type("Base (°F)", "40")
+    office.type("Cap (°F)", "82.5")
+    office.type("Name of stage 2", "Flowering")
+    office.type("Start of stage 2", "1100")
+    office.click("Add a stage after stage 1")
+    office.type("Name of stage 2", "Emerged")
+    office.type("Start of stage 2", "1100")
+    office.click("Add crop")
+    expect office.has_text(css("form"), "each needs more warmth than the one before")
+    office.type("Start of stage 2", "200")
+    office.click("Add crop")
+
+    farm = joined("ann").open_tab("/crops")
+    expect farm.is_visible("Base 40°F, cap 82.5°F")
+    expect farm.texts(css(".stage-name")) == ["Planted", "Emerged", "Flowering"]
+    expect farm.texts(css("li .number")) == ["0", "200", "1,100"]
+    expect not farm.is_visible("Edit Peas")
+    farm.visit("/crops/new")
+    expect farm.is_visible("Only an adviser can do that.")
+  })
+}
+
+test "an adviser corrects a total, and retires the crop" with test_tabs {
+  play(() => {
+    admin = signed_in("admin")
+    _ = admin.send(Server.crops.add(corn))
+    office = admin.open_tab("/crops")
+    office.click("Edit Corn")
+    office.click("Retire this crop")
+    office.type("Start of stage 2", "55")
+    office.click("Save")
+    expect office.texts(css("li .number")) == ["0", "55", "150", "300", "500"]
+    expect office.is_visible("Retired")
+  })
+}
+
+test "a saved crop keeps its name to itself, its number of stages and its unit" {
+  play(() => {
+    admin = signed_in("admin")
+    id = admin.send(Server.crops.add(corn))
+    expect admin.send(Server.crops.add(Crop { ..corn, name: " CORN" })) fails e
+      and e.message.contains("already a crop")
+
+    shorter = Crop { ..corn, stages: corn.stages.filter(stage => stage.starts_at < 500) }
+    expect admin.send(Server.crops.update(id, Edit.of(corn, shorter))) fails e
+      and e.message.contains("can't be added or removed")
+    expect configure(admin, unit: :celsius) fails e and e.message.contains("can't be changed")
+  })
+}
