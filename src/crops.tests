@@ -62,3 +62,16 @@ test "a saved crop keeps its name to itself, its number of stages and its unit" 
     expect configure(admin, unit: :celsius) fails e and e.message.contains("can't be changed")
   })
 }
+
+test "a usual crop fills in the form, in the district's unit" with test_tabs {
+  play(() => {
+    admin = signed_in("admin")
+    configure(admin, unit: :celsius)
+    office = admin.open_tab("/crops/new")
+    office.click("Spring wheat")
+    office.click("Remove stage 3")
+    office.click("Add crop")
+    expect office.is_visible("Base 0°C, cap 35°C")
+    expect office.texts(css("li .number")) == ["0", "100", "528", "694", "861", "1,250", "1,583"]
+  })
+}

@@ -4,6 +4,7 @@ import icons { Icon }
 import router
 import ../../share/crop { Crop, Stage, max_stages }
 import ../../share/temperature { Unit }
+import ../../share/usual_crops
 import ../../src/account
 import ../../src/crops
 import ./layout { AdviserShell, Field }
@@ -27,6 +28,12 @@ view NewCropScreen() at "/crops/new" in AdviserShell {
       router.push("/crops")
     }
   >
+    <div class="row">
+      <span class="muted">"Start from typical figures, and check them for your varieties:"</span>
+      for usual in usual_crops.all(@me.unit) key usual.name {
+        <button type="button" class="small" on.click={@draft.set(usual)}>{usual.name}</button>
+      }
+    </div>
     <CropFields crop={edit @draft} unit={@me.unit} is_new={true}/>
     <p class="muted">
       "You can correct names and totals later, but you can't add or remove a stage once the crop is saved."
