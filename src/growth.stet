@@ -1,0 +1,138 @@
+// Works out a field's stage from its planting date, the weather and what its farmer has seen.
+import time { Date }
+import server/store
+import ../share/crop { Crop, StageNumber }
+import ../share/observation { Observation, go_forward }
+import ../share/temperature { Reading }
+import ./state { Temperature }
+
+// In degree days. Half of the sum of two temperatures has two decimals, so nothing is rounded.
+pub type Warmth = Decimal(2)
+
+pub type Weather = store.Table<Date, Temperature>
+
+pub data Planting { planted_on: Date, observations: List<Observation> = [] }
+  where go_forward(observations) and observations.all(seen => planted_on <= seen.day)
+
+pub fn Planting.fits(self, crop: Crop) -> Bool {
+  @observations.all(seen => seen.stage < crop.stages.size)
+}
+
+// ## Warmth
+
+// The day's average above the crop's base, with the low and the high each held between the base and
+// the cap. So a frosty night doesn't cancel a warm afternoon.
+pub fn warmth_of(crop: Crop, reading: Reading) -> Warmth {
+  // A cold day never takes warmth away, and a heat wave counts for no more than the cap.
+  claim 0 <= result.units <= 10 * (crop.cap.units - crop.base.units)
+  claim (result == 0) == (reading.high <= crop.base)
+  claim if crop.base <= reading.low and reading.high <= crop.cap {
+    result.units == 5 * (reading.low.units + reading.high.units) - 10 * crop.base.units
+  }
+
+  low = reading.low.units.clamp(crop.base.units, crop.cap.units)
+  high = reading.high.units.clamp(crop.base.units, crop.cap.units)
+  Warmth.units(5 * (low + high) - 10 * crop.base.units)
+}
+
+pub fn warmth_on(crop: Crop, weather: Weather, day: Date) -> Warmth {
+  claim result == if weather.row(day) is some(saved) { warmth_of(crop, saved.reading) } else { 0 }
+
+  saved = weather.get(day) else return 0
+  warmth_of(crop, saved.reading)
+}
+
+// ## Stages
+
+pub fn start_of(crop: Crop, stage: StageNumber) -> Warmth {
+  require stage < crop.stages.size
+
+  Warmth.units(100 * crop.stages[stage].starts_at)
+}
+
+// The last stage has no end.
+pub fn end_of(crop: Crop, stage: StageNumber) -> Warmth? {
+  if stage + 1 < crop.stages.size { start_of(crop, stage + 1) } else { none }
+}
+
+pub fn stage_at(crop: Crop, warmth: Warmth) -> StageNumber {
+  require warmth >= 0
+  claim result < crop.stages.size
+  claim every number, stage in crop.stages {
+    (number <= result) == (100 * stage.starts_at <= warmth.units)
+  }
+
+  crop.stages.find_last_where(stage => 100 * stage.starts_at <= warmth.units)
+    else panic("the first stage begins at 0")
+}
+
+// The total of warmth that an observation stands for.
+pub fn warmth_seen(crop: Crop, seen: Observation) -> Warmth {
+  require seen.stage < crop.stages.size
+  claim result >= 0 and stage_at(crop, result) == seen.stage
+
+  start = start_of(crop, seen.stage)
+  end = end_of(crop, seen.stage) else return start
+  start + Warmth.units((end - start).units * seen.progress.percent / 100)
+}
+
+// ## Estimates
+
+// The observation that overrides the estimate on `day`, which is the latest one up to then.
+pub fn Planting.last_seen(self, day: Date) -> Observation? {
+  claim (result is none) == (every seen in @observations { seen.day > day })
+  claim if result is some(last) {
+    @observations.has(last)
+      and last.day <= day
+      and every seen in @observations { seen.day > day or seen.day <= last.day }
+  }
+
+  @observations.last_where(seen => seen.day <= day)
+}
+
+// The days whose warmth counts, which begin with the one after `since`.
+fn days_after(since: Date, through: Date) -> List<Date> {
+  since.through(through).filter(day => day != since)
+}
+
+// `since` is the day that the count starts from: that of the planting, or of `last_seen`.
+pub data Estimate { stage: StageNumber, warmth: Warmth, since: Date, last_seen: Observation? }
+
+// Where a field stands on `day`, counting that day's warmth if it has been entered.
+pub fn estimate(crop: Crop, planting: Planting, weather: Weather, day: Date) -> Estimate {
+  require planting.fits(crop)
+  claim result.warmth >= 0 and result.stage == stage_at(crop, result.warmth)
+
+  // The count starts from the latest observation, so no earlier weather has a say in it.
+  spec last = planting.last_seen(day)
+  claim result.since == (last?.day else planting.planted_on)
+  claim result.warmth
+    == (if last is some(seen) { warmth_seen(crop, seen) } else { 0 })
+      + days_after(result.since, day).sum(it => warmth_on(crop, weather, it))
+
+  // The app never contradicts a farmer. On the day that they looked, the stage is the one that they
+  // saw, and it's never an earlier one afterward.
+  claim every seen in planting.observations {
+    if seen.day == day { result.stage == seen.stage }
+  }
+
+  claim every seen in planting.observations {
+    if seen.day <= day { result.stage >= seen.stage }
+  }
+
+  last_seen = planting.last_seen(day)
+  since = last_seen?.day else planting.planted_on
+  head_start: Warmth = if last_seen is some(seen) { warmth_seen(crop, seen) } else { 0 }
+  warmth = head_start + days_after(since, day).sum(it => warmth_on(crop, weather, it))
+  Estimate { stage: stage_at(crop, warmth), warmth, since, last_seen }
+}
+
+// The days after `since` and up to `through` that have no temperature. Today isn't over, so it
+// isn't missing yet.
+pub fn missing_days(weather: Weather, since: Date, through: Date, today: Date) -> List<Date> {
+  claim every day: Date {
+    result.has(day) == (since < day <= through and day < today and weather.row(day) is none)
+  }
+
+  days_after(since, through).filter(day => day < today and not weather.has(day))
+}
