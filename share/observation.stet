@@ -4,10 +4,10 @@ import ./crop { StageNumber }
 
 // A stage can last for weeks. Without this, a farmer who reported "still silking" would set their
 // field back to the day that silking began.
-pub table Progress | label: Str | percent: Int {
-  just_begun | "Just begun" | 0
-  halfway | "About halfway" | 50
-  nearly_over | "Nearly over" | 80
+pub table Progress | label: Str      | percent: Int {
+  just_begun       | "Just begun"    | 0
+  halfway          | "About halfway" | 50
+  nearly_over      | "Nearly over"   | 80
 }
 
 pub type Remark = Text where it.char_count() <= 300, "Keep the note to 300 characters."

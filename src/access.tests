@@ -4,7 +4,8 @@ import server/scenarios { anonymous }
 import server/two_worlds
 import ./account { joined, signed_in }
 import ./crops
-import ./helpers { corn }
+import ./fields { FieldDetails, plant }
+import ./helpers { corn, february }
 import ./main { play }
 import ./people { invited }
 import ./weather
@@ -13,10 +14,11 @@ import ./weather
 // finds each export by itself. What the whole district shares is listed here.
 test "each route keeps users apart" with scenarios {
   set_time_limit(5m)
-  access_test.run(play, set_up_users, [
+  access_test.run(play_with_corn, set_up_users, [
     :shared("/_calls/account/join"),
     :shared("/_calls/reset/*"),
     :shared("/_calls/crops/list"),
+    :shared_input("POST /_calls/fields/*", "crop_id"),
     :shared("/_calls/weather/month"),
     :shared("/_calls/weather/gaps"),
   ])
@@ -37,7 +39,24 @@ test "only advisers can tell what a farmer's email address is" with scenarios {
 
     _ = bo.post_call(Server.weather.paste("2027-02-01,60,40"))
     _ = bo.post_call(Server.crops.add(corn))
+    _ = plant(bo, "South", admin.send(Server.crops.add(corn)), february(2))
     _ = bo.post_call(Server.crops.update("corn", Edit.of(corn, corn)))
+  })
+}
+
+test "another farmer can't tell that a field is there" with scenarios {
+  set_time_limit(5m)
+  two_worlds.run(play, worlds => {
+    (admin, ann, (bo, _)) = (signed_in("admin"), joined("ann"), invited("bo"))
+    crop_id = admin.send(Server.crops.add(corn))
+    _ = plant(bo, "South", crop_id, february(2))
+    _ = worlds.secretly(owner: ann, outsiders: [bo, anonymous()], () => {
+      ann.post_call(Server.fields.add(FieldDetails {
+        name: "North",
+        crop_id,
+        planted_on: february(1),
+      }))
+    })
   })
 }
 
@@ -60,6 +79,13 @@ const only_for_admins = """
   /_calls/people/withdraw /_calls/people/set_disabled /_calls/district/zones
   """
 
+fn play_with_corn(scene: fn()) {
+  play(() => {
+    _ = signed_in("admin").send(Server.crops.add(corn))
+    scene()
+  })
+}
+
 // This is called for each of two users, on one server. If the test can't make an export work, it
 // prints a line to add here, and a release waits for that.
 fn set_up_users(name: Str) -> Customer {
@@ -67,6 +93,9 @@ fn set_up_users(name: Str) -> Customer {
   expect signed_out.post("/_calls/sign_out", "").status() == 204
   ((clerk, _), (leaver, leaver_id)) =
     (invited("clerk-{name}", :adviser), invited("left-{name}", :adviser))
+  crop_id = copy admin.send(Server.crops.list())[0].id
+  _ = plant(user, "{name}'s field", crop_id, february(1))
+  _ = plant(leaver, "{name}'s trial plot", crop_id, february(1))
   Customer {
     people: [user],
     staff: [copy admin, copy clerk],  // They may see every user's data.

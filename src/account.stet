@@ -1,6 +1,7 @@
 // Joining, signing in, and a user's own account.
 import calls
-import server/backend { Password, Session, User }
+import time { Date }
+import server/backend { Now, Password, Session, User }
 import ../share/joining { anyone_may_join }
 import ../share/temperature { Unit }
 import ./account_mail
@@ -12,9 +13,17 @@ pub type UserName = state.UserName
 pub fn name_of(db: State, user_id: Str) -> Text { db.names.get(user_id) else "" }
 
 // The page goes by these answers, and doesn't test roles itself.
-pub data Me { name: Text, role: Role, is_adviser: Bool, is_admin: Bool, district: Text, unit: Unit }
+pub data Me {
+  name: Text,
+  role: Role,
+  is_adviser: Bool,
+  is_admin: Bool,
+  district: Text,
+  unit: Unit,
+  today: Date,
+}
 
-export query me(user: User, db: State) -> Me {
+export query me(user: User, db: State, now: Now) -> Me {
   Me {
     name: name_of(db, user.id),
     role: roles.with_rank(user.role),
@@ -22,6 +31,7 @@ export query me(user: User, db: State) -> Me {
     is_admin: user.role >= Role.admin.rank(),
     district: db.district.name,
     unit: db.district.unit,
+    today: db.district.date_at(now),
   }
 }
 

@@ -5,6 +5,7 @@ import ./account
 import ./account_mail
 import ./crops
 import ./district
+import ./fields
 import ./people
 import ./reset
 import ./state { database }
@@ -22,6 +23,7 @@ pub fn add(edit router: backend.Router) {
   account.add_routes(edit router)
   crops.add_routes(edit router)
   district.add_routes(edit router)
+  fields.add_routes(edit router)
   people.add_routes(edit router)
   reset.add_routes(edit router)
   weather.add_routes(edit router)

@@ -2,11 +2,14 @@
 // synced to a log on disk before the reply is sent.
 import time { Date }
 import server/members
+import server/private_rows { Private }
 import server/saved_state
 import server/store
-import ../share/crop { Crop }
+import ../share/crop { Crop, Name }
 import ../share/temperature { Reading }
 import ./district { District }
+import ./fields { Notes }
+import ./growth { Planting }
 import ./roles { Role }
 
 // A form shows the message that follows each `where`.
@@ -18,6 +21,14 @@ pub data Temperature { reading: Reading, adviser_id: Text }
 // A retired crop can't be chosen for a new field.
 pub data SavedCrop { crop: Crop, is_retired: Bool = false }
 
+pub data Field { name: Name, crop_id: Text, planting: Planting, notes: Notes = "" }
+
+pub data FieldIndexes { farmer: store.Index<Text> }
+
+pub FieldIndexes is store.Indexes<Text, Private<Field>> {
+  fn add_keys(edit self, _id: Text, stored: Private<Field>) { @farmer.add(stored.owner) }
+}
+
 pub type State {
   pub district: District = District { name: "Your district", zone: "UTC", unit: :fahrenheit },
 
@@ -25,6 +36,9 @@ pub type State {
   pub names: store.Table<Text, UserName> = store.Table(),
   pub temperatures: store.Table<Date, Temperature> = store.Table(),
   pub crops: store.Table<Text, SavedCrop> = store.Table(),
+
+  // A field's owner is its farmer. Only access.stet and the rules can look inside one.
+  pub fields: store.Table<Text, Private<Field>, store.InMemory, FieldIndexes> = store.Table(),
 }
 
 pub State is store.Tables
@@ -53,7 +67,7 @@ pub State is saved_state.Stored {
   // This runs after every change, whichever mutation made it. If a rule is broken, nothing is
   // saved. Each `proved require` has `stet prove` show that no mutation can break that rule.
   fn rules(before: State, after: State, edit tx: saved_state.Tx) {
-    State { district: settings, names, temperatures, crops } = after
+    State { district: settings, names, temperatures, crops, fields: field_rows } = after
     is_adviser = tx.role >= Role.adviser.rank()
 
     only_own_name = names.all_changes(before.names, (member_id, _, _) => member_id == tx.user_id)
@@ -99,5 +113,18 @@ pub State is saved_state.Stored {
 
     kept_stages = tx.keeps_rule("a crop is never removed, and keeps its stages", keeps_stages)
     proved require kept_stages
+
+    only_own_fields = field_rows.all_old_rows(before.fields, stored => stored.owner == tx.user_id)
+      and field_rows.all_new_values(before.fields, stored => stored.owner, id => id == tx.user_id)
+    kept_fields = tx.keeps_rule("only a field's own farmer can change it", only_own_fields)
+    proved require kept_fields
+
+    fields_fit = field_rows.all_changes(before.fields, (_, _, stored) => {
+      row = stored else return true
+      field = row.read(private_rows.read_as(row.owner)) else return false
+      crops.get(field.crop_id) is some(saved) and field.planting.fits(saved.crop)
+    })
+
+    tx.guard_rule("a field's crop exists, and has each stage that was seen", fields_fit)
   }
 }

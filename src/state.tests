@@ -1,5 +1,6 @@
 // These tests break each rule in `State.rules` on purpose. The mutations never do, so nothing else
 // would notice if a rule were weakened or removed.
+import ../share/observation { Observation }
 import ./helpers { corn, march }
 
 // Returns whether the rules let this person make this edit to the sample, at noon on March 10.
@@ -18,7 +19,13 @@ fn sample() -> State {
   var db = State {}
   db.temperatures.insert(march(1), mild)
   db.crops.insert("corn", SavedCrop { crop: corn })
+  db.fields.insert("north", field_of("ann"))
   db
+}
+
+fn field_of(farmer: Str, crop_id: Str = "corn", seen: List<Observation> = []) -> Private<Field> {
+  planting = Planting { planted_on: march(1), observations: seen }
+  Private(farmer, Field { name: "North", crop_id, planting })
 }
 
 test "only an adviser can set someone else's name" {
@@ -57,4 +64,22 @@ test "a crop is never removed, and keeps its stages" {
   shorter = Crop { ..corn, stages: corn.stages.filter(stage => stage.starts_at < 500) }
   expect not is_allowed("al", :admin, db => db.crops.put("corn", SavedCrop { crop: shorter }))
   expect not is_allowed("al", :admin, db => db.crops.remove("corn"))
+}
+
+test "only a field's own farmer can change it" {
+  seen = [Observation { day: march(9), stage: 1 }]
+  expect is_allowed("ann", :farmer, db => db.fields.put("north", field_of("ann", seen: seen)))
+  expect is_allowed("ann", :farmer, db => db.fields.remove("north"))
+  expect not is_allowed("ann", :farmer, db => db.fields.put(each("north", "new"), field_of("bo")))
+
+  role = each(Role.farmer, :adviser, :admin)
+  expect not is_allowed("bo", role, db => db.fields.put("north", field_of("ann", seen: seen)))
+  expect not is_allowed("bo", role, db => db.fields.put("north", field_of("bo")))
+  expect not is_allowed("bo", role, db => db.fields.remove("north"))
+}
+
+test "a field's crop exists, and has each stage that was seen" {
+  seen = [Observation { day: march(9), stage: 5 }]
+  expect not is_allowed("ann", :farmer, db => db.fields.put("north", field_of("ann", seen: seen)))
+  expect not is_allowed("ann", :farmer, db => db.fields.put("north", field_of("ann", "rice")))
 }

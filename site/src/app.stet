@@ -5,6 +5,8 @@ import ./layout { Layout }
 import ./account_screen
 import ./crop_forms
 import ./crops_screen
+import ./field_forms
+import ./fields_screen
 import ./people_screen
 import ./reset_screens
 import ./settings_screen

@@ -42,6 +42,7 @@ pub view Shell(children: view()) in Layout {
     <header>
       <a class="brand" href="/"><Icon name={icons.sprout}/>"Crop Clock"</a>
       <nav aria-label="Main">
+        <a href="/fields" aria-current={current("fields")}><Icon name={icons.fence}/>"Fields"</a>
         <a href="/" aria-current={current("")}><Icon name={icons.thermometer_sun}/>"Weather"</a>
         <a href="/crops" aria-current={current("crops")}><Icon name={icons.wheat}/>"Crops"</a>
         if @me.is_adviser {

@@ -1,0 +1,111 @@
+// A farmer's own record of their fields.
+import calls { Edit, Seen }
+import time { Date }
+import server/backend { Tx, User }
+import ../share/crop { Name }
+import ./access
+import ./crops
+import ./growth { Planting }
+import ./state { Field, State }
+
+pub type Notes = Text where it.char_count() <= 1_000, "Keep the notes to 1,000 characters."
+
+pub data FieldDetails { name: Name, crop_id: Text, planted_on: Date, notes: Notes = "" }
+
+fn details_of(field: Field) -> FieldDetails {
+  FieldDetails {
+    name: field.name,
+    crop_id: field.crop_id,
+    planted_on: field.planting.planted_on,
+    notes: field.notes,
+  }
+}
+
+export query details(user: User, db: State, id: Text) -> FieldDetails {
+  details_of(access.own_field(db, user, id))
+}
+
+pub data ListedField { key id: Text, name: Text, crop_name: Text, planted_on: Date }
+
+export query mine(user: User, db: State) -> List<ListedField> {
+  access.own_fields(db, user).map(((id, field)) => ListedField {
+    id,
+    name: field.name,
+    crop_name: crops.find(db, field.crop_id).crop.name,
+    planted_on: field.planting.planted_on,
+  })
+}
+
+fn check_is_offered(db: State, crop_id: Str) {
+  saved = db.crops.get(crop_id) else fail calls.invalid("Choose one of the crops.")
+  if saved.is_retired {
+    fail calls.invalid("{saved.crop.name} is no longer offered.")
+  }
+}
+
+// A date that's further off is most likely a mistyped year.
+fn check_planting_date(planted_on: Date, today: Date) {
+  if not (-730 <= time.days_between(today, planted_on) <= 365) {
+    fail calls.invalid("The planting date has to be in the past two years, or in the coming one.")
+  }
+}
+
+export mutation add(user: User, edit db: State, edit tx: Tx, wanted: FieldDetails) -> Text {
+  FieldDetails { name, crop_id, planted_on, notes } = wanted
+  check_is_offered(db, crop_id)
+  check_planting_date(planted_on, db.district.date_at(tx.now))
+  id = tx.new_id()
+  access.add_field(edit db, user, id, Field {
+    name,
+    crop_id,
+    planting: Planting { planted_on },
+    notes,
+  })
+
+  id
+}
+
+export mutation update(
+  user: User,
+  edit db: State,
+  edit tx: Tx,
+  id: Text,
+  change: Edit<FieldDetails>,
+) -> FieldDetails {
+  var field = access.own_field(db, user, id)
+  wanted = change.over(details_of(field))
+  if wanted.crop_id != field.crop_id {
+    check_is_offered(db, wanted.crop_id)
+    change_crop(edit field, wanted.crop_id)
+  }
+
+  if wanted.planted_on != field.planting.planted_on {
+    check_planting_date(wanted.planted_on, db.district.date_at(tx.now))
+    change_planting_date(edit field, wanted.planted_on)
+  }
+
+  (field.name, field.notes) = (wanted.name, wanted.notes)
+  access.save_field(edit db, user, id, field)
+  wanted
+}
+
+fn change_crop(edit field: Field, crop_id: Str) {
+  if not field.planting.observations.is_empty() {
+    fail calls.invalid("Your observations are of the other crop's stages. Remove them first.")
+  }
+
+  field.crop_id = crop_id
+}
+
+fn change_planting_date(edit field: Field, planted_on: Date) {
+  if field.planting.observations.any(seen => seen.day < planted_on) {
+    fail calls.invalid("You saw this crop before that date. Remove that observation first.")
+  }
+
+  field.planting = Planting { ..field.planting, planted_on }
+}
+
+export mutation delete(user: User, edit db: State, id: Text, seen: Seen<FieldDetails>) {
+  seen.check_unchanged(details_of(access.own_field(db, user, id)))
+  db.fields.remove(id)
+}
