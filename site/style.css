@@ -17,6 +17,10 @@
 .account > a { display: flex; align-items: center; gap: 0.6rem; min-width: 0; color: inherit; text-decoration: none }
 .account small { display: block; text-transform: capitalize }
 
+/* Content */
+.cards { display: grid; grid-template-columns: repeat(auto-fill, minmax(min(18rem, 100%), 1fr)); gap: 0.9rem; padding: 0; list-style: none }
+.prose { white-space: pre-line; overflow-wrap: anywhere }
+
 /* Forms */
 .short-form { max-width: 34rem }
 .pair { display: grid; grid-template-columns: repeat(2, minmax(0, 1fr)); gap: 1rem; align-items: start }

@@ -4,7 +4,6 @@ import time { Date }
 import server/backend { Tx, User }
 import ../share/crop { Name }
 import ./access
-import ./crops
 import ./growth { Planting }
 import ./state { Field, State }
 
@@ -23,17 +22,6 @@ fn details_of(field: Field) -> FieldDetails {
 
 export query details(user: User, db: State, id: Text) -> FieldDetails {
   details_of(access.own_field(db, user, id))
-}
-
-pub data ListedField { key id: Text, name: Text, crop_name: Text, planted_on: Date }
-
-export query mine(user: User, db: State) -> List<ListedField> {
-  access.own_fields(db, user).map(((id, field)) => ListedField {
-    id,
-    name: field.name,
-    crop_name: crops.find(db, field.crop_id).crop.name,
-    planted_on: field.planting.planted_on,
-  })
 }
 
 fn check_is_offered(db: State, crop_id: Str) {
@@ -102,7 +90,29 @@ fn change_planting_date(edit field: Field, planted_on: Date) {
     fail calls.invalid("You saw this crop before that date. Remove that observation first.")
   }
 
+  if field.harvested_on is some(harvest) and harvest < planted_on {
+    fail calls.invalid("The planting date can't be after the harvest.")
+  }
+
   field.planting = Planting { ..field.planting, planted_on }
+}
+
+// A harvest ends the field's season, so it gets no more warmth, tips or missing days.
+export mutation set_harvested(
+  user: User,
+  edit db: State,
+  edit tx: Tx,
+  id: Text,
+  is_harvested: Bool,
+) {
+  var field = access.own_field(db, user, id)
+  today = db.district.date_at(tx.now)
+  if is_harvested and field.planting.planted_on > today {
+    fail calls.invalid("This field hasn't been planted yet.")
+  }
+
+  field.harvested_on = if is_harvested { field.harvested_on else today } else { none }
+  access.save_field(edit db, user, id, field)
 }
 
 export mutation delete(user: User, edit db: State, id: Text, seen: Seen<FieldDetails>) {

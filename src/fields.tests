@@ -3,6 +3,8 @@ import server/scenarios { TestClient, anonymous }
 import ./account { joined, signed_in }
 import ./helpers { corn, february }
 import ./main { play }
+import ./standings
+import ./crops
 
 with scenarios
 
@@ -26,15 +28,15 @@ test "a farmer adds a field, corrects it and deletes it" with test_tabs {
     farm.click("Add field")
     expect farm.has_text(css("main"), "Corn, planted Feb 10, 2027")
 
-    farm.click("North")
+    farm.click("Edit")
     farm.type("Planting date", "2027-02-12")
     farm.click("Save")
     expect farm.has_text(css("main"), "Corn, planted Feb 12, 2027")
 
-    farm.click("North")
+    farm.click("Edit")
     farm.click("Delete field")
     farm.click("Delete")
-    expect farm.address() == "/fields" and ann.send(Server.fields.mine()).is_empty()
+    expect farm.address() == "/fields" and ann.send(Server.standings.mine()).is_empty()
   })
 }
 
@@ -45,8 +47,10 @@ test "nobody else can read, change or delete a field, not even an admin" {
     was = ann.send(Server.fields.details(id))
     renaming = Server.fields.update(id, Edit.of(was, FieldDetails { ..was, name: "Mine" }))
     for other in [joined("bo"), admin] {
-      expect other.send(Server.fields.mine()).is_empty()
+      expect other.send(Server.standings.mine()).is_empty()
       expect other.send(Server.fields.details(id)) fails e and e.kind is :not_found
+      expect other.send(Server.standings.one(id)) fails e and e.kind is :not_found
+      expect other.send(Server.fields.set_harvested(id, true)) fails e and e.kind is :not_found
       expect other.send(renaming) fails e and e.kind is :not_found
       expect other.send(Server.fields.delete(id, Seen.of(was))) fails e and e.kind is :not_found
     }

@@ -8,6 +8,7 @@ import ./district
 import ./fields
 import ./people
 import ./reset
+import ./standings
 import ./state { database }
 import ./weather
 
@@ -26,6 +27,7 @@ pub fn add(edit router: backend.Router) {
   fields.add_routes(edit router)
   people.add_routes(edit router)
   reset.add_routes(edit router)
+  standings.add_routes(edit router)
   weather.add_routes(edit router)
   backend.add_sign_out(edit router, database)
   router.background(() => account_mail.send_codes(database))

@@ -21,7 +21,13 @@ pub data Temperature { reading: Reading, adviser_id: Text }
 // A retired crop can't be chosen for a new field.
 pub data SavedCrop { crop: Crop, is_retired: Bool = false }
 
-pub data Field { name: Name, crop_id: Text, planting: Planting, notes: Notes = "" }
+pub data Field {
+  name: Name,
+  crop_id: Text,
+  planting: Planting,
+  notes: Notes = "",
+  harvested_on: Date? = none,
+}
 
 pub data FieldIndexes { farmer: store.Index<Text> }
 

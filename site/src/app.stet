@@ -6,6 +6,7 @@ import ./account_screen
 import ./crop_forms
 import ./crops_screen
 import ./field_forms
+import ./field_screen
 import ./fields_screen
 import ./people_screen
 import ./reset_screens

@@ -24,9 +24,9 @@ view NewFieldScreen() at "/fields/new" in Shell {
       edits={edit @draft}
       key={1}
       on.submit={
-        _ = await Server.fields.add(form)
+        id = await Server.fields.add(form)
         form.reset()
-        router.push("/fields")
+        router.push("/fields/{id}")
       }
     >
       <DetailsFields details={edit @draft} offered={@offered}/>
@@ -66,13 +66,13 @@ view EditFieldScreen(id: Text) at "/fields/{id}/edit" in Shell {
     key={id}
     on.submit={
       await Server.fields.update(id, form)
-      router.push("/fields")
+      router.push("/fields/{id}")
     }
   >
     <DetailsFields details={edit @draft} offered={@offered}/>
     <footer>
       <button class="primary">"Save"</button>
-      <button type="button" on.click={router.push("/fields")}>"Cancel"</button>
+      <button type="button" on.click={router.push("/fields/{id}")}>"Cancel"</button>
       <button type="button" class="ghost danger end" on.click={await delete()}>
         "Delete field"
       </button>

@@ -1,11 +1,11 @@
 // A farmer's fields.
 import icons { Icon }
-import locale
-import ../../src/fields
+import ../../src/standings
+import ./field_card { FieldCard }
 import ./layout { Shell }
 
 view FieldsScreen() at "/fields" in Shell {
-  live mine = await Server.fields.mine()
+  live mine = await Server.standings.mine()
 
   <title>"Fields"</title>
   <header>
@@ -15,12 +15,7 @@ view FieldsScreen() at "/fields" in Shell {
   if @mine.is_empty() {
     <p class="empty">"Add a field with its planting date, and its advice will follow."</p>
   }
-  <ul class="list">
-    for field in @mine {
-      <li>
-        <a href="/fields/{field.id}/edit">{field.name}</a>
-        <small>"{field.crop_name}, planted {locale.date(field.planted_on)}"</small>
-      </li>
-    }
+  <ul class="cards">
+    for field in @mine { <FieldCard field={field}/> }
   </ul>
 }

@@ -1,0 +1,65 @@
+// One field's season.
+import icons { Icon }
+import ../../src/fields
+import ../../src/standings { Standing }
+import ./field_card { planting_of, stage_of }
+import ./layout { Shell }
+import ./wording { how_long, list_of_days, short_date }
+
+view FieldScreen(id: Text) at "/fields/{id}" in Shell {
+  live page = await Server.standings.one(id)
+  live field = @page.standing
+
+  <title>{@field.name}</title>
+  <header>
+    <hgroup><h1>{@field.name}</h1><p>{planting_of(@field)}</p></hgroup>
+    <div class="row">
+      match @field.status {
+        :growing => <button class="ghost" on.click={await Server.fields.set_harvested(id, true)}>
+          "Mark harvested"
+        </button>
+        :harvested => <button class="ghost" on.click={await Server.fields.set_harvested(id, false)}>
+          "Undo harvest"
+        </button>
+        :planned => {}
+      }
+      <a class="button ghost" href="/fields/{id}/edit"><Icon name={icons.pencil}/>"Edit"</a>
+    </div>
+  </header>
+  if not @page.notes.is_blank() { <p class="prose muted">{@page.notes}</p> }
+  <Figures field={@field}/>
+  <MissingNotice field={@field}/>
+}
+
+view Figures(field: Standing) {
+  <dl class="stats">
+    <div>
+      <dt>"Stage"</dt>
+      <dd>{stage_of(field)}</dd>
+      if field.status is :growing {
+        <dd>
+          if field.observed_on is some(day) {
+            "From what was seen on {short_date(day)}"
+          } else {
+            "Estimated from warmth"
+          }
+        </dd>
+      }
+    </div>
+    <div><dt>"Warmth"</dt><dd>{field.warmth.with_commas()}</dd><dd>"degree days"</dd></div>
+    if field.next is some(next) {
+      <div><dt>"Next"</dt><dd>{next.name}</dd><dd>"in {how_long(next.countdown)}"</dd></div>
+    }
+  </dl>
+}
+
+view MissingNotice(field: Standing) {
+  if not field.missing.is_empty() {
+    <div class="alert warning">
+      <p>
+        <strong>"No temperature for {list_of_days(field.missing)}."</strong>
+        " A missing day adds no warmth, so the crop may be further along than this shows."
+      </p>
+    </div>
+  }
+}

@@ -1,0 +1,90 @@
+import test_tabs { css }
+import server/scenarios { TestClient, becomes_true, wait }
+import ./account { joined, signed_in }
+import ./crops
+import ./fields { plant }
+import ./helpers { corn, february, march }
+import ./main { play }
+import ./weather { enter }
+
+with scenarios
+
+// Sets up the tests' corn, and gives its id. Each day of February adds 20 degree days to it, apart
+// from those in `missing`.
+pub fn open_season(admin: TestClient, missing: [Int] = []) -> Text {
+  var lines = ""
+  for day in 1..=28 {
+    if not missing.has(day) { lines.add("{february(day)},80,60\n") }
+  }
+
+  _ = admin.send(Server.weather.paste(lines))
+  admin.send(Server.crops.add(corn))
+}
+
+test "each field's card has its own stage, and says when the next is due" with test_tabs {
+  play(() => {
+    (crop_id, ann) = (open_season(signed_in("admin"), missing: [10]), joined("ann"))
+    _ = plant(ann, "A plan", crop_id, march(9))
+    _ = plant(ann, "Late", crop_id, february(24))  // 4 days make 80, which is 70 short of 150.
+    _ = plant(ann, "Early", crop_id, february(3))  // 24 days make 480.
+    farm = ann.open_tab("/fields")
+    expect farm.texts(css(".field-card h3")) == ["Early", "Late", "A plan"]
+    expect farm.texts(css(".stage")) == ["Silking", "Emerged", "Not planted yet"]
+    expect farm.texts(css(".next")) == ["Mature in about 1 day", "Six leaves in about 4 days"]
+    expect farm.texts(css(".field-card .badge")) == ["1 day missing"]
+    expect farm.count(css(".reached")) == 4 + 2
+  })
+}
+
+test "a field names its missing days, and catches up when one is entered" with test_tabs {
+  play(() => {
+    (admin, ann) = (signed_in("admin"), joined("ann"))
+    crop_id = open_season(admin, missing: [5, 19, 22, 23, 24])
+    farm = ann.open_tab("/fields/{plant(ann, "North", crop_id, february(17))}")
+    expect farm.texts(css(".stats dd"))
+      == ["Emerged", "Estimated from warmth", "140", "degree days", "Six leaves", "in about 1 day"]
+    expect farm.is_visible("No temperature for Feb 19, Feb 22 to Feb 24.")
+
+    enter(admin, february(23), 51, 72)  // This adds 11.5.
+    expect becomes_true(15s, () => farm.is_visible("No temperature for Feb 19, Feb 22, Feb 24."))
+    expect farm.texts(css(".stats dd"))
+      == ["Six leaves", "Estimated from warmth", "151", "degree days", "Silking", "in about 8 days"]
+  })
+}
+
+test "with no recent warmth, the next stage is given in degree days" with test_tabs {
+  play(() => {
+    (admin, ann) = (signed_in("admin"), joined("ann"))
+    _ = plant(ann, "North", admin.send(Server.crops.add(corn)), february(27))
+    enter(admin, february(28), 20, 45)
+    expect ann.open_tab("/fields").texts(css(".next")) == ["Emerged in 50 degree days"]
+  })
+}
+
+test "a harvest stops the count, and can be undone" with test_tabs {
+  play(() => {
+    (admin, ann) = (signed_in("admin"), joined("ann"))
+    id = plant(ann, "North", open_season(admin), february(24))
+    enter(admin, march(1), 60, 80)
+    farm = ann.open_tab("/fields/{id}")
+    farm.click("Mark harvested")
+    farm.close()
+    wait(72h)
+    enter(admin, march(3), 60, 80)
+
+    later = ann.open_tab("/fields/{id}")
+    expect later.texts(css(".stats dd")) == ["Harvested Mar 1", "100", "degree days"]
+    expect later.count(css(".alert")) == 0
+    later.click("Undo harvest")
+    expect later.is_visible("120") and later.is_visible("No temperature for Mar 2.")
+  })
+}
+
+test "a field isn't harvested before it's planted" {
+  play(() => {
+    (crop_id, ann) = (open_season(signed_in("admin")), joined("ann"))
+    planned = plant(ann, "North", crop_id, march(2))
+    expect ann.send(Server.fields.set_harvested(planned, true)) fails e
+      and e.message == "This field hasn't been planted yet."
+  })
+}
