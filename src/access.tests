@@ -7,6 +7,7 @@ import ./crops
 import ./fields { FieldDetails, plant }
 import ./helpers { corn, february }
 import ./main { play }
+import ./observations { observe }
 import ./people { invited }
 import ./weather
 
@@ -94,7 +95,7 @@ fn set_up_users(name: Str) -> Customer {
   ((clerk, _), (leaver, leaver_id)) =
     (invited("clerk-{name}", :adviser), invited("left-{name}", :adviser))
   crop_id = copy admin.send(Server.crops.list())[0].id
-  _ = plant(user, "{name}'s field", crop_id, february(1))
+  observe(user, plant(user, "{name}'s field", crop_id, february(1)), february(20), 1)
   _ = plant(leaver, "{name}'s trial plot", crop_id, february(1))
   Customer {
     people: [user],

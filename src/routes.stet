@@ -6,6 +6,7 @@ import ./account_mail
 import ./crops
 import ./district
 import ./fields
+import ./observations
 import ./people
 import ./reset
 import ./standings
@@ -25,6 +26,7 @@ pub fn add(edit router: backend.Router) {
   crops.add_routes(edit router)
   district.add_routes(edit router)
   fields.add_routes(edit router)
+  observations.add_routes(edit router)
   people.add_routes(edit router)
   reset.add_routes(edit router)
   standings.add_routes(edit router)

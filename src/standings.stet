@@ -2,6 +2,8 @@
 import time { Date }
 import unicode
 import server/backend { Now, User }
+import ../share/crop { Stage }
+import ../share/observation { Observation }
 import ./access
 import ./growth
 import ./outlook { Countdown, Outlook, Status }
@@ -61,10 +63,22 @@ export query mine(user: User, db: State, now: Now) -> List<Standing> {
     .sorted_by(it => (it.status is :harvested, it.status is :planned, unicode.name_key(it.name)))
 }
 
-pub data FieldPage { standing: Standing, notes: Text }
+pub data FieldPage {
+  standing: Standing,
+  notes: Text,
+  crop_id: Text,
+  stages: List<Stage>,
+  observations: List<Observation>,
+}
 
 export query one(user: User, db: State, now: Now, id: Text) -> FieldPage {
   today = db.district.date_at(now)
-  field = access.own_field(db, user, id)
-  FieldPage { standing: standing_of(db, Outlook(db, id, field, today), today), notes: field.notes }
+  found = Outlook(db, id, access.own_field(db, user, id), today)
+  FieldPage {
+    standing: standing_of(db, found, today),
+    notes: found.field.notes,
+    crop_id: found.field.crop_id,
+    stages: found.crop.stages,
+    observations: found.field.planting.observations,
+  }
 }

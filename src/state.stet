@@ -125,6 +125,7 @@ pub State is saved_state.Stored {
     kept_fields = tx.keeps_rule("only a field's own farmer can change it", only_own_fields)
     proved require kept_fields
 
+    // This rule and the next are tested on every change, and aren't proved.
     fields_fit = field_rows.all_changes(before.fields, (_, _, stored) => {
       row = stored else return true
       field = row.read(private_rows.read_as(row.owner)) else return false
@@ -132,5 +133,17 @@ pub State is saved_state.Stored {
     })
 
     tx.guard_rule("a field's crop exists, and has each stage that was seen", fields_fit)
+
+    // An older observation is let through, since a change of time zone can move today back.
+    seen_by_today = field_rows.all_changes(before.fields, (_, was, stored) => {
+      row = stored else return true
+      reader = private_rows.read_as(row.owner)
+      field = row.read(reader) else return false
+      field.planting.observations.all(seen => {
+        seen.day <= today or was?.read(reader)?.planting.observations.has(seen) == true
+      })
+    })
+
+    tx.guard_rule("nothing is seen on a day that hasn't come", seen_by_today)
   }
 }

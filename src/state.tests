@@ -83,3 +83,8 @@ test "a field's crop exists, and has each stage that was seen" {
   expect not is_allowed("ann", :farmer, db => db.fields.put("north", field_of("ann", seen: seen)))
   expect not is_allowed("ann", :farmer, db => db.fields.put("north", field_of("ann", "rice")))
 }
+
+test "nothing is seen on a day that hasn't come" {
+  seen = [Observation { day: march(11), stage: 1 }]
+  expect not is_allowed("ann", :farmer, db => db.fields.put("north", field_of("ann", seen: seen)))
+}

@@ -1,14 +1,18 @@
 // One field's season.
 import icons { Icon }
+import ../../src/account
 import ../../src/fields
 import ../../src/standings { Standing }
 import ./field_card { planting_of, stage_of }
 import ./layout { Shell }
+import ./observations { ObservationList, ReportDialog }
 import ./wording { how_long, list_of_days, short_date }
 
 view FieldScreen(id: Text) at "/fields/{id}" in Shell {
+  live me = await Server.account.me()
   live page = await Server.standings.one(id)
   live field = @page.standing
+  var is_reporting = false
 
   <title>{@field.name}</title>
   <header>
@@ -24,11 +28,23 @@ view FieldScreen(id: Text) at "/fields/{id}" in Shell {
         :planned => {}
       }
       <a class="button ghost" href="/fields/{id}/edit"><Icon name={icons.pencil}/>"Edit"</a>
+      if @field.status is :growing {
+        <button class="primary" on.click={@is_reporting = true}>
+          <Icon name={icons.eye}/>"Report a stage"
+        </button>
+      }
     </div>
   </header>
   if not @page.notes.is_blank() { <p class="prose muted">{@page.notes}</p> }
   <Figures field={@field}/>
   <MissingNotice field={@field}/>
+  <section>
+    <h2>"Seen in the field"</h2>
+    <ObservationList page={@page}/>
+  </section>
+  if @is_reporting {
+    <ReportDialog page={@page} today={@me.today} on.close={@is_reporting = false}/>
+  }
 }
 
 view Figures(field: Standing) {

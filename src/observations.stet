@@ -1,0 +1,76 @@
+// A farmer reports the stage that they see, which overrides the estimate from that day on.
+import calls { Seen }
+import time { Date }
+import zone
+import server/backend { Tx, User }
+import ../share/crop { Crop }
+import ../share/observation { Observation }
+import ./access
+import ./crops
+import ./growth { Planting }
+import ./state { Field, State }
+
+// `crop_id` is the crop whose stages the farmer chose from. A second report for a day replaces the
+// first.
+export mutation report(
+  user: User,
+  edit db: State,
+  edit tx: Tx,
+  id: Text,
+  crop_id: Text,
+  seen: Observation,
+) {
+  var field = access.own_field(db, user, id)
+  crop = copy crops.find(db, field.crop_id).crop
+  if crop_id != field.crop_id or seen.stage >= crop.stages.size {
+    fail calls.invalid("That isn't a stage of this field's crop. Choose the stage again.")
+  }
+
+  check_day(field, seen.day, db.district.date_at(tx.now))
+  var observations = field.planting.observations.filter(other => other.day != seen.day)
+  for other in observations { check_agrees(crop, seen, other) }
+  observations.push(seen)
+  observations.sort_by(it => it.day)
+  field.planting = Planting { ..field.planting, observations }
+  access.save_field(edit db, user, id, field)
+}
+
+fn check_day(field: Field, day: Date, today: Date) {
+  if day > today {
+    fail calls.invalid("That day hasn't come yet.", field: "day")
+  }
+
+  if day < field.planting.planted_on {
+    fail calls.invalid("That's before the field was planted.", field: "day")
+  }
+
+  if field.harvested_on is some(harvest) and day > harvest {
+    fail calls.invalid("That's after the field was harvested.", field: "day")
+  }
+}
+
+// One of two observations is wrong if the later one has the earlier stage. Only the farmer can say
+// which.
+fn check_agrees(crop: Crop, seen: Observation, other: Observation) {
+  (earlier, later) = if seen.day < other.day {
+    (seen.stage, other.stage)
+  } else {
+    (other.stage, seen.stage)
+  }
+
+  if earlier <= later { return }
+  on_day = zone.format("%b %-d", other.day.start_of_day())
+  fail calls.invalid(
+    "You saw {crop.stages[other.stage].name} on {on_day}, and a crop can't go back a stage. If that was a mistake, remove it first."
+  )
+}
+
+export mutation remove(user: User, edit db: State, id: Text, shown: Seen<Observation>) {
+  var field = access.own_field(db, user, id)
+  day = shown.value.day
+  saved = copy (field.planting.observations.first_where(it => it.day == day) else return)
+  shown.check_unchanged(saved)
+  observations = field.planting.observations.filter(it => it.day != day)
+  field.planting = Planting { ..field.planting, observations }
+  access.save_field(edit db, user, id, field)
+}
