@@ -9,6 +9,7 @@ import ./helpers { corn, february }
 import ./main { play }
 import ./observations { observe }
 import ./people { invited }
+import ./tips { post_tip }
 import ./weather
 
 // This fails if a user can see or change what's another's, or use what's only for advisers. It
@@ -40,7 +41,10 @@ test "only advisers can tell what a farmer's email address is" with scenarios {
 
     _ = bo.post_call(Server.weather.paste("2027-02-01,60,40"))
     _ = bo.post_call(Server.crops.add(corn))
-    _ = plant(bo, "South", admin.send(Server.crops.add(corn)), february(2))
+    crop_id = admin.send(Server.crops.add(corn))
+    _ = plant(bo, "South", crop_id, february(2))
+    _ = post_tip(admin, "Scout", crop_id, 0, 1)
+    expect post_tip(bo, "Scout", crop_id, 0, 1) fails _
     _ = bo.post_call(Server.crops.update("corn", Edit.of(corn, corn)))
   })
 }
@@ -69,6 +73,7 @@ const for_advisers: List<Text> = [
   "/_calls/crops/update",
   "/_calls/district/*",
   "/_calls/people/*",
+  "/_calls/tips/*",
   "/_calls/weather/paste",
   "/_calls/weather/record",
   "/_calls/weather/remove",

@@ -11,6 +11,7 @@ import ./people
 import ./reset
 import ./standings
 import ./state { database }
+import ./tips
 import ./weather
 
 // To keep one user from filling the server, add `calls_per_tenant` (`stet doc OVERLOAD`).
@@ -30,6 +31,7 @@ pub fn add(edit router: backend.Router) {
   people.add_routes(edit router)
   reset.add_routes(edit router)
   standings.add_routes(edit router)
+  tips.add_routes(edit router)
   weather.add_routes(edit router)
   backend.add_sign_out(edit router, database)
   router.background(() => account_mail.send_codes(database))

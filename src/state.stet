@@ -7,6 +7,7 @@ import server/saved_state
 import server/store
 import ../share/crop { Crop, Name }
 import ../share/temperature { Reading }
+import ../share/tip { Tip }
 import ./district { District }
 import ./fields { Notes }
 import ./growth { Planting }
@@ -20,6 +21,14 @@ pub data Temperature { reading: Reading, adviser_id: Text }
 
 // A retired crop can't be chosen for a new field.
 pub data SavedCrop { crop: Crop, is_retired: Bool = false }
+
+pub data SavedTip { tip: Tip, author_id: Text }
+
+pub data TipIndexes { crop: store.Index<Text> }
+
+pub TipIndexes is store.Indexes<Text, SavedTip> {
+  fn add_keys(edit self, _id: Text, saved: SavedTip) { @crop.add(saved.tip.crop_id) }
+}
 
 pub data Field {
   name: Name,
@@ -42,6 +51,7 @@ pub type State {
   pub names: store.Table<Text, UserName> = store.Table(),
   pub temperatures: store.Table<Date, Temperature> = store.Table(),
   pub crops: store.Table<Text, SavedCrop> = store.Table(),
+  pub tips: store.Table<Text, SavedTip, store.InMemory, TipIndexes> = store.Table(),
 
   // A field's owner is its farmer. Only access.stet and the rules can look inside one.
   pub fields: store.Table<Text, Private<Field>, store.InMemory, FieldIndexes> = store.Table(),
@@ -51,6 +61,10 @@ pub State is store.Tables
 
 // Whether anything has been saved that's measured in the district's unit.
 pub fn State.has_degrees(self) -> Bool { @temperatures.size() > 0 or @crops.size() > 0 }
+
+pub fn State.has_stage(self, crop_id: Str, stage: Int) -> Bool {
+  @crops.get(crop_id) is some(saved) and stage < saved.crop.stages.size
+}
 
 pub const database = saved_state.Database<State>.new()
 
@@ -73,7 +87,7 @@ pub State is saved_state.Stored {
   // This runs after every change, whichever mutation made it. If a rule is broken, nothing is
   // saved. Each `proved require` has `stet prove` show that no mutation can break that rule.
   fn rules(before: State, after: State, edit tx: saved_state.Tx) {
-    State { district: settings, names, temperatures, crops, fields: field_rows } = after
+    State { district: settings, names, temperatures, crops, tips, fields: field_rows } = after
     is_adviser = tx.role >= Role.adviser.rank()
 
     only_own_name = names.all_changes(before.names, (member_id, _, _) => member_id == tx.user_id)
@@ -119,6 +133,22 @@ pub State is saved_state.Stored {
 
     kept_stages = tx.keeps_rule("a crop is never removed, and keeps its stages", keeps_stages)
     proved require kept_stages
+
+    are_signed = tips.all_changes(before.tips, (_, _, saved) => {
+      is_adviser and (saved is none or saved?.author_id == tx.user_id)
+    })
+
+    kept_tips =
+      tx.keeps_rule("only an adviser can change a tip, and it carries their name", are_signed)
+    proved require kept_tips
+
+    tips_fit = tips.all_new_values(
+      before.tips,
+      saved => (saved.tip.crop_id, saved.tip.last_stage),
+      ((crop_id, stage)) => after.has_stage(crop_id, stage),
+    )
+    kept_tip_stages = tx.keeps_rule("a tip's crop exists, and has its stages", tips_fit)
+    proved require kept_tip_stages
 
     only_own_fields = field_rows.all_old_rows(before.fields, stored => stored.owner == tx.user_id)
       and field_rows.all_new_values(before.fields, stored => stored.owner, id => id == tx.user_id)

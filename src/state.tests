@@ -19,6 +19,7 @@ fn sample() -> State {
   var db = State {}
   db.temperatures.insert(march(1), mild)
   db.crops.insert("corn", SavedCrop { crop: corn })
+  db.tips.insert("scout", tip_by("vi"))
   db.fields.insert("north", field_of("ann"))
   db
 }
@@ -87,4 +88,20 @@ test "a field's crop exists, and has each stage that was seen" {
 test "nothing is seen on a day that hasn't come" {
   seen = [Observation { day: march(11), stage: 1 }]
   expect not is_allowed("ann", :farmer, db => db.fields.put("north", field_of("ann", seen: seen)))
+}
+
+fn tip_by(author_id: Str, crop_id: Str = "corn", last_stage: Int = 1) -> SavedTip {
+  SavedTip { tip: Tip { crop_id, first_stage: 0, last_stage, title: "Scout" }, author_id }
+}
+
+test "only an adviser can change a tip, and it carries their name" {
+  expect is_allowed("wu", :adviser, db => db.tips.put(each("scout", "new"), tip_by("wu")))
+  expect not is_allowed("wu", :adviser, db => db.tips.put("scout", tip_by("vi", last_stage: 2)))
+  expect not is_allowed("ann", :farmer, db => db.tips.put("new", tip_by("ann")))
+  expect not is_allowed("ann", :farmer, db => db.tips.remove("scout"))
+}
+
+test "a tip's crop exists, and has its stages" {
+  expect not is_allowed("vi", :adviser, db => db.tips.put("scout", tip_by("vi", "rice")))
+  expect not is_allowed("vi", :adviser, db => db.tips.put("scout", tip_by("vi", last_stage: 5)))
 }

@@ -12,6 +12,8 @@ import ./people_screen
 import ./reset_screens
 import ./settings_screen
 import ./sign_in { Welcome }
+import ./tip_forms
+import ./tips_screen
 import ./weather_screen
 
 // The page's settings.

@@ -46,6 +46,7 @@ pub view Shell(children: view()) in Layout {
         <a href="/" aria-current={current("")}><Icon name={icons.thermometer_sun}/>"Weather"</a>
         <a href="/crops" aria-current={current("crops")}><Icon name={icons.wheat}/>"Crops"</a>
         if @me.is_adviser {
+          <a href="/tips" aria-current={current("tips")}><Icon name={icons.lightbulb}/>"Tips"</a>
           <a href="/people" aria-current={current("people")}><Icon name={icons.users}/>"People"</a>
         }
         if @me.is_admin {

@@ -1,0 +1,141 @@
+// Posting, correcting and deleting a tip.
+import calls
+import editing { Draft }
+import router
+import widgets/dialog
+import ../../share/crop { Stage, StageNumber }
+import ../../share/tip { Tip, Topic }
+import ../../src/crops { ListedCrop }
+import ../../src/tips
+import ./layout { AdviserShell, Field }
+
+view NewTipScreen() at "/tips/new" in AdviserShell {
+  live all_crops = await Server.crops.list()
+  var draft = Draft<Tip>.blank()
+
+  <title>"Post a tip"</title>
+  <h1>"Post a tip"</h1>
+  if @all_crops.is_empty() {
+    <p class="empty">
+      <span>
+        "A tip is tied to a crop's stages, so " <a href="/crops/new">"add a crop"</a> " first."
+      </span>
+    </p>
+  } else {
+    <form
+      class="card short-form"
+      edits={edit @draft}
+      key={1}
+      on.submit={
+        _ = await Server.tips.post(form)
+        form.reset()
+        router.push("/tips")
+      }
+    >
+      <TipFields tip={edit @draft} all_crops={@all_crops}/>
+      <footer>
+        <button class="primary">"Post"</button>
+        <button type="button" on.click={router.push("/tips")}>"Cancel"</button>
+      </footer>
+    </form>
+  }
+}
+
+view EditTipScreen(id: Text) at "/tips/{id}" in AdviserShell {
+  live all_crops = await Server.crops.list()
+  live saved = await Server.tips.one(id)
+  live decision = calls.deciding_on(@saved)
+  var draft = Draft.of(@saved)
+
+  fn delete() {
+    detail = "It leaves every farmer's board."
+    if await dialog.confirm(
+      "Delete this tip?",
+      detail: detail,
+      accept: "Delete",
+      is_destructive: true,
+    ) {
+      await Server.tips.delete(id, @decision.seen)
+      router.replace("/tips")
+    }
+  }
+
+  <title>"Edit a tip"</title>
+  <h1>"Edit a tip"</h1>
+  <form
+    class="card short-form"
+    edits={edit @draft}
+    key={id}
+    on.submit={
+      await Server.tips.update(id, form)
+      router.push("/tips")
+    }
+  >
+    <TipFields tip={edit @draft} all_crops={@all_crops}/>
+    <footer>
+      <button class="primary">"Save"</button>
+      <button type="button" on.click={router.push("/tips")}>"Cancel"</button>
+      <button type="button" class="ghost danger end" on.click={await delete()}>"Delete tip"</button>
+    </footer>
+  </form>
+}
+
+view TipFields(edit tip: Draft<Tip>, all_crops: List<ListedCrop>) {
+  live stages: List<Stage> =
+    all_crops.first_where(it => it.id == @tip.crop_id.text())?.crop.stages else []
+
+  // The old crop's stages mean nothing for the new one.
+  fn clear_stages() {
+    @tip.first_stage = Draft<StageNumber>.blank()
+    @tip.last_stage = Draft<StageNumber>.blank()
+  }
+
+  // Most tips are for one stage, so the last follows the first until it's set later.
+  fn keep_stages_in_order() {
+    first = @tip.first_stage.value() else return
+    @tip.last_stage.set(max(first, @tip.last_stage.value() else 0))
+  }
+
+  <Field label="Title" placeholder="Side-dress nitrogen" value={edit @tip.title} required/>
+  <div class="pair">
+    <div>
+      <label>
+        "Crop"
+        <select aria-label="Crop" value={edit @tip.crop_id} on.change={clear_stages()} required>
+          <option value="">"Choose…"</option>
+          for listed in all_crops { <option value={listed.id}>{listed.crop.name}</option> }
+        </select>
+      </label>
+    </div>
+    <label>
+      "Topic"
+      <select aria-label="Topic" value={edit @tip.topic}>
+        for topic in Topic.all { <option value={topic.name}>{topic.label}</option> }
+      </select>
+    </label>
+    <StageSelect
+      label="From the start of"
+      stages={@stages}
+      stage={edit @tip.first_stage}
+      on.pick={keep_stages_in_order()}
+    />
+    <StageSelect label="Until the end of" stages={@stages} stage={edit @tip.last_stage} on.pick={}/>
+  </div>
+  <div>
+    <label>
+      "Advice" <textarea aria-label="Advice" rows="5" value={edit @tip.body}></textarea>
+    </label>
+  </div>
+}
+
+view StageSelect(label: Str, stages: List<Stage>, edit stage: Draft<StageNumber>, on.pick) {
+  <div>
+    <label>
+      {label}
+      <select aria-label={label} value={edit @stage} on.change={on.pick()} required>
+        <option value="">"Choose…"</option>
+        for number, choice in stages key number { <option value={number}>{choice.name}</option> }
+      </select>
+    </label>
+  </div>
+}

@@ -1,0 +1,90 @@
+import test_tabs { css }
+import server/scenarios { TestClient }
+import ./account { joined, signed_in }
+import ./helpers { corn }
+import ./main { play }
+import ./people { invited }
+
+with scenarios
+
+pub fn post_tip(
+  adviser: TestClient,
+  title: Str,
+  crop_id: Str,
+  first_stage: Int,
+  last_stage: Int,
+) -> Text {
+  adviser.send(Server.tips.post(Tip { crop_id, first_stage, last_stage, title }))
+}
+
+test "one adviser posts a tip, and another corrects it and deletes it" with test_tabs {
+  play(() => {
+    admin = signed_in("admin")
+    _ = admin.send(Server.crops.add(corn))
+    office = invited("vi", :adviser).0.open_tab("/tips")
+    expect office.is_visible("Nobody has posted a tip yet.")
+    office.click("Post a tip")
+    office.type("Title", "Side-dress")
+    office.type("Crop", "Corn")
+    office.type("Topic", "Nutrients")
+    office.type("From the start of", "Six leaves")
+    office.click("Post")
+    expect office.texts(css("tbody td")) == ["Side-dress", "Corn", "Six leaves", "Nutrients", "vi"]
+
+    desk = admin.open_tab("/tips")
+    desk.click("Side-dress")
+    desk.type("Until the end of", "Emerged")
+    desk.click("Save")
+    expect desk.has_text(css("form"), "A tip's last stage can't come before its first.")
+    desk.type("Until the end of", "Silking")
+    desk.click("Save")
+    expect desk.texts(css("tbody td"))[2..] == ["Six leaves to Silking", "Nutrients", "Admin"]
+
+    desk.click("Side-dress")
+    desk.click("Delete tip")
+    desk.click("Delete")
+    expect desk.is_visible("Nobody has posted a tip yet.")
+  })
+}
+
+test "choosing another crop clears a tip's stages" with test_tabs {
+  play(() => {
+    admin = signed_in("admin")
+    _ = admin.send(Server.crops.add(Crop { ..corn, name: "Popcorn" }))
+    id = post_tip(admin, "Scout", admin.send(Server.crops.add(corn)), 1, 2)
+    desk = admin.open_tab("/tips/{id}")
+    desk.type("Crop", "Popcorn")
+    expect desk.value("From the start of") == "" and desk.value("Until the end of") == ""
+    desk.type("From the start of", "Silking")
+    desk.click("Save")
+    expect desk.texts(css("tbody td"))[1..3] == ["Popcorn", "Silking"]
+  })
+}
+
+test "the library is in the order of crops, and then of stages" {
+  play(() => {
+    admin = signed_in("admin")
+    corn_id = admin.send(Server.crops.add(corn))
+    _ = post_tip(admin, "Third", corn_id, 3, 3)
+    _ = post_tip(admin, "Second", corn_id, 1, 4)
+    _ = post_tip(admin, "First", admin.send(Server.crops.add(Crop { ..corn, name: "Beans" })), 4, 4)
+    expect admin.send(Server.tips.list()).map(row => row.title) == ["First", "Second", "Third"]
+  })
+}
+
+test "a tip needs an adviser, a real stage, and a screen that's up to date" {
+  play(() => {
+    (admin, ann) = (signed_in("admin"), joined("ann"))
+    crop_id = admin.send(Server.crops.add(corn))
+    expect post_tip(ann, "Scout", crop_id, 1, 1) fails e and e.kind is :forbidden
+    expect ann.send(Server.tips.list()) fails e and e.kind is :forbidden
+    expect post_tip(admin, "Scout", crop_id, 1, 5) fails e and e.message.contains("its stages")
+    expect post_tip(admin, "Scout", "rice", 1, 1) fails e and e.message.contains("Choose a crop")
+
+    id = post_tip(admin, "Scout", crop_id, 1, 1)
+    was = admin.send(Server.tips.one(id))
+    _ = admin.send(Server.tips.update(id, Edit.of(was, Tip { ..was, title: "Spray" })))
+    expect admin.send(Server.tips.delete(id, Seen.of(was))) fails e
+      and e.code == "changed_elsewhere"
+  })
+}
