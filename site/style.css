@@ -19,6 +19,8 @@
 
 /* Content */
 .cards { display: grid; grid-template-columns: repeat(auto-fill, minmax(min(18rem, 100%), 1fr)); gap: 0.9rem; padding: 0; list-style: none }
+.beside { display: grid; grid-template-columns: minmax(0, 1fr); gap: 2rem; align-items: start }
+@media (min-width: 68rem) { .beside { grid-template-columns: minmax(0, 1fr) 20rem } }
 .prose { white-space: pre-line; overflow-wrap: anywhere }
 
 /* Forms */

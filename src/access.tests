@@ -11,6 +11,7 @@ import ./observations { observe }
 import ./people { invited }
 import ./tips { post_tip }
 import ./weather
+import ./advice
 
 // This fails if a user can see or change what's another's, or use what's only for advisers. It
 // finds each export by itself. What the whole district shares is listed here.
@@ -21,6 +22,7 @@ test "each route keeps users apart" with scenarios {
     :shared("/_calls/reset/*"),
     :shared("/_calls/crops/list"),
     :shared_input("POST /_calls/fields/*", "crop_id"),
+    :shared_input("POST /_calls/advice/set_done", "tip_id"),
     :shared("/_calls/weather/month"),
     :shared("/_calls/weather/gaps"),
   ])
@@ -87,7 +89,8 @@ const only_for_admins = """
 
 fn play_with_corn(scene: fn()) {
   play(() => {
-    _ = signed_in("admin").send(Server.crops.add(corn))
+    admin = signed_in("admin")
+    _ = post_tip(admin, "Scout", admin.send(Server.crops.add(corn)), 0, 4)
     scene()
   })
 }
@@ -100,7 +103,10 @@ fn set_up_users(name: Str) -> Customer {
   ((clerk, _), (leaver, leaver_id)) =
     (invited("clerk-{name}", :adviser), invited("left-{name}", :adviser))
   crop_id = copy admin.send(Server.crops.list())[0].id
-  observe(user, plant(user, "{name}'s field", crop_id, february(1)), february(20), 1)
+  field_id = plant(user, "{name}'s field", crop_id, february(1))
+  observe(user, field_id, february(20), 1)
+  tip_id = copy user.send(Server.advice.mine())[0].posted.id
+  user.send(Server.advice.set_done(field_id, tip_id, true))
   _ = plant(leaver, "{name}'s trial plot", crop_id, february(1))
   Customer {
     people: [user],

@@ -33,7 +33,7 @@ test "today is the district's, and an open page follows it past midnight" with t
     admin = signed_in("admin")
     configure(admin, zone: "Pacific/Honolulu")
     expect enter(admin, march(1), 70, 80) fails e and e.message == "That day hasn't come yet."
-    tab = admin.open_tab("/?month=2027-02")
+    tab = admin.open_tab("/weather?month=2027-02")
     expect tab.is_visible("27 days missing")
     wait(71m)
     expect tab.is_visible("28 days missing")

@@ -9,15 +9,19 @@ import ./state { Field, State }
 pub type Status = planned | growing | harvested
 
 // `last_day` is today, or the day of the harvest. `pace` is the warmth of a recent day.
-pub data Outlook {
-  id: Text,
-  field: Field,
-  crop: Crop,
-  status: Status,
-  last_day: Date,
-  estimate: Estimate,
-  pace: Warmth,
+pub type Outlook {
+  pub readonly id: Text,
+  pub readonly field: Field,
+  pub readonly crop: Crop,
+  pub readonly status: Status,
+  pub readonly last_day: Date,
+  pub readonly estimate: Estimate,
+  pub readonly pace: Warmth,
 }
+  claim @estimate.warmth >= 0 and @estimate.stage == growth.stage_at(@crop, @estimate.warmth)
+  claim every seen in @field.planting.observations {
+    if seen.day <= @last_day { seen.stage <= @estimate.stage }
+  }
 
 pub fn Outlook.new(db: State, id: Str, field: Field, today: Date) -> Outlook {
   crop = copy crops.find(db, field.crop_id).crop

@@ -3,6 +3,7 @@ import server/backend
 import server/http
 import ./account
 import ./account_mail
+import ./advice
 import ./crops
 import ./district
 import ./fields
@@ -24,6 +25,7 @@ pub fn config() -> http.Config {
 // A file's add_routes serves its queries and mutations.
 pub fn add(edit router: backend.Router) {
   account.add_routes(edit router)
+  advice.add_routes(edit router)
   crops.add_routes(edit router)
   district.add_routes(edit router)
   fields.add_routes(edit router)

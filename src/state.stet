@@ -36,6 +36,7 @@ pub data Field {
   planting: Planting,
   notes: Notes = "",
   harvested_on: Date? = none,
+  done_tips: Set<Text> = Set(),
 }
 
 pub data FieldIndexes { farmer: store.Index<Text> }

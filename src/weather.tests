@@ -14,7 +14,8 @@ pub fn enter(adviser: TestClient, day: Date, low: Degrees, high: Degrees) {
 
 test "an adviser enters a day, and a farmer sees it and the days that are missing" with test_tabs {
   play(() => {
-    (office, farm) = (signed_in("admin").open_tab("/"), joined("ann").open_tab("/?month=2027-02"))
+    (office, farm) =
+      (signed_in("admin").open_tab("/weather"), joined("ann").open_tab("/weather?month=2027-02"))
     expect office.texts(css(".absent")) == ["Not in yet"]
     expect farm.is_visible("28 days missing")
 
@@ -31,7 +32,7 @@ test "an adviser enters a day, and a farmer sees it and the days that are missin
 
 test "a low above the high is explained, and not saved" with test_tabs {
   play(() => {
-    office = signed_in("admin").open_tab("/")
+    office = signed_in("admin").open_tab("/weather")
     office.click("Enter Mar 1")
     office.type("High (°F)", "40")
     office.type("Low (°F)", "60")
@@ -53,7 +54,7 @@ test "pasted days fill the gaps, and leave the rest alone" with test_tabs {
   play(() => {
     admin = signed_in("admin")
     enter(admin, february(2), 30, 40)
-    office = admin.open_tab("/?month=2027-02")
+    office = admin.open_tab("/weather?month=2027-02")
     office.click("Paste many days")
     office.type("Temperatures", "2027-01-29,50,20\n2027-02-02,99,90\n2027-02-03,45,35")
     office.click("Add these days")
@@ -76,7 +77,7 @@ test "a removed temperature is missing again" with test_tabs {
   play(() => {
     admin = signed_in("admin")
     enter(admin, february(2), 30, 40)
-    office = admin.open_tab("/?month=2027-02")
+    office = admin.open_tab("/weather?month=2027-02")
     office.click("Enter Feb 2")
     expect office.is_visible("Entered by Admin.")
     office.click("Remove")

@@ -14,6 +14,7 @@ import ./settings_screen
 import ./sign_in { Welcome }
 import ./tip_forms
 import ./tips_screen
+import ./today_screen
 import ./weather_screen
 
 // The page's settings.

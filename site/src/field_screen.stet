@@ -1,8 +1,10 @@
 // One field's season.
 import icons { Icon }
 import ../../src/account
+import ../../src/advice
 import ../../src/fields
 import ../../src/standings { Standing }
+import ./advice_list { AdviceList }
 import ./field_card { planting_of, stage_of }
 import ./layout { Shell }
 import ./observations { ObservationList, ReportDialog }
@@ -11,6 +13,7 @@ import ./wording { how_long, list_of_days, short_date }
 view FieldScreen(id: Text) at "/fields/{id}" in Shell {
   live me = await Server.account.me()
   live page = await Server.standings.one(id)
+  live due = await Server.advice.for_field(id)
   live field = @page.standing
   var is_reporting = false
 
@@ -38,10 +41,16 @@ view FieldScreen(id: Text) at "/fields/{id}" in Shell {
   if not @page.notes.is_blank() { <p class="prose muted">{@page.notes}</p> }
   <Figures field={@field}/>
   <MissingNotice field={@field}/>
-  <section>
-    <h2>"Seen in the field"</h2>
-    <ObservationList page={@page}/>
-  </section>
+  <div class="beside">
+    <section class="stack">
+      <h2>"Advice"</h2>
+      <AdviceList all={@due}/>
+    </section>
+    <section class="stack">
+      <h2>"Seen in the field"</h2>
+      <ObservationList page={@page}/>
+    </section>
+  </div>
   if @is_reporting {
     <ReportDialog page={@page} today={@me.today} on.close={@is_reporting = false}/>
   }

@@ -42,8 +42,11 @@ pub view Shell(children: view()) in Layout {
     <header>
       <a class="brand" href="/"><Icon name={icons.sprout}/>"Crop Clock"</a>
       <nav aria-label="Main">
+        <a href="/" aria-current={current("")}><Icon name={icons.list_checks}/>"Today"</a>
         <a href="/fields" aria-current={current("fields")}><Icon name={icons.fence}/>"Fields"</a>
-        <a href="/" aria-current={current("")}><Icon name={icons.thermometer_sun}/>"Weather"</a>
+        <a href="/weather" aria-current={current("weather")}>
+          <Icon name={icons.thermometer_sun}/>"Weather"
+        </a>
         <a href="/crops" aria-current={current("crops")}><Icon name={icons.wheat}/>"Crops"</a>
         if @me.is_adviser {
           <a href="/tips" aria-current={current("tips")}><Icon name={icons.lightbulb}/>"Tips"</a>

@@ -13,6 +13,7 @@ pub view ReportDialog(page: FieldPage, today: Date, on.close) {
 
   <dialog.Dialog aria-label="Report a stage" on.close={on.close()}>
     <h2>"What do you see in {@field.name}?"</h2>
+    // allow(unchecked-edit): the form only suggests today's date, and shows no saved report.
     <form
       key={page.crop_id}
       on.submit={

@@ -8,7 +8,7 @@ import ../../src/weather { Gap, WeatherDay }
 import ./layout { Shell }
 import ./reading_form { PasteDialog, ReadingDialog }
 
-view WeatherScreen(month: YearMonth? = none) at "/" in Shell {
+view WeatherScreen(month: YearMonth? = none) at "/weather" in Shell {
   live me = await Server.account.me()
   live shown = await Server.weather.month(month)
   live gaps = await Server.weather.gaps()
@@ -64,7 +64,7 @@ pub view GapNotice(gaps: List<Gap>) {
       <p class="row gaps">
         <strong>"Days without a temperature:"</strong>
         for gap in gaps {
-          <a href="/?month={gap.month}">
+          <a href="/weather?month={gap.month}">
             "{gap.missing_days} in {locale.date(gap.month.first_day(), :month_and_year)}"
           </a>
         }
@@ -76,13 +76,13 @@ pub view GapNotice(gaps: List<Gap>) {
 view MonthPicker(month: YearMonth, today: Date) {
   <nav class="row months" aria-label="Months">
     if month.plus_months(-1) is some(earlier) {
-      <a class="button icon" href="/?month={earlier}" aria-label="Earlier month">
+      <a class="button icon" href="/weather?month={earlier}" aria-label="Earlier month">
         <Icon name={icons.chevron_left}/>
       </a>
     }
     <h2>{locale.date(month.first_day(), :month_and_year)}</h2>
     if month < today.year_month() and month.plus_months(1) is some(later) {
-      <a class="button icon" href="/?month={later}" aria-label="Later month">
+      <a class="button icon" href="/weather?month={later}" aria-label="Later month">
         <Icon name={icons.chevron_right}/>
       </a>
     }

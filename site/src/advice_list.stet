@@ -1,0 +1,96 @@
+// The tips that are due. One that's due in several fields is shown once, with a row for each.
+import icons { Icon }
+import ../../share/tip { Topic }
+import ../../src/advice
+import ../../src/timing { Advice, PostedTip }
+import ./wording { how_long }
+
+// A tip that has this many days left, or fewer, stands out.
+const urgent_days = 3
+
+data Group { key id: Text, posted: PostedTip, rows: List<Advice> }
+
+// Each tip takes the place of its most urgent field, since that's the first to be met.
+fn grouped(all: [Advice]) -> List<Group> {
+  var groups = Map<Text, Group>()
+  for row in all {
+    groups.get_or_insert(row.posted.id, Group {
+      id: row.posted.id,
+      posted: row.posted,
+      rows: [],
+    }).rows.push(row)
+  }
+
+  groups.values()
+}
+
+fn is_urgent(row: Advice) -> Bool {
+  not row.is_done and row.expires_in?.days is some(days) and days <= urgent_days
+}
+
+pub view AdviceList(all: List<Advice>) {
+  live to_do = all.filter(row => not row.is_done)
+  live done = all.filter(row => row.is_done)
+
+  if @to_do.is_empty() {
+    <p class="empty">"Nothing to do right now. A tip appears when a field reaches its stage."</p>
+  }
+  <ol class="tips to-do">
+    for group in grouped(@to_do) { <TipCard group={group}/> }
+  </ol>
+  if not @done.is_empty() {
+    <details>
+      <summary>"Done ({@done.size})"</summary>
+      <ol class="tips done">
+        for group in grouped(@done) { <TipCard group={group}/> }
+      </ol>
+    </details>
+  }
+}
+
+view TipCard(group: Group) {
+  live tip = group.posted.tip
+
+  <li class="card tip" class.urgent={group.rows.any(row => is_urgent(row))}>
+    <span class="topic"><TopicIcon topic={@tip.topic}/></span>
+    <hgroup>
+      <h3>{@tip.title}</h3>
+      <small>"{@tip.topic.label} · {group.posted.author}"</small>
+    </hgroup>
+    if not @tip.body.is_blank() { <p class="prose">{@tip.body}</p> }
+    <ul>
+      for row in group.rows key row.field_id { <FieldRow row={row}/> }
+    </ul>
+  </li>
+}
+
+view FieldRow(row: Advice) {
+  live verb = if row.is_done { "Undo" } else { "Done" }
+
+  <li class="row">
+    <a href="/fields/{row.field_id}">{row.field_name}</a>
+    <span class="badge" class.danger={is_urgent(row)}>
+      if row.expires_in is some(left) { "Expires in {how_long(left)}" } else { "Until harvest" }
+    </span>
+    <button
+      class="small end"
+      aria-label="{@verb}: {row.posted.tip.title} in {row.field_name}"
+      on.click={await Server.advice.set_done(row.field_id, row.posted.id, not row.is_done)}
+    >
+      if not row.is_done { <Icon name={icons.check}/> }
+      {@verb}
+    </button>
+  </li>
+}
+
+view TopicIcon(topic: Topic) {
+  match topic {
+    :scouting => <Icon name={icons.bug}/>
+    :weeds => <Icon name={icons.shovel}/>
+    :disease => <Icon name={icons.microscope}/>
+    :nutrients => <Icon name={icons.flask_conical}/>
+    :water => <Icon name={icons.droplets}/>
+    :harvest => <Icon name={icons.tractor}/>
+    :general => <Icon name={icons.lightbulb}/>
+  }
+}

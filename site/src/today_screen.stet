@@ -1,0 +1,39 @@
+// The first screen: what to do today, and where each field stands.
+import locale
+import ../../src/account
+import ../../src/advice
+import ../../src/standings
+import ./advice_list { AdviceList }
+import ./field_card { FieldCard }
+import ./layout { Shell }
+
+view TodayScreen() at "/" in Shell {
+  live me = await Server.account.me()
+  live due = await Server.advice.mine()
+  live mine = await Server.standings.mine()
+  live current = @mine.filter(field => field.status is not :harvested)
+
+  <title>"Today"</title>
+  <header>
+    <hgroup><h1>"Today"</h1><p>"{locale.date(@me.today, :full)} · {@me.district}"</p></hgroup>
+  </header>
+  if @current.is_empty() {
+    <div class="empty">
+      <p>"Add a field with its planting date, and its advice will appear here as it grows."</p>
+      <a class="button primary" href="/fields/new">"Add a field"</a>
+    </div>
+  } else {
+    <div class="beside">
+      <section class="stack">
+        <h2>"Advice, most urgent first"</h2>
+        <AdviceList all={@due}/>
+      </section>
+      <section class="stack">
+        <h2>"Your fields"</h2>
+        <ul class="cards">
+          for field in @current { <FieldCard field={field}/> }
+        </ul>
+      </section>
+    </div>
+  }
+}

@@ -1,0 +1,129 @@
+import test_tabs { css }
+import server/scenarios { TestClient, becomes_true }
+import ../share/crop { Crop }
+import ./account { joined, signed_in }
+import ./crops
+import ./fields { plant }
+import ./helpers { corn, february, march }
+import ./main { play }
+import ./observations { observe }
+import ./standings { open_season }
+import ./tips { post_tip }
+import ./weather { enter }
+
+with scenarios
+
+// The tips are posted from the last to expire to the first, so that they have to be sorted.
+pub fn season_with_tips(admin: TestClient) -> Text {
+  crop_id = open_season(admin)
+  _ = post_tip(admin, "Keep records", crop_id, 1, 4)
+  _ = post_tip(admin, "Watch for rust", crop_id, 3, 3)
+  _ = post_tip(admin, "Side-dress", crop_id, 1, 2)
+  _ = post_tip(admin, "Count the stand", crop_id, 1, 1)
+  crop_id
+}
+
+pub fn titles(farmer: TestClient) -> List<Text> {
+  farmer.send(Server.advice.mine()).map(advice => advice.posted.tip.title)
+}
+
+test "neighbors who planted three weeks apart get different advice" with test_tabs {
+  play(() => {
+    (crop_id, ann, bo) = (season_with_tips(signed_in("admin")), joined("ann"), joined("bo"))
+    _ = plant(ann, "North", crop_id, february(4))  // 24 days make 480, and it's silking.
+    _ = plant(bo, "South", crop_id, february(25))  // 3 days make 60, and it has emerged.
+    (early, late) = (ann.open_tab("/"), bo.open_tab("/"))
+    expect early.texts(css(".tip h3")) == ["Watch for rust", "Keep records"]
+    expect early.texts(css(".tip .badge")) == ["Expires in about 1 day", "Until harvest"]
+    expect early.texts(css(".urgent h3")) == ["Watch for rust"]
+    expect late.texts(css(".tip h3")) == ["Count the stand", "Side-dress", "Keep records"]
+    expect late.texts(css(".tip .badge"))
+      == ["Expires in about 5 days", "Expires in about 12 days", "Until harvest"]
+  })
+}
+
+test "a tip leaves an open page just as its stage ends" with test_tabs {
+  play(() => {
+    (admin, ann) = (signed_in("admin"), joined("ann"))
+    _ = plant(ann, "North", season_with_tips(admin), february(21))  // 7 days make 140.
+    farm = ann.open_tab("/")
+    expect farm.is_visible("Count the stand")
+    enter(admin, march(1), 50, 70)  // This makes exactly 150.
+    expect becomes_true(15s, () => farm.texts(css(".tip h3")) == ["Side-dress", "Keep records"])
+  })
+}
+
+test "a tip that's posted after its stage has passed never appears" {
+  play(() => {
+    (admin, ann) = (signed_in("admin"), joined("ann"))
+    crop_id = open_season(admin)
+    _ = plant(ann, "North", crop_id, february(4))
+    _ = post_tip(admin, "Too late", crop_id, 0, 2)
+    expect titles(ann).is_empty()
+  })
+}
+
+test "advice follows what the farmer saw" {
+  play(() => {
+    (crop_id, ann) = (season_with_tips(signed_in("admin")), joined("ann"))
+    id = plant(ann, "North", crop_id, february(25))
+    observe(ann, id, march(1), 3)
+    expect titles(ann) == ["Watch for rust", "Keep records"]
+  })
+}
+
+test "a field that's planned or harvested gets no advice" {
+  play(() => {
+    (admin, ann) = (signed_in("admin"), joined("ann"))
+    crop_id = open_season(admin)
+    _ = post_tip(admin, "All season", crop_id, 0, 4)
+    _ = plant(ann, "Tomorrow's", crop_id, march(2))
+    expect titles(ann).is_empty()
+    id = plant(ann, "Today's", crop_id, march(1))
+    expect titles(ann) == ["All season"]
+    ann.send(Server.fields.set_harvested(id, true))
+    expect titles(ann).is_empty()
+  })
+}
+
+test "across crops, days decide what's urgent, and not degree days" {
+  play(() => {
+    (admin, ann) = (signed_in("admin"), joined("ann"))
+    corn_id = open_season(admin)
+    wheat_id = admin.send(Server.crops.add(Crop { ..corn, name: "Wheat", base: 30 }))
+    _ = post_tip(admin, "For corn", corn_id, 1, 1)
+    _ = post_tip(admin, "For wheat", wheat_id, 2, 2)
+    _ = plant(ann, "North", corn_id, february(25))   // It has 90 to go, at 20 a day.
+    _ = plant(ann, "South", wheat_id, february(24))  // It has 140 to go, at 40 a day.
+    expect titles(ann) == ["For wheat", "For corn"]
+  })
+}
+
+test "a tip is shown once for several fields, and is done in each by itself" with test_tabs {
+  play(() => {
+    (crop_id, ann) = (season_with_tips(signed_in("admin")), joined("ann"))
+    _ = plant(ann, "Late", crop_id, february(25))       // It's at 60.
+    early = plant(ann, "Early", crop_id, february(15))  // It's at 260, so 40 from silking.
+    farm = ann.open_tab("/")
+    expect farm.texts(css(".to-do h3")) == ["Side-dress", "Count the stand", "Keep records"]
+    expect farm.texts(css(".urgent a")) == ["Early", "Late"]
+
+    farm.click("Done: Side-dress in Early")
+    expect farm.texts(css(".to-do h3")) == ["Count the stand", "Side-dress", "Keep records"]
+    farm.visit("/fields/{early}")
+    expect farm.texts(css(".to-do h3")) == ["Keep records"]
+    farm.click("Done (1)")
+    farm.click("Undo: Side-dress in Early")
+    expect farm.texts(css(".to-do h3")) == ["Side-dress", "Keep records"]
+  })
+}
+
+test "nobody else reads a field's advice, or marks it done" {
+  play(() => {
+    (crop_id, ann, bo) = (season_with_tips(signed_in("admin")), joined("ann"), joined("bo"))
+    id = plant(ann, "North", crop_id, february(25))
+    tip_id = copy ann.send(Server.advice.mine())[0].posted.id
+    expect bo.send(Server.advice.for_field(id)) fails e and e.kind is :not_found
+    expect bo.send(Server.advice.set_done(id, tip_id, true)) fails e and e.kind is :not_found
+  })
+}
