@@ -12,6 +12,7 @@ import ./people { invited }
 import ./tips { post_tip }
 import ./weather
 import ./advice
+import ./sample
 
 // This fails if a user can see or change what's another's, or use what's only for advisers. It
 // finds each export by itself. What the whole district shares is listed here.
@@ -46,6 +47,7 @@ test "only advisers can tell what a farmer's email address is" with scenarios {
     crop_id = admin.send(Server.crops.add(corn))
     _ = plant(bo, "South", crop_id, february(2))
     _ = post_tip(admin, "Scout", crop_id, 0, 1)
+    expect bo.send(Server.sample.load()) fails _
     expect post_tip(bo, "Scout", crop_id, 0, 1) fails _
     _ = bo.post_call(Server.crops.update("corn", Edit.of(corn, corn)))
   })
@@ -75,6 +77,7 @@ const for_advisers: List<Text> = [
   "/_calls/crops/update",
   "/_calls/district/*",
   "/_calls/people/*",
+  "/_calls/sample/*",
   "/_calls/tips/*",
   "/_calls/weather/paste",
   "/_calls/weather/record",
@@ -83,7 +86,7 @@ const for_advisers: List<Text> = [
 
 // List what a lower role may use after `except`, so that a route that's added later is refused too.
 const only_for_admins = """
-  /_calls/people/* /_calls/district/* except /_calls/people/list /_calls/people/invite
+  /_calls/people/* /_calls/district/* /_calls/sample/* except /_calls/people/list /_calls/people/invite
   /_calls/people/withdraw /_calls/people/set_disabled /_calls/district/zones
   """
 

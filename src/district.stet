@@ -23,11 +23,12 @@ pub data Settings { name: DistrictName, zone: Text, unit: Unit }
 
 fn District.settings(self) -> Settings { Settings { name: @name, zone: @zone, unit: @unit } }
 
-pub data SettingsForm { settings: Settings, may_change_unit: Bool }
+// The board is empty until it has a temperature or a crop.
+pub data SettingsForm { settings: Settings, is_empty: Bool }
 
 export query settings(staff: Staff, db: State) -> SettingsForm {
   roles.check_at_least(staff.role, :admin)
-  SettingsForm { settings: db.district.settings(), may_change_unit: not db.has_degrees() }
+  SettingsForm { settings: db.district.settings(), is_empty: not db.has_degrees() }
 }
 
 export query zones(_staff: Staff, search: Text) -> List<Text> {

@@ -10,6 +10,7 @@ import ./fields
 import ./observations
 import ./people
 import ./reset
+import ./sample
 import ./standings
 import ./state { database }
 import ./tips
@@ -32,6 +33,7 @@ pub fn add(edit router: backend.Router) {
   observations.add_routes(edit router)
   people.add_routes(edit router)
   reset.add_routes(edit router)
+  sample.add_routes(edit router)
   standings.add_routes(edit router)
   tips.add_routes(edit router)
   weather.add_routes(edit router)

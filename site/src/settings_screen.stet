@@ -1,9 +1,12 @@
 // The district's settings. For anyone but an admin, the query is refused.
 import editing { Draft }
+import router
 import widgets/combobox
+import widgets/dialog
 import widgets/toasts
 import ../../share/temperature { Unit }
 import ../../src/district
+import ../../src/sample
 import ./layout { Field, Shell }
 
 view SettingsScreen() at "/settings" in Shell {
@@ -39,11 +42,30 @@ view SettingsScreen() at "/settings" in Shell {
     </label>
     <label>
       "Unit"
-      <select aria-label="Unit" value={edit @draft.unit} disabled={not @saved.may_change_unit}>
+      <select aria-label="Unit" value={edit @draft.unit} disabled={not @saved.is_empty}>
         for unit in Unit.all { <option value={unit.name}>{unit.title}</option> }
       </select>
       <small>"This is fixed once the first temperature or crop has been saved."</small>
     </label>
     <footer><button class="primary">"Save"</button></footer>
   </form>
+  if @saved.is_empty { <SampleOffer/> }
+}
+
+view SampleOffer() {
+  fn load() {
+    detail = "Its temperatures are made up, and its crops can't be deleted. Don't load it into a board that farmers will rely on."
+    if await dialog.confirm("Load a sample season?", detail: detail, accept: "Load it") {
+      await Server.sample.load()
+      router.push("/")
+    }
+  }
+
+  <div class="card stack short-form">
+    <h2>"Just looking?"</h2>
+    <p class="muted">
+      "Fill this empty board with ten weeks of weather, two crops, their tips and three fields of your own."
+    </p>
+    <div><button on.click={await load()}>"Load a sample season"</button></div>
+  </div>
 }
