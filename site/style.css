@@ -21,6 +21,7 @@
 .cards { display: grid; grid-template-columns: repeat(auto-fill, minmax(min(18rem, 100%), 1fr)); gap: 0.9rem; padding: 0; list-style: none }
 .beside { display: grid; grid-template-columns: minmax(0, 1fr); gap: 2rem; align-items: start }
 @media (min-width: 68rem) { .beside { grid-template-columns: minmax(0, 1fr) 20rem } }
+.beside h2:not(:first-child) { margin-top: 1rem }
 .prose { white-space: pre-line; overflow-wrap: anywhere }
 
 /* Forms */

@@ -11,6 +11,7 @@ import ./observations
 import ./people
 import ./reset
 import ./sample
+import ./season
 import ./standings
 import ./state { database }
 import ./tips
@@ -34,6 +35,7 @@ pub fn add(edit router: backend.Router) {
   people.add_routes(edit router)
   reset.add_routes(edit router)
   sample.add_routes(edit router)
+  season.add_routes(edit router)
   standings.add_routes(edit router)
   tips.add_routes(edit router)
   weather.add_routes(edit router)

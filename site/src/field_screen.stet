@@ -3,17 +3,21 @@ import icons { Icon }
 import ../../src/account
 import ../../src/advice
 import ../../src/fields
+import ../../src/season
 import ../../src/standings { Standing }
 import ./advice_list { AdviceList }
 import ./field_card { planting_of, stage_of }
 import ./layout { Shell }
 import ./observations { ObservationList, ReportDialog }
+import ./season_chart { SeasonChart }
+import ./stage_list { StageList }
 import ./wording { how_long, list_of_days, short_date }
 
 view FieldScreen(id: Text) at "/fields/{id}" in Shell {
   live me = await Server.account.me()
   live page = await Server.standings.one(id)
   live due = await Server.advice.for_field(id)
+  live so_far = await Server.season.of_field(id)
   live field = @page.standing
   var is_reporting = false
 
@@ -42,14 +46,23 @@ view FieldScreen(id: Text) at "/fields/{id}" in Shell {
   <Figures field={@field}/>
   <MissingNotice field={@field}/>
   <div class="beside">
-    <section class="stack">
-      <h2>"Advice"</h2>
-      <AdviceList all={@due}/>
-    </section>
-    <section class="stack">
+    <div class="stack">
+      if @field.status is :growing {
+        <h2>"Advice"</h2>
+        <AdviceList all={@due}/>
+      }
+      if @so_far.days.size > 1 {
+        <h2>"Warmth since planting"</h2>
+        <SeasonChart season={@so_far}/>
+      }
+      if @field.status is :planned { <p class="empty">"Its advice will begin on the day that it's planted."</p> }
+    </div>
+    <div class="stack">
+      <h2>"Stages"</h2>
+      <StageList milestones={@so_far.milestones}/>
       <h2>"Seen in the field"</h2>
       <ObservationList page={@page}/>
-    </section>
+    </div>
   </div>
   if @is_reporting {
     <ReportDialog page={@page} today={@me.today} on.close={@is_reporting = false}/>

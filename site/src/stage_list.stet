@@ -1,0 +1,27 @@
+// A crop's stages, with the day that a field reached each, or how far off it is.
+import ../../src/season { Arrival, Milestone }
+import ./wording { how_long, short_date }
+
+pub view StageList(milestones: List<Milestone>) {
+  live current = milestones.find_last_where(it => it.arrival is :reached(_))
+
+  <ol class="milestones">
+    for number, milestone in milestones key number {
+      <li
+        class.reached={milestone.arrival is :reached(_)}
+        aria-current={if @current == number { "step" }}
+      >
+        <span>{milestone.name}</span>
+        <small>{when(milestone.arrival)}</small>
+      </li>
+    }
+  </ol>
+}
+
+fn when(arrival: Arrival) -> Text {
+  match arrival {
+    :reached(day) => short_date(day)
+    :ahead(some(countdown)) => "in {how_long(countdown)}"
+    :ahead(none) => ""
+  }
+}

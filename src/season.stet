@@ -1,0 +1,68 @@
+// A field's season from day to day, for its chart and its list of stages.
+import time { Date }
+import server/backend { Now, User }
+import ../share/crop { Crop, StageNumber }
+import ./access
+import ./growth { Planting, Warmth, Weather }
+import ./outlook { Countdown, Outlook }
+import ./state { State }
+
+// `warmth` is the total at the end of the day, rounded down.
+pub data SeasonDay { key day: Date, warmth: Int, stage: Int, is_missing: Bool, is_observed: Bool }
+
+// A stage that's ahead has no countdown if the field isn't growing.
+pub type Arrival = reached(Date) | ahead(Countdown?)
+
+pub data Milestone { name: Text, starts_at: Int, arrival: Arrival }
+
+pub data Season { days: List<SeasonDay>, milestones: List<Milestone> }
+
+export query of_field(user: User, db: State, now: Now, id: Text) -> Season {
+  today = db.district.date_at(now)
+  found = Outlook(db, id, access.own_field(db, user, id), today)
+  days = replay(found.crop, found.field.planting, db.temperatures, found.last_day, today)
+  milestones = List.filled_by(found.crop.stages.size, number => Milestone {
+    name: found.crop.stages[number].name,
+    starts_at: found.crop.stages[number].starts_at,
+    arrival: arrival_at(found, days, number),
+  })
+
+  Season { days, milestones }
+}
+
+// Gives what `growth.estimate` would for each day, without adding up the same days again.
+fn replay(
+  crop: Crop,
+  planting: Planting,
+  weather: Weather,
+  last_day: Date,
+  today: Date,
+) -> List<SeasonDay> {
+  var days = List<SeasonDay>(), warmth: Warmth = 0
+  for day in planting.planted_on.through(last_day) {
+    is_counted = day != planting.planted_on
+    observation = planting.observations.first_where(seen => seen.day == day)
+    if observation is some(seen) {
+      warmth = growth.warmth_seen(crop, seen)
+    } else if is_counted {
+      warmth += growth.warmth_on(crop, weather, day)
+    }
+
+    days.push(SeasonDay {
+      day,
+      warmth: warmth.to_int(:down),
+      stage: growth.stage_at(crop, warmth),
+      is_missing: is_counted and day < today and not weather.has(day),
+      is_observed: observation is not none,
+    })
+  }
+
+  days
+}
+
+// An observation can set the estimate back, so a stage's date is the last time that it was reached.
+fn arrival_at(found: Outlook, days: [SeasonDay], stage: StageNumber) -> Arrival {
+  first = days.find_last_where(it => it.stage < stage).map(before => before + 1) else 0
+  if days.get(first) is some(reached) { return :reached(reached.day) }
+  :ahead(if found.status is :growing { found.until_start_of(stage) } else { none })
+}

@@ -1,0 +1,88 @@
+import test_tabs { css }
+import server/scenarios
+import server/store
+import ../share/observation { Observation, Progress }
+import ../share/temperature { Reading, Tenths }
+import ./account { joined, signed_in }
+import ./fields { plant }
+import ./helpers { corn, february, march }
+import ./main { play }
+import ./observations { observe }
+import ./standings { open_season }
+import ./state { Temperature }
+
+test "the chart and the list of stages follow the season" with scenarios, test_tabs {
+  play(() => {
+    // The totals from February 20 on are 0, 20, 40, 40, 60, 150 as seen, 170, 190, 210 and 210.
+    (crop_id, ann) = (open_season(signed_in("admin"), missing: [23]), joined("ann"))
+    id = plant(ann, "North", crop_id, february(20))
+    observe(ann, id, february(25), 2)
+    farm = ann.open_tab("/fields/{id}")
+    expect farm.texts(css(".milestones small"))
+      == ["Feb 20", "Feb 24", "Feb 25", "in about 5 days", "in about 15 days"]
+    expect farm.texts(css(".milestones [aria-current] span")) == ["Six leaves"]
+
+    // The chart's top is 338, which leaves room above silking's 300.
+    expect farm.attribute(css("figure polyline"), "points")
+      == "0.0,100.0 11.1,94.1 22.2,88.2 33.3,88.2 44.4,82.2 55.6,55.6 66.7,49.7 77.8,43.8 88.9,37.9 100.0,37.9"
+    expect farm.texts(css(".level")) == ["Silking", "Six leaves", "Emerged"]
+    expect farm.attribute(css(".plot .missing"), "title") == "Feb 23"
+    expect farm.attribute(css(".plot .observed"), "title") == "Feb 25"
+  })
+}
+
+test "a stage that an observation took back is ahead again" with scenarios, test_tabs {
+  play(() => {
+    (crop_id, ann) = (open_season(signed_in("admin")), joined("ann"))
+    id = plant(ann, "North", crop_id, february(1))
+    observe(ann, id, february(28), 1)
+    expect ann.open_tab("/fields/{id}").texts(css(".milestones small"))[..3]
+      == ["Feb 1", "Feb 4", "in about 5 days"]
+  })
+}
+
+test "a field with no season yet has no chart" with scenarios, test_tabs {
+  play(() => {
+    (crop_id, ann) = (open_season(signed_in("admin")), joined("ann"))
+    farm = ann.open_tab("/fields/{plant(ann, "North", crop_id, march(each(1, 5)))}")
+    expect farm.count(css("figure")) == 0 and farm.count(css(".milestones li")) == 5
+  })
+}
+
+// A generated day: its low, how much higher its high is, and how many stages further on it was
+// seen.
+data Drawn { low: u8?, spread: u8, seen: (Bool, Progress)? }
+
+test "replaying a season agrees with the proved estimate on every day" (drawn: List<Drawn>) {
+  var weather: Weather = store.Table()
+  var observations = List<Observation>()
+  var stage = 0
+  var day = february(1)
+  for step in drawn {
+    if step.low is some(low) {
+      reading = Reading {
+        low: Tenths.units(3 * Int(low)),
+        high: Tenths.units(3 * Int(low) + 2 * Int(step.spread)),
+      }
+
+      weather.put(day, Temperature { reading, adviser_id: "" })
+    }
+
+    if step.seen is some((is_further, progress)) {
+      if is_further { stage = min(stage + 1, 4) }
+      observations.push(Observation { day, stage, progress })
+    }
+
+    day = day.plus_days(1) else panic("that's far from the year 9999")
+  }
+
+  planting = Planting { planted_on: february(1), observations }
+  days = replay(corn, planting, weather, day, day)
+  for replayed in days {
+    proved = growth.estimate(corn, planting, weather, replayed.day)
+    expect (replayed.stage, replayed.warmth) == (proved.stage, proved.warmth.to_int(:down))
+  }
+
+  expect days.filter(it => it.is_missing).map(it => it.day)
+    == growth.missing_days(weather, february(1), day, day)
+}
