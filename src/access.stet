@@ -3,30 +3,50 @@
 import calls
 import server/backend { User }
 import server/private_rows { Private }
+import ./roles { Role }
 import ./state { Field, State }
 
 pub fn open(user: User, stored: Private<Field>) -> Field? {
-  claim (result is not none) == (stored.owner == user.id)
+  // Its farmer can always read a field. The only others who can are advisers, while it's shared.
+  claim if stored.owner == user.id { result is not none }
+  claim if result is some(opened) and stored.owner != user.id {
+    opened.is_shared and user.role >= Role.adviser.rank()
+  }
 
-  stored.read(private_rows.read_as(user.id))
+  field = try stored.read(private_rows.read_as(stored.owner))
+  is_let_in = field.is_shared and user.role >= Role.adviser.rank()
+  if stored.owner == user.id or is_let_in { field } else { none }
 }
 
-// Someone else's field gets the same answer as one that doesn't exist.
-fn no_such_field() -> calls.CallError {
-  calls.not_found("There's no such field. It may have been deleted.")
+// A field that the user may read.
+pub data Visible { id: Text, farmer_id: Text, field: Field, may_change: Bool }
+
+fn find(db: State, user: User, id: Str) -> Visible? {
+  stored = try db.fields.get(id)
+  field = try open(user, stored)
+  Visible { id, farmer_id: stored.owner, field, may_change: stored.owner == user.id }
+}
+
+// A field that's hidden from the user gets the same answer as one that doesn't exist.
+pub fn visible_field(db: State, user: User, id: Str) -> Visible {
+  find(db, user, id)
+    else fail calls.not_found("There's no such field, or it isn't shared with you.")
 }
 
 pub fn own_field(db: State, user: User, id: Str) -> Field {
-  stored = db.fields.get(id) else fail no_such_field()
-  open(user, stored) else fail no_such_field()
+  visible = visible_field(db, user, id)
+  if not visible.may_change { fail calls.forbidden("Only its farmer can change a field.") }
+  visible.field
 }
 
-// Each comes with its id.
-pub fn own_fields(db: State, user: User) -> List<(Text, Field)> {
-  db.fields
-    .all_with_key(it => it.farmer, user.id)
-    .to_list()
-    .filter_map(((id, stored)) => { open(user, stored).map(field => (copy id, field)) })
+pub fn own_fields(db: State, user: User) -> List<Visible> {
+  db.fields.all_with_key(it => it.farmer, user.id).keys().filter_map(id => find(db, user, id))
+}
+
+// The fields that other people have shared.
+pub fn shared_fields(db: State, user: User) -> List<Visible> {
+  ids = db.fields.all_by(it => it.shared).keys()
+  ids.filter_map(id => find(db, user, id)).filter(it => not it.may_change)
 }
 
 pub fn add_field(edit db: State, user: User, id: Str, take field: Field) {

@@ -1,18 +1,18 @@
 import calls { Edit }
 import server/access_test { Customer }
-import server/scenarios { anonymous }
+import server/scenarios { TestClient, anonymous }
 import server/two_worlds
 import ./account { joined, signed_in }
+import ./advice
 import ./crops
 import ./fields { FieldDetails, plant }
 import ./helpers { corn, february }
 import ./main { play }
 import ./observations { observe }
 import ./people { invited }
+import ./sample
 import ./tips { post_tip }
 import ./weather
-import ./advice
-import ./sample
 
 // This fails if a user can see or change what's another's, or use what's only for advisers. It
 // finds each export by itself. What the whole district shares is listed here.
@@ -53,19 +53,22 @@ test "only advisers can tell what a farmer's email address is" with scenarios {
   })
 }
 
-test "another farmer can't tell that a field is there" with scenarios {
+test "no other farmer can tell that a field is there, nor an adviser unless it's shared"
+    with scenarios {
   set_time_limit(5m)
+  is_shared = each(false, true)
   two_worlds.run(play, worlds => {
     (admin, ann, (bo, _)) = (signed_in("admin"), joined("ann"), invited("bo"))
     crop_id = admin.send(Server.crops.add(corn))
     _ = plant(bo, "South", crop_id, february(2))
-    _ = worlds.secretly(owner: ann, outsiders: [bo, anonymous()], () => {
-      ann.post_call(Server.fields.add(FieldDetails {
-        name: "North",
-        crop_id,
-        planted_on: february(1),
-      }))
-    })
+    var outsiders: List<TestClient> = [bo, anonymous()]
+    if not is_shared { outsiders.push(admin) }
+    details = FieldDetails { name: "North", crop_id, planted_on: february(1), is_shared }
+    _ = worlds.secretly(
+      owner: ann,
+      outsiders: outsiders,
+      () => ann.post_call(Server.fields.add(details)),
+    )
   })
 }
 
@@ -78,6 +81,7 @@ const for_advisers: List<Text> = [
   "/_calls/district/*",
   "/_calls/people/*",
   "/_calls/sample/*",
+  "/_calls/shared_fields/*",
   "/_calls/tips/*",
   "/_calls/weather/paste",
   "/_calls/weather/record",
@@ -113,7 +117,7 @@ fn set_up_users(name: Str) -> Customer {
   _ = plant(leaver, "{name}'s trial plot", crop_id, february(1))
   Customer {
     people: [user],
-    staff: [copy admin, copy clerk],  // They may see every user's data.
+    staff: [copy admin, copy clerk],  // A test above covers what they can't see.
     staff_only: for_advisers,
     refused: [(signed_out, "/_calls/account/me"), (clerk, only_for_admins)],
     leavers: [(leaver, admin.new_call(Server.people.set_disabled(leaver_id, true)))],

@@ -17,13 +17,12 @@ fn due_in(db: State, found: Outlook) -> List<Advice> {
 
 export query mine(user: User, db: State, now: Now) -> List<Advice> {
   today = db.district.date_at(now)
-  all = access.own_fields(db, user)
-    .flat_map(((id, field)) => due_in(db, Outlook(db, id, field, today)))
+  all = access.own_fields(db, user).flat_map(field => due_in(db, Outlook(db, field, today)))
   most_urgent_first(all)
 }
 
 export query for_field(user: User, db: State, now: Now, id: Text) -> List<Advice> {
-  found = Outlook(db, id, access.own_field(db, user, id), db.district.date_at(now))
+  found = Outlook(db, access.visible_field(db, user, id), db.district.date_at(now))
   most_urgent_first(due_in(db, found))
 }
 

@@ -9,7 +9,13 @@ import ./state { Field, State }
 
 pub type Notes = Text where it.char_count() <= 1_000, "Keep the notes to 1,000 characters."
 
-pub data FieldDetails { name: Name, crop_id: Text, planted_on: Date, notes: Notes = "" }
+pub data FieldDetails {
+  name: Name,
+  crop_id: Text,
+  planted_on: Date,
+  notes: Notes = "",
+  is_shared: Bool = false,
+}
 
 fn details_of(field: Field) -> FieldDetails {
   FieldDetails {
@@ -17,6 +23,7 @@ fn details_of(field: Field) -> FieldDetails {
     crop_id: field.crop_id,
     planted_on: field.planting.planted_on,
     notes: field.notes,
+    is_shared: field.is_shared,
   }
 }
 
@@ -39,7 +46,7 @@ fn check_planting_date(planted_on: Date, today: Date) {
 }
 
 export mutation add(user: User, edit db: State, edit tx: Tx, wanted: FieldDetails) -> Text {
-  FieldDetails { name, crop_id, planted_on, notes } = wanted
+  FieldDetails { name, crop_id, planted_on, notes, is_shared } = wanted
   check_is_offered(db, crop_id)
   check_planting_date(planted_on, db.district.date_at(tx.now))
   id = tx.new_id()
@@ -48,6 +55,7 @@ export mutation add(user: User, edit db: State, edit tx: Tx, wanted: FieldDetail
     crop_id,
     planting: Planting { planted_on },
     notes,
+    is_shared,
   })
 
   id
@@ -72,7 +80,7 @@ export mutation update(
     change_planting_date(edit field, wanted.planted_on)
   }
 
-  (field.name, field.notes) = (wanted.name, wanted.notes)
+  (field.name, field.notes, field.is_shared) = (wanted.name, wanted.notes, wanted.is_shared)
   access.save_field(edit db, user, id, field)
   wanted
 }

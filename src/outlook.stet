@@ -2,6 +2,7 @@
 // here.
 import time { Date }
 import ../share/crop { Crop, StageNumber }
+import ./access { Visible }
 import ./crops
 import ./growth { Estimate, Warmth, Weather }
 import ./state { Field, State }
@@ -23,7 +24,8 @@ pub type Outlook {
     if seen.day <= @last_day { seen.stage <= @estimate.stage }
   }
 
-pub fn Outlook.new(db: State, id: Str, field: Field, today: Date) -> Outlook {
+pub fn Outlook.new(db: State, visible: Visible, today: Date) -> Outlook {
+  Visible { id, field, .. } = visible
   crop = copy crops.find(db, field.crop_id).crop
   last_day = field.harvested_on else today
   Outlook {

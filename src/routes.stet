@@ -12,6 +12,7 @@ import ./people
 import ./reset
 import ./sample
 import ./season
+import ./shared_fields
 import ./standings
 import ./state { database }
 import ./tips
@@ -36,6 +37,7 @@ pub fn add(edit router: backend.Router) {
   reset.add_routes(edit router)
   sample.add_routes(edit router)
   season.add_routes(edit router)
+  shared_fields.add_routes(edit router)
   standings.add_routes(edit router)
   tips.add_routes(edit router)
   weather.add_routes(edit router)

@@ -19,7 +19,7 @@ pub data Season { days: List<SeasonDay>, milestones: List<Milestone> }
 
 export query of_field(user: User, db: State, now: Now, id: Text) -> Season {
   today = db.district.date_at(now)
-  found = Outlook(db, id, access.own_field(db, user, id), today)
+  found = Outlook(db, access.visible_field(db, user, id), today)
   days = replay(found.crop, found.field.planting, db.temperatures, found.last_day, today)
   milestones = List.filled_by(found.crop.stages.size, number => Milestone {
     name: found.crop.stages[number].name,

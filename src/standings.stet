@@ -5,6 +5,7 @@ import server/backend { Now, User }
 import ../share/crop { Stage }
 import ../share/observation { Observation }
 import ./access
+import ./account
 import ./growth
 import ./outlook { Countdown, Outlook, Status }
 import ./state { State }
@@ -59,12 +60,15 @@ fn next_stage(found: Outlook) -> NextStage? {
 export query mine(user: User, db: State, now: Now) -> List<Standing> {
   today = db.district.date_at(now)
   access.own_fields(db, user)
-    .map(((id, field)) => standing_of(db, Outlook(db, id, field, today), today))
+    .map(field => standing_of(db, Outlook(db, field, today), today))
     .sorted_by(it => (it.status is :harvested, it.status is :planned, unicode.name_key(it.name)))
 }
 
 pub data FieldPage {
   standing: Standing,
+  farmer: Text,
+  may_change: Bool,
+  is_shared: Bool,
   notes: Text,
   crop_id: Text,
   stages: List<Stage>,
@@ -73,9 +77,13 @@ pub data FieldPage {
 
 export query one(user: User, db: State, now: Now, id: Text) -> FieldPage {
   today = db.district.date_at(now)
-  found = Outlook(db, id, access.own_field(db, user, id), today)
+  visible = access.visible_field(db, user, id)
+  found = Outlook(db, visible, today)
   FieldPage {
     standing: standing_of(db, found, today),
+    farmer: account.name_of(db, visible.farmer_id),
+    may_change: visible.may_change,
+    is_shared: found.field.is_shared,
     notes: found.field.notes,
     crop_id: found.field.crop_id,
     stages: found.crop.stages,

@@ -35,14 +35,18 @@ pub data Field {
   crop_id: Text,
   planting: Planting,
   notes: Notes = "",
+  is_shared: Bool = false,  // with the advisers
   harvested_on: Date? = none,
   done_tips: Set<Text> = Set(),
 }
 
-pub data FieldIndexes { farmer: store.Index<Text> }
+pub data FieldIndexes { farmer: store.Index<Text>, shared: store.Index<Text> }
 
 pub FieldIndexes is store.Indexes<Text, Private<Field>> {
-  fn add_keys(edit self, _id: Text, stored: Private<Field>) { @farmer.add(stored.owner) }
+  fn add_keys(edit self, _id: Text, stored: Private<Field>) {
+    @farmer.add(stored.owner)
+    if stored.read_for_index(@shared).is_shared { @shared.add(stored.owner) }
+  }
 }
 
 pub type State {

@@ -28,7 +28,7 @@ fn is_urgent(row: Advice) -> Bool {
   not row.is_done and row.expires_in?.days is some(days) and days <= urgent_days
 }
 
-pub view AdviceList(all: List<Advice>) {
+pub view AdviceList(all: List<Advice>, may_change: Bool) {
   live to_do = all.filter(row => not row.is_done)
   live done = all.filter(row => row.is_done)
 
@@ -36,19 +36,19 @@ pub view AdviceList(all: List<Advice>) {
     <p class="empty">"Nothing to do right now. A tip appears when a field reaches its stage."</p>
   }
   <ol class="tips to-do">
-    for group in grouped(@to_do) { <TipCard group={group}/> }
+    for group in grouped(@to_do) { <TipCard group={group} may_change={may_change}/> }
   </ol>
   if not @done.is_empty() {
     <details>
       <summary>"Done ({@done.size})"</summary>
       <ol class="tips done">
-        for group in grouped(@done) { <TipCard group={group}/> }
+        for group in grouped(@done) { <TipCard group={group} may_change={may_change}/> }
       </ol>
     </details>
   }
 }
 
-view TipCard(group: Group) {
+view TipCard(group: Group, may_change: Bool) {
   live tip = group.posted.tip
 
   <li class="card tip" class.urgent={group.rows.any(row => is_urgent(row))}>
@@ -59,12 +59,12 @@ view TipCard(group: Group) {
     </hgroup>
     if not @tip.body.is_blank() { <p class="prose">{@tip.body}</p> }
     <ul>
-      for row in group.rows key row.field_id { <FieldRow row={row}/> }
+      for row in group.rows key row.field_id { <FieldRow row={row} may_change={may_change}/> }
     </ul>
   </li>
 }
 
-view FieldRow(row: Advice) {
+view FieldRow(row: Advice, may_change: Bool) {
   live verb = if row.is_done { "Undo" } else { "Done" }
 
   <li class="row">
@@ -72,14 +72,16 @@ view FieldRow(row: Advice) {
     <span class="badge" class.danger={is_urgent(row)}>
       if row.expires_in is some(left) { "Expires in {how_long(left)}" } else { "Until harvest" }
     </span>
-    <button
-      class="small end"
-      aria-label="{@verb}: {row.posted.tip.title} in {row.field_name}"
-      on.click={await Server.advice.set_done(row.field_id, row.posted.id, not row.is_done)}
-    >
-      if not row.is_done { <Icon name={icons.check}/> }
-      {@verb}
-    </button>
+    if may_change {
+      <button
+        class="small end"
+        aria-label="{@verb}: {row.posted.tip.title} in {row.field_name}"
+        on.click={await Server.advice.set_done(row.field_id, row.posted.id, not row.is_done)}
+      >
+        if not row.is_done { <Icon name={icons.check}/> }
+        {@verb}
+      </button>
+    }
   </li>
 }
 

@@ -102,4 +102,13 @@ view DetailsFields(edit details: Draft<FieldDetails>, offered: List<ListedCrop>)
       value={edit @details.notes}
     ></textarea>
   </label>
+  <label>
+    <input type="checkbox" aria-label="Share with the advisers" checked={edit @details.is_shared}/>
+    <span>
+      "Share with the advisers"
+      <small>
+        "They can then read this field and its notes, but not change it. Other farmers never see it."
+      </small>
+    </span>
+  </label>
 }

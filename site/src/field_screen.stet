@@ -4,7 +4,7 @@ import ../../src/account
 import ../../src/advice
 import ../../src/fields
 import ../../src/season
-import ../../src/standings { Standing }
+import ../../src/standings { FieldPage, Standing }
 import ./advice_list { AdviceList }
 import ./field_card { planting_of, stage_of }
 import ./layout { Shell }
@@ -23,24 +23,13 @@ view FieldScreen(id: Text) at "/fields/{id}" in Shell {
 
   <title>{@field.name}</title>
   <header>
-    <hgroup><h1>{@field.name}</h1><p>{planting_of(@field)}</p></hgroup>
-    <div class="row">
-      match @field.status {
-        :growing => <button class="ghost" on.click={await Server.fields.set_harvested(id, true)}>
-          "Mark harvested"
-        </button>
-        :harvested => <button class="ghost" on.click={await Server.fields.set_harvested(id, false)}>
-          "Undo harvest"
-        </button>
-        :planned => {}
-      }
-      <a class="button ghost" href="/fields/{id}/edit"><Icon name={icons.pencil}/>"Edit"</a>
-      if @field.status is :growing {
-        <button class="primary" on.click={@is_reporting = true}>
-          <Icon name={icons.eye}/>"Report a stage"
-        </button>
-      }
-    </div>
+    <hgroup>
+      <h1>{@field.name}</h1>
+      <p>{planting_of(@field)} " " <span class="badge">{audience_of(@page)}</span></p>
+    </hgroup>
+    if @page.may_change {
+      <Actions field={@field} on.report={@is_reporting = true}/>
+    }
   </header>
   if not @page.notes.is_blank() { <p class="prose muted">{@page.notes}</p> }
   <Figures field={@field}/>
@@ -49,13 +38,15 @@ view FieldScreen(id: Text) at "/fields/{id}" in Shell {
     <div class="stack">
       if @field.status is :growing {
         <h2>"Advice"</h2>
-        <AdviceList all={@due}/>
+        <AdviceList all={@due} may_change={@page.may_change}/>
       }
       if @so_far.days.size > 1 {
         <h2>"Warmth since planting"</h2>
         <SeasonChart season={@so_far}/>
       }
-      if @field.status is :planned { <p class="empty">"Its advice will begin on the day that it's planted."</p> }
+      if @field.status is :planned {
+        <p class="empty">"Its advice will begin on the day that it's planted."</p>
+      }
     </div>
     <div class="stack">
       <h2>"Stages"</h2>
@@ -67,6 +58,32 @@ view FieldScreen(id: Text) at "/fields/{id}" in Shell {
   if @is_reporting {
     <ReportDialog page={@page} today={@me.today} on.close={@is_reporting = false}/>
   }
+}
+
+fn audience_of(page: FieldPage) -> Text {
+  if not page.may_change { return "Shared by {page.farmer}" }
+  if page.is_shared { "Shared with advisers" } else { "Private" }
+}
+
+view Actions(field: Standing, on.report) {
+  live is_harvested = field.status is :harvested
+
+  <div class="row">
+    if field.status is not :planned {
+      <button
+        class="ghost"
+        on.click={await Server.fields.set_harvested(field.id, not @is_harvested)}
+      >
+        if @is_harvested { "Undo harvest" } else { "Mark harvested" }
+      </button>
+    }
+    <a class="button ghost" href="/fields/{field.id}/edit"><Icon name={icons.pencil}/>"Edit"</a>
+    if field.status is :growing {
+      <button class="primary" on.click={on.report()}>
+        <Icon name={icons.eye}/>"Report a stage"
+      </button>
+    }
+  </div>
 }
 
 view Figures(field: Standing) {

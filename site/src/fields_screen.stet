@@ -1,10 +1,13 @@
 // A farmer's fields.
 import icons { Icon }
+import ../../src/account
 import ../../src/standings
 import ./field_card { FieldCard }
 import ./layout { Shell }
+import ./shared_fields_table { SharedFieldsTable }
 
 view FieldsScreen() at "/fields" in Shell {
+  live me = await Server.account.me()
   live mine = await Server.standings.mine()
 
   <title>"Fields"</title>
@@ -18,4 +21,7 @@ view FieldsScreen() at "/fields" in Shell {
   <ul class="cards">
     for field in @mine { <FieldCard field={field}/> }
   </ul>
+  if @me.is_adviser {
+    <section><h2>"Shared by farmers"</h2><SharedFieldsTable/></section>
+  }
 }

@@ -89,8 +89,10 @@ view ObservationRow(page: FieldPage, seen: Observation) {
         if not seen.note.is_blank() { " · {seen.note}" }
       </small>
     </div>
-    <button class="ghost small" aria-label="Remove {@day}" on.click={await remove()}>
-      "Remove"
-    </button>
+    if page.may_change {
+      <button class="ghost small" aria-label="Remove {@day}" on.click={await remove()}>
+        "Remove"
+      </button>
+    }
   </li>
 }

@@ -23,7 +23,11 @@ fn with_room(milestones: [Milestone], scale: Scale) -> List<Milestone> {
   var shown = List<Milestone>()
   for milestone in reverse milestones {
     if milestone.starts_at == 0 or milestone.starts_at >= scale.top { continue }
-    if shown.last() is some(above) and scale.y(milestone.starts_at) - scale.y(above.starts_at) < label_height { continue }
+    if shown.last() is some(above)
+        and scale.y(milestone.starts_at) - scale.y(above.starts_at) < label_height {
+      continue
+    }
+
     shown.push(milestone)
   }
 
@@ -31,9 +35,11 @@ fn with_room(milestones: [Milestone], scale: Scale) -> List<Milestone> {
 }
 
 fn line_of(season: Season, scale: Scale) -> Text {
-  List.filled_by(season.days.size, index => {
-    "{scale.x(index).to_fixed(1)},{scale.y(season.days[index].warmth).to_fixed(1)}"
-  }).join(" ")
+  List
+    .filled_by(season.days.size, index => {
+      "{scale.x(index).to_fixed(1)},{scale.y(season.days[index].warmth).to_fixed(1)}"
+    })
+    .join(" ")
 }
 
 pub view SeasonChart(season: Season) {
@@ -41,14 +47,21 @@ pub view SeasonChart(season: Season) {
   live line = line_of(season, @scale)
 
   [first, .., last] = season.days[..] else return
+
   <figure class="card">
-    <div class="plot" role="img" aria-label="Warmth since planting, which has reached {last.warmth} degree days">
+    <div
+      class="plot"
+      role="img"
+      aria-label="Warmth since planting, which has reached {last.warmth} degree days"
+    >
       <svg viewBox="0 0 100 100" preserveAspectRatio="none">
         <polygon points="0,100 {@line} 100,100"/>
         <polyline points={@line}/>
       </svg>
       for milestone in with_room(season.milestones, @scale) key milestone.starts_at {
-        <span class="level" style.top="{@scale.y(milestone.starts_at)}%"><span>{milestone.name}</span></span>
+        <span class="level" style.top="{@scale.y(milestone.starts_at)}%">
+          <span>{milestone.name}</span>
+        </span>
       }
       for index, day in season.days if day.is_observed or day.is_missing {
         <span
@@ -62,8 +75,12 @@ pub view SeasonChart(season: Season) {
     <figcaption>
       <span>{short_date(first.day)}</span>
       <span class="legend">
-        if season.days.any(day => day.is_observed) { <span><span class="dot observed"></span>"Seen"</span> }
-        if season.days.any(day => day.is_missing) { <span><span class="dot missing"></span>"No temperature"</span> }
+        if season.days.any(day => day.is_observed) {
+          <span><span class="dot observed"></span>"Seen"</span>
+        }
+        if season.days.any(day => day.is_missing) {
+          <span><span class="dot missing"></span>"No temperature"</span>
+        }
       </span>
       <span>{short_date(last.day)}</span>
     </figcaption>

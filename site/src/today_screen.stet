@@ -26,7 +26,7 @@ view TodayScreen() at "/" in Shell {
     <div class="beside">
       <section class="stack">
         <h2>"Advice, most urgent first"</h2>
-        <AdviceList all={@due}/>
+        <AdviceList all={@due} may_change={true}/>
       </section>
       <section class="stack">
         <h2>"Your fields"</h2>

@@ -1,0 +1,86 @@
+import calls { Edit, Seen }
+import test_tabs { css }
+import server/scenarios { TestClient, becomes_true }
+import ../share/observation { Observation }
+import ./account { joined, signed_in }
+import ./advice { season_with_tips }
+import ./fields { FieldDetails, plant }
+import ./helpers { february, march }
+import ./main { play }
+import ./observations { observe }
+import ./people { invited }
+import ./season
+import ./standings
+
+with scenarios
+
+pub fn set_shared(farmer: TestClient, id: Str, is_shared: Bool) {
+  was = farmer.send(Server.fields.details(id))
+  _ = farmer.send(Server.fields.update(id, Edit.of(was, FieldDetails { ..was, is_shared })))
+}
+
+test "an adviser reads a field for just as long as its farmer shares it" with test_tabs {
+  play(() => {
+    (crop_id, ann) = (season_with_tips(signed_in("admin")), joined("ann"))
+    id = plant(ann, "North", crop_id, february(10))
+    observe(ann, id, february(27), 2)
+    _ = plant(ann, "Private", crop_id, february(10))
+    set_shared(ann, plant(ann, "Planned", crop_id, march(9)), true)
+    office = invited("vi", :adviser).0.open_tab("/fields")
+    expect office.is_visible("No farmer is sharing a growing field.")
+
+    farm = ann.open_tab("/fields/{id}/edit")
+    farm.click("Share with the advisers")
+    farm.click("Save")
+    expect farm.is_visible("Shared with advisers")
+    expect becomes_true(15s, () => office.is_visible("North"))
+    expect office.texts(css("tbody td"))
+      == ["North", "ann", "Corn", "Feb 10, 2027", "Six leaves", "170"]
+
+    office.click("North")
+    expect office.is_visible("Shared by ann") and office.is_visible("Side-dress")
+    expect office.count(css("main button")) == 0 and not office.is_visible("Edit")
+
+    set_shared(ann, id, false)
+    expect becomes_true(15s, () => office.has_text(css("h1"), "isn't shared with you"))
+  })
+}
+
+test "sharing lets no adviser change a field, and no farmer see it" {
+  play(() => {
+    (admin, ann, bo) = (signed_in("admin"), joined("ann"), joined("bo"))
+    crop_id = season_with_tips(admin)
+    id = plant(ann, "North", crop_id, february(10))
+    set_shared(ann, id, true)
+    (was, seen) = (ann.send(Server.fields.details(id)), Observation { day: march(1), stage: 3 })
+    ann.send(Server.observations.report(id, crop_id, seen))
+    changes = [
+      Server.fields.delete(id, Seen.of(was)),
+      Server.fields.set_harvested(id, true),
+      Server.observations.report(id, crop_id, seen),
+      Server.observations.remove(id, Seen.of(seen)),
+      Server.advice.set_done(id, ann.send(Server.advice.mine())[0].posted.id, true),
+    ]
+
+    for change in changes {
+      expect admin.send(change) fails e and e.message == "Only its farmer can change a field."
+      expect bo.send(change) fails e and e.kind is :not_found
+    }
+
+    expect admin.send(Server.fields.update(id, Edit.of(was, was))) fails e and e.kind is :forbidden
+    expect bo.send(Server.standings.one(id)) fails e and e.kind is :not_found
+    expect bo.send(Server.season.of_field(id)) fails e and e.kind is :not_found
+    expect bo.send(Server.shared_fields.list()) fails e and e.kind is :forbidden
+  })
+}
+
+test "an adviser who becomes a farmer loses the shared fields" {
+  play(() => {
+    (admin, ann, (vi, vi_id)) = (signed_in("admin"), joined("ann"), invited("vi", :adviser))
+    id = plant(ann, "North", season_with_tips(admin), february(10))
+    set_shared(ann, id, true)
+    expect vi.send(Server.standings.one(id)).farmer == "ann"
+    admin.send(Server.people.set_role(vi_id, :farmer))
+    expect vi.send(Server.standings.one(id)) fails e and e.kind is :not_found
+  })
+}
