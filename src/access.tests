@@ -2,6 +2,7 @@ import calls { Edit }
 import server/access_test { Customer }
 import server/scenarios { TestClient, anonymous }
 import server/two_worlds
+import ../share/tip { Tip }
 import ./account { joined, signed_in }
 import ./advice
 import ./crops
@@ -25,6 +26,7 @@ test "each route keeps users apart" with scenarios {
     :shared_input("POST /_calls/fields/*", "crop_id"),
     :shared_input("POST /_calls/advice/set_done", "tip_id"),
     :shared("/_calls/weather/month"),
+    :shared("/_calls/weather/last_week"),
     :shared("/_calls/weather/gaps"),
   ])
 }
@@ -42,14 +44,9 @@ test "only advisers can tell what a farmer's email address is" with scenarios {
       () => admin.post_call(Server.people.invite("Ann", "amy@example.com", :farmer)),
     )
 
-    _ = bo.post_call(Server.weather.paste("2027-02-01,60,40"))
-    _ = bo.post_call(Server.crops.add(corn))
     crop_id = admin.send(Server.crops.add(corn))
     _ = plant(bo, "South", crop_id, february(2))
-    _ = post_tip(admin, "Scout", crop_id, 0, 1)
-    expect bo.send(Server.sample.load()) fails _
-    expect post_tip(bo, "Scout", crop_id, 0, 1) fails _
-    _ = bo.post_call(Server.crops.update("corn", Edit.of(corn, corn)))
+    try_advisers_writes(bo, crop_id)
   })
 }
 
@@ -69,7 +66,23 @@ test "no other farmer can tell that a field is there, nor an adviser unless it's
       outsiders: outsiders,
       () => ann.post_call(Server.fields.add(details)),
     )
+    for outsider in outsiders { try_advisers_writes(outsider, crop_id) }
   })
+}
+
+// two_worlds can't make up arguments for these, so each outsider sends them in the scene.
+fn try_advisers_writes(outsider: TestClient, crop_id: Str) {
+  _ = outsider.post_call(Server.weather.paste("2027-02-01,60,40"))
+  _ = outsider.post_call(Server.crops.add(corn))
+  _ = outsider.post_call(Server.crops.update(crop_id, Edit.of(corn, corn)))
+  _ = outsider.post_call(Server.tips.post(Tip {
+    crop_id,
+    first_stage: 0,
+    last_stage: 1,
+    title: "Scout",
+  }))
+
+  _ = outsider.post_call(Server.sample.load())
 }
 
 const for_advisers: List<Text> = [

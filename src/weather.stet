@@ -10,7 +10,7 @@ import ./state { State, Temperature }
 // A day only counts as missing once it's over.
 pub data WeatherDay { key date: Date, reading: Reading?, entered_by: Text?, is_missing: Bool }
 
-pub data WeatherMonth { month: YearMonth, today: Date, days: List<WeatherDay> }
+pub data WeatherMonth { month: YearMonth, days: List<WeatherDay> }
 
 fn weather_on(db: State, date: Date, today: Date) -> WeatherDay {
   saved = db.temperatures.get(date)
@@ -27,7 +27,13 @@ export query month(_user: User, db: State, now: Now, wanted: YearMonth?) -> Weat
   today = db.district.date_at(now)
   shown = wanted else today.year_month()
   days = shown.first_day().through(shown.last_day()).map(date => weather_on(db, date, today))
-  WeatherMonth { month: shown, today, days }
+  WeatherMonth { month: shown, days }
+}
+
+// Today and the six days before it.
+export query last_week(_user: User, db: State, now: Now) -> List<WeatherDay> {
+  today = db.district.date_at(now)
+  (today.plus_days(-6) else today).through(today).map(date => weather_on(db, date, today))
 }
 
 pub data Gap { key month: YearMonth, missing_days: Int }

@@ -2,8 +2,11 @@ import test_tabs { css }
 import server/scenarios { TestClient, becomes_true }
 import ../share/temperature { Degrees }
 import ./account { joined, signed_in }
+import ./advice { season_with_tips }
+import ./fields { plant }
 import ./helpers { february, march }
 import ./main { play }
+import ./standings { open_season }
 
 with scenarios
 
@@ -92,5 +95,36 @@ test "an adviser who is behind can't replace or remove a colleague's temperature
     expect enter(admin, february(2), 31, 41) fails e and e.code == "changed_elsewhere"
     removing = Server.weather.remove(february(2), Seen.of(some(Reading { low: 1, high: 2 })))
     expect admin.send(removing) fails e and e.code == "changed_elsewhere"
+  })
+}
+
+test "an adviser fills in the week from the first screen, and a farmer's warning goes"
+    with test_tabs {
+  play(() => {
+    (admin, ann) = (signed_in("admin"), joined("ann"))
+    crop_id = open_season(admin, missing: [26])
+    for name in ["North", "South"] { _ = plant(ann, name, crop_id, february(20)) }
+    (office, farm) = (admin.open_tab("/"), ann.open_tab("/"))
+    expect farm.is_visible("No temperature for Feb 26.") and farm.count(css(".calendar")) == 0
+    expect office.texts(css(".weekday")) == ["Tue", "Wed", "Thu", "Fri", "Sat", "Sun", "Mon"]
+    expect office.texts(css(".date")) == ["23", "24", "25", "26", "27", "28", "1"]
+    expect office.texts(css(".absent")) == ["Missing", "Not in yet"]
+
+    office.click("Enter Feb 26")
+    office.type("High (°F)", "70")
+    office.type("Low (°F)", "50")
+    office.click("Save")
+    expect office.count(css(".alert")) == 0
+    expect becomes_true(15s, () => farm.count(css(".alert")) == 0)
+  })
+}
+
+test "a new board tells its admin how to begin" with test_tabs {
+  play(() => {
+    admin = signed_in("admin")
+    office = admin.open_tab("/")
+    expect office.is_visible("Open the board")
+    _ = season_with_tips(admin)
+    expect becomes_true(15s, () => not office.is_visible("Open the board"))
   })
 }

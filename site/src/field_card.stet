@@ -1,7 +1,8 @@
 // A field at a glance.
 import locale
+import time { Date }
 import ../../src/standings { Standing }
-import ./wording { how_long, short_date }
+import ./wording { how_long, list_of_days, short_date }
 
 pub view FieldCard(field: Standing) {
   <li class="card field-card">
@@ -36,4 +37,15 @@ view StageBar(field: Standing) {
       <span class.reached={field.status is not :planned and number <= field.stage}></span>
     }
   </div>
+}
+
+pub view MissingNotice(days: List<Date>) {
+  if not days.is_empty() {
+    <div class="alert warning">
+      <p>
+        <strong>"No temperature for {list_of_days(days)}."</strong>
+        " A missing day adds no warmth, so a crop may be further along than this shows."
+      </p>
+    </div>
+  }
 }

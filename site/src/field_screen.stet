@@ -6,12 +6,12 @@ import ../../src/fields
 import ../../src/season
 import ../../src/standings { FieldPage, Standing }
 import ./advice_list { AdviceList }
-import ./field_card { planting_of, stage_of }
+import ./field_card { MissingNotice, planting_of, stage_of }
 import ./layout { Shell }
 import ./observations { ObservationList, ReportDialog }
 import ./season_chart { SeasonChart }
 import ./stage_list { StageList }
-import ./wording { how_long, list_of_days, short_date }
+import ./wording { how_long, short_date }
 
 view FieldScreen(id: Text) at "/fields/{id}" in Shell {
   live me = await Server.account.me()
@@ -33,7 +33,7 @@ view FieldScreen(id: Text) at "/fields/{id}" in Shell {
   </header>
   if not @page.notes.is_blank() { <p class="prose muted">{@page.notes}</p> }
   <Figures field={@field}/>
-  <MissingNotice field={@field}/>
+  <MissingNotice days={@field.missing}/>
   <div class="beside">
     <div class="stack">
       if @field.status is :growing {
@@ -106,15 +106,4 @@ view Figures(field: Standing) {
       <div><dt>"Next"</dt><dd>{next.name}</dd><dd>"in {how_long(next.countdown)}"</dd></div>
     }
   </dl>
-}
-
-view MissingNotice(field: Standing) {
-  if not field.missing.is_empty() {
-    <div class="alert warning">
-      <p>
-        <strong>"No temperature for {list_of_days(field.missing)}."</strong>
-        " A missing day adds no warmth, so the crop may be further along than this shows."
-      </p>
-    </div>
-  }
 }

@@ -1,10 +1,12 @@
 // The first screen: what to do today, and where each field stands.
 import locale
+import time { Date }
 import ../../src/account
 import ../../src/advice
-import ../../src/standings
+import ../../src/standings { Standing }
 import ./advice_list { AdviceList }
-import ./field_card { FieldCard }
+import ./adviser_desk { AdviserDesk }
+import ./field_card { FieldCard, MissingNotice }
 import ./layout { Shell }
 
 view TodayScreen() at "/" in Shell {
@@ -17,12 +19,11 @@ view TodayScreen() at "/" in Shell {
   <header>
     <hgroup><h1>"Today"</h1><p>"{locale.date(@me.today, :full)} · {@me.district}"</p></hgroup>
   </header>
+  if @me.is_adviser { <AdviserDesk me={@me}/> }
   if @current.is_empty() {
-    <div class="empty">
-      <p>"Add a field with its planting date, and its advice will appear here as it grows."</p>
-      <a class="button primary" href="/fields/new">"Add a field"</a>
-    </div>
+    if not @me.is_adviser { <FirstField/> }
   } else {
+    <MissingNotice days={missing_from(@current)}/>
     <div class="beside">
       <section class="stack">
         <h2>"Advice, most urgent first"</h2>
@@ -36,4 +37,16 @@ view TodayScreen() at "/" in Shell {
       </section>
     </div>
   }
+}
+
+// The days that any of these fields is missing, each once.
+fn missing_from(all: [Standing]) -> List<Date> {
+  Set.of(all.flat_map(field => field.missing)).into_list().sorted()
+}
+
+view FirstField() {
+  <div class="empty">
+    <p>"Add a field with its planting date, and its advice will appear here as it grows."</p>
+    <a class="button primary" href="/fields/new">"Add a field"</a>
+  </div>
 }
