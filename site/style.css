@@ -18,14 +18,19 @@
 .account small { display: block; text-transform: capitalize }
 
 /* Content */
-.cards { display: grid; grid-template-columns: repeat(auto-fill, minmax(min(18rem, 100%), 1fr)); gap: 0.9rem; padding: 0; list-style: none }
-.beside { display: grid; grid-template-columns: minmax(0, 1fr); gap: 2rem; align-items: start }
-@media (min-width: 68rem) { .beside { grid-template-columns: minmax(0, 1fr) 20rem } }
+small { color: var(--muted-foreground) }
+.stats dt + dd { font-size: clamp(1.25rem, 2.4vw, 1.75rem) }
+.alert p { max-width: none }
+.cards { display: grid; grid-template-columns: repeat(auto-fill, minmax(min(22rem, 100%), 1fr)); gap: 0.9rem; padding: 0; list-style: none }
+.beside { display: grid; grid-template-columns: minmax(0, 1fr); gap: 2rem; align-items: start; padding-top: 0.5rem }
+@media (min-width: 72rem) { .beside { grid-template-columns: minmax(0, 1fr) 23rem } }
 .beside h2:not(:first-child) { margin-top: 1rem }
 .prose { white-space: pre-line; overflow-wrap: anywhere }
 
 /* Forms */
-.short-form { max-width: 34rem }
+.short-form { max-width: 38rem }
+.wide-form { max-width: none }
+label small { display: block }
 .pair { display: grid; grid-template-columns: repeat(2, minmax(0, 1fr)); gap: 1rem; align-items: start }
 
 /* Signing in */
@@ -42,6 +47,8 @@
 }
 .welcome h1 { font-size: clamp(1.9rem, 5vw, 2.9rem); line-height: 1.1 }
 .wordmark { display: flex; align-items: center; gap: 0.4rem }
+.crop-row { display: flex; justify-content: space-between; max-width: 26rem }
+.crop-row svg { flex: 0 1 auto; min-width: 0 }
 .sign-in { width: 100%; max-width: 24rem; margin-inline: auto }
 .signed-out { visibility: hidden }
 .sign-in-again { width: 26rem; border: 0; background: none; box-shadow: none }

@@ -88,3 +88,13 @@ test "a field isn't harvested before it's planted" {
       and e.message == "This field hasn't been planted yet."
   })
 }
+
+test "a card's plant gains leaves with its stage" with test_tabs {
+  play(() => {
+    (crop_id, ann) = (open_season(signed_in("admin")), joined("ann"))
+    (day, leaves, ripe) = each((28, 0, 0), (24, 3, 0), (1, 8, 1))
+    _ = plant(ann, "North", crop_id, february(day))
+    farm = ann.open_tab("/fields")
+    expect farm.count(css(".leaf")) == leaves and farm.count(css(".ripe")) == ripe
+  })
+}

@@ -68,10 +68,12 @@ view FieldRow(row: Advice, may_change: Bool) {
   live verb = if row.is_done { "Undo" } else { "Done" }
 
   <li class="row">
-    <a href="/fields/{row.field_id}">{row.field_name}</a>
-    <span class="badge" class.danger={is_urgent(row)}>
-      if row.expires_in is some(left) { "Expires in {how_long(left)}" } else { "Until harvest" }
-    </span>
+    <div class="row">
+      <a href="/fields/{row.field_id}">{row.field_name}</a>
+      <span class="badge" class.danger={is_urgent(row)}>
+        if row.expires_in is some(left) { "Expires in {how_long(left)}" } else { "Until harvest" }
+      </span>
+    </div>
     if may_change {
       <button
         class="small end"

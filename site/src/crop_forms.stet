@@ -19,7 +19,7 @@ view NewCropScreen() at "/crops/new" in AdviserShell {
   <title>"Add a crop"</title>
   <h1>"Add a crop"</h1>
   <form
-    class="card"
+    class="card wide-form"
     edits={edit @draft}
     key={1}
     on.submit={
@@ -67,7 +67,7 @@ view EditCropScreen(id: Text) at "/crops/{id}" in AdviserShell {
     </button>
   </header>
   <form
-    class="card"
+    class="card wide-form"
     edits={edit @draft}
     key={id}
     on.submit={

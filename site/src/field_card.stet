@@ -2,10 +2,12 @@
 import locale
 import time { Date }
 import ../../src/standings { Standing }
+import ./plant { Plant }
 import ./wording { how_long, list_of_days, short_date }
 
 pub view FieldCard(field: Standing) {
   <li class="card field-card">
+    <Plant stage={field.stage} stage_count={field.stage_count}/>
     <div class="summary">
       <h3><a href="/fields/{field.id}">{field.name}</a></h3>
       <small>{planting_of(field)}</small>

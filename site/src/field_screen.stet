@@ -71,13 +71,12 @@ view Actions(field: Standing, on.report) {
   <div class="row">
     if field.status is not :planned {
       <button
-        class="ghost"
         on.click={await Server.fields.set_harvested(field.id, not @is_harvested)}
       >
         if @is_harvested { "Undo harvest" } else { "Mark harvested" }
       </button>
     }
-    <a class="button ghost" href="/fields/{field.id}/edit"><Icon name={icons.pencil}/>"Edit"</a>
+    <a class="button" href="/fields/{field.id}/edit"><Icon name={icons.pencil}/>"Edit"</a>
     if field.status is :growing {
       <button class="primary" on.click={on.report()}>
         <Icon name={icons.eye}/>"Report a stage"

@@ -54,7 +54,7 @@ pub view ReportDialog(page: FieldPage, today: Date, on.close) {
 
 pub view ObservationList(page: FieldPage) {
   if page.observations.is_empty() {
-    <p class="empty">
+    <p class="muted">
       "Nothing has been reported yet. A stage that's seen in the field overrides the estimate from that day on."
     </p>
   }

@@ -13,7 +13,7 @@ pub view SharedFieldsTable() {
     data_table.column("stage", "Stage", sortable: false, filter: true),
     data_table.column("warmth", "Degree days"),
   ]
-  live table = data_table.table(@rows, row => row.id, @columns, default_sort: "crop,-warmth")
+  live table = data_table.table(@rows, row => row.id, @columns, default_sort: "-warmth")
 
   <DataTable table={@table} label="Shared fields" empty="No farmer is sharing a growing field.">
     view cell(row, field) {

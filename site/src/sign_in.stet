@@ -4,6 +4,7 @@ import icons { Icon }
 import ../../share/joining { anyone_may_join }
 import ../../src/account
 import ./layout { Field }
+import ./plant { Plant }
 
 // What a visitor sees at any address.
 pub view Welcome() {
@@ -14,6 +15,9 @@ pub view Welcome() {
       <p class="muted">
         "Tell us when you planted. We add up each day's warmth, work out the stage that your field has reached, and show you just the tips that apply to it today."
       </p>
+      <div class="crop-row">
+        for stage in 0..6 { <Plant stage={stage} stage_count={6}/> }
+      </div>
     </div>
     <SignInForm/>
   </main>

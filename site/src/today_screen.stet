@@ -23,7 +23,7 @@ view TodayScreen() at "/" in Shell {
   if @current.is_empty() {
     if not @me.is_adviser { <FirstField/> }
   } else {
-    <MissingNotice days={missing_from(@current)}/>
+    if not @me.is_adviser { <MissingNotice days={missing_from(@current)}/> }
     <div class="beside">
       <section class="stack">
         <h2>"Advice, most urgent first"</h2>
