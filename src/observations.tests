@@ -25,6 +25,8 @@ test "what a farmer sees replaces the estimate, until they remove it" with test_
     // this, so it no longer matters.
     farm.click("Report a stage")
     farm.click("Six leaves")
+    farm.click("Save")
+    expect farm.count(css("dialog .field-error")) == 1
     farm.type("How far into it", "About halfway")
     farm.type("Seen on", "2027-02-26")
     farm.type("Note", "Wet corner")

@@ -60,8 +60,14 @@ fn replay(
   days
 }
 
-// An observation can set the estimate back, so a stage's date is the last time that it was reached.
+// The farmer's word that a stage had just begun dates it. Otherwise its date is the last time that
+// the estimate reached it, since an observation can set that back.
 fn arrival_at(found: Outlook, days: [SeasonDay], stage: StageNumber) -> Arrival {
+  for seen in found.field.planting.observations {
+    is_its_start = stage > 0 and seen.stage == stage and seen.progress is :just_begun
+    if is_its_start and seen.day <= found.last_day { return :reached(seen.day) }
+  }
+
   first = days.find_last_where(it => it.stage < stage).map(before => before + 1) else 0
   if days.get(first) is some(reached) { return :reached(reached.day) }
   :ahead(if found.status is :growing { found.until_start_of(stage) } else { none })

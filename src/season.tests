@@ -31,13 +31,14 @@ test "the chart and the list of stages follow the season" with scenarios, test_t
   })
 }
 
-test "a stage that an observation took back is ahead again" with scenarios, test_tabs {
+test "an observation dates its stage, and the ones that it took back are ahead again"
+    with scenarios, test_tabs {
   play(() => {
     (crop_id, ann) = (open_season(signed_in("admin")), joined("ann"))
     id = plant(ann, "North", crop_id, february(1))
     observe(ann, id, february(28), 1)
     expect ann.open_tab("/fields/{id}").texts(css(".milestones small"))[..3]
-      == ["Feb 1", "Feb 4", "in about 5 days"]
+      == ["Feb 1", "Feb 28", "in about 5 days"]
   })
 }
 

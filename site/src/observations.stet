@@ -35,12 +35,7 @@ pub view ReportDialog(page: FieldPage, today: Date, on.close) {
         }
       </fieldset>
       <div class="pair">
-        <label>
-          "How far into it"
-          <select name="progress" aria-label="How far into it">
-            for progress in Progress.all { <option value={progress.name}>{progress.label}</option> }
-          </select>
-        </label>
+        <ProgressSelect/>
         <Field label="Seen on" name="day" type="date" value={today} required/>
       </div>
       <Field label="Note" name="note" placeholder="Optional"/>
@@ -50,6 +45,20 @@ pub view ReportDialog(page: FieldPage, today: Date, on.close) {
       </footer>
     </form>
   </dialog.Dialog>
+}
+
+// This has no default, since "just begun" would set back a field whose farmer only meant to confirm
+// its stage.
+view ProgressSelect() {
+  <div>
+    <label>
+      "How far into it"
+      <select name="progress" aria-label="How far into it" required>
+        <option value="">"Choose…"</option>
+        for progress in Progress.all { <option value={progress.name}>{progress.label}</option> }
+      </select>
+    </label>
+  </div>
 }
 
 pub view ObservationList(page: FieldPage) {

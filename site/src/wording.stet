@@ -5,17 +5,19 @@ import ../../src/outlook { Countdown }
 
 pub fn short_date(day: Date) -> Text { locale.date(day, :month_and_day) }
 
-// Two weeks' weather says little about what's further off than this.
-const furthest_forecast = 30
-
-// As in "about 3 days". If there's no telling how many days it will take, this gives the warmth.
+// As in "about 3 days". The recent weather says less about what's further off, so that's given in
+// weeks, and then only in warmth.
 pub fn how_long(countdown: Countdown) -> Text {
-  if countdown.days is some(days) and days <= furthest_forecast {
-    return "about {days.with_noun("day", "days")}"
+  match countdown.days {
+    some(days) if days <= 21 => "about {days.with_noun("day", "days")}"
+    some(days) if days <= 84 => "about {(days + 3) / 7} weeks"
+    else => countdown.warmth.with_noun("degree day", "degree days")
   }
-
-  countdown.warmth.with_noun("degree day", "degree days")
 }
+
+expect how_long(Countdown { warmth: 420, days: 21 }) == "about 21 days"
+expect how_long(Countdown { warmth: 500, days: 25 }) == "about 4 weeks"
+expect how_long(Countdown { warmth: 1_700, days: 85 }) == "1,700 degree days"
 
 // Joins days that follow one another, as in "Feb 3, Feb 10 to Feb 12".
 pub fn list_of_days(days: [Date]) -> Text {
