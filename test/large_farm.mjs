@@ -1,0 +1,75 @@
+#!/usr/bin/env node
+// Gives the built server the longest paste that it takes, and a farmer with 200 fields that were
+// planted as long ago as is allowed. Their screens have to come back whole, and soon.
+import assert from "node:assert/strict";
+import { spawn } from "node:child_process";
+import { randomUUID } from "node:crypto";
+import { setTimeout as sleep } from "node:timers/promises";
+
+const { PROGRAM, URL: site } = process.env;
+const admin = { email: "admin@example.com", password: "a-long-password" };
+const server = spawn(PROGRAM, [], {
+  env: { ...process.env, ADMIN_EMAIL: admin.email, ADMIN_PASSWORD: admin.password },
+  stdio: "ignore",
+  timeout: 120_000,
+});
+let cookie = "";
+
+async function call(name, args = {}) {
+  const reply = await fetch(`${site}/_calls/${name}`, {
+    method: "POST",
+    headers: { "content-type": "application/json", "idempotency-key": randomUUID(), origin: site, cookie },
+    body: JSON.stringify(args),
+  });
+  const body = await reply.text();
+  assert(reply.ok, `${name} got ${reply.status}: ${body}`);
+  cookie = reply.headers.get("set-cookie")?.split(";")[0] ?? cookie;
+  return body ? JSON.parse(body) : null;
+}
+
+async function timed(name, args) {
+  const start = performance.now();
+  const result = await call(name, args);
+  const ms = Math.round(performance.now() - start);
+  console.log(`${name}: ${ms} ms`);
+  assert(ms < 5_000, `${name} took too long`);
+  return result;
+}
+
+async function untilServing() {
+  for (let tries = 0; tries < 300; tries++) {
+    if (await fetch(`${site}/healthz`).then((reply) => reply.ok, () => false)) return;
+    await sleep(100);
+  }
+  assert.fail("the server didn't start");
+}
+
+try {
+  await untilServing();
+  await call("account/sign_in", admin);
+  const today = Date.parse((await call("account/me")).today);
+  const daysAgo = (days) => new Date(today - days * 86_400_000).toISOString().slice(0, 10);
+
+  // Each line has 17 bytes, and adds 20 degree days.
+  const lines = Array.from({ length: Math.floor(40_000 / 17) }, (_, i) => `${daysAgo(i)},80,60\n`);
+  assert.equal((await timed("weather/paste", { text: lines.join("") })).added, lines.length);
+
+  const stages = Array.from({ length: 20 }, (_, i) => ({ name: `Stage ${i}`, starts_at: 1_000 * i }));
+  const crop_id = await call("crops/add", { crop: { name: "Corn", base: 50, cap: 86, stages } });
+  for (let last_stage = 0; last_stage < 20; last_stage++) {
+    await call("tips/post", { tip: { crop_id, first_stage: 0, last_stage, title: `Tip ${last_stage}` } });
+  }
+
+  // This leaves a day's room, in case midnight passes meanwhile.
+  const wanted = { name: "North", crop_id, planted_on: daysAgo(729) };
+  let id;
+  for (let count = 0; count < 200; count++) id = await call("fields/add", { wanted });
+
+  // 14,580 degree days is in stage 14, which leaves six tips for each field.
+  const fields = await timed("standings/mine");
+  assert.deepEqual(fields.map((field) => field.warmth), Array(200).fill(729 * 20));
+  assert.equal((await timed("advice/mine")).length, 200 * 6);
+  assert.equal((await timed("season/of_field", { id })).days.at(-1).warmth, 729 * 20);
+} finally {
+  server.kill();
+}
