@@ -26,9 +26,12 @@ pub fn warmth_of(crop: Crop, reading: Reading) -> Warmth {
   // A cold day never takes warmth away, and a heat wave counts for no more than the cap.
   claim 0 <= result.units <= 10 * (crop.cap.units - crop.base.units)
   claim (result == 0) == (reading.high <= crop.base)
-  claim if crop.base <= reading.low and reading.high <= crop.cap {
-    result.units == 5 * (reading.low.units + reading.high.units) - 10 * crop.base.units
-  }
+
+  // It's the average of the degrees above the base, up to the cap, at the low and at the high.
+  spec span = crop.cap.units - crop.base.units
+  claim result.units
+    == 5 * min(span, max(0, reading.low.units - crop.base.units))
+      + 5 * min(span, max(0, reading.high.units - crop.base.units))
 
   low = reading.low.units.clamp(crop.base.units, crop.cap.units)
   high = reading.high.units.clamp(crop.base.units, crop.cap.units)
@@ -92,6 +95,9 @@ pub fn Planting.last_seen(self, day: Date) -> Observation? {
 
 // The days whose warmth counts, which begin with the one after `since`.
 fn days_after(since: Date, through: Date) -> List<Date> {
+  claim every day: Date { result.has(day) == (since < day <= through) }
+  claim every i in 1..result.size { result[i - 1] < result[i] }
+
   since.through(through).filter(day => day != since)
 }
 
