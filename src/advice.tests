@@ -127,3 +127,12 @@ test "nobody else reads a field's advice, or marks it done" {
     expect bo.send(Server.advice.set_done(id, tip_id, true)) fails e and e.kind is :not_found
   })
 }
+
+test "a tip stands out in its last three days" with test_tabs {
+  play(() => {
+    (crop_id, ann) = (season_with_tips(signed_in("admin")), joined("ann"))
+    _ = plant(ann, "Three days", crop_id, february(23))  // It's at 100, so 50 from the stage's end.
+    _ = plant(ann, "Four days", crop_id, february(24))
+    expect ann.open_tab("/").texts(css(".badge.danger")) == ["Expires in about 3 days"]
+  })
+}

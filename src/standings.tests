@@ -1,10 +1,12 @@
+import calls { Edit }
 import test_tabs { css }
 import server/scenarios { TestClient, becomes_true, wait }
 import ./account { joined, signed_in }
 import ./crops
-import ./fields { plant }
+import ./fields { FieldDetails, plant }
 import ./helpers { corn, february, march }
 import ./main { play }
+import ./observations { observe }
 import ./weather { enter }
 
 with scenarios
@@ -96,5 +98,32 @@ test "a card's plant gains leaves with its stage" with test_tabs {
     _ = plant(ann, "North", crop_id, february(day))
     farm = ann.open_tab("/fields")
     expect farm.count(css(".leaf")) == leaves and farm.count(css(".ripe")) == ripe
+  })
+}
+
+test "the warmth so far and the warmth to go add up to the next stage's total" {
+  play(() => {
+    (admin, ann) = (signed_in("admin"), joined("ann"))
+    id = plant(ann, "North", admin.send(Server.crops.add(corn)), february(27))
+    enter(admin, february(28), 50, 99)  // The cap makes this 18.
+    enter(admin, march(1), 40, 51)      // This adds 0.5.
+    field = copy ann.send(Server.standings.one(id)).standing
+    expect field.warmth == 18 and field.next?.countdown == Countdown { warmth: 32, days: 4 }
+  })
+}
+
+test "a harvested field leaves the first screen, and takes no later date" with test_tabs {
+  play(() => {
+    (crop_id, ann) = (open_season(signed_in("admin")), joined("ann"))
+    (id, _) = (plant(ann, "North", crop_id, february(1)), plant(ann, "South", crop_id, february(1)))
+    ann.send(Server.fields.set_harvested(id, true))
+    wait(48h)
+    expect observe(ann, id, march(2), 4) fails e
+      and e.message.contains("after the field was harvested")
+    was = ann.send(Server.fields.details(id))
+    replanting =
+      Server.fields.update(id, Edit.of(was, FieldDetails { ..was, planted_on: march(2) }))
+    expect ann.send(replanting) fails e and e.message.contains("after the harvest")
+    expect ann.open_tab("/").texts(css(".field-card h3")) == ["South"]
   })
 }

@@ -128,3 +128,12 @@ test "a new board tells its admin how to begin" with test_tabs {
     expect becomes_true(15s, () => not office.is_visible("Open the board"))
   })
 }
+
+test "a month begins under its first day's weekday" with test_tabs {
+  play(() => {
+    // January 1, 2027 is a Friday, and an American week begins on Sunday.
+    farm = joined("ann").open_tab("/weather?month=2027-01")
+    expect farm.texts(css(".weekday"))[5] == "Fri"
+    expect farm.attribute(css(".weekday + .day"), "style")?.contains("grid-column-start: 6") == true
+  })
+}
