@@ -26,8 +26,8 @@ test "the chart and the list of stages follow the season" with scenarios, test_t
     expect farm.attribute(css("figure polyline"), "points")
       == "0.0,100.0 11.1,94.1 22.2,88.2 33.3,88.2 44.4,82.2 55.6,55.6 66.7,49.7 77.8,43.8 88.9,37.9 100.0,37.9"
     expect farm.texts(css(".level")) == ["Silking", "Six leaves", "Emerged"]
-    expect farm.attribute(css(".plot .missing"), "title") == "Feb 23"
-    expect farm.attribute(css(".plot .observed"), "title") == "Feb 25"
+    expect farm.attribute(css(".plot .missing"), "data-tip") == "Feb 23"
+    expect farm.attribute(css(".plot .observed"), "data-tip") == "Feb 25"
   })
 }
 

@@ -2,6 +2,7 @@
 .stage:not(.headings) { margin-top: -0.5rem }
 .stage input { width: 100% }
 .headings { font-weight: 500 }
+.signs:last-child { grid-column: 3 / -1 }
 .tools { display: flex }
 
 @media (max-width: 44rem) {

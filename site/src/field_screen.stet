@@ -70,9 +70,7 @@ view Actions(field: Standing, on.report) {
 
   <div class="row">
     if field.status is not :planned {
-      <button
-        on.click={await Server.fields.set_harvested(field.id, not @is_harvested)}
-      >
+      <button on.click={await Server.fields.set_harvested(field.id, not @is_harvested)}>
         if @is_harvested { "Undo harvest" } else { "Mark harvested" }
       </button>
     }

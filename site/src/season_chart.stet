@@ -66,7 +66,7 @@ pub view SeasonChart(season: Season) {
       for index, day in season.days if day.is_observed or day.is_missing {
         <span
           class="dot {if day.is_observed { "observed" } else { "missing" }}"
-          title={short_date(day.day)}
+          data-tip={short_date(day.day)}
           style.left="{@scale.x(index)}%"
           style.top="{@scale.y(day.warmth)}%"
         ></span>
