@@ -35,3 +35,32 @@ The brief is silent on these. Each has the answer that the app gives today.
 - A field's observations never go backward, or come before its planting date.
 - Editing a crop never leaves a tip or an observation without its stage.
 - Saved temperatures never change their unit.
+
+## Other rules
+
+### Warmth
+- A day adds the average of its low and its high, less the crop's base. Each of the two is first held between the base and the cap.
+- The count begins on the day after planting. Today counts once it's entered, and isn't missing until it's over.
+- "Today" is the date in the district's time zone. A new board is in UTC and Fahrenheit.
+- A total is shown rounded down, and the warmth that's left rounded up.
+- A Celsius board refuses a high above 60°.
+- Pasted days never replace a temperature, and one bad line refuses them all.
+- The Weather screen lists the months with gaps in the past year, from the first temperature on. A field lists the missing days since its planting or its latest observation.
+
+### Crops and tips
+- A crop has 2 to 20 stages, of which the first begins at 0, and no two crops share a name. Once it's saved, its names and totals can be corrected, but stages can't be added or removed.
+- A crop can be retired, but not deleted. Its fields go on, and no new field can have it.
+- A tip holds for one stage, or for several in a row. One that includes the last stage stays until the harvest.
+- Any adviser can correct or delete any tip.
+- Days left are worked out from the average warmth of the past two weeks, leaving out days with no temperature. Tips are ordered by those days, and then by degree days. A crop with no recent warmth comes after the rest, and tips that stay until the harvest come last.
+- A tip that's due in several of a farmer's fields is shown once, in the place of the most urgent.
+- A farmer can mark a tip done in each field. It stays done if the tip is edited, and goes when its stage has passed.
+
+### Fields and observations
+- A planting date can be up to two years ago, or up to a year ahead. A field gets no tips before that date.
+- Advisers and admins can have fields too, under the same rules.
+- Marking a field harvested stops its count on that day, and ends its tips. It can be undone.
+- An observation says whether its stage has just begun, is about halfway or is nearly over. The count restarts 0%, 50% or 80% of the way through that stage.
+- A second observation for a day replaces the first. One that contradicts another day's is refused.
+- A field's crop can't be changed while it has observations.
+- The sample season can only be loaded by an admin, into a board with no temperatures or crops. It can't be unloaded.

@@ -98,6 +98,8 @@ pub State is saved_state.Stored {
     only_own_name = names.all_changes(before.names, (member_id, _, _) => member_id == tx.user_id)
     tx.guard_rule("only an adviser can set someone else's name", only_own_name or is_adviser)
 
+    // ## The district and its weather
+
     kept_settings = tx.keeps_rule(
       "only an admin can change the settings",
       settings == before.district or tx.role >= Role.admin.rank(),
@@ -125,6 +127,8 @@ pub State is saved_state.Stored {
       ),
     )
     proved require kept_no_forecasts
+
+    // ## Crops and tips
 
     kept_crops = tx.keeps_rule(
       "only an adviser can change a crop",
@@ -154,6 +158,8 @@ pub State is saved_state.Stored {
     )
     kept_tip_stages = tx.keeps_rule("a tip's crop exists, and has its stages", tips_fit)
     proved require kept_tip_stages
+
+    // ## Fields
 
     only_own_fields = field_rows.all_old_rows(before.fields, stored => stored.owner == tx.user_id)
       and field_rows.all_new_values(before.fields, stored => stored.owner, id => id == tx.user_id)
