@@ -129,6 +129,8 @@ fn set_up_users(name: Str) -> Customer {
   ((clerk, _), (leaver, leaver_id)) =
     (invited("clerk-{name}", :adviser), invited("left-{name}", :adviser))
   crop_id = copy admin.send(Server.crops.list())[0].id
+  _ = admin.send(Server.crops.update(crop_id, Edit.of(corn, corn)))
+  _ = admin.send(Server.weather.paste("2027-02-25,80,60"))
   field_id = plant(user, "{name}'s field", crop_id, february(1))
   observe(user, field_id, february(20), 1)
   tip_id = copy user.send(Server.advice.mine())[0].posted.id

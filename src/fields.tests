@@ -1,10 +1,10 @@
 import test_tabs { css }
 import server/scenarios { TestClient, anonymous }
 import ./account { joined, signed_in }
+import ./crops
 import ./helpers { corn, february }
 import ./main { play }
 import ./standings
-import ./crops
 
 with scenarios
 

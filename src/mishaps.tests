@@ -13,15 +13,15 @@ import ./main { play }
 import ./observations { observe }
 import ./people { invited }
 import ./standings { open_season }
-import ./weather { enter }
 import ./tips
+import ./weather { enter }
 
 with scenarios
 
 test "three advisers enter today's temperature at once, and only the one who is told so is saved" {
   play(() => {
+    advisers = ["vi", "wu", "xi"].map(name => invited(name, :adviser).0)
     simulate(only: [], () => {
-      advisers = ["vi", "wu", "xi"].map(name => invited(name, :adviser).0)
       readings = List.filled_by(3, i => some(Reading { low: 50, high: Tenths.units(700 + i) }))
       replies = tasks.map_index(3, i => {
         advisers[i].post_call(Server.weather.record(march(1), Edit.of(none, readings[i])))
