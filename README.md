@@ -24,11 +24,11 @@ Sign in as that admin, and open Settings to choose the time zone and the unit, o
 - Between two dates, the days that are reported as missing are exactly those before today that have no temperature.
 - Of the tips that it's checked against, a growing field gets all those for its crop and its stage. It gets none whose stage has passed, whether by the warmth or by what the farmer saw.
 - Sorting loses no tip, and none comes after one that has longer left. How long each has left is only tested.
-- A field can be opened by its farmer, and by nobody else but an adviser or an admin while it's shared. The compiler checks that no query can open one another way.
+- A field can be opened by its farmer, and by nobody else but an adviser or an admin while it's shared. The compiler checks that queries open fields only that way. That they don't give away a field's id, or whose it is, is only tested.
 
 **Checked on every save, but not proved:** an observation is of a stage that its crop has, isn't dated in the future or before the planting, and doesn't go back a stage.
 
-**Only tested:** that the queries give those functions the right field, dates and tips, and everything on the page, including the chart and the Weather screen's missing days. Other tests compare every reply to an outsider with a field there and without it, have people act at once, lose replies, crash the server, and run a farm of 200 fields through the built program.
+**Only tested:** that the queries give those functions the right field, dates and tips, and everything on the page, including the chart and the Weather screen's missing days. Other tests compare the replies to an outsider with a field there and without it, have people act at once, lose replies, crash the server, and run a farm of 200 fields through the built program.
 
 The crops that an adviser can start from have round, typical totals, and the sample's tips are examples. No agronomist has checked either.
 
