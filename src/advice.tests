@@ -3,6 +3,7 @@ import server/scenarios { TestClient, becomes_true }
 import ../share/crop { Crop }
 import ./account { joined, signed_in }
 import ./crops
+import ./district { configure }
 import ./fields { plant }
 import ./helpers { corn, february, march }
 import ./main { play }
@@ -68,6 +69,16 @@ test "advice follows what the farmer saw" {
     (crop_id, ann) = (season_with_tips(signed_in("admin")), joined("ann"))
     id = plant(ann, "North", crop_id, february(25))
     observe(ann, id, march(1), 3)
+    expect titles(ann) == ["Watch for rust", "Keep records"]
+  })
+}
+
+test "a tip doesn't come back when a change of time zone moves today before what was seen" {
+  play(() => {
+    (admin, ann) = (signed_in("admin"), joined("ann"))
+    id = plant(ann, "North", season_with_tips(admin), february(25))
+    observe(ann, id, march(1), 3)
+    configure(admin, zone: "Pacific/Honolulu")  // It's still February 28 there.
     expect titles(ann) == ["Watch for rust", "Keep records"]
   })
 }

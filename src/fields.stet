@@ -119,7 +119,8 @@ export mutation set_harvested(
     fail calls.invalid("This field hasn't been planted yet.")
   }
 
-  field.harvested_on = if is_harvested { field.harvested_on else today } else { none }
+  harvest = field.harvested_on else field.planting.latest_day(today)
+  field.harvested_on = if is_harvested { harvest } else { none }
   access.save_field(edit db, user, id, field)
 }
 

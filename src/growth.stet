@@ -18,6 +18,15 @@ pub fn Planting.fits(self, crop: Crop) -> Bool {
   @observations.all(seen => seen.stage < crop.stages.size)
 }
 
+// The day that the field has reached. That's today, unless a change of time zone has moved today
+// back before an observation, which mustn't undo what the farmer saw.
+pub fn Planting.latest_day(self, today: Date) -> Date {
+  claim today <= result and every seen in @observations { seen.day <= result }
+  claim result == today or any seen in @observations { seen.day == result }
+
+  max(today, @observations.last()?.day else today)
+}
+
 // ## Warmth
 
 // The day's average above the crop's base, with the low and the high each held between the base and

@@ -9,7 +9,8 @@ import ./state { Field, State }
 
 pub type Status = planned | growing | harvested
 
-// `last_day` is today, or the day of the harvest. `pace` is the warmth of a recent day.
+// `last_day` is the day of the harvest, or else the planting's `latest_day`. `pace` is the warmth
+// of a recent day.
 pub type Outlook {
   pub readonly id: Text,
   pub readonly field: Field,
@@ -27,7 +28,7 @@ pub type Outlook {
 pub fn Outlook.new(db: State, visible: Visible, today: Date) -> Outlook {
   Visible { id, field, .. } = visible
   crop = copy crops.find(db, field.crop_id).crop
-  last_day = field.harvested_on else today
+  last_day = field.harvested_on else field.planting.latest_day(today)
   Outlook {
     id,
     field,

@@ -3,6 +3,7 @@ import test_tabs { css }
 import server/scenarios { TestClient, becomes_true, wait }
 import ./account { joined, signed_in }
 import ./crops
+import ./district { configure }
 import ./fields { FieldDetails, plant }
 import ./helpers { corn, february, march }
 import ./main { play }
@@ -88,6 +89,18 @@ test "a field isn't harvested before it's planted" {
     planned = plant(ann, "North", crop_id, march(2))
     expect ann.send(Server.fields.set_harvested(planned, true)) fails e
       and e.message == "This field hasn't been planted yet."
+  })
+}
+
+test "a harvest isn't dated before what was seen, even if a change of time zone moves today back" {
+  play(() => {
+    (admin, ann) = (signed_in("admin"), joined("ann"))
+    id = plant(ann, "North", open_season(admin), february(25))
+    observe(ann, id, march(1), 4)
+    configure(admin, zone: "Pacific/Honolulu")  // It's still February 28 there.
+    ann.send(Server.fields.set_harvested(id, true))
+    field = copy ann.send(Server.standings.one(id)).standing
+    expect field.harvested_on == march(1) and field.stage_name == "Mature"
   })
 }
 
