@@ -34,6 +34,9 @@ pub fn visible_field(db: State, user: User, id: Str) -> Visible {
 }
 
 pub fn own_field(db: State, user: User, id: Str) -> Field {
+  claim succeeds == (db.fields.row(id)?.owner == user.id)
+  claim if succeeds { db.field(id) is some(saved) and identical(saved, result) }
+
   visible = visible_field(db, user, id)
   if not visible.may_change { fail calls.forbidden("Only its farmer can change a field.") }
   visible.field
@@ -50,10 +53,14 @@ pub fn shared_fields(db: State, user: User) -> List<Visible> {
 }
 
 pub fn add_field(edit db: State, user: User, id: Str, take field: Field) {
+  claim db.field(id) is some(saved) and identical(saved, old field)
+
   db.fields.insert(id, Private(user.id, field))
 }
 
 // Saves a field that came from `own_field`.
 pub fn save_field(edit db: State, user: User, id: Str, take field: Field) {
+  claim db.field(id) is some(saved) and identical(saved, old field)
+
   db.fields.put(id, Private(user.id, field))
 }

@@ -32,6 +32,9 @@ export query details(user: User, db: State, id: Text) -> FieldDetails {
 }
 
 fn check_is_offered(db: State, crop_id: Str) {
+  claim succeeds == (db.crops.row(crop_id)?.is_retired == false)
+  claim if succeeds { db.has_stage(crop_id, 0) }
+
   saved = db.crops.get(crop_id) else fail calls.invalid("Choose one of the crops.")
   if saved.is_retired {
     fail calls.invalid("{saved.crop.name} is no longer offered.")

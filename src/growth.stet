@@ -18,6 +18,14 @@ pub fn Planting.fits(self, crop: Crop) -> Bool {
   @observations.all(seen => seen.stage < crop.stages.size)
 }
 
+// The furthest stage that the farmer has seen, or the first if they've reported none.
+pub fn Planting.furthest_seen(self) -> StageNumber {
+  claim every seen in @observations { seen.stage <= result }
+  claim result == 0 or any seen in @observations { seen.stage == result }
+
+  @observations.last()?.stage else 0
+}
+
 // The day that the field has reached. That's today, unless a change of time zone has moved today
 // back before an observation, which mustn't undo what the farmer saw.
 pub fn Planting.latest_day(self, today: Date) -> Date {

@@ -27,15 +27,31 @@ export mutation report(
   }
 
   check_day(field, seen.day, db.district.date_at(tx.now))
-  var observations = field.planting.observations.filter(other => other.day != seen.day)
-  for other in observations { check_agrees(crop, seen, other) }
-  observations.push(seen)
-  observations.sort_by(it => it.day)
-  field.planting = Planting { ..field.planting, observations }
+  for other in field.planting.observations {
+    if other.day != seen.day { check_agrees(crop, seen, other) }
+  }
+
+  field.planting = with_observation(field.planting, seen)
   access.save_field(edit db, user, id, field)
 }
 
+fn with_observation(planting: Planting, seen: Observation) -> Planting {
+  claim result.planted_on == planting.planted_on
+  claim every it: Observation {
+    result.observations.has(it)
+      == (it == seen or (it.day != seen.day and planting.observations.has(it)))
+  }
+
+  var observations = planting.observations.filter(other => other.day != seen.day)
+  observations.push(seen)
+  observations.sort_by(it => it.day)
+  Planting { ..planting, observations }
+}
+
 fn check_day(field: Field, day: Date, today: Date) {
+  claim succeeds
+    == (field.planting.planted_on <= day <= today and day <= (field.harvested_on else today))
+
   if day > today {
     fail calls.invalid("That day hasn't come yet.", field: "day")
   }

@@ -39,12 +39,28 @@ export mutation load(user: User, edit db: State, edit tx: Tx) {
 
   today = db.district.date_at(tx.now)
   add_weather(edit db, tx.user_id, today)
-  for field in fields(corn_id, soybeans_id, today) {
+  add_fields(edit db, user, edit tx, fields(corn_id, soybeans_id, today))
+}
+
+fn add_fields(edit db: State, user: User, edit tx: Tx, all: [Field]) {
+  claim every id: Text {
+    identical(db.fields.row(id), (old db).fields.row(id))
+      or (db.field(id) is some(field) and any it in all { identical(it, field) })
+  }
+
+  for field in all {
+    invariant every id: Text {
+      identical(db.fields.row(id), (old db).fields.row(id))
+        or (db.field(id) is some(saved) and any it in all { identical(it, saved) })
+    }
+
     access.add_field(edit db, user, tx.new_id(), field)
   }
 }
 
 fn days_before(today: Date, days: Size) -> Date {
+  claim result <= today
+
   today.plus_days(-days) else panic("today is long after the year 0")
 }
 
@@ -77,6 +93,12 @@ fn degrees(fahrenheit: Int, unit: Unit) -> Degrees {
 
 // The two corn fields were planted three weeks apart.
 fn fields(corn_id: Str, soybeans_id: Str, today: Date) -> List<Field> {
+  claim every field in result {
+    (field.crop_id == corn_id or field.crop_id == soybeans_id)
+      and field.harvested_on is none
+      and every seen in field.planting.observations { seen.day <= today and seen.stage <= 2 }
+  }
+
   seen = Observation { day: days_before(today, 9), stage: 2, note: "Slow start in the wet end." }
   [
     Field {

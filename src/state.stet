@@ -6,6 +6,7 @@ import server/private_rows { Private }
 import server/saved_state
 import server/store
 import ../share/crop { Crop, Name }
+import ../share/observation { Observation }
 import ../share/temperature { Reading }
 import ../share/tip { Tip }
 import ./district { District }
@@ -68,6 +69,8 @@ pub State is store.Tables
 pub fn State.has_degrees(self) -> Bool { @temperatures.size() > 0 or @crops.size() > 0 }
 
 pub fn State.has_stage(self, crop_id: Str, stage: Int) -> Bool {
+  claim result == (@crops.row(crop_id) is not none and stage < @stage_count(crop_id))
+
   @crops.get(crop_id) is some(saved) and stage < saved.crop.stages.size
 }
 
@@ -136,13 +139,6 @@ pub State is saved_state.Stored {
     )
     proved require kept_crops
 
-    keeps_stages = crops.all_changes(before.crops, (_, was, saved) => {
-      was is none or was?.crop.stages.size == saved?.crop.stages.size
-    })
-
-    kept_stages = tx.keeps_rule("a crop is never removed, and keeps its stages", keeps_stages)
-    proved require kept_stages
-
     are_signed = tips.all_changes(before.tips, (_, _, saved) => {
       is_adviser and (saved is none or saved?.author_id == tx.user_id)
     })
@@ -151,14 +147,6 @@ pub State is saved_state.Stored {
       tx.keeps_rule("only an adviser can change a tip, and it carries their name", are_signed)
     proved require kept_tips
 
-    tips_fit = tips.all_new_values(
-      before.tips,
-      saved => (saved.tip.crop_id, saved.tip.last_stage),
-      ((crop_id, stage)) => after.has_stage(crop_id, stage),
-    )
-    kept_tip_stages = tx.keeps_rule("a tip's crop exists, and has its stages", tips_fit)
-    proved require kept_tip_stages
-
     // ## Fields
 
     only_own_fields = field_rows.all_old_rows(before.fields, stored => stored.owner == tx.user_id)
@@ -166,25 +154,128 @@ pub State is saved_state.Stored {
     kept_fields = tx.keeps_rule("only a field's own farmer can change it", only_own_fields)
     proved require kept_fields
 
-    // This rule and the next are tested on every change, and aren't proved.
-    fields_fit = field_rows.all_changes(before.fields, (_, _, stored) => {
-      row = stored else return true
-      field = row.read(private_rows.read_as(row.owner)) else return false
-      crops.get(field.crop_id) is some(saved) and field.planting.fits(saved.crop)
+    // An older observation is let through, since a change of time zone can move today back.
+    seen_by_today = all_saved_fields(before, after, (was, field) => {
+      field.planting.observations.all(seen => seen.day <= today or had_seen(was, seen))
     })
 
-    tx.guard_rule("a field's crop exists, and has each stage that was seen", fields_fit)
+    kept_seen_by_today = tx.keeps_rule("nothing is seen on a day that hasn't come", seen_by_today)
+    proved require kept_seen_by_today
 
-    // An older observation is let through, since a change of time zone can move today back.
-    seen_by_today = field_rows.all_changes(before.fields, (_, was, stored) => {
-      row = stored else return true
-      reader = private_rows.read_as(row.owner)
-      field = row.read(reader) else return false
+    // An observation and a harvest that were both there already are let through, since an earlier
+    // release could save them in the wrong order.
+    seen_by_harvest = all_saved_fields(before, after, (was, field) => {
+      harvest = field.harvested_on else return true
       field.planting.observations.all(seen => {
-        seen.day <= today or was?.read(reader)?.planting.observations.has(seen) == true
+        seen.day <= harvest or (was?.harvested_on == harvest and had_seen(was, seen))
       })
     })
 
-    tx.guard_rule("nothing is seen on a day that hasn't come", seen_by_today)
+    kept_seen_by_harvest = tx.keeps_rule("nothing is seen after the harvest", seen_by_harvest)
+    proved require kept_seen_by_harvest
+
+    // An observation names its stage by number, which would mean something else in another crop.
+    keeps_crop = all_saved_fields(before, after, (was, field) => {
+      field.planting.observations.all(seen => {
+        was?.crop_id == field.crop_id or not had_seen(was, seen)
+      })
+    })
+
+    kept_crop = tx.keeps_rule("an observation never moves to another crop", keeps_crop)
+    proved require kept_crop
   }
+
+  // These are proved of every change too, and a release tests them on all the rows that it starts
+  // with.
+  fn invariants(before: State, after: State, edit checks: saved_state.Checks) {
+    keeps_stages = after.crops.all_changes(before.crops, (_, was, saved) => {
+      was is none or was?.crop.stages.size == saved?.crop.stages.size
+    })
+
+    kept_stages = checks.keeps_rule("a crop is never removed, and keeps its stages", keeps_stages)
+    proved require kept_stages
+
+    tips_fit = after.tips.all_new_values(
+      before.tips,
+      saved => (saved.tip.crop_id, saved.tip.last_stage),
+      ((crop_id, stage)) => after.has_stage(crop_id, stage),
+    )
+    kept_tip_stages = checks.keeps_rule("a tip's crop exists, and has its stages", tips_fit)
+    proved require kept_tip_stages
+
+    // A proof starts from any rows at all, so this excuses a field that already didn't fit its
+    // crop. The lines at the end show that there never is one.
+    fields_fit = after.fields.all_changes(before.fields, (_, was, stored) => {
+      row = stored else return true
+      after.has_stages_of(row) or (was is some(earlier) and not before.has_stages_of(earlier))
+    })
+
+    kept_field_stages =
+      checks.keeps_rule("a field's crop exists, and has each stage that was seen", fields_fit)
+    proved require kept_field_stages
+
+    // So no tip or observation is ever without its stage, whether it or its crop was edited.
+    proved require if checks.have_passed() {
+      every id: Text { before.stage_count(id) <= after.stage_count(id) }
+    }
+
+    proved require if before.tips_have_stages() and checks.have_passed() {
+      after.tips_have_stages()
+    }
+
+    proved require if before.fields_have_stages() and checks.have_passed() {
+      after.fields_have_stages()
+    }
+  }
+}
+
+// ## What the rules use
+// The claim in main.stet refuses any other code that calls these to look inside a field.
+
+// Whether `rule` is true of each field that was added or edited. It's also given the field as it
+// was, which is none for a new one.
+fn all_saved_fields(before: State, after: State, rule: fn(Field?, Field) -> Bool) -> Bool {
+  after.fields.all_changes(before.fields, (_, was, stored) => {
+    row = stored else return true
+    reader = private_rows.read_as(row.owner)
+    rule(was?.read(reader), row.read(reader) else return false)
+  })
+}
+
+fn had_seen(was: Field?, seen: Observation) -> Bool {
+  was is some(field) and field.planting.observations.has(seen)
+}
+
+fn State.has_stages_of(self, stored: Private<Field>) -> Bool {
+  field = stored.read(private_rows.read_as(stored.owner)) else return false
+  @has_stage(field.crop_id, field.planting.furthest_seen())
+}
+
+// ## What claims use
+
+// The field that's saved under this id, whoever it belongs to. Only a claim can ask for that.
+pub spec fn State.field(self, id: Str) -> Field? {
+  stored = try @fields.row(id)
+  stored.read(private_rows.read_as(stored.owner))
+}
+
+// This is 0 if there's no such crop.
+pub spec fn State.stage_count(self, crop_id: Str) -> Int {
+  if @crops.row(crop_id) is some(saved) { saved.crop.stages.size } else { 0 }
+}
+
+spec fn State.tips_have_stages(self) -> Bool {
+  every id: Text {
+    if @tips.row(id) is some(saved) { saved.tip.last_stage < @stage_count(saved.tip.crop_id) }
+  }
+}
+
+spec fn State.fields_have_stages(self) -> Bool {
+  every id: Text {
+    if @field(id) is some(field) { field.planting.furthest_seen() < @stage_count(field.crop_id) }
+  }
+}
+
+pub proof fn a_new_board_has_every_stage() {
+  claim State {}.tips_have_stages() and State {}.fields_have_stages()
 }

@@ -1,6 +1,5 @@
 // These tests break each rule in `State.rules` on purpose. The mutations never do, so nothing else
 // would notice if a rule were weakened or removed.
-import ../share/observation { Observation }
 import ./helpers { corn, march }
 
 // Returns whether the rules let this person make this edit to the sample, at noon on March 10.
@@ -88,6 +87,52 @@ test "a field's crop exists, and has each stage that was seen" {
 test "nothing is seen on a day that hasn't come" {
   seen = [Observation { day: march(11), stage: 1 }]
   expect not is_allowed("ann", :farmer, db => db.fields.put("north", field_of("ann", seen: seen)))
+}
+
+// A field that was last seen at a stage on this day of March.
+fn seen_on(day: Int, harvested_on: Date? = none, crop_id: Str = "corn") -> Field {
+  observations = [
+    Observation { day: march(2), stage: 0 },
+    Observation { day: march(day), stage: 4 },
+  ]
+  planting = Planting { planted_on: march(1), observations }
+  Field { name: "North", crop_id, planting, harvested_on }
+}
+
+// Returns the rule that refuses this edit of Ann's field, at noon on March 10.
+fn rule_against(was: Field, wanted: Field) -> Text? {
+  var before = sample()
+  before.crops.insert("popcorn", SavedCrop { crop: corn })
+  before.fields.put("north", Private("ann", was))
+  var after = copy before
+  var tx = saved_state.fake_tx("ann", march(10).start_of_day() + 12h, Role.farmer.rank())
+  after.fields.put("north", Private("ann", wanted))
+  saved_state.run_rules(before, after, edit tx)
+  tx.broken_rule.map(rule => "{rule}")
+}
+
+test "an observation that a change of time zone has left ahead of today can stay, but not move" {
+  expect rule_against(seen_on(5), seen_on(10)) is none
+  expect rule_against(seen_on(11), Field { ..seen_on(11), name: "Top" }) is none
+  expect rule_against(seen_on(11), seen_on(12)) == "nothing is seen on a day that hasn't come"
+}
+
+test "nothing is seen after the harvest, whichever of the two is saved second" {
+  rule = "nothing is seen after the harvest"
+  expect rule_against(seen_on(5, march(7)), seen_on(7, march(7))) is none
+  expect rule_against(seen_on(5, march(7)), seen_on(8, march(7))) == rule
+  expect rule_against(seen_on(8), seen_on(8, march(7))) == rule
+  expect rule_against(seen_on(8, march(9)), seen_on(8, march(7))) == rule
+
+  from_earlier_release = seen_on(8, march(7))
+  expect rule_against(from_earlier_release, Field { ..from_earlier_release, name: "Top" }) is none
+}
+
+test "an observation never moves to another crop" {
+  unseen = Field { ..seen_on(5), planting: Planting { planted_on: march(1) } }
+  expect rule_against(unseen, Field { ..unseen, crop_id: "popcorn" }) is none
+  expect rule_against(seen_on(5), seen_on(5, crop_id: "popcorn"))
+    == "an observation never moves to another crop"
 }
 
 fn tip_by(author_id: Str, crop_id: Str = "corn", last_stage: Int = 1) -> SavedTip {
