@@ -1,7 +1,7 @@
 // Where a field stands today, and how fast it's moving. Every screen that shows a stage starts
 // here.
 import time { Date }
-import ../share/crop { Crop, StageNumber }
+import ../share/crop { Crop, Stage, StageNumber }
 import ./access { Visible }
 import ./crops
 import ./growth { Estimate, Warmth, Weather }
@@ -45,9 +45,29 @@ pub fn status_of(field: Field, today: Date) -> Status {
   if field.planting.planted_on > today { :planned } else { :growing }
 }
 
-// The average of the last two weeks' days that have a temperature, or 0 if none has.
-fn recent_pace(crop: Crop, weather: Weather, today: Date) -> Warmth {
-  known = (today.plus_days(-13) else today).through(today).filter(day => weather.has(day))
+const earliest_date = Date { year: 0, month: 1, day: 1 }
+
+// The days of the last two weeks that have a temperature. Today is one of the fourteen.
+fn recent_days(weather: Weather, today: Date) -> List<Date> {
+  claim every day: Date {
+    result.has(day) == (0 <= time.days_between(day, today) < 14 and weather.row(day) is not none)
+  }
+
+  claim every i in 1..result.size { result[i - 1] < result[i] }
+
+  (today.plus_days(-13) else earliest_date).through(today).filter(day => weather.has(day))
+}
+
+// The average warmth of those days, or 0 if there are none.
+pub fn recent_pace(crop: Crop, weather: Weather, today: Date) -> Warmth {
+  spec count = recent_days(weather, today).size
+  spec total = recent_days(weather, today).sum(day => growth.warmth_on(crop, weather, day))
+  claim result >= 0 and if count == 0 { result == 0 }
+
+  // It's rounded to the nearest hundredth, and up from halfway.
+  claim if count > 0 { -count < 2 * (result.units * count - total.units) <= count }
+
+  known = recent_days(weather, today)
   if known.is_empty() { return 0 }
   known.sum(day => growth.warmth_on(crop, weather, day)).div(known.size, :half_up)
 }
@@ -56,8 +76,24 @@ fn recent_pace(crop: Crop, weather: Weather, today: Date) -> Warmth {
 // neither is 0 while there's any way to go. `days` is none if the crop hasn't been growing lately.
 pub data Countdown { warmth: Int, days: Int? }
 
+// Whether this has the fewest degree days, and the fewest days at `pace`, that take a field from
+// `warmth` to the start of `stage`.
+pub spec fn Countdown.leads_to(self, stage: Stage, warmth: Warmth, pace: Warmth) -> Bool {
+  left = 100 * stage.starts_at - warmth.units
+  are_days_right = match @days {
+    some(days) => pace > 0 and (days - 1) * pace.units < left <= days * pace.units
+    none => pace <= 0
+  }
+
+  100 * (@warmth - 1) < left <= 100 * @warmth and are_days_right
+}
+
 pub fn Outlook.until_start_of(self, stage: StageNumber) -> Countdown {
   require @estimate.stage < stage < @crop.stages.size
+  claim result.leads_to(@crop.stages[stage], @estimate.warmth, @pace)
+
+  // Nobody is told that there's no time left in a stage that hasn't ended.
+  claim result.warmth >= 1 and (result.days else 1) >= 1
 
   left = growth.start_of(@crop, stage) - @estimate.warmth
   Countdown {

@@ -1,5 +1,7 @@
 // Which tips are due in a field, and which of them is the most urgent.
+import ../share/crop { Crop }
 import ../share/tip { Tip }
+import ./growth { Warmth }
 import ./outlook { Countdown, Outlook }
 
 pub data PostedTip { id: Text, tip: Tip, author: Text }
@@ -42,6 +44,10 @@ pub fn advice_for(found: Outlook, tips: [PostedTip]) -> List<Advice> {
     }
   }
 
+  claim every advice in result {
+    is_expiry(advice.expires_in, advice.posted.tip, found.crop, found.estimate.warmth, found.pace)
+  }
+
   tips.filter(it => is_due(found, it.tip)).map(posted => Advice {
     field_id: found.id,
     field_name: found.field.name,
@@ -52,8 +58,23 @@ pub fn advice_for(found: Outlook, tips: [PostedTip]) -> List<Advice> {
 }
 
 fn expiry(found: Outlook, tip: Tip) -> Countdown? {
+  claim is_expiry(result, tip, found.crop, found.estimate.warmth, found.pace)
+
   following = tip.last_stage + 1
   if following < found.crop.stages.size { found.until_start_of(following) } else { none }
+}
+
+// A tip expires when the stage after its last one begins. If the crop has no such stage, it
+// doesn't.
+pub spec fn is_expiry(
+  expires_in: Countdown?,
+  tip: Tip,
+  crop: Crop,
+  warmth: Warmth,
+  pace: Warmth,
+) -> Bool {
+  following = crop.stages.get(tip.last_stage + 1) else return expires_in is none
+  expires_in is some(countdown) and countdown.leads_to(following, warmth, pace)
 }
 
 // Crops gain warmth at different speeds, so days are compared before degree days. A crop that
