@@ -21,7 +21,28 @@ pub fn open(user: User, stored: Private<Field>) -> Field? {
 // A field that the user may read.
 pub data Visible { id: Text, farmer_id: Text, field: Field, may_change: Bool }
 
+// Whether this is the field that's saved under its id.
+pub spec fn Visible.is_saved(self, db: State) -> Bool {
+  db.fields.row(@id)?.owner == @farmer_id
+    and db.field(@id) is some(saved)
+    and identical(saved, @field)
+}
+
+pub spec fn is_farmer_of(db: State, user: User, id: Str) -> Bool {
+  db.fields.row(id)?.owner == user.id
+}
+
+pub spec fn may_see(db: State, user: User, id: Str) -> Bool {
+  is_farmer_of(db, user, id)
+    or (db.field(id)?.is_shared == true and user.role >= Role.adviser.rank())
+}
+
 fn find(db: State, user: User, id: Str) -> Visible? {
+  claim (result is not none) == may_see(db, user, id)
+  claim if result is some(found) {
+    found.id == id and found.is_saved(db) and found.may_change == is_farmer_of(db, user, id)
+  }
+
   stored = try db.fields.get(id)
   field = try open(user, stored)
   Visible { id, farmer_id: stored.owner, field, may_change: stored.owner == user.id }
@@ -29,12 +50,15 @@ fn find(db: State, user: User, id: Str) -> Visible? {
 
 // A field that's hidden from the user gets the same answer as one that doesn't exist.
 pub fn visible_field(db: State, user: User, id: Str) -> Visible {
+  claim succeeds == may_see(db, user, id)
+  claim if succeeds { result.id == id and result.is_saved(db) }
+
   find(db, user, id)
     else fail calls.not_found("There's no such field, or it isn't shared with you.")
 }
 
 pub fn own_field(db: State, user: User, id: Str) -> Field {
-  claim succeeds == (db.fields.row(id)?.owner == user.id)
+  claim succeeds == is_farmer_of(db, user, id)
   claim if succeeds { db.field(id) is some(saved) and identical(saved, result) }
 
   visible = visible_field(db, user, id)
@@ -43,11 +67,22 @@ pub fn own_field(db: State, user: User, id: Str) -> Field {
 }
 
 pub fn own_fields(db: State, user: User) -> List<Visible> {
+  claim every it in result { it.is_saved(db) and it.farmer_id == user.id }
+  claim every id: Text {
+    if is_farmer_of(db, user, id) {
+      any it in result { it.id == id }
+    }
+  }
+
   db.fields.all_with_key(it => it.farmer, user.id).keys().filter_map(id => find(db, user, id))
 }
 
 // The fields that other people have shared.
 pub fn shared_fields(db: State, user: User) -> List<Visible> {
+  claim every it in result {
+    it.is_saved(db) and it.field.is_shared and may_see(db, user, it.id)
+  }
+
   ids = db.fields.all_by(it => it.shared).keys()
   ids.filter_map(id => find(db, user, id)).filter(it => not it.may_change)
 }

@@ -91,6 +91,16 @@ pub fn warmth_seen(crop: Crop, seen: Observation) -> Warmth {
   require seen.stage < crop.stages.size
   claim result >= 0 and stage_at(crop, result) == seen.stage
 
+  // It's 0%, 50% or 80% of the way through the stage. The last stage has no length.
+  spec begins = crop.stages[seen.stage].starts_at
+  spec length = (crop.stages.get(seen.stage + 1)?.starts_at else begins) - begins
+  claim result.units
+    == 100 * begins + match seen.progress {
+      :just_begun => 0
+      :halfway => 50 * length
+      :nearly_over => 80 * length
+    }
+
   start = start_of(crop, seen.stage)
   end = end_of(crop, seen.stage) else return start
   start + Warmth.units((end - start).units * seen.progress.percent / 100)
@@ -128,7 +138,7 @@ pub fn estimate(crop: Crop, planting: Planting, weather: Weather, day: Date) -> 
 
   // The count starts from the latest observation, so no earlier weather has a say in it.
   spec last = planting.last_seen(day)
-  claim result.since == (last?.day else planting.planted_on)
+  claim result.last_seen == last and result.since == (last?.day else planting.planted_on)
   claim result.warmth
     == (if last is some(seen) { warmth_seen(crop, seen) } else { 0 })
       + days_after(result.since, day).sum(it => warmth_on(crop, weather, it))

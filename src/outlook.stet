@@ -26,6 +26,13 @@ pub type Outlook {
   }
 
 pub fn Outlook.new(db: State, visible: Visible, today: Date) -> Outlook {
+  claim succeeds == (db.crops.row(visible.field.crop_id) is not none)
+  claim if succeeds {
+    result.id == visible.id and identical(result.field, visible.field)
+  }
+
+  claim if succeeds { result.is_up_to_date(db, today) }
+
   Visible { id, field, .. } = visible
   crop = copy crops.find(db, field.crop_id).crop
   last_day = field.harvested_on else field.planting.latest_day(today)
@@ -40,7 +47,21 @@ pub fn Outlook.new(db: State, visible: Visible, today: Date) -> Outlook {
   }
 }
 
+// Whether this is where its field stands today, by the saved crop and the saved weather.
+pub spec fn Outlook.is_up_to_date(self, db: State, today: Date) -> Bool {
+  db.crops.row(@field.crop_id) is some(saved)
+    and identical(@crop, saved.crop)
+    and @field.planting.fits(@crop)
+    and @status == status_of(@field, today)
+    and @last_day == (@field.harvested_on else @field.planting.latest_day(today))
+    and @estimate == growth.estimate(@crop, @field.planting, db.temperatures, @last_day)
+    and @pace == recent_pace(@crop, db.temperatures, today)
+}
+
 pub fn status_of(field: Field, today: Date) -> Status {
+  claim (result is :harvested) == (field.harvested_on is not none)
+  claim (result is :growing) == (field.harvested_on is none and field.planting.planted_on <= today)
+
   if field.harvested_on is not none { return :harvested }
   if field.planting.planted_on > today { :planned } else { :growing }
 }
