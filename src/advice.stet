@@ -1,29 +1,91 @@
 // The tips that apply to a farmer's fields today.
 import calls
+import time { Date }
 import server/backend { Now, User }
-import ./access
+import ./access { Visible, is_farmer_of }
 import ./account
+import ./advice_rules { has_all_due, is_right }
 import ./outlook { Outlook }
 import ./state { State }
-import ./timing { Advice, PostedTip, advice_for, most_urgent_first }
+import ./timing { Advice, PostedTip, advice_for, is_most_urgent_first, most_urgent_first }
 
-fn due_in(db: State, found: Outlook) -> List<Advice> {
-  posted = db.tips.all_with_key(it => it.crop, found.field.crop_id).to_list().map(((id, saved)) => {
+fn tips_for(db: State, crop_id: Str) -> List<PostedTip> {
+  claim every posted in result {
+    db.tips.row(posted.id) is some(saved)
+      and posted.tip == saved.tip
+      and posted.author == (db.names.row(saved.author_id) else "")
+  }
+
+  claim every id: Text {
+    if db.tips.row(id)?.tip.crop_id == crop_id {
+      any posted in result { posted.id == id }
+    }
+  }
+
+  db.tips.all_with_key(it => it.crop, crop_id).to_list().map(((id, saved)) => {
     PostedTip { id, tip: saved.tip, author: account.name_of(db, saved.author_id) }
   })
+}
 
-  advice_for(found, posted)
+fn due_in(db: State, visible: Visible, today: Date) -> List<Advice> {
+  proved require visible.is_saved(db)
+  claim if db.fields_have_stages() { succeeds }
+  claim if succeeds {
+    every advice in result {
+      advice.field_id == visible.id and is_right(db, today, advice)
+    }
+  }
+
+  claim if succeeds { has_all_due(db, today, visible.id, result) }
+
+  advice_for(Outlook(db, visible, today), tips_for(db, visible.field.crop_id))
 }
 
 export query mine(user: User, db: State, now: Now) -> List<Advice> {
+  spec day = db.district.date_at(now)
+  claim if db.fields_have_stages() { succeeds }
+  claim if succeeds {
+    every advice in result {
+      is_farmer_of(db, user, advice.field_id) and is_right(db, day, advice)
+    }
+  }
+
+  claim if succeeds {
+    every id: Text {
+      if is_farmer_of(db, user, id) { has_all_due(db, day, id, result) }
+    }
+  }
+
+  claim if succeeds { is_most_urgent_first(result) }
+
   today = db.district.date_at(now)
-  all = access.own_fields(db, user).flat_map(field => due_in(db, Outlook(db, field, today)))
+  own = access.own_fields(db, user)
+  var all = List<Advice>()
+  for done, field in own {
+    invariant every advice in all {
+      is_farmer_of(db, user, advice.field_id) and is_right(db, day, advice)
+    }
+
+    invariant every i in 0..done { has_all_due(db, day, own[i].id, all) }
+
+    all.append(due_in(db, field, today))
+  }
+
   most_urgent_first(all)
 }
 
 export query for_field(user: User, db: State, now: Now, id: Text) -> List<Advice> {
-  found = Outlook(db, access.visible_field(db, user, id), db.district.date_at(now))
-  most_urgent_first(due_in(db, found))
+  spec day = db.district.date_at(now)
+  claim if db.fields_have_stages() { succeeds == access.may_see(db, user, id) }
+  claim if succeeds {
+    every advice in result { advice.field_id == id and is_right(db, day, advice) }
+  }
+
+  claim if succeeds {
+    has_all_due(db, day, id, result) and is_most_urgent_first(result)
+  }
+
+  most_urgent_first(due_in(db, access.visible_field(db, user, id), db.district.date_at(now)))
 }
 
 export mutation set_done(user: User, edit db: State, id: Text, tip_id: Text, is_done: Bool) {

@@ -270,7 +270,8 @@ spec fn State.tips_have_stages(self) -> Bool {
   }
 }
 
-spec fn State.fields_have_stages(self) -> Bool {
+// `State.invariants` proves that this is always true.
+pub spec fn State.fields_have_stages(self) -> Bool {
   every id: Text {
     if @field(id) is some(field) { field.planting.furthest_seen() < @stage_count(field.crop_id) }
   }

@@ -81,11 +81,7 @@ pub spec fn is_expiry(
 // hasn't been growing has no count of days, and its tips can wait.
 pub fn most_urgent_first(all: [Advice]) -> List<Advice> {
   claim is_permutation(result, all)
-  claim every later in 0..result.size {
-    every earlier in 0..later {
-      not ends_sooner(result[later].expires_in, result[earlier].expires_in)
-    }
-  }
+  claim is_most_urgent_first(result)
 
   all.sorted_by(advice => urgency(advice.expires_in))
 }
@@ -94,6 +90,14 @@ fn urgency(expires_in: Countdown?) -> (Int, Int, Int) {
   countdown = expires_in else return (2, 0, 0)
   days = countdown.days else return (1, 0, countdown.warmth)
   (0, days, countdown.warmth)
+}
+
+pub spec fn is_most_urgent_first(all: [Advice]) -> Bool {
+  every later in 0..all.size {
+    every earlier in 0..later {
+      not ends_sooner(all[later].expires_in, all[earlier].expires_in)
+    }
+  }
 }
 
 spec fn ends_sooner(one: Countdown?, other: Countdown?) -> Bool {

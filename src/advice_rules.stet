@@ -1,0 +1,77 @@
+// What the advice that a farmer is sent has to be, in terms of just the saved rows and today's
+// date. The queries in advice.stet claim these. None of it runs.
+import time { Date }
+import ../share/crop { Crop }
+import ./growth { Estimate }
+import ./outlook
+import ./state { Field, State }
+import ./timing { Advice }
+
+pub spec fn is_right(db: State, today: Date, advice: Advice) -> Bool {
+  opaque
+
+  is_due(db, today, advice.field_id, advice.posted.id)
+    and is_accurate(db, today, advice)
+    and is_in_time(db, today, advice)
+}
+
+// The list leaves out no tip that's due in this field.
+pub spec fn has_all_due(db: State, today: Date, field_id: Str, all: [Advice]) -> Bool {
+  every tip_id: Text {
+    if is_due(db, today, field_id, tip_id) {
+      any advice in all { advice.field_id == field_id and advice.posted.id == tip_id }
+    }
+  }
+}
+
+spec fn estimate_of(db: State, field: Field, crop: Crop, today: Date) -> Estimate? {
+  if not field.planting.fits(crop) { return none }
+  growth.estimate(crop, field.planting, db.temperatures, field.planting.latest_day(today))
+}
+
+// A tip is due in a growing field of its crop, while that's at one of the tip's stages.
+spec fn is_due(db: State, today: Date, field_id: Str, tip_id: Str) -> Bool {
+  opaque
+
+  db.field(field_id) is some(field)
+    and field.planting.planted_on <= today
+    and field.harvested_on is none
+    and db.tips.row(tip_id) is some(saved)
+    and saved.tip.crop_id == field.crop_id
+    and db.crops.row(field.crop_id) is some(grown)
+    and estimate_of(db, field, grown.crop, today) is some(estimate)
+    and saved.tip.first_stage <= estimate.stage <= saved.tip.last_stage
+}
+
+// It has the saved tip and its author, the field's name and mark, and the time that's really left.
+spec fn is_accurate(db: State, today: Date, advice: Advice) -> Bool {
+  db.field(advice.field_id) is some(field)
+    and advice.field_name == field.name
+    and advice.is_done == field.done_tips.has(advice.posted.id)
+    and db.tips.row(advice.posted.id) is some(saved)
+    and advice.posted.tip == saved.tip
+    and advice.posted.author == (db.names.row(saved.author_id) else "")
+    and db.crops.row(field.crop_id) is some(grown)
+    and estimate_of(db, field, grown.crop, today) is some(estimate)
+    and timing.is_expiry(
+      advice.expires_in,
+      saved.tip,
+      grown.crop,
+      estimate.warmth,
+      outlook.recent_pace(grown.crop, db.temperatures, today),
+    )
+}
+
+// The harm to avoid is advice that comes too late. So the field hasn't been harvested, its farmer
+// has never seen it at a later stage, and it lacks the warmth for every later stage.
+spec fn is_in_time(db: State, today: Date, advice: Advice) -> Bool {
+  last_stage = advice.posted.tip.last_stage
+  db.field(advice.field_id) is some(field)
+    and field.harvested_on is none
+    and (every seen in field.planting.observations { seen.stage <= last_stage })
+    and db.crops.row(field.crop_id) is some(grown)
+    and estimate_of(db, field, grown.crop, today) is some(estimate)
+    and every number, stage in grown.crop.stages {
+      number <= last_stage or estimate.warmth.units < 100 * stage.starts_at
+    }
+}
