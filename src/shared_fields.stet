@@ -21,6 +21,10 @@ pub SharedField is named_fields.Fields
 
 // Only those that are growing are listed.
 export query list(adviser: Staff, db: State, now: Now) -> List<SharedField> {
+  claim if succeeds {
+    every it in result { db.field(it.id)?.is_shared == true }
+  }
+
   today = db.district.date_at(now)
   access.shared_fields(db, User.of_staff(adviser)).filter_map(visible => {
     if outlook.status_of(visible.field, today) is not :growing { return none }

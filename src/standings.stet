@@ -4,7 +4,7 @@ import unicode
 import server/backend { Now, User }
 import ../share/crop { Stage }
 import ../share/observation { Observation }
-import ./access
+import ./access { is_farmer_of }
 import ./account
 import ./growth
 import ./outlook { Countdown, Outlook, Status }
@@ -30,7 +30,33 @@ pub data Standing {
   missing: List<Date>,
 }
 
+// Whether this is what the saved rows say about its field today.
+spec fn Standing.is_right(self, db: State, today: Date) -> Bool {
+  opaque
+
+  field = db.field(@id) else return false
+  crop = db.crops.row(field.crop_id)?.crop else return false
+  if not field.planting.fits(crop) { return false }
+  last_day = field.harvested_on else field.planting.latest_day(today)
+  estimate = growth.estimate(crop, field.planting, db.temperatures, last_day)
+  are_missing_days_right = every day: Date {
+    @missing.has(day)
+      == (estimate.since < day <= last_day and day < today and db.temperatures.row(day) is none)
+  }
+
+  @status == outlook.status_of(field, today)
+    and @stage == estimate.stage
+    and @stage_name == crop.stages.get(estimate.stage)?.name
+    and 100 * @warmth <= estimate.warmth.units < 100 * (@warmth + 1)
+    and @observed_on == estimate.last_seen?.day
+    and are_missing_days_right
+}
+
 fn standing_of(db: State, found: Outlook, today: Date) -> Standing {
+  proved require db.field(found.id) is some(saved) and identical(saved, found.field)
+  proved require found.is_up_to_date(db, today)
+  claim result.id == found.id and result.is_right(db, today)
+
   Outlook { id, field, crop, status, last_day, estimate, .. } = found
   Standing {
     id,
@@ -58,10 +84,32 @@ fn next_stage(found: Outlook) -> NextStage? {
 
 // Growing fields come first, and harvested ones last.
 export query mine(user: User, db: State, now: Now) -> List<Standing> {
+  claim if db.fields_have_stages() { succeeds }
+  claim if succeeds {
+    every it in result {
+      is_farmer_of(db, user, it.id) and it.is_right(db, db.district.date_at(now))
+    }
+  }
+
+  claim if succeeds {
+    every id: Text {
+      if is_farmer_of(db, user, id) {
+        any it in result { it.id == id }
+      }
+    }
+  }
+
   today = db.district.date_at(now)
-  access.own_fields(db, user)
-    .map(field => standing_of(db, Outlook(db, field, today), today))
-    .sorted_by(it => (it.status is :harvested, it.status is :planned, unicode.name_key(it.name)))
+  own = access.own_fields(db, user)
+  var all = List<Standing>()
+  for done, field in own {
+    invariant all.size == done
+    invariant every i, it in all { it.id == own[i].id and it.is_right(db, today) }
+
+    all.push(standing_of(db, Outlook(db, field, today), today))
+  }
+
+  all.sorted_by(it => (it.status is :harvested, it.status is :planned, unicode.name_key(it.name)))
 }
 
 pub data FieldPage {
@@ -76,6 +124,11 @@ pub data FieldPage {
 }
 
 export query one(user: User, db: State, now: Now, id: Text) -> FieldPage {
+  claim if db.fields_have_stages() { succeeds == access.may_see(db, user, id) }
+  claim if succeeds {
+    result.standing.id == id and result.standing.is_right(db, db.district.date_at(now))
+  }
+
   today = db.district.date_at(now)
   visible = access.visible_field(db, user, id)
   found = Outlook(db, visible, today)
