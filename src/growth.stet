@@ -124,8 +124,11 @@ pub fn Planting.last_seen(self, day: Date) -> Observation? {
 fn days_after(since: Date, through: Date) -> List<Date> {
   claim every day: Date { result.has(day) == (since < day <= through) }
   claim every i in 1..result.size { result[i - 1] < result[i] }
+  claim result.size == max(0, time.days_between(since, through))
+  claim every i, day in result { time.days_between(since, day) == i + 1 }
 
-  since.through(through).filter(day => day != since)
+  first = since.plus_days(1) else return []
+  first.through(through)
 }
 
 // `since` is the day that the count starts from: that of the planting, or of `last_seen`.
@@ -168,4 +171,75 @@ pub fn missing_days(weather: Weather, since: Date, through: Date, today: Date) -
   }
 
   days_after(since, through).filter(day => day < today and not weather.has(day))
+}
+
+// ## How estimates compare
+
+// A passed stage doesn't come round again as the days go by and missing ones are filled in. That
+// takes a correction, or a new observation.
+pub proof fn a_field_never_goes_back(
+  crop: Crop,
+  planting: Planting,
+  weather: Weather,
+  day: Date,
+  later_weather: Weather,
+  later_day: Date,
+) {
+  require planting.fits(crop) and day <= later_day
+  require every seen in planting.observations { seen.day <= day or later_day < seen.day }
+  require every date: Date {
+    weather.row(date) is none or weather.row(date) == later_weather.row(date)
+  }
+
+  claim estimate(crop, planting, weather, day).stage
+    <= estimate(crop, planting, later_weather, later_day).stage
+
+  prove planting.last_seen(day) == planting.last_seen(later_day)
+
+  since = planting.last_seen(day)?.day else planting.planted_on
+  (days, more_days) = (days_after(since, day), days_after(since, later_day))
+  prove days == more_days[..days.size]
+  prove more_days == days + more_days[days.size..]
+  sum_le(
+    days,
+    it => warmth_on(crop, weather, it).units,
+    it => warmth_on(crop, later_weather, it).units,
+  )
+  sum_join(days, more_days[days.size..], it => warmth_on(crop, later_weather, it).units)
+  prove more_days[days.size..].sum(it => warmth_on(crop, later_weather, it).units) >= 0
+  prove days.sum(it => warmth_on(crop, weather, it))
+    <= more_days.sum(it => warmth_on(crop, later_weather, it))
+  (now, later) =
+    (estimate(crop, planting, weather, day), estimate(crop, planting, later_weather, later_day))
+  prove now.warmth <= later.warmth
+  prove 100 * crop.stages[now.stage].starts_at <= now.warmth.units
+}
+
+// An observation changes nothing before its date.
+pub proof fn later_observations_have_no_say(
+  crop: Crop,
+  one: Planting,
+  other: Planting,
+  weather: Weather,
+  day: Date,
+) {
+  require one.fits(crop) and other.fits(crop) and one.planted_on == other.planted_on
+  require every seen in one.observations { day < seen.day or other.observations.has(seen) }
+  require every seen in other.observations { day < seen.day or one.observations.has(seen) }
+  claim estimate(crop, one, weather, day) == estimate(crop, other, weather, day)
+
+  prove one.last_seen(day) == other.last_seen(day)
+}
+
+// From one day to the next, a field gains that day's warmth, unless the farmer saw it then.
+pub proof fn one_more_day(crop: Crop, planting: Planting, weather: Weather, eve: Date, day: Date) {
+  require planting.fits(crop) and planting.planted_on <= eve and time.days_between(eve, day) == 1
+  require every seen in planting.observations { seen.day != day }
+  claim estimate(crop, planting, weather, day).warmth
+    == estimate(crop, planting, weather, eve).warmth + warmth_on(crop, weather, day)
+
+  prove planting.last_seen(eve) == planting.last_seen(day)
+
+  since = planting.last_seen(day)?.day else planting.planted_on
+  prove days_after(since, day) == days_after(since, eve) + [day]
 }

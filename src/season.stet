@@ -30,6 +30,15 @@ export query of_field(user: User, db: State, now: Now, id: Text) -> Season {
   Season { days, milestones }
 }
 
+spec fn SeasonDay.follows_estimate(self, crop: Crop, planting: Planting, weather: Weather) -> Bool {
+  opaque
+
+  require planting.fits(crop)
+
+  estimate = growth.estimate(crop, planting, weather, @day)
+  @stage == estimate.stage and 100 * @warmth <= estimate.warmth.units < 100 * (@warmth + 1)
+}
+
 // Gives what `growth.estimate` would for each day, without adding up the same days again.
 fn replay(
   crop: Crop,
@@ -38,23 +47,42 @@ fn replay(
   last_day: Date,
   today: Date,
 ) -> List<SeasonDay> {
+  require planting.fits(crop)
+  claim result.map(it => it.day) == planting.planted_on.through(last_day)
+  claim every it in result { it.follows_estimate(crop, planting, weather) }
+
   var days = List<SeasonDay>(), warmth: Warmth = 0
-  for day in planting.planted_on.through(last_day) {
+  dates = planting.planted_on.through(last_day)
+  for done, day in dates {
+    invariant days.size == done and every i, it in days { it.day == dates[i] }
+    invariant every it in days { it.follows_estimate(crop, planting, weather) }
+    invariant if done == 0 {
+      warmth == 0
+    } else {
+      warmth == growth.estimate(crop, planting, weather, dates[done - 1]).warmth
+    }
+
     is_counted = day != planting.planted_on
     observation = planting.observations.first_where(seen => seen.day == day)
     if observation is some(seen) {
+      prove planting.last_seen(day) == seen
       warmth = growth.warmth_seen(crop, seen)
     } else if is_counted {
+      proof growth.one_more_day(crop, planting, weather, dates[done - 1], day)
       warmth += growth.warmth_on(crop, weather, day)
     }
 
-    days.push(SeasonDay {
+    prove warmth == growth.estimate(crop, planting, weather, day).warmth
+    replayed = SeasonDay {
       day,
       warmth: warmth.to_int(:down),
       stage: growth.stage_at(crop, warmth),
       is_missing: is_counted and day < today and not weather.has(day),
       is_observed: observation is not none,
-    })
+    }
+
+    prove replayed.follows_estimate(crop, planting, weather)
+    days.push(replayed)
   }
 
   days
