@@ -77,7 +77,7 @@ test "no other farmer can tell that a field is there, nor an adviser unless it's
 }
 
 // two_worlds can't make up arguments for these, so each outsider sends them in the scene.
-fn try_advisers_writes(outsider: TestClient, crop_id: Str) {
+pub fn try_advisers_writes(outsider: TestClient, crop_id: Str) {
   _ = outsider.post_call(Server.weather.paste("2027-02-01,60,40"))
   _ = outsider.post_call(Server.crops.add(corn))
   _ = outsider.post_call(Server.crops.update(crop_id, Edit.of(corn, corn)))
