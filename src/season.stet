@@ -15,9 +15,20 @@ pub type Arrival = reached(Date) | ahead(Countdown?)
 
 pub data Milestone { name: Text, starts_at: Int, arrival: Arrival }
 
-pub data Season { days: List<SeasonDay>, milestones: List<Milestone> }
+// `field_name` is how the access test would recognize a season that went to the wrong person.
+pub data Season { field_name: Text, days: List<SeasonDay>, milestones: List<Milestone> }
 
 export query of_field(user: User, db: State, now: Now, id: Text) -> Season {
+  claim if db.fields_have_stages() { succeeds == access.may_see(db, user, id) }
+  claim if succeeds {
+    db.field(id) is some(field)
+      and db.crops.row(field.crop_id) is some(saved)
+      and field.planting.fits(saved.crop)
+      and every it in result.days {
+        it.follows_estimate(saved.crop, field.planting, db.temperatures)
+      }
+  }
+
   today = db.district.date_at(now)
   found = Outlook(db, access.visible_field(db, user, id), today)
   days = replay(found.crop, found.field.planting, db.temperatures, found.last_day, today)
@@ -27,7 +38,7 @@ export query of_field(user: User, db: State, now: Now, id: Text) -> Season {
     arrival: arrival_at(found, days, number),
   })
 
-  Season { days, milestones }
+  Season { field_name: found.field.name, days, milestones }
 }
 
 spec fn SeasonDay.follows_estimate(self, crop: Crop, planting: Planting, weather: Weather) -> Bool {
