@@ -116,6 +116,15 @@ export mutation set_harvested(
   id: Text,
   is_harvested: Bool,
 ) {
+  claim succeeds
+    == (access.is_farmer_of(old db, user, id)
+      and (old db).field(id) is some(was)
+      and not (is_harvested and was.planting.planted_on > (old db).district.date_at(old tx.now)))
+
+  claim if succeeds {
+    db.field(id) is some(saved) and (saved.harvested_on is not none) == is_harvested
+  }
+
   var field = access.own_field(db, user, id)
   today = db.district.date_at(tx.now)
   if is_harvested and field.planting.planted_on > today {

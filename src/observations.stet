@@ -20,6 +20,21 @@ export mutation report(
   crop_id: Text,
   seen: Observation,
 ) {
+  // The rules would all hold if every report were refused, so this says just when one is accepted.
+  claim succeeds
+    == (access.is_farmer_of(old db, user, id)
+      and (old db).field(id) is some(was)
+      and was.crop_id == crop_id
+      and seen.stage < (old db).stage_count(crop_id)
+      and could_be_true(was, seen, (old db).district.date_at(old tx.now)))
+
+  claim if succeeds {
+    (old db).field(id) is some(was)
+      and db.field(id) is some(saved)
+      and identical(saved, Field { ..was, planting: saved.planting })
+      and has_gained(saved.planting, was.planting, seen)
+  }
+
   var field = access.own_field(db, user, id)
   crop = copy crops.find(db, field.crop_id).crop
   if crop_id != field.crop_id or seen.stage >= crop.stages.size {
@@ -35,12 +50,27 @@ export mutation report(
   access.save_field(edit db, user, id, field)
 }
 
-fn with_observation(planting: Planting, seen: Observation) -> Planting {
-  claim result.planted_on == planting.planted_on
-  claim every it: Observation {
-    result.observations.has(it)
-      == (it == seen or (it.day != seen.day and planting.observations.has(it)))
+spec fn could_be_true(field: Field, seen: Observation, today: Date) -> Bool {
+  field.planting.planted_on <= seen.day <= today
+    and seen.day <= (field.harvested_on else today)
+    and every other in field.planting.observations { not contradicts(seen, other) }
+}
+
+spec fn contradicts(one: Observation, other: Observation) -> Bool {
+  (one.day < other.day and one.stage > other.stage)
+    or (one.day > other.day and one.stage < other.stage)
+}
+
+// It has this observation, and otherwise just those that it had for other days.
+spec fn has_gained(planting: Planting, was: Planting, seen: Observation) -> Bool {
+  planting.planted_on == was.planted_on and every it: Observation {
+    planting.observations.has(it)
+      == (it == seen or (it.day != seen.day and was.observations.has(it)))
   }
+}
+
+fn with_observation(planting: Planting, seen: Observation) -> Planting {
+  claim has_gained(result, planting, seen)
 
   var observations = planting.observations.filter(other => other.day != seen.day)
   observations.push(seen)
@@ -68,6 +98,9 @@ fn check_day(field: Field, day: Date, today: Date) {
 // One of two observations is wrong if the later one has the earlier stage. Only the farmer can say
 // which.
 fn check_agrees(crop: Crop, seen: Observation, other: Observation) {
+  require seen.day != other.day
+  claim fails == contradicts(seen, other)
+
   (earlier, later) = if seen.day < other.day {
     (seen.stage, other.stage)
   } else {
