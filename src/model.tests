@@ -1,0 +1,302 @@
+// Runs generated steps on the server and on a plain model of NOTES.md, which shares no code with
+// it. The proofs start from the saved rows and from today's date, so this is what checks that each
+// request saves the right rows, and that today is right.
+import calls { Edit, Seen }
+import time { Date }
+import server/scenarios { Reply, TestClient, kill, start, wait }
+import ../share/crop { Crop }
+import ../share/observation { Observation, Progress }
+import ../share/temperature { Reading, Tenths }
+import ../share/tip { Tip }
+import ./account { joined, signed_in }
+import ./advice
+import ./crops
+import ./district { configure }
+import ./fields { FieldDetails, plant }
+import ./helpers { corn, march }
+import ./main { play }
+import ./observations
+import ./shared_fields
+import ./standings
+import ./tips { post_tip }
+import ./weather
+
+// ## The model
+// Its days are numbered from March 1, and its warmth is in hundredths of a degree day.
+
+data Sighting { stage: Int, progress: Progress }
+
+data Plot {
+  id: Text,
+  name: Text,
+  farmer: Int,
+  crop: Int,
+  planted: Int,
+  seen: Map<Int, Sighting> = Map(),
+  harvested: Int? = none,
+  is_shared: Bool = false,
+  done: Set<Text> = Set(),
+}
+
+data Hint { id: Text, crop: Int, first: Int, last: Int }
+
+data Board {
+  today: Int = 0,
+  weather: Map<Int, (Int, Int)> = Map(),  // the low and the high, in tenths
+  plots: List<Plot> = [],
+  hints: List<Hint> = [],
+}
+
+const bases = [500, 300]
+const cap = 860
+const totals = [0, 5_000, 15_000, 30_000, 50_000]
+
+fn date(day: Int) -> Date { march(1).plus_days(day) else panic("that's near March") }
+
+fn Board.gain(self, crop: Int, day: Int) -> Int {
+  (low, high) = @weather.get(day) else return 0
+  5 * (low.clamp(bases[crop], cap) + high.clamp(bases[crop], cap) - 2 * bases[crop])
+}
+
+fn Board.last_day(self, plot: Plot) -> Int {
+  plot.harvested else max(@today, plot.seen.keys().max() else @today)
+}
+
+// Lives through the season a day at a time, and gives its warmth and its missing days.
+fn Board.grow(self, plot: Plot) -> (Int, List<Date>) {
+  var warmth = 0, missing = List<Date>()
+  for day in plot.planted..=@last_day(plot) {
+    if plot.seen.get(day) is some(seen) {
+      length = (totals.get(seen.stage + 1) else totals[seen.stage]) - totals[seen.stage]
+      warmth = totals[seen.stage] + length * [0, 5, 8][Int(seen.progress)] / 10
+      missing.clear()
+    } else if day > plot.planted {
+      warmth += @gain(plot.crop, day)
+      if day < @today and not @weather.has(day) { missing.push(date(day)) }
+    }
+  }
+
+  (warmth, missing)
+}
+
+fn stage_of(warmth: Int) -> Int { totals.count(total => total <= warmth) - 1 }
+
+fn Board.is_growing(self, plot: Plot) -> Bool { plot.harvested is none and plot.planted <= @today }
+
+fn Board.pace(self, crop: Int) -> Int {
+  days = @weather.keys().filter(day => @today - 14 < day <= @today)
+  if days.is_empty() { return 0 }
+  (2 * days.sum(day => @gain(crop, day)) + days.size) / (2 * days.size)
+}
+
+// The days and degree days that are left, the field, the tip, and whether it's done.
+type Due = (Int, Int, Text, Text, Bool)
+
+const no_limit = 1_000_000
+
+fn Board.due(self, plot: Plot) -> List<Due> {
+  if not @is_growing(plot) { return [] }
+  (warmth, pace) = (@grow(plot).0, @pace(plot.crop))
+  @hints
+    .filter(it => it.crop == plot.crop and it.first <= stage_of(warmth) <= it.last)
+    .map(hint => {
+      left = totals.get(hint.last + 1).map(total => total - warmth)
+      days = if pace > 0 { left?.ceil_div(pace) } else { none }
+      (
+        days else no_limit,
+        left?.ceil_div(100) else no_limit,
+        plot.id,
+        hint.id,
+        plot.done.has(hint.id),
+      )
+    })
+}
+
+// ## Steps
+
+type DaysAgo = Int where -1 <= it <= 20
+type PlotNumber = Int where 0 <= it < 3
+type HintNumber = Int where 0 <= it < 6
+type Stage = Int where 0 <= it < 5
+
+type Step =
+  | enter(DaysAgo, low: u8, spread: u8)
+  | erase(DaysAgo)
+  | report(PlotNumber, DaysAgo, Stage, Progress)
+  | remove_report(PlotNumber)
+  | edit_details(PlotNumber, planted: DaysAgo, is_shared: Bool)
+  | harvest(PlotNumber, Bool)
+  | mark(PlotNumber, HintNumber, Bool)
+  | move_hint(HintNumber, Stage, Stage)
+  | next_day
+  | cross_date_line
+  | restart
+
+type Steps = List<Step> where it.size <= 16
+
+data Scene {
+  admin: TestClient,
+  farmers: List<TestClient>,
+  crop_ids: List<Text>,
+  board: Board = Board {},
+  is_in_honolulu: Bool = false,
+}
+
+// Two crops grow at different speeds, in weather that varies and has gaps.
+fn open_scene() -> Scene {
+  admin = signed_in("admin")
+  crop_ids =
+    [corn, Crop { ..corn, name: "Wheat", base: 30 }].map(it => admin.send(Server.crops.add(it)))
+  var scene = Scene { admin, farmers: [joined("ann"), joined("bo")], crop_ids }
+  var lines = ""
+  for days_ago in 1..=20 {
+    if days_ago % 6 == 4 { continue }
+    (low, high) = (38 + days_ago, 60 + days_ago * 7 % 31)
+    lines.add("{date(-days_ago)},{high},{low}\n")
+    scene.board.weather[-days_ago] = (10 * low, 10 * high)
+  }
+
+  _ = admin.send(Server.weather.paste(lines))
+  for (name, farmer, crop, planted) in [("A", 0, 0, -12), ("B", 0, 1, -3), ("C", 1, 0, -6)] {
+    id = plant(scene.farmers[farmer], name, crop_ids[crop], date(planted))
+    scene.board.plots.push(Plot { id, name, farmer, crop, planted })
+  }
+
+  for (crop, first, last) in [(0, 1, 4), (0, 2, 3), (0, 0, 2), (0, 1, 1), (1, 1, 3), (1, 0, 1)] {
+    id = post_tip(admin, "Scout", crop_ids[crop], first, last)
+    scene.board.hints.push(Hint { id, crop, first, last })
+  }
+
+  scene
+}
+
+// Expects the server to accept a request just when the model does, and returns whether that was so.
+fn accepted(reply: Reply, is_valid: Bool) -> Bool {
+  expect reply.status() == if is_valid { 200 } else { 400 }
+  is_valid
+}
+
+fn reading_of(tenths: (Int, Int)) -> Reading {
+  (low, high) = tenths
+  Reading { low: Tenths.units(low), high: Tenths.units(high) }
+}
+
+fn Scene.perform(edit self, step: Step) {
+  today = @board.today
+  match step {
+    :enter(days_ago, low, spread) => {
+      day = today - days_ago
+      pair = (3 * Int(low), 3 * Int(low) + 2 * Int(spread))
+      change = Edit.of(@board.weather.get(day).map(reading_of), some(reading_of(pair)))
+      reply = @admin.post_call(Server.weather.record(date(day), change))
+      if accepted(reply, day <= today) { @board.weather[day] = pair }
+    }
+    :erase(days_ago) => {
+      was = @board.weather.swap_remove(today - days_ago).map(reading_of)
+      @admin.send(Server.weather.remove(date(today - days_ago), Seen.of(was)))
+    }
+    :report(number, days_ago, stage, progress) => {
+      @report(number, today - days_ago, Sighting { stage, progress })
+    }
+    :remove_report(number) => {
+      edit plot = @board.plots[number]
+      day = plot.seen.keys().max() else return
+      Sighting { stage, progress } = plot.seen.swap_remove(day) else panic("it has that day")
+      shown = Seen.of(Observation { day: date(day), stage, progress })
+      @farmers[plot.farmer].send(Server.observations.remove(plot.id, shown))
+    }
+    :edit_details(number, days_ago, is_shared) => @edit_details(number, today - days_ago, is_shared)
+    :harvest(number, is_harvested) => {
+      last_day = @board.last_day(@board.plots[number])
+      edit plot = @board.plots[number]
+      reply = @farmers[plot.farmer].post_call(Server.fields.set_harvested(plot.id, is_harvested))
+      if accepted(reply, not is_harvested or plot.planted <= today) {
+        plot.harvested = if is_harvested { last_day } else { none }
+      }
+    }
+    :mark(number, hint, is_done) => {
+      tip_id = copy @board.hints[hint].id
+      edit plot = @board.plots[number]
+      @farmers[plot.farmer].send(Server.advice.set_done(plot.id, tip_id, is_done))
+      if is_done { _ = plot.done.add(tip_id) } else { _ = plot.done.swap_remove(tip_id) }
+    }
+    :move_hint(number, one, other) => {
+      edit hint = @board.hints[number]
+      (hint.first, hint.last) = (min(one, other), max(one, other))
+      was = @admin.send(Server.tips.one(hint.id))
+      wanted = Tip { ..was, first_stage: hint.first, last_stage: hint.last }
+      _ = @admin.send(Server.tips.update(hint.id, Edit.of(was, wanted)))
+    }
+    :next_day => {
+      wait(24h)
+      @board.today += 1
+    }
+    // A scene runs just after 09:00 UTC, when it's still the day before in Honolulu.
+    :cross_date_line => {
+      @is_in_honolulu = not @is_in_honolulu
+      configure(@admin, zone: if @is_in_honolulu { "Pacific/Honolulu" } else { "UTC" })
+      @board.today += if @is_in_honolulu { -1 } else { 1 }
+    }
+    :restart => {
+      kill()
+      start([])
+    }
+  }
+}
+
+fn Scene.report(edit self, number: Int, day: Int, seen: Sighting) {
+  edit plot = @board.plots[number]
+  is_valid = plot.planted <= day <= min(@board.today, plot.harvested else day)
+    and plot.seen.all((other_day, other) => (day - other_day) * (seen.stage - other.stage) >= 0)
+
+  sent = Observation { day: date(day), stage: seen.stage, progress: seen.progress }
+  call = Server.observations.report(plot.id, @crop_ids[plot.crop], sent)
+  if accepted(@farmers[plot.farmer].post_call(call), is_valid) { plot.seen[day] = seen }
+}
+
+fn Scene.edit_details(edit self, number: Int, planted: Int, is_shared: Bool) {
+  edit plot = @board.plots[number]
+  is_valid = planted <= (plot.harvested else planted) and plot.seen.all((day, _) => planted <= day)
+  was = @farmers[plot.farmer].send(Server.fields.details(plot.id))
+  change = Edit.of(was, FieldDetails { ..was, planted_on: date(planted), is_shared })
+  if accepted(@farmers[plot.farmer].post_call(Server.fields.update(plot.id, change)), is_valid) {
+    (plot.planted, plot.is_shared) = (planted, is_shared)
+  }
+}
+
+fn Scene.expect_agreement(self) {
+  for number, farmer in @farmers {
+    own = @board.plots.filter(plot => plot.farmer == number)
+    sent: List<Due> = farmer.send(Server.advice.mine()).map(it => {
+      (days, warmth) = (it.expires_in?.days else no_limit, it.expires_in?.warmth else no_limit)
+      (days, warmth, it.field_id, it.posted.id, it.is_done)
+    })
+
+    expect sent.sorted() == own.flat_map(plot => @board.due(plot)).sorted()
+    expect sent == sent.sorted_by(due => (due.0, due.1))
+
+    cards = farmer.send(Server.standings.mine()).sorted_by(card => card.name)
+    expect cards.map(card => card.id) == own.map(plot => plot.id)
+    for i, plot in own {
+      (warmth, missing) = @board.grow(plot)
+      expect (cards[i].stage, cards[i].warmth) == (stage_of(warmth), warmth / 100)
+      expect cards[i].missing == missing and cards[i].harvested_on == plot.harvested.map(date)
+    }
+  }
+
+  shared = @board.plots.filter(plot => plot.is_shared and @board.is_growing(plot))
+  expect @admin.send(Server.shared_fields.list()).map(it => (it.name, it.warmth)).sorted()
+    == shared.map(plot => (plot.name, @board.grow(plot).0 / 100))
+}
+
+test "the server agrees with a plain model of the board" (steps: Steps) with scenarios {
+  set_time_limit(5m)
+  play(() => {
+    var scene = open_scene()
+    scene.expect_agreement()
+    for step in steps {
+      scene.perform(step)
+      scene.expect_agreement()
+    }
+  })
+}
