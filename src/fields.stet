@@ -97,6 +97,8 @@ fn change_crop(edit field: Field, crop_id: Str) {
 }
 
 fn change_planting_date(edit field: Field, planted_on: Date) {
+  claim never panics  // A Planting tests that it has no earlier observation.
+
   if field.planting.observations.any(seen => seen.day < planted_on) {
     fail calls.invalid("You saw this crop before that date. Remove that observation first.")
   }

@@ -70,12 +70,22 @@ spec fn has_gained(planting: Planting, was: Planting, seen: Observation) -> Bool
 }
 
 fn with_observation(planting: Planting, seen: Observation) -> Planting {
+  proved require planting.planted_on <= seen.day
+  proved require every other in planting.observations { not contradicts(seen, other) }
   claim has_gained(result, planting, seen)
+  claim never panics  // A Planting tests that its observations are in order.
 
-  var observations = planting.observations.filter(other => other.day != seen.day)
-  observations.push(seen)
-  observations.sort_by(it => it.day)
+  var observations = without_day(planting, seen.day).observations
+  observations.insert(observations.find_where(it => it.day > seen.day) else observations.size, seen)
   Planting { ..planting, observations }
+}
+
+fn without_day(planting: Planting, day: Date) -> Planting {
+  claim result.planted_on == planting.planted_on
+  claim result.observations == planting.observations.filter(it => it.day != day)
+  claim never panics
+
+  Planting { ..planting, observations: planting.observations.filter(it => it.day != day) }
 }
 
 fn check_day(field: Field, day: Date, today: Date) {
@@ -119,7 +129,6 @@ export mutation remove(user: User, edit db: State, id: Text, shown: Seen<Observa
   day = shown.value.day
   saved = copy (field.planting.observations.first_where(it => it.day == day) else return)
   shown.check_unchanged(saved)
-  observations = field.planting.observations.filter(it => it.day != day)
-  field.planting = Planting { ..field.planting, observations }
+  field.planting = without_day(field.planting, day)
   access.save_field(edit db, user, id, field)
 }

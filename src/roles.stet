@@ -11,6 +11,11 @@ pub table Role.rank(self) -> Int {
   :admin   => 5
 }
 
+// The rules compare ranks, and would let everyone in if a farmer's were as high as an adviser's.
+pub proof fn ranks_are_in_order() {
+  claim 0 == Role.farmer.rank() < Role.adviser.rank() < Role.admin.rank()
+}
+
 pub fn with_rank(rank: Int) -> Role {
   Role.all.filter(role => role.rank() <= rank).max_by(role => role.rank()) else :farmer
 }
