@@ -199,7 +199,6 @@ pub proof fn a_field_never_goes_back(
   since = planting.last_seen(day)?.day else planting.planted_on
   (days, more_days) = (days_after(since, day), days_after(since, later_day))
   prove days == more_days[..days.size]
-  prove more_days == days + more_days[days.size..]
   sum_le(
     days,
     it => warmth_on(crop, weather, it).units,
@@ -207,12 +206,9 @@ pub proof fn a_field_never_goes_back(
   )
   sum_join(days, more_days[days.size..], it => warmth_on(crop, later_weather, it).units)
   prove more_days[days.size..].sum(it => warmth_on(crop, later_weather, it).units) >= 0
-  prove days.sum(it => warmth_on(crop, weather, it))
-    <= more_days.sum(it => warmth_on(crop, later_weather, it))
   (now, later) =
     (estimate(crop, planting, weather, day), estimate(crop, planting, later_weather, later_day))
   prove now.warmth <= later.warmth
-  prove 100 * crop.stages[now.stage].starts_at <= now.warmth.units
 }
 
 // An observation changes nothing before its date.
