@@ -2,7 +2,7 @@ import test_tabs { css }
 import server/scenarios { TestClient, anonymous }
 import ./account { joined, signed_in }
 import ./crops
-import ./helpers { corn, february }
+import ./helpers { corn, february, march }
 import ./main { play }
 import ./standings
 
@@ -57,6 +57,17 @@ test "nobody else can read, change or delete a field, not even an admin" {
 
     expect anonymous().send(Server.fields.details(id)) fails e and e.kind is :signed_out
     expect ann.send(Server.fields.details(id)) == was
+  })
+}
+
+test "a planting date can be up to two years ago, or up to a year ahead" {
+  play(() => {
+    (crop_id, ann) = (signed_in("admin").send(Server.crops.add(corn)), joined("ann"))
+    for (days, is_allowed) in [(-731, false), (-730, true), (365, true), (366, false)] {
+      planted_on = march(1).plus_days(days) else panic("that's near 2027")
+      reply = ann.post_call(Server.fields.add(FieldDetails { name: "North", crop_id, planted_on }))
+      expect reply.status() == if is_allowed { 200 } else { 400 }
+    }
   })
 }
 

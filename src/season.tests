@@ -42,6 +42,21 @@ test "an observation dates its stage, and the ones that it took back are ahead a
   })
 }
 
+test "a stage that's seen partway through keeps the date that the estimate gave it" with scenarios {
+  play(() => {
+    (crop_id, ann) = (open_season(signed_in("admin")), joined("ann"))
+    id = plant(ann, "North", crop_id, february(10))  // It reaches 150 on February 18.
+    seen = Observation {
+      day: february(22),
+      stage: 2,
+      progress: each(Progress.halfway, :nearly_over),
+    }
+
+    ann.send(Server.observations.report(id, crop_id, seen))
+    expect ann.send(Server.season.of_field(id)).milestones[2].arrival == :reached(february(18))
+  })
+}
+
 test "a field with no season yet has no chart" with scenarios, test_tabs {
   play(() => {
     (crop_id, ann) = (open_season(signed_in("admin")), joined("ann"))

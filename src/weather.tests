@@ -137,3 +137,13 @@ test "a month begins under its first day's weekday" with test_tabs {
     expect farm.attribute(css(".weekday + .day"), "style")?.contains("grid-column-start: 6") == true
   })
 }
+
+test "the months with gaps go back a year, and no further" {
+  play(() => {
+    admin = signed_in("admin")
+    _ = admin.send(Server.weather.paste("2025-06-01,80,60\n2026-03-01,80,60"))
+    found = admin.send(Server.weather.gaps())
+    expect found.size == 12 and "{found[0].month}" == "2026-03"
+    expect found.sum(gap => gap.missing_days) == 364
+  })
+}
