@@ -12,28 +12,46 @@ It's written in Stet, and its tests and `stet run --watch` need Node 22.15 or la
 Sign in as that admin, and open Settings to choose the time zone and the unit, or to load a sample season. Make advisers under People. Anyone can join as a farmer, with a mailed code that `stet run` prints. An admin can demote or disable any other admin. The server also starts with no settings, but then has no admin to open the board.
 
 ## What's proved, and what's tested
+The proofs are about the server. They start from who is signed in and from the district's today, and getting those two right is only tested. They take the store's word that rows read back as they were saved, and say nothing of a call that panics.
+
 **Proved for every change to the saved data** (src/state.stet):
 - Only a field's own farmer can change or delete it.
 - Only advisers and admins change temperatures, crops and tips, and a tip carries the name of whoever last wrote it. Only admins change the settings.
-- No temperature is saved for a day after the district's today. Working out today from the time zone is only tested.
-- A crop is never removed and keeps its number of stages, a tip is only saved with stages that its crop has, and the unit can't change once there's a temperature or a crop.
+- No temperature or new observation is saved for a day after today.
+- No change puts an observation after its field's harvest, or moves one to another crop.
+- A crop is never removed and keeps its number of stages, and no tip or observation is ever without its stage. A new release also tests that on the rows that it starts with.
+- The unit can't change once there's a temperature or a crop.
 
-**Proved of the functions that decide** (src/growth.stet, src/timing.stet and src/access.stet):
-- A field's warmth is the sum of each day's since its planting or its latest observation. A day is counted once, never takes warmth away, and adds nothing if it's missing. The stage is the last one whose total has been reached.
-- On the day of an observation the stage is the one that was seen, and it's never an earlier one afterward. Where in that stage the count restarts is only tested.
-- Between two dates, the days that are reported as missing are exactly those before today that have no temperature.
-- Of the tips that it's checked against, a growing field gets all those for its crop and its stage. It gets none whose stage has passed, whether by the warmth or by what the farmer saw.
-- Sorting loses no tip, and none comes after one that has longer left. How long each has left is only tested.
-- A field can be opened by its farmer, and by nobody else but an adviser or an admin while it's shared. The compiler checks that queries open fields only that way. That they don't give away a field's id, or whose it is, is only tested.
+**Proved of the tips that are sent,** for all of a farmer's fields and for one field (src/advice.stet, with the rules in src/advice_rules.stet):
+- They're every saved tip that's for a growing field's crop and its stage today, and no others. That none is sent twice is only tested.
+- None comes after its stage has passed, whether by the warmth, by anything that the farmer has seen or by the harvest.
+- Each has the degree days that are left, and the days that those take at the pace of the last two weeks. None comes after one that has longer left.
 
-**Checked on every save, but not proved:** an observation is of a stage that its crop has, isn't dated in the future or before the planting, and doesn't go back a stage.
+**Proved of a field's stage** (src/growth.stet, src/standings.stet and src/season.stet):
+- Its warmth is the sum of each day's since its planting, or since its latest observation, which restarts the count 0%, 50% or 80% of the way through the stage that was seen. A day is counted once, never takes warmth away, and adds nothing if it's missing. The stage is the last one whose total has been reached.
+- On the day of an observation the stage is the one that was seen, and it's never an earlier one afterward. An observation changes nothing before its date.
+- The stage never goes back as days pass and missing ones are filled in. That takes a correction or a new observation.
+- A farmer's list has each of their fields. There and on a field's own screen, the stage and the warmth are those of the saved field and weather, and the missing days are exactly the counted days before today that have no temperature. Each day in the chart has that day's stage and warmth.
+- A farmer's report is refused only if it's for another crop or a stage that isn't there, is before the planting, after the harvest or in the future, or contradicts another day's. Otherwise it's saved, and other days' are kept. Marking a field harvested is refused only before its planting date.
 
-**Only tested:** that the queries give those functions the right field, dates and tips, and everything on the page, including the chart and the Weather screen's missing days. Other tests compare the replies to an outsider with a field there and without it, have people act at once, lose replies, crash the server, and run a farm of 200 fields through the built program.
+**Proved of a field's privacy** (src/privacy.stet and src/access.stet):
+- A field can be opened by its farmer, and by nobody else but an adviser or an admin while it's shared. The compiler checks that queries open fields only that way.
+- To anyone else, adding, changing or deleting it makes no difference to the four queries that take a field's id. The six mutations that take one refuse it just as they would if it weren't there. A new export has to be added to those proofs by hand.
+- A farmer's lists have only their own fields, and the advisers' list only shared ones. That a hidden field doesn't show in their order, or in any other reply, is only tested.
+- Neither the proofs nor the tests cover timing. An open page refreshes after each save on the board, so someone who watches for that can tell when there has been one.
+
+**Checked on every save, but not proved for every change:** only an adviser sets someone else's name, and a field's observations are in order, never go back a stage and aren't before its planting. It's proved that today's ways to report one, remove one and move the planting date keep to that.
+
+**Only tested:**
+- Everything on the page, the countdown to a field's next stage, the dates of its stages, the stage in the advisers' list, and the Weather screen's missing days.
+- That the other mutations accept what they should, and save what was sent. src/model.tests compares the server with a plain model, over generated runs that also pass days, change the time zone and restart.
+- That outsiders get the same replies from every route, whether or not a farmer adds a field, reports or removes an observation, edits a note, marks a tip done, harvests, stops sharing or deletes. Loading the sample is only tried where it's refused.
+- People acting at once, lost replies, crashes, and a farm of 200 fields in the built program.
 
 The crops that an adviser can start from have round, typical totals, and the sample's tips are examples. No agronomist has checked either.
 
 ## Finding your way
-- src/ is the server. Start with state.stet, growth.stet and timing.stet. access.stet says who may see a field.
+- src/ is the server. Start with state.stet, growth.stet and timing.stet. access.stet says who may see a field. advice_rules.stet and privacy.stet are only for the proofs.
 - site/ is the page, which starts in site/src/app.stet. share/ has the types that both sides use.
 - The page uses Stet's look, data table, dialogs, menus, combobox, toasts, tooltips and icons. These parts were left out: the data table for the calendar and a crop's stages, which have one fixed order and nothing to filter; sortable, since stages are in the order of their totals; the range slider, since a tip's stages are chosen by name; and uploads, since temperatures are pasted as text. Stet has no part for charts.
 
