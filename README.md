@@ -43,7 +43,7 @@ The proofs are about the server. They start from who is signed in and from the d
 **Checked on every save, but not proved for every change:** only an adviser sets someone else's name, and a field's observations are in order, never go back a stage and aren't before its planting. It's proved that today's ways to report one, remove one and move the planting date keep to that.
 
 **Only tested:**
-- Everything on the page, the countdown to a field's next stage, the dates of its stages, the stage in the advisers' list, and the Weather screen's missing days.
+- Everything on the page, the countdown to a field's next stage, the dates of its stages, the stage in the advisers' list, and the missing days in the chart and on the Weather screen.
 - That the other mutations accept what they should, and save what was sent. src/model.tests compares the server with a plain model, over generated runs that also pass days, change the time zone and restart.
 - That outsiders get the same replies from every route, whether or not a farmer adds a field, reports or removes an observation, edits a note, marks a tip done, harvests, stops sharing or deletes. Loading the sample is only tried where it's refused.
 - People acting at once, lost replies, crashes, and a farm of 200 fields in the built program.
