@@ -83,6 +83,17 @@ test "a tip doesn't come back when a change of time zone moves today before what
   })
 }
 
+test "a tip doesn't come back when a change of time zone moves today before a temperature" {
+  play(() => {
+    (admin, ann) = (signed_in("admin"), joined("ann"))
+    _ = plant(ann, "North", season_with_tips(admin), february(21))  // 7 days make 140.
+    enter(admin, march(1), 60, 80)
+    expect titles(ann) == ["Side-dress", "Keep records"]
+    configure(admin, zone: "Pacific/Honolulu")  // It's still February 28 there.
+    expect titles(ann) == ["Side-dress", "Keep records"]
+  })
+}
+
 test "a field that's planned or harvested gets no advice" {
   play(() => {
     (admin, ann) = (signed_in("admin"), joined("ann"))
