@@ -12,7 +12,7 @@ pub spec fn is_right(db: State, today: Date, advice: Advice) -> Bool {
 
   is_due(db, today, advice.field_id, advice.posted.id)
     and is_accurate(db, today, advice)
-    and is_in_time(db, today, advice)
+    and is_in_time(db, advice)
 }
 
 // The list leaves out no tip that's due in this field.
@@ -63,15 +63,18 @@ spec fn is_accurate(db: State, today: Date, advice: Advice) -> Bool {
 }
 
 // The harm to avoid is advice that comes too late. So the field hasn't been harvested, its farmer
-// has never seen it at a later stage, and it lacks the warmth for every later stage.
-spec fn is_in_time(db: State, today: Date, advice: Advice) -> Bool {
+// has never seen it at a later stage, and on no day since they last looked does the saved weather
+// take it to one. This doesn't ask what today is, since the time zone or the clock can move that.
+spec fn is_in_time(db: State, advice: Advice) -> Bool {
   last_stage = advice.posted.tip.last_stage
   db.field(advice.field_id) is some(field)
     and field.harvested_on is none
     and (every seen in field.planting.observations { seen.stage <= last_stage })
     and db.crops.row(field.crop_id) is some(grown)
-    and estimate_of(db, field, grown.crop, today) is some(estimate)
-    and every number, stage in grown.crop.stages {
-      number <= last_stage or estimate.warmth.units < 100 * stage.starts_at
+    and field.planting.fits(grown.crop)
+    and every day: Date {
+      if field.planting.observations.all(seen => seen.day <= day) {
+        growth.estimate(grown.crop, field.planting, db.temperatures, day).stage <= last_stage
+      }
     }
 }
