@@ -6,7 +6,7 @@ The brief is silent on these. Each has the answer that the app gives today.
 - **May advisers see a farmer's fields?** The brief only rules out other farmers. A field is private unless its farmer shares it, and then advisers and admins can read it, but not change it.
 - **What follows an observation?** The count of warmth starts again from the stage that was seen, and the crop goes on growing from there. The field isn't frozen at that stage.
 - **What is a missing day worth?** No warmth. Nothing is guessed, so the estimate can lag behind the crop, and a tip can stay up for longer than it should. The field names the days and says so.
-- **Can a tip come back?** Yes, if the estimate was wrong: when a farmer reports an earlier stage than was estimated, or a temperature, a planting date, a stage's total or the time zone is corrected. It never comes back for a stage that the farmer has reported seeing the crop past.
+- **Can a tip come back?** Yes, if the estimate was wrong: when a farmer reports that the crop is behind it, or a temperature, a planting date, an observation or a crop's figures are corrected. It never comes back for a stage that a saved observation shows the crop past.
 - **Is there more than one weather station?** No. A board serves one district, with one low and one high for each day.
 
 ## Rules that always hold
@@ -61,7 +61,7 @@ The brief is silent on these. Each has the answer that the app gives today.
 - Advisers and admins can have fields too, under the same rules.
 - Marking a field harvested stops its count on that day, and ends its tips. It can be undone.
 - An observation says whether its stage has just begun, is about halfway or is nearly over. The count restarts 0%, 50% or 80% of the way through that stage.
-- If a change of time zone moves today back before an observation, that observation still counts, and a harvest is given its date.
+- If a change of time zone moves today back before an observation or a temperature, that still counts, and a harvest is given its date. It can be entered again once its day has come.
 - A second observation for a day replaces the first. One that contradicts another day's is refused.
 - A field's crop can't be changed while it has observations.
 - The sample season can only be loaded by an admin, into a board with no temperatures or crops. It can't be unloaded.

@@ -24,7 +24,7 @@ The proofs are about the server. They start from who is signed in and from the d
 
 **Proved of the tips that are sent,** for all of a farmer's fields and for one field (src/advice.stet, with the rules in src/advice_rules.stet):
 - They're every saved tip that's for a growing field's crop and its stage today, and no others. That none is sent twice is only tested.
-- None comes after its stage has passed, whether by the warmth, by anything that the farmer has seen or by the harvest.
+- None comes after its stage has passed, whether by the saved temperatures, by anything that the farmer has seen or by the harvest. That holds whatever the server takes today to be.
 - Each has the degree days that are left, and the days that those take at the pace of the last two weeks. None comes after one that has longer left.
 
 **Proved of a field's stage** (src/growth.stet, src/standings.stet and src/season.stet):

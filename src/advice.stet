@@ -38,7 +38,12 @@ fn due_in(db: State, visible: Visible, today: Date) -> List<Advice> {
 
   claim if succeeds { has_all_due(db, today, visible.id, result) }
 
-  advice_for(Outlook(db, visible, today), tips_for(db, visible.field.crop_id))
+  due = advice_for(Outlook(db, visible, today), tips_for(db, visible.field.crop_id))
+  prove every advice in due { is_right(db, today, advice) } by {
+    advice_rules.a_due_tip_is_in_time(db, today, advice)
+  }
+
+  due
 }
 
 export query mine(user: User, db: State, now: Now) -> List<Advice> {

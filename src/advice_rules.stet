@@ -26,7 +26,8 @@ pub spec fn has_all_due(db: State, today: Date, field_id: Str, all: [Advice]) ->
 
 spec fn estimate_of(db: State, field: Field, crop: Crop, today: Date) -> Estimate? {
   if not field.planting.fits(crop) { return none }
-  growth.estimate(crop, field.planting, db.temperatures, field.planting.latest_day(today))
+  day = field.planting.latest_day(db.temperatures, today)
+  growth.estimate(crop, field.planting, db.temperatures, day)
 }
 
 // A tip is due in a growing field of its crop, while that's at one of the tip's stages.
@@ -66,6 +67,8 @@ spec fn is_accurate(db: State, today: Date, advice: Advice) -> Bool {
 // has never seen it at a later stage, and on no day since they last looked does the saved weather
 // take it to one. This doesn't ask what today is, since the time zone or the clock can move that.
 spec fn is_in_time(db: State, advice: Advice) -> Bool {
+  opaque
+
   last_stage = advice.posted.tip.last_stage
   db.field(advice.field_id) is some(field)
     and field.harvested_on is none
@@ -77,4 +80,27 @@ spec fn is_in_time(db: State, advice: Advice) -> Bool {
         growth.estimate(grown.crop, field.planting, db.temperatures, day).stage <= last_stage
       }
     }
+}
+
+pub proof fn a_due_tip_is_in_time(db: State, today: Date, advice: Advice) {
+  require is_due(db, today, advice.field_id, advice.posted.id) and is_accurate(db, today, advice)
+  require if db.field(advice.field_id) is some(it) {
+    it.planting.latest_day(db.temperatures, today) returns _
+  }
+
+  claim is_in_time(db, advice)
+
+  if db.field(advice.field_id) is some(field) and db.crops.row(field.crop_id) is some(grown) {
+    latest = field.planting.latest_day(db.temperatures, today)
+    prove every day: Date {
+      if field.planting.observations.all(seen => seen.day <= day) {
+        growth.estimate(grown.crop, field.planting, db.temperatures, day).stage
+          <= advice.posted.tip.last_stage
+      }
+    } by {
+      growth.the_latest_day_is_the_furthest(
+        grown.crop, field.planting, db.temperatures, latest, day,
+      )
+    }
+  }
 }

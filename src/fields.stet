@@ -133,7 +133,7 @@ export mutation set_harvested(
     fail calls.invalid("This field hasn't been planted yet.")
   }
 
-  harvest = field.harvested_on else field.planting.latest_day(today)
+  harvest = field.harvested_on else field.planting.latest_day(db.temperatures, today)
   field.harvested_on = if is_harvested { harvest } else { none }
   access.save_field(edit db, user, id, field)
 }

@@ -27,12 +27,17 @@ pub fn Planting.furthest_seen(self) -> StageNumber {
 }
 
 // The day that the field has reached. That's today, unless a change of time zone has moved today
-// back before an observation, which mustn't undo what the farmer saw.
-pub fn Planting.latest_day(self, today: Date) -> Date {
+// back before an observation or a temperature, which mustn't undo the crop's growth.
+pub fn Planting.latest_day(self, weather: Weather, today: Date) -> Date {
   claim today <= result and every seen in @observations { seen.day <= result }
-  claim result == today or any seen in @observations { seen.day == result }
+  claim every day: Date { weather.row(day) is none or day <= result }
+  claim result == today
+    or weather.row(result) is not none
+    or any seen in @observations { seen.day == result }
 
-  max(today, @observations.last()?.day else today)
+  last_entered = weather.all().reversed().limit(1).keys().first() else today
+  last_observed = @observations.last()?.day else today
+  max(today, max(last_entered, last_observed))
 }
 
 // ## Warmth
@@ -209,6 +214,37 @@ pub proof fn a_field_never_goes_back(
   (now, later) =
     (estimate(crop, planting, weather, day), estimate(crop, planting, later_weather, later_day))
   prove now.warmth <= later.warmth
+}
+
+// Once the last observation and the last temperature are counted, no day since that observation
+// has the field any further on.
+pub proof fn the_latest_day_is_the_furthest(
+  crop: Crop,
+  planting: Planting,
+  weather: Weather,
+  latest: Date,
+  day: Date,
+) {
+  require planting.fits(crop)
+  require every seen in planting.observations { seen.day <= latest and seen.day <= day }
+  require every date: Date { weather.row(date) is none or date <= latest }
+  claim estimate(crop, planting, weather, day).stage
+    <= estimate(crop, planting, weather, latest).stage
+
+  if day <= latest {
+    a_field_never_goes_back(crop, planting, weather, day, weather, latest)
+  } else {
+    prove planting.last_seen(day) == planting.last_seen(latest)
+
+    since = planting.last_seen(day)?.day else planting.planted_on
+    (days, more_days) = (days_after(since, latest), days_after(since, day))
+    prove days == more_days[..days.size]
+    sum_join(days, more_days[days.size..], it => warmth_on(crop, weather, it).units)
+    prove every it in more_days[days.size..] { warmth_on(crop, weather, it) == 0 }
+    prove more_days[days.size..].sum(it => warmth_on(crop, weather, it).units) == 0
+    prove estimate(crop, planting, weather, day).warmth
+      == estimate(crop, planting, weather, latest).warmth
+  }
 }
 
 // An observation changes nothing before its date.

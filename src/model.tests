@@ -59,7 +59,7 @@ fn Board.gain(self, crop: Int, day: Int) -> Int {
 }
 
 fn Board.last_day(self, plot: Plot) -> Int {
-  plot.harvested else max(@today, plot.seen.keys().max() else @today)
+  plot.harvested else max(@today, (plot.seen.keys() + @weather.keys()).max() else @today)
 }
 
 // Lives through the season a day at a time, and gives its warmth and its missing days.

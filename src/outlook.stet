@@ -35,7 +35,7 @@ pub fn Outlook.new(db: State, visible: Visible, today: Date) -> Outlook {
 
   Visible { id, field, .. } = visible
   crop = copy crops.find(db, field.crop_id).crop
-  last_day = field.harvested_on else field.planting.latest_day(today)
+  last_day = field.harvested_on else field.planting.latest_day(db.temperatures, today)
   Outlook {
     id,
     field,
@@ -53,7 +53,7 @@ pub spec fn Outlook.is_up_to_date(self, db: State, today: Date) -> Bool {
     and identical(@crop, saved.crop)
     and @field.planting.fits(@crop)
     and @status == status_of(@field, today)
-    and @last_day == (@field.harvested_on else @field.planting.latest_day(today))
+    and @last_day == (@field.harvested_on else @field.planting.latest_day(db.temperatures, today))
     and @estimate == growth.estimate(@crop, @field.planting, db.temperatures, @last_day)
     and @pace == recent_pace(@crop, db.temperatures, today)
 }

@@ -37,7 +37,7 @@ spec fn Standing.is_right(self, db: State, today: Date) -> Bool {
   field = db.field(@id) else return false
   crop = db.crops.row(field.crop_id)?.crop else return false
   if not field.planting.fits(crop) { return false }
-  last_day = field.harvested_on else field.planting.latest_day(today)
+  last_day = field.harvested_on else field.planting.latest_day(db.temperatures, today)
   estimate = growth.estimate(crop, field.planting, db.temperatures, last_day)
   are_missing_days_right = every day: Date {
     @missing.has(day)
