@@ -1,6 +1,7 @@
 #!/usr/bin/env node
 // Gives the built server the longest paste that it takes, and a farmer with 200 fields that were
-// planted as long ago as is allowed. Their screens have to come back whole, and soon.
+// planted as long ago as is allowed. Their screens have to come back whole, and soon. So do the
+// advisers', after a stranger has joined and shared as many fields as the server will take.
 import assert from "node:assert/strict";
 import { spawn } from "node:child_process";
 import { randomUUID } from "node:crypto";
@@ -9,11 +10,12 @@ import { setTimeout as sleep } from "node:timers/promises";
 const { PROGRAM, URL: site } = process.env;
 const admin = { email: "admin@example.com", password: "a-long-password" };
 const server = spawn(PROGRAM, [], {
-  env: { ...process.env, ADMIN_EMAIL: admin.email, ADMIN_PASSWORD: admin.password },
-  stdio: "ignore",
+  env: { ...process.env, ADMIN_EMAIL: admin.email, ADMIN_PASSWORD: admin.password, SMTP: "log" },
   timeout: 120_000,
 });
 let cookie = "";
+let log = "";
+for (const output of [server.stdout, server.stderr]) output.on("data", (text) => (log += text));
 
 async function call(name, args = {}) {
   const reply = await fetch(`${site}/_calls/${name}`, {
@@ -44,6 +46,17 @@ async function untilServing() {
   assert.fail("the server didn't start");
 }
 
+async function join(name) {
+  const account = { name, email: `${name}@example.com`, password: "a-long-password" };
+  await call("account/join", account);
+  for (let tries = 0; tries < 300; tries++) {
+    const code = log.match(/mail: +(\w+-\w+-\w+)/)?.[1];
+    if (code) return call("account/join", { ...account, code });
+    await sleep(100);
+  }
+  assert.fail("no code was mailed");
+}
+
 try {
   await untilServing();
   await call("account/sign_in", admin);
@@ -70,6 +83,20 @@ try {
   assert.deepEqual(fields.map((field) => field.warmth), Array(200).fill(729 * 20));
   assert.equal((await timed("advice/mine")).length, 200 * 6);
   assert.equal((await timed("season/of_field", { id })).days.at(-1).warmth, 729 * 20);
+
+  // There's room for ten seasons of that farm, and no more.
+  await join("stranger");
+  const shared = { wanted: { ...wanted, is_shared: true } };
+  for (let count = 0; count < 2_000; count += 20) {
+    await Promise.all(Array.from({ length: 20 }, () => call("fields/add", shared)));
+  }
+  await assert.rejects(call("fields/add", shared), /got 400.*Delete/);
+  assert.equal((await timed("standings/mine")).length, 2_000);
+  assert.equal((await timed("advice/mine")).length, 2_000 * 6);
+
+  await call("account/sign_in", admin);
+  assert.equal((await timed("shared_fields/list")).length, 2_000);
+  await call("fields/add", { wanted });
 } finally {
   server.kill();
 }
