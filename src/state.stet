@@ -41,6 +41,9 @@ pub data Field {
   done_tips: Set<Text> = Set(),
 }
 
+// Anyone can join, and each shared field slows the advisers' list. This is ten seasons of 200.
+pub const max_fields_each = 2_000
+
 pub data FieldIndexes { farmer: store.Index<Text>, shared: store.Index<Text> }
 
 pub FieldIndexes is store.Indexes<Text, Private<Field>> {
@@ -153,6 +156,14 @@ pub State is saved_state.Stored {
       and field_rows.all_new_values(before.fields, stored => stored.owner, id => id == tx.user_id)
     kept_fields = tx.keeps_rule("only a field's own farmer can change it", only_own_fields)
     proved require kept_fields
+
+    within_limit = field_rows.all_new_values(
+      before.fields,
+      stored => stored.owner,
+      id => field_rows.count_by(it => it.farmer, id) <= max_fields_each,
+    )
+    kept_limit = tx.keeps_rule("nobody gains a field beyond the limit", within_limit)
+    proved require kept_limit
 
     // An older observation is let through, since a change of time zone can move today back.
     seen_by_today = all_saved_fields(before, after, (was, field) => {

@@ -78,6 +78,18 @@ test "only a field's own farmer can change it" {
   expect not is_allowed("bo", role, db => db.fields.remove("north"))
 }
 
+test "nobody gains a field beyond the limit, but whoever is over it can still edit theirs" {
+  (owned, id, is_fine) = each((1_999, "new", true), (2_000, "new", false), (2_001, "north", true))
+  var before = sample()
+  for number in 1..owned { before.fields.insert("{number}", field_of("ann")) }
+  before.fields.insert("neighbor's", field_of("bo"))
+  var after = copy before
+  var tx = saved_state.fake_tx("ann", march(10).start_of_day(), Role.farmer.rank())
+  after.fields.put(id, field_of("ann", seen: [Observation { day: march(9), stage: 1 }]))
+  saved_state.run_rules(before, after, edit tx)
+  expect (tx.broken_rule is none) == is_fine
+}
+
 test "a field's crop exists, and has each stage that was seen" {
   seen = [Observation { day: march(9), stage: 5 }]
   expect not is_allowed("ann", :farmer, db => db.fields.put("north", field_of("ann", seen: seen)))
