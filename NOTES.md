@@ -59,6 +59,7 @@ The brief is silent on these. Each has the answer that the app gives today.
 ### Fields and observations
 - A planting date can be up to two years ago, or up to a year ahead. A field gets no tips before that date.
 - Advisers and admins can have fields too, under the same rules.
+- One person can have up to 2,000 fields, counting harvested ones.
 - Marking a field harvested stops its count on that day, and ends its tips. It can be undone.
 - An observation says whether its stage has just begun, is about halfway or is nearly over. The count restarts 0%, 50% or 80% of the way through that stage.
 - If a change of time zone moves today back before an observation or a temperature, that still counts, and a harvest is given its date. It can be entered again once its day has come.

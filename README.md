@@ -15,7 +15,7 @@ Sign in as that admin, and open Settings to choose the time zone and the unit, o
 The proofs are about the server. They start from who is signed in and from the district's today, and getting those two right is only tested. They take the store's word that rows read back as they were saved, and say nothing of a call that panics.
 
 **Proved for every change to the saved data** (src/state.stet):
-- Only a field's own farmer can change or delete it.
+- Only a field's own farmer can change or delete it, and nobody gains a field beyond 2,000.
 - Only advisers and admins change temperatures, crops and tips, and a tip carries the name of whoever last wrote it. Only admins change the settings.
 - No temperature or new observation is saved for a day after today.
 - No change puts an observation after its field's harvest, or moves one to another crop.
@@ -46,7 +46,7 @@ The proofs are about the server. They start from who is signed in and from the d
 - Everything on the page, the countdown to a field's next stage, the dates of its stages, the stage in the advisers' list, and the missing days in the chart and on the Weather screen.
 - That the other mutations accept what they should, and save what was sent. src/model.tests compares the server with a plain model, over generated runs that also pass days, change the time zone and restart.
 - That outsiders get the same replies from every route, whether or not a farmer adds a field, reports or removes an observation, edits a note, marks a tip done, harvests, stops sharing or deletes. Loading the sample is only tried where it's refused.
-- People acting at once, lost replies, crashes, and a farm of 200 fields in the built program.
+- People acting at once, lost replies, crashes, and farms of 200 and 2,000 fields in the built program.
 
 The crops that an adviser can start from have round, typical totals, and the sample's tips are examples. No agronomist has checked either.
 

@@ -4,7 +4,7 @@ import calls
 import server/backend { User }
 import server/private_rows { Private }
 import ./roles { Role }
-import ./state { Field, State }
+import ./state { Field, State, max_fields_each }
 
 pub fn open(user: User, stored: Private<Field>) -> Field? {
   // Its farmer can always read a field. The only others who can are advisers, while it's shared.
@@ -88,7 +88,11 @@ pub fn shared_fields(db: State, user: User) -> List<Visible> {
 }
 
 pub fn add_field(edit db: State, user: User, id: Str, take field: Field) {
-  claim db.field(id) is some(saved) and identical(saved, old field)
+  claim if succeeds { db.field(id) is some(saved) and identical(saved, old field) }
+
+  if db.fields.count_by(it => it.farmer, user.id) >= max_fields_each {
+    fail calls.invalid("You have as many fields as one person can. Delete some old ones first.")
+  }
 
   db.fields.insert(id, Private(user.id, field))
 }

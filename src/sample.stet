@@ -9,7 +9,7 @@ import ./access
 import ./growth { Planting }
 import ./roles
 import ./sample_tips { SampleTip }
-import ./state { Field, SavedCrop, SavedTip, State, Temperature }
+import ./state { Field, SavedCrop, SavedTip, State, Temperature, max_fields_each }
 
 const season_days = 70
 
@@ -33,6 +33,12 @@ export mutation load(user: User, edit db: State, edit tx: Tx) {
   })
 
   for sample in SampleTip.all {
+    invariant every id: Text {
+      db.tips.row(id) == (old db).tips.row(id)
+        or (db.tips.row(id) is some(saved)
+          and saved.tip.last_stage < db.stage_count(saved.tip.crop_id))
+    }
+
     tip = sample.for_crop(if sample.is_for_corn { corn_id } else { soybeans_id })
     db.tips.insert(tx.new_id(), SavedTip { tip, author_id: tx.user_id })
   }
@@ -45,13 +51,22 @@ export mutation load(user: User, edit db: State, edit tx: Tx) {
 fn add_fields(edit db: State, user: User, edit tx: Tx, all: [Field]) {
   claim every id: Text {
     identical(db.fields.row(id), (old db).fields.row(id))
-      or (db.field(id) is some(field) and any it in all { identical(it, field) })
+      or (db.fields.row(id)?.owner == user.id
+        and db.field(id) is some(field)
+        and any it in all { identical(it, field) })
   }
 
-  for field in all {
+  claim if succeeds and all.size > 0 {
+    db.fields.rows_with(it => it.farmer, user.id).size() <= max_fields_each
+  }
+
+  for done, field in all {
+    invariant done == 0 or db.fields.rows_with(it => it.farmer, user.id).size() <= max_fields_each
     invariant every id: Text {
       identical(db.fields.row(id), (old db).fields.row(id))
-        or (db.field(id) is some(saved) and any it in all { identical(it, saved) })
+        or (db.fields.row(id)?.owner == user.id
+          and db.field(id) is some(saved)
+          and any it in all { identical(it, saved) })
     }
 
     access.add_field(edit db, user, tx.new_id(), field)
