@@ -20,6 +20,11 @@ test "a mistake is named" {
   expect read(each("", "Date,High,Low")) fails e and e.message == "Paste at least one day."
 }
 
+test "a first line that has temperatures but no date isn't taken for headings" {
+  first = each(",78,55", "yesterday,78,55")
+  expect read("{first}\n2027-02-03,50,40") fails e and e.message.contains("78, 55” should be like")
+}
+
 test "no text causes a panic" (text: Text) {
   _ = read(text) catch _ { return }
 }
