@@ -25,6 +25,35 @@ test "a first line that has temperatures but no date isn't taken for headings" {
   expect read("{first}\n2027-02-03,50,40") fails e and e.message.contains("78, 55” should be like")
 }
 
+// What's wrong with a generated line. Each still has a temperature that an adviser meant to enter.
+type Slip = right | no_date | word_for_date | degree_signs | no_low
+data Line { low: i8, spread: u8, slip: Slip }
+type Lines = List<Line> where 1 <= it.size <= 4
+
+test "every line that has a temperature is read, or else they're all refused" (lines: Lines) {
+  var rows: List<Text> = each([], ["Date,High,Low"], ["time,temperature_2m_max,temperature_2m_min"])
+  var wanted = Map<Date, Reading>()
+  for index, line in lines {
+    (day, low) = (february(index + 1), Int(line.low) / 2)
+    high = low + line.spread / 8
+    wanted[day] = Reading { low: Tenths.units(10 * low), high: Tenths.units(10 * high) }
+    rows.push(match line.slip {
+      :right => "{day},{high},{low}"
+      :no_date => ",{high},{low}"
+      :word_for_date => "Monday,{high},{low}"
+      :degree_signs => "today, {high}°, {low}°"
+      :no_low => "today,{high}"
+    })
+  }
+
+  text = rows.join("\n").replace(",", each(",", ";", "\t"))
+  if lines.all(line => line.slip is :right) {
+    expect read(text) == wanted
+  } else {
+    expect read(text) fails e and e.message.contains("should be like")
+  }
+}
+
 test "no text causes a panic" (text: Text) {
   _ = read(text) catch _ { return }
 }
