@@ -44,7 +44,7 @@ The brief is silent on these. Each has the answer that the app gives today.
 - "Today" is the date in the district's time zone. A new board is in UTC and Fahrenheit.
 - A total is shown rounded down, and the warmth that's left rounded up.
 - A Celsius board refuses a high above 60°.
-- Pasted days never replace a temperature, and one bad line refuses them all.
+- Pasted days never replace a temperature, and one bad line refuses them all. The first line may be headings, if none of them begins with a number.
 - The Weather screen lists the months with gaps in the past year, from the first temperature on. A field lists the missing days since its planting or its latest observation.
 
 ### Crops and tips

@@ -22,7 +22,15 @@ pub fn read(text: Str) -> Map<Date, Reading> {
   readings
 }
 
-fn is_heading(cells: [Text]) -> Bool { not cells[0].bytes.any(byte => byte.is_digit()) }
+// A heading may have a digit in it, as in "temperature_2m_max", but doesn't begin with a number.
+fn is_heading(cells: [Text]) -> Bool {
+  not cells[0].bytes.any(byte => byte.is_digit())
+    and not cells.any(cell => begins_with_number(cell))
+}
+
+fn begins_with_number(cell: Str) -> Bool {
+  cell.chars.first_where(it => it is not ' ' | '+' | '-' | '−')?.is_digit() == true
+}
 
 fn read_row(cells: [Text]) -> (Date, Reading)? {
   [date, first, second] = cells else return none

@@ -5,6 +5,7 @@ test "a day is read whatever its separator, and whichever temperature is first" 
     "2027-02-03, 41.5, -3",
     "Date\tLow\tHigh\r\n2027-02-03\t-3\t41.5\r\n\r\n",
     "Date;High;Low\n2027-02-03;41,5;-3",
+    "Дата;Макс (2 м);Мин (2 м)\n2027-02-03;41,5;-3",
   )
 
   readings = read(text)
