@@ -55,6 +55,15 @@ test "a field names its missing days, and catches up when one is entered" with t
   })
 }
 
+test "missing days from an earlier year are named with their year" with test_tabs {
+  play(() => {
+    (crop_id, ann) = (open_season(signed_in("admin")), joined("ann"))
+    _ = plant(ann, "North", crop_id, Date { year: 2026, month: 1, day: 27 })
+    expect ann.open_tab("/").texts(css(".alert strong"))
+      == ["No temperature for Jan 28, 2026 to Jan 31."]
+  })
+}
+
 test "with no recent warmth, the next stage is given in degree days" with test_tabs {
   play(() => {
     (admin, ann) = (signed_in("admin"), joined("ann"))
