@@ -1,5 +1,6 @@
 import test_tabs { css }
-import server/scenarios
+import zone
+import server/scenarios { wait }
 import server/store
 import ../share/observation { Observation, Progress }
 import ../share/temperature { Reading, Tenths }
@@ -10,6 +11,7 @@ import ./main { play }
 import ./observations { observe }
 import ./standings { open_season }
 import ./state { Temperature }
+import ./crops
 
 test "the chart and the list of stages follow the season" with scenarios, test_tabs {
   play(() => {
@@ -62,6 +64,48 @@ test "a field with no season yet has no chart" with scenarios, test_tabs {
     (crop_id, ann) = (open_season(signed_in("admin")), joined("ann"))
     farm = ann.open_tab("/fields/{plant(ann, "North", crop_id, march(each(1, 5)))}")
     expect farm.count(css("figure")) == 0 and farm.count(css(".milestones li")) == 5
+  })
+}
+
+// A planting date is at most two years back, and a scene starts on March 1, 2027.
+type DaysAgo = Int where 2 <= it <= 730
+
+// A day as a farmer has to be told it in 2027, for it to mean that day and no other.
+fn spoken(day: Date) -> Text {
+  zone.format(if day.year == 2027 { "%b %-d" } else { "%b %-d, %Y" }, day.start_of_day())
+}
+
+test "each date on a field's screen has its year, unless it's this one" (days_ago: DaysAgo)
+    with scenarios, test_tabs {
+  set_time_limit(5m)
+  play(() => {
+    (crop_id, ann) = (signed_in("admin").send(Server.crops.add(corn)), joined("ann"))
+    [planted, seen, next, ..] = (march(1).plus_days(-days_ago) else march(1)).through(march(1))[..]
+      else panic("there are three days or more")
+
+    id = plant(ann, "North", crop_id, planted)
+    observe(ann, id, seen, 1)
+    expect observe(ann, id, next, 0) fails e and e.message.contains("on {spoken(seen)}, and")
+
+    wait(48h)
+    farm = ann.open_tab("/fields/{id}")
+    expect farm.is_visible("No temperature for {spoken(next)} to Mar 2.")
+    expect farm.is_visible("From what was seen on {spoken(seen)}")
+    expect farm.texts(css(".observations small")) == [spoken(seen)]
+    expect farm.texts(css(".milestones small"))[..2] == [spoken(planted), spoken(seen)]
+    expect farm.texts(css("figcaption > span"))[0] == spoken(planted)
+    expect farm.attribute(css(".plot .observed"), "data-tip") == spoken(seen)
+  })
+}
+
+test "last season's harvest is shown with its year" with scenarios, test_tabs {
+  play(() => {
+    (crop_id, ann) = (open_season(signed_in("admin")), joined("ann"))
+    id = plant(ann, "North", crop_id, february(1))
+    ann.send(Server.fields.set_harvested(id, true))
+    scenarios.move_clock(24h * 365)
+    farm = signed_in("ann").open_tab(each("/fields", "/fields/{id}"))
+    expect farm.is_visible("Harvested Mar 1, 2027")
   })
 }
 
