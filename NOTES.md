@@ -64,5 +64,6 @@ The brief is silent on these. Each has the answer that the app gives today.
 - An observation says whether its stage has just begun, is about halfway or is nearly over. The count restarts 0%, 50% or 80% of the way through that stage.
 - If a change of time zone moves today back before an observation or a temperature, that still counts, and a harvest is given its date. It can be entered again once its day has come.
 - A second observation for a day replaces the first. One that contradicts another day's is refused.
+- A field's dates are shown with their year, unless it's this one.
 - A field's crop can't be changed while it has observations.
 - The sample season can only be loaded by an admin, into a board with no temperatures or crops. It can't be unloaded.

@@ -41,9 +41,10 @@ export mutation report(
     fail calls.invalid("That isn't a stage of this field's crop. Choose the stage again.")
   }
 
-  check_day(field, seen.day, db.district.date_at(tx.now))
+  today = db.district.date_at(tx.now)
+  check_day(field, seen.day, today)
   for other in field.planting.observations {
-    if other.day != seen.day { check_agrees(crop, seen, other) }
+    if other.day != seen.day { check_agrees(crop, seen, other, today) }
   }
 
   field.planting = with_observation(field.planting, seen)
@@ -107,7 +108,7 @@ fn check_day(field: Field, day: Date, today: Date) {
 
 // One of two observations is wrong if the later one has the earlier stage. Only the farmer can say
 // which.
-fn check_agrees(crop: Crop, seen: Observation, other: Observation) {
+fn check_agrees(crop: Crop, seen: Observation, other: Observation, today: Date) {
   require seen.day != other.day
   claim fails == contradicts(seen, other)
 
@@ -118,7 +119,8 @@ fn check_agrees(crop: Crop, seen: Observation, other: Observation) {
   }
 
   if earlier <= later { return }
-  on_day = zone.format("%b %-d", other.day.start_of_day())
+  year = if other.day.year == today.year { "" } else { ", {other.day.year}" }
+  on_day = zone.format("%b %-d", other.day.start_of_day()) + year
   fail calls.invalid(
     "You saw {crop.stages[other.stage].name} on {on_day}, and a crop can't go back a stage. If that was a mistake, remove it first."
   )

@@ -5,13 +5,13 @@ import ../../src/standings { Standing }
 import ./plant { Plant }
 import ./wording { how_long, list_of_days, short_date }
 
-pub view FieldCard(field: Standing) {
+pub view FieldCard(field: Standing, today: Date) {
   <li class="card field-card">
     <Plant stage={field.stage} stage_count={field.stage_count}/>
     <div class="summary">
       <h3><a href="/fields/{field.id}">{field.name}</a></h3>
       <small>{planting_of(field)}</small>
-      <p class="stage">{stage_of(field)}</p>
+      <p class="stage">{stage_of(field, today)}</p>
       <StageBar field={field}/>
       if field.next is some(next) {
         <small class="next">"{next.name} in {how_long(next.countdown)}"</small>
@@ -28,8 +28,8 @@ pub fn planting_of(field: Standing) -> Text {
   "{field.crop_name}, {verb} {locale.date(field.planted_on)}"
 }
 
-pub fn stage_of(field: Standing) -> Text {
-  if field.harvested_on is some(day) { return "Harvested {short_date(day)}" }
+pub fn stage_of(field: Standing, today: Date) -> Text {
+  if field.harvested_on is some(day) { return "Harvested {short_date(day, today)}" }
   if field.status is :planned { "Not planted yet" } else { field.stage_name }
 }
 
@@ -41,11 +41,11 @@ view StageBar(field: Standing) {
   </div>
 }
 
-pub view MissingNotice(days: List<Date>) {
+pub view MissingNotice(days: List<Date>, today: Date) {
   if not days.is_empty() {
     <div class="alert warning">
       <p>
-        <strong>"No temperature for {list_of_days(days)}."</strong>
+        <strong>"No temperature for {list_of_days(days, today)}."</strong>
         " A missing day adds no warmth, so a crop may be further along than this shows."
       </p>
     </div>

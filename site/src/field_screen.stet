@@ -1,5 +1,6 @@
 // One field's season.
 import icons { Icon }
+import time { Date }
 import ../../src/account
 import ../../src/advice
 import ../../src/fields
@@ -32,8 +33,8 @@ view FieldScreen(id: Text) at "/fields/{id}" in Shell {
     }
   </header>
   if not @page.notes.is_blank() { <p class="prose muted">{@page.notes}</p> }
-  <Figures field={@field}/>
-  <MissingNotice days={@field.missing}/>
+  <Figures field={@field} today={@me.today}/>
+  <MissingNotice days={@field.missing} today={@me.today}/>
   <div class="beside">
     <div class="stack">
       if @field.status is :growing {
@@ -42,7 +43,7 @@ view FieldScreen(id: Text) at "/fields/{id}" in Shell {
       }
       if @so_far.days.size > 1 {
         <h2>"Warmth since planting"</h2>
-        <SeasonChart season={@so_far}/>
+        <SeasonChart season={@so_far} today={@me.today}/>
       }
       if @field.status is :planned {
         <p class="empty">"Its advice will begin on the day that it's planted."</p>
@@ -50,9 +51,9 @@ view FieldScreen(id: Text) at "/fields/{id}" in Shell {
     </div>
     <div class="stack">
       <h2>"Stages"</h2>
-      <StageList milestones={@so_far.milestones}/>
+      <StageList milestones={@so_far.milestones} today={@me.today}/>
       <h2>"Seen in the field"</h2>
-      <ObservationList page={@page}/>
+      <ObservationList page={@page} today={@me.today}/>
     </div>
   </div>
   if @is_reporting {
@@ -83,15 +84,15 @@ view Actions(field: Standing, on.report) {
   </div>
 }
 
-view Figures(field: Standing) {
+view Figures(field: Standing, today: Date) {
   <dl class="stats">
     <div>
       <dt>"Stage"</dt>
-      <dd>{stage_of(field)}</dd>
+      <dd>{stage_of(field, today)}</dd>
       if field.status is :growing {
         <dd>
           if field.observed_on is some(day) {
-            "From what was seen on {short_date(day)}"
+            "From what was seen on {short_date(day, today)}"
           } else {
             "Estimated from warmth"
           }

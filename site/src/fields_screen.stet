@@ -19,7 +19,7 @@ view FieldsScreen() at "/fields" in Shell {
     <p class="empty">"Add a field with its planting date, and its advice will follow."</p>
   }
   <ul class="cards">
-    for field in @mine { <FieldCard field={field}/> }
+    for field in @mine { <FieldCard field={field} today={@me.today}/> }
   </ul>
   if @me.is_adviser {
     <section><h2>"Shared by farmers"</h2><SharedFieldsTable/></section>

@@ -61,20 +61,22 @@ view ProgressSelect() {
   </div>
 }
 
-pub view ObservationList(page: FieldPage) {
+pub view ObservationList(page: FieldPage, today: Date) {
   if page.observations.is_empty() {
     <p class="muted">
       "Nothing has been reported yet. A stage that's seen in the field overrides the estimate from that day on."
     </p>
   }
   <ul class="list observations">
-    for seen in reverse page.observations { <ObservationRow page={page} seen={seen}/> }
+    for seen in reverse page.observations {
+      <ObservationRow page={page} seen={seen} today={today}/>
+    }
   </ul>
 }
 
-view ObservationRow(page: FieldPage, seen: Observation) {
+view ObservationRow(page: FieldPage, seen: Observation, today: Date) {
   live decision = calls.deciding_on(seen)
-  live day = short_date(seen.day)
+  live day = short_date(seen.day, today)
 
   fn remove() {
     detail = "The stage will be estimated without it."

@@ -1,5 +1,6 @@
 // A field's warmth from day to day, against the totals at which its stages begin. The line is
 // stretched to fit its box, so the labels and the dots are HTML, which keeps their size.
+import time { Date }
 import ../../src/season { Milestone, Season }
 import ./wording { short_date }
 
@@ -42,7 +43,7 @@ fn line_of(season: Season, scale: Scale) -> Text {
     .join(" ")
 }
 
-pub view SeasonChart(season: Season) {
+pub view SeasonChart(season: Season, today: Date) {
   live scale = Scale(season)
   live line = line_of(season, @scale)
 
@@ -66,14 +67,14 @@ pub view SeasonChart(season: Season) {
       for index, day in season.days if day.is_observed or day.is_missing {
         <span
           class="dot {if day.is_observed { "observed" } else { "missing" }}"
-          data-tip={short_date(day.day)}
+          data-tip={short_date(day.day, today)}
           style.left="{@scale.x(index)}%"
           style.top="{@scale.y(day.warmth)}%"
         ></span>
       }
     </div>
     <figcaption>
-      <span>{short_date(first.day)}</span>
+      <span>{short_date(first.day, today)}</span>
       <span class="legend">
         if season.days.any(day => day.is_observed) {
           <span><span class="dot observed"></span>"Seen"</span>
@@ -82,7 +83,7 @@ pub view SeasonChart(season: Season) {
           <span><span class="dot missing"></span>"No temperature"</span>
         }
       </span>
-      <span>{short_date(last.day)}</span>
+      <span>{short_date(last.day, today)}</span>
     </figcaption>
   </figure>
 }

@@ -1,8 +1,9 @@
 // A crop's stages, with the day that a field reached each, or how far off it is.
+import time { Date }
 import ../../src/season { Arrival, Milestone }
 import ./wording { how_long, short_date }
 
-pub view StageList(milestones: List<Milestone>) {
+pub view StageList(milestones: List<Milestone>, today: Date) {
   live current = milestones.find_last_where(it => it.arrival is :reached(_))
 
   <ol class="milestones">
@@ -12,15 +13,15 @@ pub view StageList(milestones: List<Milestone>) {
         aria-current={if @current == number { "step" }}
       >
         <span>{milestone.name}</span>
-        <small>{when(milestone.arrival)}</small>
+        <small>{when(milestone.arrival, today)}</small>
       </li>
     }
   </ol>
 }
 
-fn when(arrival: Arrival) -> Text {
+fn when(arrival: Arrival, today: Date) -> Text {
   match arrival {
-    :reached(day) => short_date(day)
+    :reached(day) => short_date(day, today)
     :ahead(some(countdown)) => "in {how_long(countdown)}"
     :ahead(none) => ""
   }

@@ -23,7 +23,9 @@ view TodayScreen() at "/" in Shell {
   if @current.is_empty() {
     if not @me.is_adviser { <FirstField/> }
   } else {
-    if not @me.is_adviser { <MissingNotice days={missing_from(@current)}/> }
+    if not @me.is_adviser {
+      <MissingNotice days={missing_from(@current)} today={@me.today}/>
+    }
     <div class="beside">
       <section class="stack">
         <h2>"Advice, most urgent first"</h2>
@@ -32,7 +34,7 @@ view TodayScreen() at "/" in Shell {
       <section class="stack">
         <h2>"Your fields"</h2>
         <ul class="cards">
-          for field in @current { <FieldCard field={field}/> }
+          for field in @current { <FieldCard field={field} today={@me.today}/> }
         </ul>
       </section>
     </div>

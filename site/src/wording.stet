@@ -3,7 +3,10 @@ import locale
 import time { Date }
 import ../../src/outlook { Countdown }
 
-pub fn short_date(day: Date) -> Text { locale.date(day, :month_and_day) }
+// A field can be on the board for years, so only this year's days go without theirs.
+pub fn short_date(day: Date, today: Date) -> Text {
+  locale.date(day, if day.year == today.year { :month_and_day } else { :medium })
+}
 
 // As in "about 3 days". The recent weather says less about what's further off, so that's given in
 // weeks, and then only in warmth.
@@ -20,7 +23,7 @@ expect how_long(Countdown { warmth: 500, days: 25 }) == "about 4 weeks"
 expect how_long(Countdown { warmth: 1_700, days: 85 }) == "1,700 degree days"
 
 // Joins days that follow one another, as in "Feb 3, Feb 10 to Feb 12".
-pub fn list_of_days(days: [Date]) -> Text {
+pub fn list_of_days(days: [Date], today: Date) -> Text {
   var runs = List<(Date, Date)>()
   for day in days {
     if runs.last() is some((_, last)) and time.days_between(last, day) == 1 {
@@ -32,7 +35,8 @@ pub fn list_of_days(days: [Date]) -> Text {
 
   runs
     .map(((first, last)) => {
-      if first == last { short_date(first) } else { "{short_date(first)} to {short_date(last)}" }
+      start = short_date(first, today)
+      if first == last { start } else { "{start} to {short_date(last, today)}" }
     })
     .join(", ")
 }
