@@ -61,6 +61,20 @@ test "choosing another crop clears a tip's stages" with test_tabs {
   })
 }
 
+test "a first stage that's picked by mistake doesn't stay as the tip's last" with test_tabs {
+  play(() => {
+    admin = signed_in("admin")
+    _ = admin.send(Server.crops.add(corn))
+    desk = admin.open_tab("/tips/new")
+    desk.type("Title", "Spray")
+    desk.type("Crop", "Corn")
+    desk.type("From the start of", "Silking")
+    desk.type("From the start of", "Emerged")
+    desk.click("Post")
+    expect desk.texts(css("tbody td"))[2] == "Emerged"
+  })
+}
+
 test "the library is in the order of crops, and then of stages" {
   play(() => {
     admin = signed_in("admin")
