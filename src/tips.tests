@@ -75,6 +75,43 @@ test "a first stage that's picked by mistake doesn't stay as the tip's last" wit
   })
 }
 
+type CornStage = Int where 0 <= it < 5
+type Pick = first(CornStage) | last(CornStage) | other_crop
+type Picks = List<Pick> where it.size <= 6
+
+test "the form ends a tip with its first stage, unless the adviser chose a later end" (
+  picks: Picks,
+  is_new: Bool,
+) with test_tabs {
+  set_time_limit(5m)
+  play(() => {
+    admin = signed_in("admin")
+    _ = admin.send(Server.crops.add(Crop { ..corn, name: "Popcorn" }))
+    id = post_tip(admin, "Scout", admin.send(Server.crops.add(corn)), 1, 2)
+    desk = admin.open_tab(if is_new { "/tips/new" } else { "/tips/{id}" })
+    if is_new { desk.type("Crop", "Corn") }
+    var chosen_end: Int = if is_new { 0 } else { 2 }, is_corn = true
+    for pick in picks {
+      match pick {
+        :first(stage) => {
+          if desk.value("From the start of") == "{stage}" { continue }  // A browser sends nothing.
+          desk.type("From the start of", corn.stages[stage].name)
+          expect desk.value("Until the end of") == "{max(Int(stage), chosen_end)}"
+        }
+        :last(stage) => {
+          if desk.value("Until the end of") == "{stage}" { continue }
+          desk.type("Until the end of", corn.stages[stage].name)
+          chosen_end = stage
+        }
+        :other_crop => {
+          (is_corn, chosen_end) = (not is_corn, 0)
+          desk.type("Crop", if is_corn { "Corn" } else { "Popcorn" })
+        }
+      }
+    }
+  })
+}
+
 test "the library is in the order of crops, and then of stages" {
   play(() => {
     admin = signed_in("admin")
