@@ -83,17 +83,19 @@ view EditTipScreen(id: Text) at "/tips/{id}" in AdviserShell {
 view TipFields(edit tip: Draft<Tip>, all_crops: List<ListedCrop>) {
   live stages: List<Stage> =
     all_crops.first_where(it => it.id == @tip.crop_id.text())?.crop.stages else []
+  var chosen_last: StageNumber? = @tip.last_stage.value()
 
   // The old crop's stages mean nothing for the new one.
   fn clear_stages() {
     @tip.first_stage = Draft<StageNumber>.blank()
     @tip.last_stage = Draft<StageNumber>.blank()
+    @chosen_last = none
   }
 
-  // Most tips are for one stage, so the last follows the first until it's set later.
+  // Most tips are for one stage, so the last follows the first, unless a later one was chosen.
   fn keep_stages_in_order() {
     first = @tip.first_stage.value() else return
-    @tip.last_stage.set(max(first, @tip.last_stage.value() else 0))
+    @tip.last_stage.set(max(first, @chosen_last else 0))
   }
 
   <Field label="Title" placeholder="Side-dress nitrogen" value={edit @tip.title} required/>
@@ -119,7 +121,7 @@ view TipFields(edit tip: Draft<Tip>, all_crops: List<ListedCrop>) {
       stage={edit @tip.first_stage}
       on.pick={keep_stages_in_order()}
     />
-    <StageSelect label="Until the end of" stages={@stages} stage={edit @tip.last_stage} on.pick={}/>
+    <StageSelect label="Until the end of" stages={@stages} stage={edit @tip.last_stage} on.pick={@chosen_last = @tip.last_stage.value()}/>
   </div>
   <div>
     <label>
