@@ -41,6 +41,22 @@ test "today is the district's, and an open page follows it past midnight" with t
   })
 }
 
+test "a temperature that's being entered as the month ends can still be saved" with test_tabs {
+  play(() => {
+    admin = signed_in("admin")
+    configure(admin, zone: "Pacific/Honolulu")
+    tab = admin.open_tab("/weather")
+    tab.click("Enter Feb 28")
+    tab.type("High (°F)", "70")
+    wait(71m)
+    expect tab.is_visible("March 2027") and tab.count(css("dialog")) == 1
+    tab.type("Low (°F)", "50")
+    tab.click("Save")
+    tab.click("Earlier month")
+    expect tab.texts(css(".reading")) == ["70° 50°"] and tab.count(css("dialog")) == 0
+  })
+}
+
 test "an unknown zone is refused, and so is a new unit for saved temperatures" {
   play(() => {
     admin = signed_in("admin")
