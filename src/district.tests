@@ -1,7 +1,9 @@
 import test_tabs { css }
-import server/scenarios { TestClient, becomes_true, wait }
+import server/scenarios { TestClient, becomes_true, move_clock, wait }
 import ./account { joined, signed_in }
-import ./helpers { february, march }
+import ./crops
+import ./fields { plant }
+import ./helpers { corn, february, march }
 import ./main { play }
 import ./people { invited }
 import ./weather { enter }
@@ -41,6 +43,13 @@ test "today is the district's, and an open page follows it past midnight" with t
   })
 }
 
+// A scene starts at 23:00 in Honolulu. The save has open pages catch up, without a long wait.
+fn pass_midnight(admin: TestClient) {
+  move_clock(1h)
+  enter(admin, march(1), 60, 80)
+  wait(5s)
+}
+
 test "a temperature that's being entered as the month ends can still be saved" with test_tabs {
   play(() => {
     admin = signed_in("admin")
@@ -48,12 +57,39 @@ test "a temperature that's being entered as the month ends can still be saved" w
     tab = admin.open_tab("/weather")
     tab.click("Enter Feb 28")
     tab.type("High (°F)", "70")
-    wait(71m)
+    pass_midnight(admin)
     expect tab.is_visible("March 2027") and tab.count(css("dialog")) == 1
     tab.type("Low (°F)", "50")
     tab.click("Save")
     tab.click("Earlier month")
     expect tab.texts(css(".reading")) == ["70° 50°"] and tab.count(css("dialog")) == 0
+  })
+}
+
+test "no form loses its typing when the day and the month change" with test_tabs {
+  set_time_limit(2m)
+  play(() => {
+    admin = signed_in("admin")
+    configure(admin, zone: "Pacific/Honolulu")
+    id = plant(admin, "North", admin.send(Server.crops.add(corn)), february(1))
+    forms: List<(Text, Text?, Text)> = [
+      ("/", "Enter Feb 22", "High (°F)"),
+      ("/", "Enter Feb 28", "High (°F)"),
+      ("/weather", "Enter Feb 1", "High (°F)"),
+      ("/weather", "Paste many days", "Temperatures"),
+      ("/fields/{id}", "Report a stage", "Note"),
+      ("/fields/{id}/edit", none, "Notes"),
+      ("/fields/new", none, "Notes"),
+      ("/crops/new", none, "Crop name"),
+      ("/tips/new", none, "Title"),
+    ]
+
+    (address, opener, label) = forms[each(0..forms.size)]
+    tab = admin.open_tab(address)
+    if opener is some(button) { tab.click(button) }
+    tab.type(label, "70")
+    pass_midnight(admin)
+    expect tab.value(label) == "70"
   })
 }
 
