@@ -8,7 +8,7 @@ import ./reading_form { ReadingDialog }
 
 // `first_weekday` is that of the left column, from 1 for Monday.
 pub view Calendar(days: List<WeatherDay>, first_weekday: Int, me: Me) {
-  var open_date: Date? = none
+  var opened: WeatherDay? = none
 
   <ol class="calendar">
     for column in 0..7 {
@@ -22,12 +22,14 @@ pub view Calendar(days: List<WeatherDay>, first_weekday: Int, me: Me) {
         today={me.today}
         column={(day.date.weekday() - first_weekday).floor_mod(7) + 1}
         may_enter={me.is_adviser and day.date <= me.today}
-        on.open={@open_date = day.date}
+        on.open={@opened = day}
       />
     }
   </ol>
-  for day in days if day.date == @open_date {
-    <ReadingDialog day={day} unit={me.unit} on.close={@open_date = none}/>
+  // At midnight the day can leave the calendar, and its dialog has to stay.
+  if @opened is some(opened) {
+    day = days.first_where(it => it.date == opened.date) else opened
+    <ReadingDialog key={day.date} day={day} unit={me.unit} on.close={@opened = none}/>
   }
 }
 
