@@ -42,6 +42,27 @@ test "an admin invites someone as an adviser, demotes them, and disables them"
   })
 }
 
+test "an invitation can be withdrawn, but not an account that's in use, nor one that outranks"
+    with scenarios, test_tabs {
+  play(() => {
+    ((vi, _), (ann, ann_id), admin) = (invited("vi", :adviser), invited("ann"), signed_in("admin"))
+    since = checkpoint()
+    vi.send(Server.people.invite("bo", "bo@example.com", :farmer))
+    admin.send(Server.people.invite("cy", "cy@example.com", :admin))
+    code = mailed_code("bo", since)
+    office = vi.open_tab("/people")
+    office.click("Change bo@example.com")
+    office.click("Withdraw the invitation")
+    expect not office.is_visible("bo@example.com")
+    expect anonymous().send(Server.reset.set_password(code, "a-password")) fails e
+      and e.kind is :invalid
+
+    expect vi.send(Server.people.withdraw(id_of(vi, "cy"))) fails e and e.kind is :forbidden
+    expect vi.send(Server.people.withdraw(ann_id)) fails e and e.code == "in_use"
+    expect ann.send(Server.account.me()).name == "ann"
+  })
+}
+
 test "an adviser can't give a role, or change their equals or an admin" with scenarios {
   play(() => {
     ((ann, _), _) = (invited("ann", :adviser), invited("bo", :adviser))
