@@ -38,7 +38,7 @@ The proofs are about the server. They start from who is signed in and from the d
 - A field can be opened by its farmer, and by nobody else but an adviser or an admin while it's shared. The compiler checks that queries open fields only that way.
 - To anyone else, adding, changing or deleting it makes no difference to the four queries that take a field's id. The six mutations that take one refuse it just as they would if it weren't there. A new export has to be added to those proofs by hand.
 - A farmer's lists have only their own fields, and the advisers' list only shared ones. That a hidden field doesn't show in their order, or in any other reply, is only tested.
-- Neither the proofs nor the tests cover timing. An open page refreshes after each save on the board, so someone who watches for that can tell when there has been one.
+- That a neighbor's open page is sent nothing when a field changes is only tested. Neither the proofs nor the tests cover how long a reply takes.
 
 **Checked on every save, but not proved for every change:** only an adviser sets someone else's name, and a field's observations are in order, never go back a stage and aren't before its planting. It's proved that today's ways to report one, remove one and move the planting date keep to that.
 

@@ -1,7 +1,8 @@
 // Each of these plays a scene twice, changing only what a farmer does to their field, and fails if
 // any route then sends an outsider something different. That covers the lists, and any route that's
 // added later. Adding a field is the secret of a test in access.tests.
-import server/scenarios { Call, TestClient, anonymous }
+import test_tabs
+import server/scenarios { Call, TestClient, anonymous, wait }
 import server/two_worlds
 import ./access { try_advisers_writes }
 import ./account { joined, signed_in }
@@ -62,6 +63,24 @@ test "an adviser can't tell a field that's no longer shared from one that's dele
       () => deleting.send(),
     )
     try_advisers_writes(admin, crop_id)
+  })
+}
+
+test "a neighbor's open page is sent nothing when a field is changed" with test_tabs {
+  play(() => {
+    neighbors = share_a_field()
+    change = each(Change.report, :remove_report, :edit_details, :mark_done, :harvest, :delete)
+    farm = neighbors.bo.open_tab("/")
+    wait(3s)
+    received = farm.received_text()
+    expect neighbors.call_for(change).send().status() == 200
+    wait(5s)
+    expect farm.received_text() == received
+
+    // This shows that the page was listening.
+    _ = post_tip(neighbors.admin, "Spray", neighbors.crop_id, 0, 4)
+    wait(5s)
+    expect farm.received_text().contains("Spray")
   })
 }
 
