@@ -26,6 +26,7 @@ pub view Calendar(days: List<WeatherDay>, first_weekday: Int, me: Me) {
       />
     }
   </ol>
+
   // At midnight the day can leave the calendar, and its dialog has to stay.
   if @opened is some(opened) {
     day = days.first_where(it => it.date == opened.date) else opened

@@ -121,7 +121,12 @@ view TipFields(edit tip: Draft<Tip>, all_crops: List<ListedCrop>) {
       stage={edit @tip.first_stage}
       on.pick={keep_stages_in_order()}
     />
-    <StageSelect label="Until the end of" stages={@stages} stage={edit @tip.last_stage} on.pick={@chosen_last = @tip.last_stage.value()}/>
+    <StageSelect
+      label="Until the end of"
+      stages={@stages}
+      stage={edit @tip.last_stage}
+      on.pick={@chosen_last = @tip.last_stage.value()}
+    />
   </div>
   <div>
     <label>
