@@ -23,7 +23,7 @@ The proofs are about the server. They start from who is signed in and from the d
 - The unit can't change once there's a temperature or a crop.
 
 **Proved of the tips that are sent,** for all of a farmer's fields and for one field (src/advice.stet, with the rules in src/advice_rules.stet):
-- They're every saved tip that's for a growing field's crop and its stage today, and no others. That none is sent twice is only tested.
+- They're every saved tip that's for a growing field's crop and its stage today, and no others. None is sent twice for one field.
 - None comes after its stage has passed, whether by the saved temperatures, by anything that the farmer has seen or by the harvest. That holds whatever the server takes today to be.
 - Each has the degree days that are left, and the days that those take at the pace of the last two weeks. None comes after one that has longer left.
 
@@ -35,6 +35,7 @@ The proofs are about the server. They start from who is signed in and from the d
 - A farmer's report is refused only if it's for another crop or a stage that isn't there, is before the planting, after the harvest or in the future, or contradicts another day's. Otherwise it's saved, and other days' are kept. Marking a field harvested is refused only before its planting date.
 
 **Proved of a field's privacy** (src/privacy.stet and src/access.stet):
+- A new field is saved with the details that were sent, including whether it's shared, and an edited one with those that its farmer is then shown. That no other change touches its sharing is only tested.
 - A field can be opened by its farmer, and by nobody else but an adviser or an admin while it's shared. The compiler checks that queries open fields only that way.
 - To anyone else, adding, changing or deleting it makes no difference to the four queries that take a field's id. The six mutations that take one refuse it just as they would if it weren't there. A new export has to be added to those proofs by hand.
 - A farmer's lists have only their own fields, and the advisers' list only shared ones. That a hidden field doesn't show in their order, or in any other reply, is only tested.

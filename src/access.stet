@@ -68,6 +68,7 @@ pub fn own_field(db: State, user: User, id: Str) -> Field {
 
 pub fn own_fields(db: State, user: User) -> List<Visible> {
   claim every it in result { it.is_saved(db) and it.farmer_id == user.id }
+  claim result.all_distinct(it => it.id)
   claim every id: Text {
     if is_farmer_of(db, user, id) {
       any it in result { it.id == id }

@@ -22,6 +22,8 @@ fn tips_for(db: State, crop_id: Str) -> List<PostedTip> {
     }
   }
 
+  claim result.all_distinct(it => it.id)
+
   db.tips.all_with_key(it => it.crop, crop_id).to_list().map(((id, saved)) => {
     PostedTip { id, tip: saved.tip, author: account.name_of(db, saved.author_id) }
   })
@@ -37,10 +39,11 @@ fn due_in(db: State, visible: Visible, today: Date) -> List<Advice> {
   }
 
   claim if succeeds { has_all_due(db, today, visible.id, result) }
+  claim if succeeds { result.all_distinct(it => it.posted.id) }
 
   due = advice_for(Outlook(db, visible, today), tips_for(db, visible.field.crop_id))
   prove every advice in due { is_right(db, today, advice) } by {
-    advice_rules.a_due_tip_is_in_time(db, today, advice)
+    advice_rules.a_due_tip_is_right(db, today, advice)
   }
 
   due
@@ -62,6 +65,7 @@ export query mine(user: User, db: State, now: Now) -> List<Advice> {
   }
 
   claim if succeeds { is_most_urgent_first(result) }
+  claim if succeeds { result.all_distinct(it => (it.field_id, it.posted.id)) }
 
   today = db.district.date_at(now)
   own = access.own_fields(db, user)
@@ -72,6 +76,11 @@ export query mine(user: User, db: State, now: Now) -> List<Advice> {
     }
 
     invariant every i in 0..done { has_all_due(db, day, own[i].id, all) }
+
+    invariant all.all_distinct(it => (it.field_id, it.posted.id))
+    invariant every advice in all {
+      any i in 0..done { own[i].id == advice.field_id }
+    }
 
     all.append(due_in(db, field, today))
   }
@@ -89,6 +98,8 @@ export query for_field(user: User, db: State, now: Now, id: Text) -> List<Advice
   claim if succeeds {
     has_all_due(db, day, id, result) and is_most_urgent_first(result)
   }
+
+  claim if succeeds { result.all_distinct(it => it.posted.id) }
 
   most_urgent_first(due_in(db, access.visible_field(db, user, id), db.district.date_at(now)))
 }

@@ -82,13 +82,14 @@ spec fn is_in_time(db: State, advice: Advice) -> Bool {
     }
 }
 
-pub proof fn a_due_tip_is_in_time(db: State, today: Date, advice: Advice) {
+// The rule never does the harm: a tip that's due is also in time.
+pub proof fn a_due_tip_is_right(db: State, today: Date, advice: Advice) {
   require is_due(db, today, advice.field_id, advice.posted.id) and is_accurate(db, today, advice)
   require if db.field(advice.field_id) is some(it) {
     it.planting.latest_day(db.temperatures, today) returns _
   }
 
-  claim is_in_time(db, advice)
+  claim is_right(db, today, advice)
 
   if db.field(advice.field_id) is some(field) and db.crops.row(field.crop_id) is some(grown) {
     latest = field.planting.latest_day(db.temperatures, today)

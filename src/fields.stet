@@ -27,6 +27,11 @@ fn details_of(field: Field) -> FieldDetails {
   }
 }
 
+spec fn has_details(field: Field, details: FieldDetails) -> Bool {
+  (field.name, field.crop_id, field.planting.planted_on, field.notes, field.is_shared)
+    == (details.name, details.crop_id, details.planted_on, details.notes, details.is_shared)
+}
+
 export query details(user: User, db: State, id: Text) -> FieldDetails {
   details_of(access.own_field(db, user, id))
 }
@@ -49,6 +54,11 @@ fn check_planting_date(planted_on: Date, today: Date) {
 }
 
 export mutation add(user: User, edit db: State, edit tx: Tx, wanted: FieldDetails) -> Text {
+  // The proofs of privacy start from `is_shared`, so it has to be what the farmer chose.
+  claim if succeeds {
+    db.field(result) is some(saved) and has_details(saved, wanted)
+  }
+
   FieldDetails { name, crop_id, planted_on, notes, is_shared } = wanted
   check_is_offered(db, crop_id)
   check_planting_date(planted_on, db.district.date_at(tx.now))
@@ -71,6 +81,8 @@ export mutation update(
   id: Text,
   change: Edit<FieldDetails>,
 ) -> FieldDetails {
+  claim if succeeds { db.field(id) is some(saved) and has_details(saved, result) }
+
   var field = access.own_field(db, user, id)
   wanted = change.over(details_of(field))
   if wanted.crop_id != field.crop_id {

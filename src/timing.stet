@@ -29,6 +29,8 @@ pub fn advice_for(found: Outlook, tips: [PostedTip]) -> List<Advice> {
       and it.tip.first_stage <= found.estimate.stage <= it.tip.last_stage
   })
 
+  claim if tips.all_distinct(it => it.id) { result.all_distinct(it => it.posted.id) }
+
   // No tip comes too late, whether the warmth or the farmer says that its stage has passed.
   claim every advice in result {
     every number, stage in found.crop.stages {
