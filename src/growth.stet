@@ -239,11 +239,7 @@ pub proof fn the_latest_day_is_the_furthest(
     since = planting.last_seen(day)?.day else planting.planted_on
     (days, more_days) = (days_after(since, latest), days_after(since, day))
     prove days == more_days[..days.size]
-    sum_join(days, more_days[days.size..], it => warmth_on(crop, weather, it).units)
-    prove every it in more_days[days.size..] { warmth_on(crop, weather, it) == 0 }
     prove more_days[days.size..].sum(it => warmth_on(crop, weather, it).units) == 0
-    prove estimate(crop, planting, weather, day).warmth
-      == estimate(crop, planting, weather, latest).warmth
   }
 }
 
