@@ -42,6 +42,8 @@ fn due_in(db: State, visible: Visible, today: Date) -> List<Advice> {
   claim if succeeds { result.all_distinct(it => it.posted.id) }
 
   due = advice_for(Outlook(db, visible, today), tips_for(db, visible.field.crop_id))
+  prove every advice in due { advice_rules.is_due(db, today, visible.id, advice.posted.id) }
+  prove every advice in due { advice_rules.is_accurate(db, today, advice) }
   prove every advice in due { is_right(db, today, advice) } by {
     advice_rules.a_due_tip_is_right(db, today, advice)
   }

@@ -31,7 +31,7 @@ spec fn estimate_of(db: State, field: Field, crop: Crop, today: Date) -> Estimat
 }
 
 // A tip is due in a growing field of its crop, while that's at one of the tip's stages.
-spec fn is_due(db: State, today: Date, field_id: Str, tip_id: Str) -> Bool {
+pub spec fn is_due(db: State, today: Date, field_id: Str, tip_id: Str) -> Bool {
   opaque
 
   db.field(field_id) is some(field)
@@ -45,7 +45,7 @@ spec fn is_due(db: State, today: Date, field_id: Str, tip_id: Str) -> Bool {
 }
 
 // It has the saved tip and its author, the field's name and mark, and the time that's really left.
-spec fn is_accurate(db: State, today: Date, advice: Advice) -> Bool {
+pub spec fn is_accurate(db: State, today: Date, advice: Advice) -> Bool {
   db.field(advice.field_id) is some(field)
     and advice.field_name == field.name
     and advice.is_done == field.done_tips.has(advice.posted.id)
