@@ -12,7 +12,7 @@ It's written in Stet, and its tests and `stet run --watch` need Node 22.15 or la
 Sign in as that admin, and open Settings to choose the time zone and the unit, or to load a sample season. Make advisers under People. Anyone can join as a farmer, with a mailed code that `stet run` prints. An admin can demote or disable any other admin. The server also starts with no settings, but then has no admin to open the board.
 
 ## What's proved, and what's tested
-The proofs are about the server. They start from who is signed in and from the district's today, and getting those two right is only tested. They take the store's word that rows read back as they were saved, and say nothing of a call that panics.
+The proofs are about the server, and about the stage that's estimated. With days missing, the real crop can be further on. The proofs start from who is signed in and from the district's today, and getting those two right is only tested. They take the store's word that rows read back as they were saved, and say nothing of a call that panics.
 
 **Proved for every change to the saved data** (src/state.stet):
 - Only a field's own farmer can change or delete it, and nobody gains a field beyond 2,000.
