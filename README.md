@@ -1,6 +1,8 @@
 # Crop Clock
 
-A farm advice board that shows each tip when a farmer's field reaches the right stage. Advisers enter each day's high and low, and post tips that are tied to a crop's stages. Farmers add their fields, report the stage that they see, and get the tips that apply today, with those about to expire first. NOTES.md has the rules, and the questions that the brief left open.
+A farm advice board that shows each tip when a farmer's field reaches the right stage. Advisers enter each day's high and low, and post tips that are tied to a crop's stages. Farmers add their fields, report the stage that they see, and get the tips that apply today, with those about to expire first. NOTES.md has the rules.
+
+The app can't tell a replanting from a correction, so it has one rule for both. Saving a planting date that's later than the saved one clears all of that field's done marks, including those of tips that aren't due now. An earlier date, the same date or a refused save keeps them, and other fields keep theirs.
 
 ## Starting it
 It's written in Stet, and its tests and `stet run --watch` need Node 22.15 or later.
