@@ -119,6 +119,8 @@ fn change_planting_date(edit field: Field, planted_on: Date) {
     fail calls.invalid("The planting date can't be after the harvest.")
   }
 
+  // A later date may be a replanting, which needs its advice again.
+  if planted_on > field.planting.planted_on { field.done_tips = Set() }
   field.planting = Planting { ..field.planting, planted_on }
 }
 

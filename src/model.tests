@@ -260,6 +260,7 @@ fn Scene.edit_details(edit self, number: Int, planted: Int, is_shared: Bool) {
   was = @farmers[plot.farmer].send(Server.fields.details(plot.id))
   change = Edit.of(was, FieldDetails { ..was, planted_on: date(planted), is_shared })
   if accepted(@farmers[plot.farmer].post_call(Server.fields.update(plot.id, change)), is_valid) {
+    if planted > plot.planted { plot.done = Set() }
     (plot.planted, plot.is_shared) = (planted, is_shared)
   }
 }

@@ -194,6 +194,14 @@ pub State is saved_state.Stored {
 
     kept_crop = tx.keeps_rule("an observation never moves to another crop", keeps_crop)
     proved require kept_crop
+
+    starts_afresh = all_saved_fields(before, after, (was, field) => {
+      earlier = was else return true
+      field.planting.planted_on <= earlier.planting.planted_on or field.done_tips.is_empty()
+    })
+
+    kept_afresh = tx.keeps_rule("a later planting date leaves no tip done", starts_afresh)
+    proved require kept_afresh
   }
 
   // These are proved of every change too, and a release tests them on all the rows that it starts

@@ -147,6 +147,17 @@ test "an observation never moves to another crop" {
     == "an observation never moves to another crop"
 }
 
+test "a later planting date leaves no tip done" {
+  planted = Field { name: "North", crop_id: "corn", planting: Planting { planted_on: march(2) } }
+  marked = Field { ..planted, done_tips: Set.of(["scout"]) }
+  (earlier, later) = (Planting { planted_on: march(1) }, Planting { planted_on: march(3) })
+  expect rule_against(planted, marked) is none
+  expect rule_against(marked, Field { ..marked, planting: earlier }) is none
+  expect rule_against(marked, Field { ..planted, planting: later }) is none
+  expect rule_against(marked, Field { ..marked, planting: later })
+    == "a later planting date leaves no tip done"
+}
+
 fn tip_by(author_id: Str, crop_id: Str = "corn", last_stage: Int = 1) -> SavedTip {
   SavedTip { tip: Tip { crop_id, first_stage: 0, last_stage, title: "Scout" }, author_id }
 }

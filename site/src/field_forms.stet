@@ -44,6 +44,7 @@ view EditFieldScreen(id: Text) at "/fields/{id}/edit" in Shell {
   live offered = @all_crops.filter(it => not it.is_retired or it.id == @saved.crop_id)
   live decision = calls.deciding_on(@saved)
   var draft = Draft.of(@saved)
+  live is_later = @draft.planted_on.value() is some(typed) and typed > @saved.planted_on
 
   fn delete() {
     detail = "Its observations go with it, and this can't be undone."
@@ -70,6 +71,11 @@ view EditFieldScreen(id: Text) at "/fields/{id}/edit" in Shell {
     }
   >
     <DetailsFields details={edit @draft} offered={@offered}/>
+    if @is_later {
+      <p class="alert warning" role="alert">
+        "The planting date is later than the saved one, so this field's done marks will be cleared when you save."
+      </p>
+    }
     <footer>
       <button class="primary">"Save"</button>
       <button type="button" on.click={router.push("/fields/{id}")}>"Cancel"</button>
