@@ -16,6 +16,7 @@ import ./fields { FieldDetails, plant }
 import ./helpers { corn, march }
 import ./main { play }
 import ./observations
+import ./people { id_of }
 import ./shared_fields
 import ./standings
 import ./tips { post_tip }
@@ -115,6 +116,7 @@ fn Board.due(self, plot: Plot) -> List<Due> {
 // ## Steps
 
 type DaysAgo = Int where -1 <= it <= 20
+type FarmerNumber = Int where 0 <= it < 2
 type PlotNumber = Int where 0 <= it < 3
 type HintNumber = Int where 0 <= it < 6
 type Stage = Int where 0 <= it < 5
@@ -128,11 +130,14 @@ type Step =
   | harvest(PlotNumber, Bool)
   | mark(PlotNumber, HintNumber, Bool)
   | move_hint(HintNumber, Stage, Stage)
+  | disable_for_a_while(FarmerNumber)
   | next_day
   | cross_date_line
   | restart
 
 type Steps = List<Step> where it.size <= 16
+
+const farmer_names: List<Text> = ["ann", "bo"]
 
 data Scene {
   admin: TestClient,
@@ -147,7 +152,7 @@ fn open_scene() -> Scene {
   admin = signed_in("admin")
   crop_ids =
     [corn, Crop { ..corn, name: "Wheat", base: 30 }].map(it => admin.send(Server.crops.add(it)))
-  var scene = Scene { admin, farmers: [joined("ann"), joined("bo")], crop_ids }
+  var scene = Scene { admin, farmers: farmer_names.map(name => joined(name)), crop_ids }
   var lines = ""
   for days_ago in 1..=20 {
     if days_ago % 6 == 4 { continue }
@@ -227,6 +232,13 @@ fn Scene.perform(edit self, step: Step) {
       wanted = Tip { ..was, first_stage: hint.first, last_stage: hint.last }
       _ = @admin.send(Server.tips.update(hint.id, Edit.of(was, wanted)))
     }
+    :disable_for_a_while(farmer) => {
+      id = id_of(@admin, farmer_names[farmer])
+      @admin.send(Server.people.set_disabled(id, true))
+      @expect_shared_list(disabled: farmer)
+      @admin.send(Server.people.set_disabled(id, false))
+      @farmers[farmer] = signed_in(farmer_names[farmer])
+    }
     :next_day => {
       wait(24h)
       @board.today += 1
@@ -285,7 +297,14 @@ fn Scene.expect_agreement(self) {
     }
   }
 
-  shared = @board.plots.filter(plot => plot.is_shared and @board.is_growing(plot))
+  @expect_shared_list()
+}
+
+fn Scene.expect_shared_list(self, disabled: Int? = none) {
+  shared = @board.plots.filter(plot => {
+    plot.is_shared and @board.is_growing(plot) and plot.farmer != disabled
+  })
+
   expect @admin.send(Server.shared_fields.list()).map(it => (it.name, it.warmth)).sorted()
     == shared.map(plot => (plot.name, @board.grow(plot).0 / 100))
 }

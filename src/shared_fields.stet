@@ -1,11 +1,12 @@
 // The fields that farmers have shared, which tell advisers where the district's crops stand.
 import fields as named_fields
 import time { Date }
-import server/backend { Now, Staff, User }
+import server/backend { Now, Request, Staff, User }
+import server/members { Members }
 import ./access
 import ./account
 import ./outlook { Outlook }
-import ./state { State }
+import ./state { database, State }
 
 pub data SharedField {
   key id: Text,
@@ -19,14 +20,21 @@ pub data SharedField {
 
 pub SharedField is named_fields.Fields
 
-// Only those that are growing are listed.
-export query list(adviser: Staff, db: State, now: Now) -> List<SharedField> {
+// A query that takes `db` can't read the accounts, so this one reads both for itself.
+export query list(adviser: Staff, request: Request, now: Now) -> List<SharedField> {
+  (user, accounts) = (User.of_staff(adviser), database.members())
+  database.read(request, db => listed(db, accounts, user, now))
+}
+
+// A field is listed while it's growing, unless its farmer is disabled.
+fn listed(db: State, accounts: Members, adviser: User, now: Now) -> List<SharedField> {
   claim if succeeds {
     every it in result { db.field(it.id)?.is_shared == true }
   }
 
   today = db.district.date_at(now)
-  access.shared_fields(db, User.of_staff(adviser)).filter_map(visible => {
+  access.shared_fields(db, adviser).filter_map(visible => {
+    if accounts.get(visible.farmer_id)?.disabled == true { return none }
     if outlook.status_of(visible.field, today) is not :growing { return none }
     found = Outlook(db, visible, today)
     SharedField {

@@ -1,6 +1,7 @@
 import calls { Edit, Seen }
+import tasks
 import test_tabs { css }
-import server/scenarios { TestClient, becomes_true }
+import server/scenarios { TestClient, becomes_true, kill, start }
 import ../share/observation { Observation }
 import ./account { joined, signed_in }
 import ./advice { season_with_tips }
@@ -82,5 +83,77 @@ test "an adviser who becomes a farmer loses the shared fields" {
     expect vi.send(Server.standings.one(id)).farmer == "ann"
     admin.send(Server.people.set_role(vi_id, :farmer))
     expect vi.send(Server.standings.one(id)) fails e and e.kind is :not_found
+  })
+}
+
+fn listed_names(adviser: TestClient) -> List<Text> {
+  adviser.send(Server.shared_fields.list()).map(it => it.name).sorted()
+}
+
+test "a disabled farmer's fields leave an adviser's open page until they're enabled"
+    with test_tabs {
+  play(() => {
+    (admin, ann, (bo, bo_id)) = (signed_in("admin"), joined("ann"), invited("bo"))
+    (crop_id, (vi, _)) = (season_with_tips(admin), invited("vi", :adviser))
+    creek = plant(bo, "Creek", crop_id, february(10))
+    hidden = plant(bo, "Hollow", crop_id, february(10))
+    set_shared(bo, creek, true)
+    set_shared(ann, plant(ann, "North", crop_id, february(20)), true)
+    office = vi.open_tab("/fields")
+    expect office.texts(css(".row-link")) == ["Creek", "North"] and office.is_visible("1–2 of 2")
+
+    admin.send(Server.people.set_disabled(bo_id, true))
+    expect becomes_true(15s, () => office.texts(css(".row-link")) == ["North"])
+    expect office.is_visible("1–1 of 1")
+    kill()
+    start([])
+    expect vi.open_tab("/fields").texts(css(".row-link")) == ["North"]
+    expect office.texts(css(".row-link")) == ["North"]
+    expect vi.open_tab("/fields/{creek}").is_visible("Shared by bo")
+    expect vi.send(Server.standings.one(hidden)) fails e and e.kind is :not_found
+
+    admin.send(Server.people.set_disabled(bo_id, false))
+    expect becomes_true(15s, () => office.texts(css(".row-link")) == ["Creek", "North"])
+    expect not office.received_text().contains("Hollow")
+  })
+}
+
+test "enabling someone brings back just their shared and growing fields, and none has changed" {
+  play(() => {
+    (admin, (bo, bo_id)) = (signed_in("admin"), invited("bo", each(:farmer, :adviser, :admin)))
+    crop_id = season_with_tips(admin)
+    plan = [("Creek", february(10)), ("Cut", february(1)), ("Planned", march(9))]
+    shared = plan.map(((name, planted_on)) => plant(bo, name, crop_id, planted_on))
+    for id in shared { set_shared(bo, id, true) }
+    ids = shared + [plant(bo, "Hollow", crop_id, february(10))]
+    observe(bo, ids[0], february(27), 2)
+    bo.send(Server.fields.set_harvested(ids[1], true))
+    bo.send(Server.advice.set_done(ids[0], bo.send(Server.advice.mine())[0].posted.id, true))
+    (pages, due) = (ids.map(id => bo.send(Server.standings.one(id))), bo.send(Server.advice.mine()))
+
+    admin.send(Server.people.set_disabled(bo_id, true))
+    expect listed_names(admin).is_empty()
+    admin.send(Server.people.set_disabled(bo_id, false))
+    expect listed_names(admin) == ["Creek"]
+    back = signed_in("bo")
+    expect ids.map(id => back.send(Server.standings.one(id))) == pages
+    expect back.send(Server.advice.mine()) == due
+  })
+}
+
+test "a farmer who shares a field just as they're disabled isn't left in the list" {
+  play(() => {
+    (admin, (bo, bo_id)) = (signed_in("admin"), invited("bo"))
+    id = plant(bo, "Creek", season_with_tips(admin), february(10))
+    was = bo.send(Server.fields.details(id))
+    sharing = Server.fields.update(id, Edit.of(was, FieldDetails { ..was, is_shared: true }))
+    simulate(only: [], () => {
+      sent = [bo.new_call(sharing), admin.new_call(Server.people.set_disabled(bo_id, true))]
+      statuses = tasks.map_index(sent.size, i => sent[i].send().status())
+      expect statuses == [200, 200] or statuses == [401, 200]
+      expect listed_names(admin).is_empty()
+      admin.send(Server.people.set_disabled(bo_id, false))
+      expect listed_names(admin).has("Creek") == (statuses[0] == 200)
+    })
   })
 }

@@ -97,6 +97,13 @@ try {
   await call("account/sign_in", admin);
   assert.equal((await timed("shared_fields/list")).length, 2_000);
   await call("fields/add", { wanted });
+
+  // Disabling the stranger clears the list.
+  const stranger = (await call("people/list")).find((person) => person.name === "stranger");
+  for (const [is_disabled, listed] of [[true, 0], [false, 2_000]]) {
+    await timed("people/set_disabled", { id: stranger.id, is_disabled });
+    assert.equal((await timed("shared_fields/list")).length, listed);
+  }
 } finally {
   server.kill();
 }
