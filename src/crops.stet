@@ -3,6 +3,7 @@ import calls { Edit }
 import unicode
 import server/backend { Staff, Tx, User }
 import ../share/crop { Crop }
+import ../share/temperature { Unit, show_degrees }
 import ./state { SavedCrop, State }
 
 pub data ListedCrop { key id: Text, crop: Crop, is_retired: Bool }
@@ -31,9 +32,18 @@ fn check_name_is_free(db: State, id: Str, name: Str) {
   }
 }
 
+// Fahrenheit figures on a Celsius board would make a crop that never grows. This isn't part of
+// Crop's type, since an earlier release could save such a crop, and it still has to load.
+fn check_cap(crop: Crop, unit: Unit) {
+  if crop.cap > unit.hottest {
+    fail calls.invalid("A cap of {show_degrees(crop.cap)} is too hot to be in {unit.symbol}.")
+  }
+}
+
 export mutation add(_adviser: Staff, edit db: State, edit tx: Tx, crop: Crop) -> Text {
   id = tx.new_id()
   check_name_is_free(db, id, crop.name)
+  check_cap(crop, db.district.unit)
   db.crops.insert(id, SavedCrop { crop })
   id
 }
@@ -42,6 +52,7 @@ export mutation update(_adviser: Staff, edit db: State, id: Text, change: Edit<C
   saved = find(db, id)
   crop = change.over(saved.crop)
   check_name_is_free(db, id, crop.name)
+  check_cap(crop, db.district.unit)
   if crop.stages.size != saved.crop.stages.size {
     fail calls.invalid("Stages can't be added or removed, since tips and observations name them.")
   }

@@ -75,3 +75,40 @@ test "a usual crop fills in the form, in the district's unit" with test_tabs {
     expect office.texts(css("li .number")) == ["0", "100", "528", "694", "861", "1,250", "1,583"]
   })
 }
+
+test "a Celsius board refuses a cap above 60, and the form keeps its figures" with test_tabs {
+  play(() => {
+    admin = signed_in("admin")
+    configure(admin, unit: :celsius)
+    office = admin.open_tab("/crops/new")
+    office.click("Corn")
+    office.type("Base (°C)", "50")
+    office.type("Cap (°C)", "86")
+    office.click("Add crop")
+    expect office.is_visible("A cap of 86° is too hot to be in °C.")
+    expect office.value("Base (°C)") == "50" and office.value("Cap (°C)") == "86"
+    expect admin.send(Server.crops.list()).is_empty()
+
+    office.type("Base (°C)", "10")
+    office.type("Cap (°C)", "60")
+    office.click("Add crop")
+    expect office.is_visible("Base 10°C, cap 60°C")
+
+    office.click("Edit Corn")
+    office.type("Cap (°C)", "60.1")
+    office.click("Save")
+    expect office.is_visible("A cap of 60.1° is too hot to be in °C.")
+    expect office.value("Cap (°C)") == "60.1"
+    expect admin.send(Server.crops.list()).map(it => it.crop.cap) == [60.0]
+  })
+}
+
+test "a Fahrenheit board takes any cap that a temperature can be" {
+  play(() => {
+    admin = signed_in("admin")
+    id = admin.send(Server.crops.add(corn))
+    expect admin.send(Server.crops.one(id)).crop == Crop { ..corn, base: 50, cap: 86 }
+    _ = admin.send(Server.crops.update(id, Edit.of(corn, Crop { ..corn, cap: 140 })))
+    expect admin.send(Server.crops.one(id)).crop.cap == 140
+  })
+}

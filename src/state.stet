@@ -142,6 +142,15 @@ pub State is saved_state.Stored {
     )
     proved require kept_crops
 
+    // A crop that isn't edited is let through, since an earlier release took any cap.
+    are_caps_in_unit = crops.all_new_values(
+      before.crops,
+      saved => saved.crop,
+      crop => crop.cap <= settings.unit.hottest,
+    )
+    kept_caps = tx.keeps_rule("no crop is saved with a cap that's too hot", are_caps_in_unit)
+    proved require kept_caps
+
     are_signed = tips.all_changes(before.tips, (_, _, saved) => {
       is_adviser and (saved is none or saved?.author_id == tx.user_id)
     })

@@ -60,6 +60,23 @@ test "only an adviser can change a crop" {
   expect not is_allowed("ann", :farmer, db => db.crops.put(each("corn", "new"), retired))
 }
 
+test "no crop is saved with a cap that's too hot, but one that has it can be retired" {
+  (id, saved, is_fine) = each(
+    ("new", SavedCrop { crop: Crop { ..corn, cap: 60 } }, true),
+    ("new", SavedCrop { crop: Crop { ..corn, cap: 60.1 } }, false),
+    ("corn", SavedCrop { crop: Crop { ..corn, name: "Maize" } }, false),
+    ("corn", SavedCrop { crop: corn, is_retired: true }, true),
+  )
+
+  var before = sample()
+  before.district.unit = :celsius
+  var after = copy before
+  var tx = saved_state.fake_tx("vi", march(10).start_of_day(), Role.adviser.rank())
+  after.crops.put(id, saved)
+  saved_state.run_rules(before, after, edit tx)
+  expect (tx.broken_rule is none) == is_fine
+}
+
 test "a crop is never removed, and keeps its stages" {
   shorter = Crop { ..corn, stages: corn.stages.filter(stage => stage.starts_at < 500) }
   expect not is_allowed("al", :admin, db => db.crops.put("corn", SavedCrop { crop: shorter }))
