@@ -19,15 +19,21 @@ The proofs are about the server, and about the stage that's estimated. With days
 **Proved for every change to the saved data** (src/state.stet):
 - Only a field's own farmer can change or delete it, and nobody gains a field beyond 2,000.
 - Only advisers and admins change temperatures, crops and tips, and a tip carries the name of whoever last wrote it. Only admins change the settings.
+- A change that moves a field's planting date later leaves no tip done in it.
 - No temperature or new observation is saved for a day after today.
 - No change puts an observation after its field's harvest, or moves one to another crop.
 - A crop is never removed and keeps its number of stages, and no tip or observation is ever without its stage. A new release also tests that on the rows that it starts with.
+- On a Celsius board, no crop is added or edited to have a cap above 60°. One that an earlier release saved can stay as it is.
 - The unit can't change once there's a temperature or a crop.
 
 **Proved of the tips that are sent,** for all of a farmer's fields and for one field (src/advice.stet, with the rules in src/advice_rules.stet):
 - They're every saved tip that's for a growing field's crop and its stage today, and no others. None is sent twice for one field.
 - None comes after its stage has passed, whether by the saved temperatures, by anything that the farmer has seen or by the harvest. That holds whatever the server takes today to be.
 - Each has the degree days that are left, and the days that those take at the pace of the last two weeks. None comes after one that has longer left.
+
+**Proved of done marks** (src/fields.stet, src/advice.stet and src/observations.stet):
+- Editing a field clears its marks just when a later planting date is saved. It never adds one, or touches another field's.
+- Marking a tip done, or undoing that, changes only that tip in that field. A harvest, or reporting or removing an observation, changes no mark. That the remaining mutations leave marks alone isn't proved.
 
 **Proved of a field's stage** (src/growth.stet, src/standings.stet and src/season.stet):
 - Its warmth is the sum of each day's since its planting, or since its latest observation, which restarts the count 0%, 50% or 80% of the way through the stage that was seen. A day is counted once, never takes warmth away, and adds nothing if it's missing. The stage is the last one whose total has been reached.
@@ -41,13 +47,15 @@ The proofs are about the server, and about the stage that's estimated. With days
 - A field can be opened by its farmer, and by nobody else but an adviser or an admin while it's shared. The compiler checks that queries open fields only that way.
 - To anyone else, adding, changing or deleting it makes no difference to the four queries that take a field's id. The six mutations that take one refuse it just as they would if it weren't there. A new export has to be added to those proofs by hand.
 - A farmer's lists have only their own fields, and the advisers' list only shared ones. That a hidden field doesn't show in their order, or in any other reply, is only tested.
+- Disabling or enabling someone changes no field, and the advisers' list has none of a disabled person's. That the list is given the current accounts, and that enabling someone brings their fields back, are only tested.
 - That a neighbor's open page is sent nothing when a field changes is only tested. Neither the proofs nor the tests cover how long a reply takes.
 
 **Checked on every save, but not proved for every change:** only an adviser sets someone else's name, and a field's observations are in order, never go back a stage and aren't before its planting. It's proved that today's ways to report one, remove one and move the planting date keep to that.
 
 **Only tested:**
 - Everything on the page, the countdown to a field's next stage, the dates of its stages, the stage in the advisers' list, and the missing days in the chart and on the Weather screen.
-- That the other mutations accept what they should, and save what was sent. src/model.tests compares the server with a plain model, over generated runs that also pass days, change the time zone and restart.
+- That the other mutations accept what they should, and save what was sent. src/model.tests compares the server with a plain model, over generated runs that also pass days, change the time zone, disable a farmer and restart.
+- That the server starts with a Celsius crop whose cap is too hot, and that the crop can then be corrected or retired.
 - That outsiders get the same replies from every route, whether or not a farmer adds a field, reports or removes an observation, edits a note, marks a tip done, harvests, stops sharing or deletes. Loading the sample is only tried where it's refused.
 - People acting at once, lost replies, crashes, and farms of 200 and 2,000 fields in the built program.
 

@@ -107,6 +107,12 @@ export query for_field(user: User, db: State, now: Now, id: Text) -> List<Advice
 }
 
 export mutation set_done(user: User, edit db: State, id: Text, tip_id: Text, is_done: Bool) {
+  claim every field_id: Text, other_id: Text {
+    is_the_one = succeeds and field_id == id and other_id == tip_id
+    db.is_done(field_id, other_id)
+      == if is_the_one { is_done } else { (old db).is_done(field_id, other_id) }
+  }
+
   var field = access.own_field(db, user, id)
   if not db.tips.has(tip_id) { fail calls.not_found("That tip has been deleted.") }
   if is_done { _ = field.done_tips.add(tip_id) } else { _ = field.done_tips.swap_remove(tip_id) }

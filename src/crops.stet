@@ -35,6 +35,8 @@ fn check_name_is_free(db: State, id: Str, name: Str) {
 // Fahrenheit figures on a Celsius board would make a crop that never grows. This isn't part of
 // Crop's type, since an earlier release could save such a crop, and it still has to load.
 fn check_cap(crop: Crop, unit: Unit) {
+  claim fails == (unit is :celsius and crop.cap > 60)
+
   if crop.cap > unit.hottest {
     fail calls.invalid("A cap of {show_degrees(crop.cap)} is too hot to be in {unit.symbol}.")
   }

@@ -83,6 +83,14 @@ export mutation update(
 ) -> FieldDetails {
   claim if succeeds { db.field(id) is some(saved) and has_details(saved, result) }
 
+  // A later date clears this field's done marks. No other save does, and it adds none.
+  spec is_moved_later =
+    succeeds and (old db).field(id) is some(was) and result.planted_on > was.planting.planted_on
+  claim every field_id: Text, tip_id: Text {
+    db.is_done(field_id, tip_id)
+      == ((old db).is_done(field_id, tip_id) and not (is_moved_later and field_id == id))
+  }
+
   var field = access.own_field(db, user, id)
   wanted = change.over(details_of(field))
   if wanted.crop_id != field.crop_id {
@@ -140,6 +148,8 @@ export mutation set_harvested(
   claim if succeeds {
     db.field(id) is some(saved) and (saved.harvested_on is not none) == is_harvested
   }
+
+  claim db.has_marks_of(old db)
 
   var field = access.own_field(db, user, id)
   today = db.district.date_at(tx.now)

@@ -35,6 +35,8 @@ export mutation report(
       and has_gained(saved.planting, was.planting, seen)
   }
 
+  claim db.has_marks_of(old db)
+
   var field = access.own_field(db, user, id)
   crop = copy crops.find(db, field.crop_id).crop
   if crop_id != field.crop_id or seen.stage >= crop.stages.size {
@@ -127,6 +129,8 @@ fn check_agrees(crop: Crop, seen: Observation, other: Observation, today: Date) 
 }
 
 export mutation remove(user: User, edit db: State, id: Text, shown: Seen<Observation>) {
+  claim db.has_marks_of(old db)
+
   var field = access.own_field(db, user, id)
   day = shown.value.day
   saved = copy (field.planting.observations.first_where(it => it.day == day) else return)

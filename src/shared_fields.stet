@@ -22,6 +22,10 @@ pub SharedField is named_fields.Fields
 
 // A query that takes `db` can't read the accounts, so this one reads both for itself.
 export query list(adviser: Staff, request: Request, now: Now) -> List<SharedField> {
+  claim if succeeds {
+    any listed(_, _, _, _) returned rows { result == rows }
+  }
+
   (user, accounts) = (User.of_staff(adviser), database.members())
   database.read(request, db => listed(db, accounts, user, now))
 }
@@ -30,6 +34,12 @@ export query list(adviser: Staff, request: Request, now: Now) -> List<SharedFiel
 fn listed(db: State, accounts: Members, adviser: User, now: Now) -> List<SharedField> {
   claim if succeeds {
     every it in result { db.field(it.id)?.is_shared == true }
+  }
+
+  claim if succeeds {
+    every it in result {
+      db.fields.row(it.id) is some(stored) and accounts.get(stored.owner)?.disabled != true
+    }
   }
 
   today = db.district.date_at(now)

@@ -287,6 +287,17 @@ pub spec fn State.field(self, id: Str) -> Field? {
   stored.read(private_rows.read_as(stored.owner))
 }
 
+pub spec fn State.is_done(self, field_id: Str, tip_id: Str) -> Bool {
+  @field(field_id) is some(field) and field.done_tips.has(tip_id)
+}
+
+// Whether the same tips are done in the same fields.
+pub spec fn State.has_marks_of(self, other: State) -> Bool {
+  every field_id: Text, tip_id: Text {
+    @is_done(field_id, tip_id) == other.is_done(field_id, tip_id)
+  }
+}
+
 // This is 0 if there's no such crop.
 pub spec fn State.stage_count(self, crop_id: Str) -> Int {
   if @crops.row(crop_id) is some(saved) { saved.crop.stages.size } else { 0 }
