@@ -47,7 +47,7 @@ The proofs are about the server, and about the stage that's estimated. With days
 - A field can be opened by its farmer, and by nobody else but an adviser or an admin while it's shared. The compiler checks that queries open fields only that way.
 - To anyone else, adding, changing or deleting it makes no difference to the four queries that take a field's id. The six mutations that take one refuse it just as they would if it weren't there. A new export has to be added to those proofs by hand.
 - A farmer's lists have only their own fields, and the advisers' list only shared ones. That a hidden field doesn't show in their order, or in any other reply, is only tested.
-- Disabling or enabling someone changes no field, and the advisers' list has none of a disabled person's. That the list is given the current accounts, and that enabling someone brings their fields back, are only tested.
+- Disabling or enabling someone changes no field, and the advisers' list has none of a disabled person's. That the list is built from the current fields and accounts, and that enabling someone brings their fields back, are only tested.
 - That a neighbor's open page is sent nothing when a field changes is only tested. Neither the proofs nor the tests cover how long a reply takes.
 
 **Checked on every save, but not proved for every change:** only an adviser sets someone else's name, and a field's observations are in order, never go back a stage and aren't before its planting. It's proved that today's ways to report one, remove one and move the planting date keep to that.
