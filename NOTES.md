@@ -9,7 +9,7 @@ None.
 | Person | May see | May do |
 |-|-|-|
 | Visitor | The sign-in form | Join, as a farmer |
-| Farmer | Their own fields, the tips that apply to those now, temperatures and crops | Add, change and delete their own fields, and report the stage that they see |
+| Farmer | Their own fields, the tips that are due or ahead in those, temperatures and crops | Add, change and delete their own fields, and report the stage that they see |
 | Adviser | Also every tip, the fields that are shared, and the list of people | Also enter temperatures, set up crops, post tips, and invite or disable farmers |
 | Admin | The same | Also give roles, and set the district's name, time zone and unit |
 
@@ -35,6 +35,12 @@ None.
 - Editing a crop never leaves a tip or an observation without its stage.
 - Saved temperatures never change their unit.
 
+### Looking ahead
+- If each counted day adds what was expected, a field reaches each stage on just the date that was given.
+- Expected warmth never changes a field's stage, its warmth, its missing days or which tips are due.
+- A tip is never coming up in a field where it's due or its stage has passed.
+- Only those who may open a field see what's ahead in it.
+
 ## Other rules
 
 ### Warmth
@@ -45,8 +51,25 @@ None.
 - "Today" is the date in the district's time zone. A new board is in UTC and Fahrenheit.
 - A total is shown rounded down, and the warmth that's left rounded up.
 - A Celsius board refuses a high above 60°.
-- Pasted days never replace a temperature, and one bad line refuses them all. The first line may be headings, if none of them begins with a number.
+- One paste holds up to 100,000 bytes. Pasted days never replace a temperature, and one bad line refuses them all. The first line may be headings, if none of them begins with a number.
 - The Weather screen lists the months with gaps in the past year, from the first temperature on. A field lists the missing days since its planting or its latest observation.
+- The Weather screen tells advisers how many of the 365 days after today have no history, if any, and that pasting past years improves the dates.
+
+### Expected dates
+- For a crop, a coming day is expected to add the average warmth of its history, which is the last ten times that its month and day came round before today. Years with no temperature are left out. February 29 uses February 28's.
+- A day with no history is expected to add the recent pace. That's the average warmth of the past two weeks, leaving out days with no temperature. Both averages are rounded to a hundredth, up from halfway.
+- A stage's date is the day on which its total is reached, starting from the field's present warmth and adding each counted day's expected warmth. A stage beyond 365 counted days has no date.
+- The counted days are those from today on that come after the field's planting and its latest observation, and have no temperature. So if a change of time zone leaves a later day with a temperature, that's already in the present warmth, and isn't counted again.
+- The days left, to a tip's expiry or to a stage, are the number of days that were counted. They're shown as days up to 21, as weeks up to 84, and otherwise as degree days.
+- A field's list of stages gives the date of each that's ahead, as in "around Mar 9". A planned field's first stage has its planting date, and a harvested field has no dates ahead. In a growing field, a stage with no date gives the degree days that are left.
+- Wherever a date is shown, it's marked "at the recent pace" if any day that was counted for it had no history. The days left aren't marked.
+
+### Coming up
+- A tip is ahead in a growing field of its crop until its first stage is reached. In a planned field all of its crop's tips are ahead, and in a harvested one none is. A tip that's marked done in a field isn't ahead there.
+- A change of time zone can make a field planned again after it has grown. A tip whose stage it has passed still isn't ahead, and one for the stage that it's at has the planting date.
+- Today has a "Coming up" section below the due tips. It has the tips that are ahead in the person's own fields, with a date at most 14 days after today. Each is shown once, in full, with a row and a date for each such field, and no Done button. Soonest come first, and ties go by title, whatever its capitals.
+- A field's screen lists all the tips that are ahead in it, in the order of their first stages and then by title. One with no date names its stage instead.
+- An open page follows a new temperature, observation, planting date, crop or tip as it's saved, and midnight within ten minutes.
 
 ### Crops and tips
 - A crop has 2 to 20 stages, of which the first begins at 0, and no two crops share a name. Once it's saved, its names and totals can be corrected, but stages can't be added or removed.
@@ -54,12 +77,12 @@ None.
 - A crop can be retired, but not deleted. Its fields go on, and no new field can have it.
 - A tip holds for one stage, or for several in a row. One that includes the last stage stays until the harvest. In the form, its last stage follows its first, unless the adviser has chosen a later one.
 - Any adviser can correct or delete any tip.
-- Days left are worked out from the average warmth of the past two weeks, leaving out days with no temperature. Tips are ordered by those days, and then by degree days. A crop with no recent warmth comes after the rest, and tips that stay until the harvest come last.
+- Due tips are ordered by their days left, and then by degree days. Those whose expiry has no date come after the rest, and tips that stay until the harvest come last.
 - A tip that's due in several of a farmer's fields is shown once, in the place of the most urgent.
 - A farmer can mark a tip done in each field. It stays done if the tip is edited, and goes when its stage has passed.
 
 ### Fields and observations
-- A planting date can be up to two years ago, or up to a year ahead. A field gets no tips before that date.
+- A planting date can be up to two years ago, or up to a year ahead. No tip is due in a field before that date.
 - While the date in a field's edit form is later than the saved one, the form says that saving will clear its done marks.
 - Advisers and admins can have fields too, under the same rules.
 - While a person is disabled, their fields are left out of the advisers' list and its counts. Enabling them brings back those that are shared and growing, and an open page follows both changes. An adviser who has the address of a shared one can still read it.
