@@ -85,7 +85,7 @@ export mutation remove(_adviser: Staff, edit db: State, day: Date, seen: Seen<Re
   db.temperatures.remove(day)
 }
 
-pub type PastedText = Text where it.size <= 40_000, "Paste up to a few years at a time."
+pub type PastedText = Text where it.size <= 100_000, "Paste up to ten years at a time."
 
 pub data Pasted { added: Int, kept: Int }
 

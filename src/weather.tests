@@ -76,6 +76,21 @@ test "one bad line refuses all that was pasted" {
   })
 }
 
+test "one paste holds 100,000 bytes, which is enough for ten years" with test_tabs {
+  play(() => {
+    days = Date { year: 2017, month: 3, day: 1 }.through(february(28))
+    decade = days.map(day => "{day}\t-10.5\t-20.5").join("\n")
+    office = signed_in("admin").open_tab("/weather")
+    office.click("Paste many days")
+    office.paste("Temperatures", decade.pad_end(100_001))
+    office.click("Add these days")
+    expect office.has_text(css("dialog"), "Paste up to ten years at a time.")
+    office.press_in("Temperatures", "backspace")
+    office.click("Add these days")
+    expect office.is_visible("Added 3,652 days.")
+  })
+}
+
 test "a removed temperature is missing again" with test_tabs {
   play(() => {
     admin = signed_in("admin")

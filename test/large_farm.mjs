@@ -64,7 +64,7 @@ try {
   const daysAgo = (days) => new Date(today - days * 86_400_000).toISOString().slice(0, 10);
 
   // Each line has 17 bytes, and adds 20 degree days.
-  const lines = Array.from({ length: Math.floor(40_000 / 17) }, (_, i) => `${daysAgo(i)},80,60\n`);
+  const lines = Array.from({ length: Math.floor(100_000 / 17) }, (_, i) => `${daysAgo(i)},80,60\n`);
   assert.equal((await timed("weather/paste", { text: lines.join("") })).added, lines.length);
 
   const stages = Array.from({ length: 20 }, (_, i) => ({ name: `Stage ${i}`, starts_at: 1_000 * i }));
