@@ -102,6 +102,7 @@ const for_advisers: List<Text> = [
   "/_calls/sample/*",
   "/_calls/shared_fields/*",
   "/_calls/tips/*",
+  "/_calls/weather/days_without_history",
   "/_calls/weather/paste",
   "/_calls/weather/record",
   "/_calls/weather/remove",

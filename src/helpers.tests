@@ -2,8 +2,12 @@
 import time { Date }
 import ../share/crop { Crop, Stage }
 
-pub fn february(day: Int) -> Date { Date.of(2027, 2, day) else panic("no such day") }
-pub fn march(day: Int) -> Date { Date.of(2027, 3, day) else panic("no such day") }
+pub fn date(year: Int, month: Int, day: Int) -> Date {
+  Date.of(year, month, day) else panic("no such day")
+}
+
+pub fn february(day: Int) -> Date { date(2027, 2, day) }
+pub fn march(day: Int) -> Date { date(2027, 3, day) }
 
 // Its totals are small, so that a test can work them out by hand. A day from 60° to 80° adds 20.
 pub const corn = Crop {

@@ -4,6 +4,7 @@ import time { Date, YearMonth }
 import server/backend { Now, Staff, Tx, User }
 import ../share/temperature { Reading, Unit, show_degrees }
 import ./account
+import ./almanac
 import ./pasted_readings
 import ./state { State, Temperature }
 
@@ -49,6 +50,15 @@ export query gaps(_user: User, db: State, now: Now) -> List<Gap> {
   }
 
   missing.map((gap_month, missing_days) => Gap { month: gap_month, missing_days })
+}
+
+// How many of the 365 days after today have no history.
+export query days_without_history(_adviser: Staff, db: State, now: Now) -> Int {
+  today = db.district.date_at(now)
+  List
+    .filled_by(365, i => i + 1)
+    .filter_map(days => today.plus_days(days))
+    .count(it => almanac.history_of(db.temperatures, today, it.month, it.day).is_empty())
 }
 
 // Says why a reading can't be right, or gives none if it can.

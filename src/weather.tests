@@ -4,7 +4,7 @@ import ../share/temperature { Degrees }
 import ./account { joined, signed_in }
 import ./advice { season_with_tips }
 import ./fields { plant }
-import ./helpers { february, march }
+import ./helpers { date, february, march }
 import ./main { play }
 import ./standings { open_season }
 
@@ -13,6 +13,12 @@ with scenarios
 // Enters the temperature of a day that has none.
 pub fn enter(adviser: TestClient, day: Date, low: Degrees, high: Degrees) {
   _ = adviser.send(Server.weather.record(day, Edit.of(none, some(Reading { low, high }))))
+}
+
+// Gives the same temperature to each of these days that has none.
+pub fn fill(adviser: TestClient, first: Date, last: Date, low: Int, high: Int) {
+  lines = first.through(last).map(day => "{day},{high},{low}")
+  _ = adviser.send(Server.weather.paste(lines.join("\n")))
 }
 
 test "an adviser enters a day, and a farmer sees it and the days that are missing" with test_tabs {
@@ -78,7 +84,7 @@ test "one bad line refuses all that was pasted" {
 
 test "one paste holds 100,000 bytes, which is enough for ten years" with test_tabs {
   play(() => {
-    days = Date { year: 2017, month: 3, day: 1 }.through(february(28))
+    days = date(2017, 3, 1).through(february(28))
     decade = days.map(day => "{day}\t-10.5\t-20.5").join("\n")
     office = signed_in("admin").open_tab("/weather")
     office.click("Paste many days")
@@ -160,5 +166,21 @@ test "the months with gaps go back a year, and no further" {
     found = admin.send(Server.weather.gaps())
     expect found.size == 12 and "{found[0].month}" == "2026-03"
     expect found.sum(gap => gap.missing_days) == 364
+  })
+}
+
+test "advisers are told how many of the next 365 days have no history, if any" with test_tabs {
+  play(() => {
+    admin = signed_in("admin")
+    (office, farm) = (admin.open_tab("/weather"), joined("ann").open_tab("/weather"))
+    expect office.is_visible("365 of the next 365 days have no history.")
+    expect office.has_text(css(".history"), "Pasting past years improves the dates")
+    expect farm.count(css(".history")) == 0
+
+    // The next 365 days end on February 29, so March 1 isn't among them.
+    fill(admin, date(2026, 3, 3), february(28), 50, 70)
+    expect becomes_true(15s, () => office.is_visible("1 of the next 365 days has no history."))
+    enter(admin, date(2017, 3, 2), 50, 70)
+    expect becomes_true(15s, () => office.count(css(".history")) == 0)
   })
 }

@@ -30,6 +30,7 @@ view WeatherScreen(month: YearMonth? = none) at "/weather" in Shell {
     }
   </header>
   <GapNotice gaps={@gaps}/>
+  if @me.is_adviser { <HistoryNotice/> }
   <div class="row">
     <MonthPicker month={@shown.month} today={@me.today}/>
     if @missing > 0 {
@@ -39,6 +40,19 @@ view WeatherScreen(month: YearMonth? = none) at "/weather" in Shell {
   <Calendar days={@shown.days} first_weekday={locale.first_weekday()} me={@me}/>
   if @is_pasting {
     <PasteDialog unit={@me.unit} on.close={@is_pasting = false}/>
+  }
+}
+
+view HistoryNotice() {
+  live without_history = Server.weather.days_without_history()
+
+  if @without_history is some(count) and count > 0 {
+    <div class="alert history">
+      <p>
+        <strong>"{count} of the next 365 days {if count == 1 { "has" } else { "have" }} no history."</strong>
+        " Pasting past years improves the dates that farmers are given."
+      </p>
+    </div>
   }
 }
 
