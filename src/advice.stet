@@ -5,6 +5,7 @@ import server/backend { Now, User }
 import ./access { Visible, is_farmer_of }
 import ./account
 import ./advice_rules { has_all_due, is_right }
+import ./almanac { Almanac }
 import ./outlook { Outlook }
 import ./state { State }
 import ./timing { Advice, PostedTip, advice_for, is_most_urgent_first, most_urgent_first }
@@ -29,7 +30,7 @@ fn tips_for(db: State, crop_id: Str) -> List<PostedTip> {
   })
 }
 
-fn due_in(db: State, visible: Visible, today: Date) -> List<Advice> {
+fn due_in(db: State, visible: Visible, today: Date, edit expected: Almanac) -> List<Advice> {
   proved require visible.is_saved(db)
   claim if db.fields_have_stages() { succeeds }
   claim if succeeds {
@@ -41,7 +42,9 @@ fn due_in(db: State, visible: Visible, today: Date) -> List<Advice> {
   claim if succeeds { has_all_due(db, today, visible.id, result) }
   claim if succeeds { result.all_distinct(it => it.posted.id) }
 
-  due = advice_for(Outlook(db, visible, today), tips_for(db, visible.field.crop_id))
+  found = Outlook(db, visible, today)
+  coming = expected.coming_days(db, found, today)
+  due = advice_for(found, coming, tips_for(db, visible.field.crop_id))
   prove every advice in due { advice_rules.is_due(db, today, visible.id, advice.posted.id) }
   prove every advice in due { advice_rules.is_accurate(db, today, advice) }
   prove every advice in due { is_right(db, today, advice) } by {
@@ -71,7 +74,7 @@ export query mine(user: User, db: State, now: Now) -> List<Advice> {
 
   today = db.district.date_at(now)
   own = access.own_fields(db, user)
-  var all = List<Advice>()
+  var all = List<Advice>(), expected = Almanac()
   for done, field in own {
     invariant every advice in all {
       is_farmer_of(db, user, advice.field_id) and is_right(db, day, advice)
@@ -84,7 +87,7 @@ export query mine(user: User, db: State, now: Now) -> List<Advice> {
       any i in 0..done { own[i].id == advice.field_id }
     }
 
-    all.append(due_in(db, field, today))
+    all.append(due_in(db, field, today, edit expected))
   }
 
   most_urgent_first(all)
@@ -103,7 +106,9 @@ export query for_field(user: User, db: State, now: Now, id: Text) -> List<Advice
 
   claim if succeeds { result.all_distinct(it => it.posted.id) }
 
-  most_urgent_first(due_in(db, access.visible_field(db, user, id), db.district.date_at(now)))
+  visible = access.visible_field(db, user, id)
+  var expected = Almanac()
+  most_urgent_first(due_in(db, visible, db.district.date_at(now), edit expected))
 }
 
 export mutation set_done(user: User, edit db: State, id: Text, tip_id: Text, is_done: Bool) {

@@ -2,8 +2,8 @@
 // date. The queries in advice.stet claim these. None of it runs.
 import time { Date }
 import ../share/crop { Crop }
+import ./almanac
 import ./growth { Estimate }
-import ./outlook
 import ./state { Field, State }
 import ./timing { Advice }
 
@@ -59,7 +59,7 @@ pub spec fn is_accurate(db: State, today: Date, advice: Advice) -> Bool {
       saved.tip,
       grown.crop,
       estimate.warmth,
-      outlook.recent_pace(grown.crop, db.temperatures, today),
+      almanac.coming_days(grown.crop, db.temperatures, estimate.since, today),
     )
 }
 

@@ -1,6 +1,6 @@
 import server/store
 import ../share/temperature { Degrees, Reading }
-import ./helpers { date }
+import ./helpers { corn, date, february, march }
 import ./state { Temperature }
 
 // Each of these days has the same low and high.
@@ -34,4 +34,41 @@ test "February 29 has February 28's history, and none of its own" {
   weather = weather_of([(date(2024, 2, 29), 70), (date(2025, 2, 28), 70), (date(2028, 2, 28), 70)])
   expect history_of(weather, date(2028, 2, 28), 2, 29) == [date(2025, 2, 28)]
   expect history_of(weather, date(2028, 2, 29), 2, 29) == [date(2028, 2, 28), date(2025, 2, 28)]
+}
+
+// What March 2 is expected to add on March 1, if the recent pace is 10.
+fn expected_after(years: [(Int, Degrees)]) -> Expected {
+  history: List<(Date, Degrees)> = years.map(((year, degrees)) => (date(year, 3, 2), degrees))
+  expected_on(corn, weather_of(history + [(march(1), 60)]), march(1), 3, 2)
+}
+
+test "a day is expected to add the average warmth of the years that have a temperature" {
+  expect expected_after([(2017, 65), (2026, 75)]) == Expected { warmth: 20, has_history: true }
+
+  // It's each year's warmth that's averaged, so frost adds 0 and a heat wave 36.
+  expect expected_after([(2020, 10), (2021, 110)]).warmth == 18
+  expect expected_after([(2020, 10)]) == Expected { warmth: 0, has_history: true }
+  expect expected_after([(2016, 80)]) == Expected { warmth: 10, has_history: false }
+}
+
+test "expected warmth is rounded to a hundredth, up from halfway" {
+  expect expected_after([(2020, 50.1), (2021, 50), (2022, 50)]).warmth == 0.03
+  expect expected_after([(2020, 50.1), (2021, 50), (2022, 50), (2023, 50)]).warmth == 0.03
+  expect expected_after([(2020, 50.2), (2021, 50), (2022, 50)]).warmth == 0.07
+}
+
+test "365 days are counted, from the first that would count and has no temperature" {
+  (since, entered, first, last) = each(
+    (february(1), february(2), march(1), date(2028, 2, 28)),
+    (february(1), march(1), march(2), date(2028, 2, 29)),
+    (march(1), february(2), march(2), date(2028, 2, 29)),
+    (date(2028, 2, 28), march(1), date(2028, 2, 29), date(2029, 2, 27)),
+  )
+
+  expect counted_days(weather_of([(entered, 70)]), since, march(1)) == first.through(last)
+}
+
+test "a day after today that already has a temperature isn't counted again" {
+  days = counted_days(weather_of([(march(1), 70)]), february(1), february(28))
+  expect days[..2] == [february(28), march(2)] and days.size == 365
 }

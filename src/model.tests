@@ -84,10 +84,53 @@ fn stage_of(warmth: Int) -> Int { totals.count(total => total <= warmth) - 1 }
 
 fn Board.is_growing(self, plot: Plot) -> Bool { plot.harvested is none and plot.planted <= @today }
 
-fn Board.pace(self, crop: Int) -> Int {
-  days = @weather.keys().filter(day => @today - 14 < day <= @today)
+fn Board.average(self, crop: Int, days: [Int]) -> Int {
   if days.is_empty() { return 0 }
   (2 * days.sum(day => @gain(crop, day)) + days.size) / (2 * days.size)
+}
+
+fn Board.pace(self, crop: Int) -> Int {
+  @average(crop, @weather.keys().filter(day => @today - 14 < day <= @today))
+}
+
+// Those of the last ten times that a day's month and day came round that have a temperature.
+fn Board.history(self, day: Int) -> List<Int> {
+  var (month, day_of_month) = (date(day).month, date(day).day)
+  if (month, day_of_month) == (2, 29) { day_of_month = 28 }
+  var times = List<Int>()
+  for year in reverse 2000..=date(@today).year {
+    past = time.days_between(date(0), helpers.date(year, month, day_of_month))
+    if past < @today and times.size < 10 { times.push(past) }
+  }
+
+  times.filter(past => @weather.has(past))
+}
+
+// The day on which a field is expected to reach a stage, how many days were counted for that, and
+// whether any of them had no history.
+data Reaching { day: Int, counted: Int, is_at_recent_pace: Bool }
+
+// Lives through the coming days, and gives the stages that are reached in them.
+fn Board.look_ahead(self, plot: Plot) -> Map<Int, Reaching> {
+  var reached = Map<Int, Reaching>()
+  var warmth = @grow(plot).0, counted = 0, is_at_recent_pace = false
+  (present, pace) = (stage_of(warmth), @pace(plot.crop))
+  for day in @today..@today + 800 {
+    if counted == 365 or stage_of(warmth) == totals.size - 1 { break }
+    if day <= plot.planted or plot.seen.any((seen_on, _) => day <= seen_on) { continue }
+    if @weather.has(day) { continue }
+    history = @history(day)
+    warmth += if history.is_empty() { pace } else { @average(plot.crop, history) }
+    counted += 1
+    if history.is_empty() { is_at_recent_pace = true }
+    for stage in present + 1..=stage_of(warmth) {
+      if not reached.has(stage) {
+        reached[stage] = Reaching { day, counted, is_at_recent_pace }
+      }
+    }
+  }
+
+  reached
 }
 
 // The days and degree days that are left, the field, the tip, and whether it's done.
@@ -97,14 +140,13 @@ const no_limit = 1_000_000
 
 fn Board.due(self, plot: Plot) -> List<Due> {
   if not @is_growing(plot) { return [] }
-  (warmth, pace) = (@grow(plot).0, @pace(plot.crop))
+  (warmth, reached) = (@grow(plot).0, @look_ahead(plot))
   @hints
     .filter(it => it.crop == plot.crop and it.first <= stage_of(warmth) <= it.last)
     .map(hint => {
       left = totals.get(hint.last + 1).map(total => total - warmth)
-      days = if pace > 0 { left?.ceil_div(pace) } else { none }
       (
-        days else no_limit,
+        reached.get(hint.last + 1)?.counted else no_limit,
         left?.ceil_div(100) else no_limit,
         plot.id,
         hint.id,
@@ -116,6 +158,7 @@ fn Board.due(self, plot: Plot) -> List<Due> {
 // ## Steps
 
 type DaysAgo = Int where -1 <= it <= 20
+type YearsAgo = Int where 1 <= it <= 11
 type FarmerNumber = Int where 0 <= it < 2
 type PlotNumber = Int where 0 <= it < 3
 type HintNumber = Int where 0 <= it < 6
@@ -123,6 +166,7 @@ type Stage = Int where 0 <= it < 5
 
 type Step =
   | enter(DaysAgo, low: u8, spread: u8)
+  | enter_history(YearsAgo, DaysAgo, low: u8, spread: u8)
   | erase(DaysAgo)
   | report(PlotNumber, DaysAgo, Stage, Progress)
   | remove_report(PlotNumber)
@@ -161,6 +205,17 @@ fn open_scene() -> Scene {
     scene.board.weather[-days_ago] = (10 * low, 10 * high)
   }
 
+  // The coming days have up to three years of history that count, and one that's too long ago.
+  for years in [1, 3, 10, 11] {
+    for days in -3..20 {
+      if (days + years) % 5 == 0 or days == 9 { continue }
+      day = time.days_between(date(0), helpers.date(2027 - years, 3, 1)) + days
+      (low, high) = (45 + years, 62 + (days + 3) * years * 7 % 29)
+      lines.add("{date(day)},{high},{low}\n")
+      scene.board.weather[day] = (10 * low, 10 * high)
+    }
+  }
+
   _ = admin.send(Server.weather.paste(lines))
   for (name, farmer, crop, planted) in [("A", 0, 0, -12), ("B", 0, 1, -3), ("C", 1, 0, -6)] {
     id = plant(scene.farmers[farmer], name, crop_ids[crop], date(planted))
@@ -189,13 +244,9 @@ fn reading_of(tenths: (Int, Int)) -> Reading {
 fn Scene.perform(edit self, step: Step) {
   today = @board.today
   match step {
-    :enter(days_ago, low, spread) => {
-      day = today - days_ago
-      pair = (3 * Int(low), 3 * Int(low) + 2 * Int(spread))
-      change = Edit.of(@board.weather.get(day).map(reading_of), some(reading_of(pair)))
-      reply = @admin.post_call(Server.weather.record(date(day), change))
-      if accepted(reply, day <= today) { @board.weather[day] = pair }
-    }
+    :enter(days_ago, low, spread) => @enter(today - days_ago, low, spread)
+    // These days are a few years before the ones that are about to be counted.
+    :enter_history(years, days, low, spread) => @enter(today - 365 * years + days - 3, low, spread)
     :erase(days_ago) => {
       was = @board.weather.swap_remove(today - days_ago).map(reading_of)
       @admin.send(Server.weather.remove(date(today - days_ago), Seen.of(was)))
@@ -256,6 +307,13 @@ fn Scene.perform(edit self, step: Step) {
   }
 }
 
+fn Scene.enter(edit self, day: Int, low: u8, spread: u8) {
+  pair = (3 * Int(low), 3 * Int(low) + 2 * Int(spread))
+  change = Edit.of(@board.weather.get(day).map(reading_of), some(reading_of(pair)))
+  reply = @admin.post_call(Server.weather.record(date(day), change))
+  if accepted(reply, day <= @board.today) { @board.weather[day] = pair }
+}
+
 fn Scene.report(edit self, number: Int, day: Int, seen: Sighting) {
   edit plot = @board.plots[number]
   is_valid = plot.planted <= day <= min(@board.today, plot.harvested else day)
@@ -294,6 +352,13 @@ fn Scene.expect_agreement(self) {
       (warmth, missing) = @board.grow(plot)
       expect (cards[i].stage, cards[i].warmth) == (stage_of(warmth), warmth / 100)
       expect cards[i].missing == missing and cards[i].harvested_on == plot.harvested.map(date)
+      next = if @board.is_growing(plot) {
+        @board.look_ahead(plot).get(stage_of(warmth) + 1)
+      } else {
+        none
+      }
+
+      expect cards[i].next?.countdown.days == next?.counted
     }
   }
 

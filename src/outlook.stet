@@ -3,14 +3,14 @@
 import time { Date }
 import ../share/crop { Crop, Stage, StageNumber }
 import ./access { Visible }
+import ./almanac { ComingDay }
 import ./crops
 import ./growth { Estimate, Warmth, Weather }
 import ./state { Field, State }
 
 pub type Status = planned | growing | harvested
 
-// `last_day` is the day of the harvest, or else the planting's `latest_day`. `pace` is the warmth
-// of a recent day.
+// `last_day` is the day of the harvest, or else the planting's `latest_day`.
 pub type Outlook {
   pub readonly id: Text,
   pub readonly field: Field,
@@ -18,7 +18,6 @@ pub type Outlook {
   pub readonly status: Status,
   pub readonly last_day: Date,
   pub readonly estimate: Estimate,
-  pub readonly pace: Warmth,
 }
   claim @estimate.warmth >= 0 and @estimate.stage == growth.stage_at(@crop, @estimate.warmth)
   claim every seen in @field.planting.observations {
@@ -43,7 +42,6 @@ pub fn Outlook.new(db: State, visible: Visible, today: Date) -> Outlook {
     status: status_of(field, today),
     last_day,
     estimate: growth.estimate(crop, field.planting, db.temperatures, last_day),
-    pace: recent_pace(crop, db.temperatures, today),
   }
 }
 
@@ -55,7 +53,6 @@ pub spec fn Outlook.is_up_to_date(self, db: State, today: Date) -> Bool {
     and @status == status_of(@field, today)
     and @last_day == (@field.harvested_on else @field.planting.latest_day(db.temperatures, today))
     and @estimate == growth.estimate(@crop, @field.planting, db.temperatures, @last_day)
-    and @pace == recent_pace(@crop, db.temperatures, today)
 }
 
 pub fn status_of(field: Field, today: Date) -> Status {
@@ -93,32 +90,54 @@ pub fn recent_pace(crop: Crop, weather: Weather, today: Date) -> Warmth {
   known.sum(day => growth.warmth_on(crop, weather, day)).div(known.size, :half_up)
 }
 
-// How far off something is, in degree days and in days at the recent pace. Both are rounded up, so
-// neither is 0 while there's any way to go. `days` is none if the crop hasn't been growing lately.
+// Whether it takes just `count` of the coming days to add `left`.
+spec fn takes(coming: [ComingDay], left: Int, count: Int) -> Bool {
+  1 <= count <= coming.size and gain_of(coming[..count - 1]) < left <= gain_of(coming[..count])
+}
+
+spec fn gain_of(days: [ComingDay]) -> Int { days.sum(it => it.expected.warmth.units) }
+
+// How many of the coming days it takes to add `left`, or none if all of them don't.
+fn days_to_gain(coming: [ComingDay], left: Warmth) -> Int? {
+  require left > 0
+  claim if result is some(count) {
+    takes(coming, left.units, count)
+  } else {
+    gain_of(coming) < left.units
+  }
+
+  var gained: Warmth = 0
+  for done, it in coming {
+    gained += it.expected.warmth
+    if gained >= left { return done + 1 }
+  }
+
+  none
+}
+
+// How far off something is, in degree days and in counted days. Both are rounded up, so neither is
+// 0 while there's any way to go. `days` is none if it's too far off to have a date.
 pub data Countdown { warmth: Int, days: Int? }
 
-// Whether this has the fewest degree days, and the fewest days at `pace`, that take a field from
-// `warmth` to the start of `stage`.
-pub spec fn Countdown.leads_to(self, stage: Stage, warmth: Warmth, pace: Warmth) -> Bool {
+// Whether this has the fewest degree days, and the fewest of the coming days, that take a field
+// from `warmth` to the start of `stage`.
+pub spec fn Countdown.leads_to(self, stage: Stage, warmth: Warmth, coming: [ComingDay]) -> Bool {
   left = 100 * stage.starts_at - warmth.units
   are_days_right = match @days {
-    some(days) => pace > 0 and (days - 1) * pace.units < left <= days * pace.units
-    none => pace <= 0
+    some(days) => takes(coming, left, days)
+    none => gain_of(coming) < left
   }
 
   100 * (@warmth - 1) < left <= 100 * @warmth and are_days_right
 }
 
-pub fn Outlook.until_start_of(self, stage: StageNumber) -> Countdown {
+pub fn Outlook.until_start_of(self, stage: StageNumber, coming: [ComingDay]) -> Countdown {
   require @estimate.stage < stage < @crop.stages.size
-  claim result.leads_to(@crop.stages[stage], @estimate.warmth, @pace)
+  claim result.leads_to(@crop.stages[stage], @estimate.warmth, coming)
 
   // Nobody is told that there's no time left in a stage that hasn't ended.
   claim result.warmth >= 1 and (result.days else 1) >= 1
 
   left = growth.start_of(@crop, stage) - @estimate.warmth
-  Countdown {
-    warmth: left.units.ceil_div(100),
-    days: if @pace > 0 { left.units.ceil_div(@pace.units) } else { none },
-  }
+  Countdown { warmth: left.units.ceil_div(100), days: days_to_gain(coming, left) }
 }

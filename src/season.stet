@@ -3,6 +3,7 @@ import time { Date }
 import server/backend { Now, User }
 import ../share/crop { Crop, StageNumber }
 import ./access
+import ./almanac { Almanac, ComingDay }
 import ./growth { Planting, Warmth, Weather }
 import ./outlook { Countdown, Outlook }
 import ./state { State }
@@ -32,10 +33,12 @@ export query of_field(user: User, db: State, now: Now, id: Text) -> Season {
   today = db.district.date_at(now)
   found = Outlook(db, access.visible_field(db, user, id), today)
   days = replay(found.crop, found.field.planting, db.temperatures, found.last_day, today)
+  var expected = Almanac()
+  coming = expected.coming_days(db, found, today)
   milestones = List.filled_by(found.crop.stages.size, number => Milestone {
     name: found.crop.stages[number].name,
     starts_at: found.crop.stages[number].starts_at,
-    arrival: arrival_at(found, days, number),
+    arrival: arrival_at(found, days, coming, number),
   })
 
   Season { field_name: found.field.name, days, milestones }
@@ -101,7 +104,12 @@ fn replay(
 
 // The farmer's word that a stage had just begun dates it. Otherwise its date is the last time that
 // the estimate reached it, since an observation can set that back.
-fn arrival_at(found: Outlook, days: [SeasonDay], stage: StageNumber) -> Arrival {
+fn arrival_at(
+  found: Outlook,
+  days: [SeasonDay],
+  coming: [ComingDay],
+  stage: StageNumber,
+) -> Arrival {
   for seen in found.field.planting.observations {
     is_its_start = stage > 0 and seen.stage == stage and seen.progress is :just_begun
     if is_its_start and seen.day <= found.last_day { return :reached(seen.day) }
@@ -109,5 +117,5 @@ fn arrival_at(found: Outlook, days: [SeasonDay], stage: StageNumber) -> Arrival 
 
   first = days.find_last_where(it => it.stage < stage).map(before => before + 1) else 0
   if days.get(first) is some(reached) { return :reached(reached.day) }
-  :ahead(if found.status is :growing { found.until_start_of(stage) } else { none })
+  :ahead(if found.status is :growing { found.until_start_of(stage, coming) } else { none })
 }

@@ -6,6 +6,7 @@ import ../share/crop { Stage }
 import ../share/observation { Observation }
 import ./access { is_farmer_of }
 import ./account
+import ./almanac { Almanac, ComingDay }
 import ./growth
 import ./outlook { Countdown, Outlook, Status }
 import ./state { State }
@@ -52,7 +53,7 @@ spec fn Standing.is_right(self, db: State, today: Date) -> Bool {
     and are_missing_days_right
 }
 
-fn standing_of(db: State, found: Outlook, today: Date) -> Standing {
+fn standing_of(db: State, found: Outlook, today: Date, edit expected: Almanac) -> Standing {
   proved require db.field(found.id) is some(saved) and identical(saved, found.field)
   proved require found.is_up_to_date(db, today)
   claim result.id == found.id and result.is_right(db, today)
@@ -69,17 +70,17 @@ fn standing_of(db: State, found: Outlook, today: Date) -> Standing {
     stage_count: crop.stages.size,
     stage_name: crop.stages[estimate.stage].name,
     warmth: estimate.warmth.to_int(:down),
-    next: next_stage(found),
+    next: next_stage(found, expected.coming_days(db, found, today)),
     observed_on: estimate.last_seen?.day,
     missing: growth.missing_days(db.temperatures, estimate.since, last_day, today),
   }
 }
 
-fn next_stage(found: Outlook) -> NextStage? {
+fn next_stage(found: Outlook, coming: [ComingDay]) -> NextStage? {
   if found.status is not :growing { return none }
   number = found.estimate.stage + 1
   stage = try found.crop.stages.get(number)
-  NextStage { name: stage.name, countdown: found.until_start_of(number) }
+  NextStage { name: stage.name, countdown: found.until_start_of(number, coming) }
 }
 
 // Growing fields come first, and harvested ones last.
@@ -101,12 +102,12 @@ export query mine(user: User, db: State, now: Now) -> List<Standing> {
 
   today = db.district.date_at(now)
   own = access.own_fields(db, user)
-  var all = List<Standing>()
+  var all = List<Standing>(), expected = Almanac()
   for done, field in own {
     invariant all.size == done
     invariant every i, it in all { it.id == own[i].id and it.is_right(db, today) }
 
-    all.push(standing_of(db, Outlook(db, field, today), today))
+    all.push(standing_of(db, Outlook(db, field, today), today, edit expected))
   }
 
   all.sorted_by(it => (it.status is :harvested, it.status is :planned, unicode.name_key(it.name)))
@@ -132,8 +133,9 @@ export query one(user: User, db: State, now: Now, id: Text) -> FieldPage {
   today = db.district.date_at(now)
   visible = access.visible_field(db, user, id)
   found = Outlook(db, visible, today)
+  var expected = Almanac()
   FieldPage {
-    standing: standing_of(db, found, today),
+    standing: standing_of(db, found, today, edit expected),
     farmer: account.name_of(db, visible.farmer_id),
     may_change: visible.may_change,
     is_shared: found.field.is_shared,

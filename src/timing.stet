@@ -1,6 +1,7 @@
 // Which tips are due in a field, and which of them is the most urgent.
 import ../share/crop { Crop }
 import ../share/tip { Tip }
+import ./almanac { ComingDay }
 import ./growth { Warmth }
 import ./outlook { Countdown, Outlook }
 
@@ -21,7 +22,7 @@ fn is_due(found: Outlook, tip: Tip) -> Bool {
     and tip.first_stage <= found.estimate.stage <= tip.last_stage
 }
 
-pub fn advice_for(found: Outlook, tips: [PostedTip]) -> List<Advice> {
+pub fn advice_for(found: Outlook, coming: [ComingDay], tips: [PostedTip]) -> List<Advice> {
   // A growing field gets every tip for its crop and its stage, and nothing else.
   claim result.map(advice => advice.posted) == tips.filter(it => {
     found.status is :growing
@@ -47,23 +48,23 @@ pub fn advice_for(found: Outlook, tips: [PostedTip]) -> List<Advice> {
   }
 
   claim every advice in result {
-    is_expiry(advice.expires_in, advice.posted.tip, found.crop, found.estimate.warmth, found.pace)
+    is_expiry(advice.expires_in, advice.posted.tip, found.crop, found.estimate.warmth, coming)
   }
 
   tips.filter(it => is_due(found, it.tip)).map(posted => Advice {
     field_id: found.id,
     field_name: found.field.name,
     posted,
-    expires_in: expiry(found, posted.tip),
+    expires_in: expiry(found, coming, posted.tip),
     is_done: found.field.done_tips.has(posted.id),
   })
 }
 
-fn expiry(found: Outlook, tip: Tip) -> Countdown? {
-  claim is_expiry(result, tip, found.crop, found.estimate.warmth, found.pace)
+fn expiry(found: Outlook, coming: [ComingDay], tip: Tip) -> Countdown? {
+  claim is_expiry(result, tip, found.crop, found.estimate.warmth, coming)
 
   following = tip.last_stage + 1
-  if following < found.crop.stages.size { found.until_start_of(following) } else { none }
+  if following < found.crop.stages.size { found.until_start_of(following, coming) } else { none }
 }
 
 // A tip expires when the stage after its last one begins. If the crop has no such stage, it
@@ -73,14 +74,14 @@ pub spec fn is_expiry(
   tip: Tip,
   crop: Crop,
   warmth: Warmth,
-  pace: Warmth,
+  coming: [ComingDay],
 ) -> Bool {
   following = crop.stages.get(tip.last_stage + 1) else return expires_in is none
-  expires_in is some(countdown) and countdown.leads_to(following, warmth, pace)
+  expires_in is some(countdown) and countdown.leads_to(following, warmth, coming)
 }
 
-// Crops gain warmth at different speeds, so days are compared before degree days. A crop that
-// hasn't been growing has no count of days, and its tips can wait.
+// Crops gain warmth at different speeds, so days are compared before degree days. An expiry
+// with no date has no count of days, and can wait.
 pub fn most_urgent_first(all: [Advice]) -> List<Advice> {
   claim is_permutation(result, all)
   claim is_most_urgent_first(result)

@@ -8,8 +8,8 @@ pub fn short_date(day: Date, today: Date) -> Text {
   locale.date(day, if day.year == today.year { :month_and_day } else { :medium })
 }
 
-// As in "about 3 days". The recent weather says less about what's further off, so that's given in
-// weeks, and then only in warmth.
+// As in "about 3 days". What's further off is less certain, so that's given in weeks, and then only
+// in warmth.
 pub fn how_long(countdown: Countdown) -> Text {
   match countdown.days {
     some(days) if days <= 21 => "about {days.with_noun("day", "days")}"
