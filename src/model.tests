@@ -16,7 +16,9 @@ import ./fields { FieldDetails, plant }
 import ./helpers { corn, march }
 import ./main { play }
 import ./observations
+import ./outlook { ExpectedDate }
 import ./people { id_of }
+import ./season
 import ./shared_fields
 import ./standings
 import ./tips { post_tip }
@@ -133,6 +135,16 @@ fn Board.look_ahead(self, plot: Plot) -> Map<Int, Reaching> {
   reached
 }
 
+fn Board.date_of(self, plot: Plot, stage: Int) -> ExpectedDate? {
+  if plot.harvested is not none { return none }
+  if plot.planted > @today and stage <= stage_of(@grow(plot).0) {
+    return ExpectedDate { day: date(plot.planted), is_at_recent_pace: false }
+  }
+
+  Reaching { day, is_at_recent_pace, .. } = try @look_ahead(plot).get(stage)
+  ExpectedDate { day: date(day), is_at_recent_pace }
+}
+
 // The days and degree days that are left, the field, the tip, and whether it's done.
 type Due = (Int, Int, Text, Text, Bool)
 
@@ -160,7 +172,7 @@ fn Board.due(self, plot: Plot) -> List<Due> {
 type DaysAgo = Int where -1 <= it <= 20
 type YearsAgo = Int where 1 <= it <= 11
 type FarmerNumber = Int where 0 <= it < 2
-type PlotNumber = Int where 0 <= it < 3
+type PlotNumber = Int where 0 <= it < 4
 type HintNumber = Int where 0 <= it < 6
 type Stage = Int where 0 <= it < 5
 
@@ -217,7 +229,9 @@ fn open_scene() -> Scene {
   }
 
   _ = admin.send(Server.weather.paste(lines))
-  for (name, farmer, crop, planted) in [("A", 0, 0, -12), ("B", 0, 1, -3), ("C", 1, 0, -6)] {
+  for (name, farmer, crop, planted) in [
+    ("A", 0, 0, -12), ("B", 0, 1, -3), ("C", 1, 0, -6), ("D", 0, 0, 3),
+  ] {
     id = plant(scene.farmers[farmer], name, crop_ids[crop], date(planted))
     scene.board.plots.push(Plot { id, name, farmer, crop, planted })
   }
@@ -359,10 +373,25 @@ fn Scene.expect_agreement(self) {
       }
 
       expect cards[i].next?.countdown.days == next?.counted
+      @expect_dates(plot)
     }
   }
 
   @expect_shared_list()
+}
+
+fn Scene.expect_dates(self, plot: Plot) {
+  // Only a field whose planting is still to come has yet to reach its first stage.
+  has_begun = plot.planted <= @board.last_day(plot)
+  for stage, milestone in @farmers[plot.farmer].send(Server.season.of_field(plot.id)).milestones {
+    if has_begun and stage <= stage_of(@board.grow(plot).0) {
+      expect milestone.arrival is :reached(_)
+    } else if @board.date_of(plot, stage) is some(expected) {
+      expect milestone.arrival == :around(expected)
+    } else {
+      expect milestone.arrival is :ahead(_)
+    }
+  }
 }
 
 fn Scene.expect_shared_list(self, disabled: Int? = none) {

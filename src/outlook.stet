@@ -141,3 +141,23 @@ pub fn Outlook.until_start_of(self, stage: StageNumber, coming: [ComingDay]) -> 
   left = growth.start_of(@crop, stage) - @estimate.warmth
   Countdown { warmth: left.units.ceil_div(100), days: days_to_gain(coming, left) }
 }
+
+// It's at the recent pace if any day that was counted for it had no history.
+pub data ExpectedDate { day: Date, is_at_recent_pace: Bool }
+
+// The day on which a stage is expected to begin. A planned field's first stage begins with its
+// planting, as does any other that it had reached before a change of time zone moved today back.
+pub fn Outlook.date_of(self, stage: StageNumber, coming: [ComingDay]) -> ExpectedDate? {
+  require stage < @crop.stages.size
+
+  if stage <= @estimate.stage {
+    if @status is not :planned { return none }
+    return ExpectedDate { day: @field.planting.planted_on, is_at_recent_pace: false }
+  }
+
+  count = try @until_start_of(stage, coming).days
+  ExpectedDate {
+    day: coming[count - 1].day,
+    is_at_recent_pace: coming[..count].any(it => not it.expected.has_history),
+  }
+}

@@ -5,14 +5,14 @@ import ../share/crop { Crop, StageNumber }
 import ./access
 import ./almanac { Almanac, ComingDay }
 import ./growth { Planting, Warmth, Weather }
-import ./outlook { Countdown, Outlook }
+import ./outlook { Countdown, ExpectedDate, Outlook }
 import ./state { State }
 
 // `warmth` is the total at the end of the day, rounded down.
 pub data SeasonDay { key day: Date, warmth: Int, stage: Int, is_missing: Bool, is_observed: Bool }
 
-// A stage that's ahead has no countdown if the field isn't growing.
-pub type Arrival = reached(Date) | ahead(Countdown?)
+// A stage that has no date is just `ahead`, with a countdown if the field is growing.
+pub type Arrival = reached(Date) | around(ExpectedDate) | ahead(Countdown?)
 
 pub data Milestone { name: Text, starts_at: Int, arrival: Arrival }
 
@@ -117,5 +117,6 @@ fn arrival_at(
 
   first = days.find_last_where(it => it.stage < stage).map(before => before + 1) else 0
   if days.get(first) is some(reached) { return :reached(reached.day) }
+  if found.date_of(stage, coming) is some(date) { return :around(date) }
   :ahead(if found.status is :growing { found.until_start_of(stage, coming) } else { none })
 }

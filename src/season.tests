@@ -20,8 +20,13 @@ test "the chart and the list of stages follow the season" with scenarios, test_t
     id = plant(ann, "North", crop_id, february(20))
     observe(ann, id, february(25), 2)
     farm = ann.open_tab("/fields/{id}")
-    expect farm.texts(css(".milestones small"))
-      == ["Feb 20", "Feb 24", "Feb 25", "in about 5 days", "in about 15 days"]
+    expect farm.texts(css(".milestones small")) == [
+      "Feb 20",
+      "Feb 24",
+      "Feb 25",
+      "around Mar 5, at the recent pace",
+      "around Mar 15, at the recent pace",
+    ]
     expect farm.texts(css(".milestones [aria-current] span")) == ["Six leaves"]
 
     // The chart's top is 338, which leaves room above silking's 300.
@@ -40,7 +45,7 @@ test "an observation dates its stage, and the ones that it took back are ahead a
     id = plant(ann, "North", crop_id, february(1))
     observe(ann, id, february(28), 1)
     expect ann.open_tab("/fields/{id}").texts(css(".milestones small"))[..3]
-      == ["Feb 1", "Feb 28", "in about 5 days"]
+      == ["Feb 1", "Feb 28", "around Mar 5, at the recent pace"]
   })
 }
 

@@ -1,7 +1,7 @@
-// A crop's stages, with the day that a field reached each, or how far off it is.
+// A crop's stages, with the day that a field reached each, or is expected to.
 import time { Date }
 import ../../src/season { Arrival, Milestone }
-import ./wording { how_long, short_date }
+import ./wording { around, how_long, short_date }
 
 pub view StageList(milestones: List<Milestone>, today: Date) {
   live current = milestones.find_last_where(it => it.arrival is :reached(_))
@@ -22,6 +22,7 @@ pub view StageList(milestones: List<Milestone>, today: Date) {
 fn when(arrival: Arrival, today: Date) -> Text {
   match arrival {
     :reached(day) => short_date(day, today)
+    :around(date) => around(date, today)
     :ahead(some(countdown)) => "in {how_long(countdown)}"
     :ahead(none) => ""
   }

@@ -1,11 +1,17 @@
 // Phrases that several screens use.
 import locale
 import time { Date }
-import ../../src/outlook { Countdown }
+import ../../src/outlook { Countdown, ExpectedDate }
 
 // A field can be on the board for years, so only this year's days go without theirs.
 pub fn short_date(day: Date, today: Date) -> Text {
   locale.date(day, if day.year == today.year { :month_and_day } else { :medium })
+}
+
+// As in "around Mar 9".
+pub fn around(date: ExpectedDate, today: Date) -> Text {
+  mark = if date.is_at_recent_pace { ", at the recent pace" } else { "" }
+  "around {short_date(date.day, today)}{mark}"
 }
 
 // As in "about 3 days". What's further off is less certain, so that's given in weeks, and then only

@@ -1,0 +1,221 @@
+// Expected dates, and the tips that are coming up, on a board whose dates can be worked out by
+// hand.
+import calls { Edit, Seen }
+import test_tabs { BrowserTab, css }
+import time { Date }
+import server/scenarios { TestClient, move_clock, wait }
+import ../share/crop { Crop, Stage }
+import ../share/observation { Observation }
+import ../share/temperature { Reading }
+import ./account { joined, signed_in }
+import ./crops
+import ./fields { FieldDetails, plant }
+import ./helpers { date, february, march }
+import ./main { play }
+import ./observations
+import ./standings
+import ./tips { post_tip }
+import ./weather { enter, fill }
+
+with scenarios, test_tabs
+
+const corn = Crop {
+  name: "Corn",
+  base: 50,
+  cap: 86,
+  stages: [
+    Stage { name: "Planted", starts_at: 0 },
+    Stage { name: "Emerged", starts_at: 100 },
+    Stage { name: "Three leaves", starts_at: 300 },
+    Stage { name: "Six leaves", starts_at: 600 },
+  ],
+}
+
+data Farm { admin: TestClient, ann: TestClient, crop_id: Text, north: Text }
+
+// The recent pace is 10, a day in March or April is expected to add 20, and Ann's North has 150.
+fn open_farm(has_history: Bool = true, low: Int = 50, high: Int = 70) -> Farm {
+  (admin, ann) = (signed_in("admin"), joined("ann"))
+  fill(admin, february(1), march(1), low, high)
+  if has_history {
+    fill(admin, date(2025, 3, 1), date(2025, 4, 30), 60, 70)
+    fill(admin, date(2026, 3, 1), date(2026, 4, 30), 70, 80)
+  }
+
+  crop_id = admin.send(Server.crops.add(corn))
+
+  // They're posted from last to first, so that they have to be sorted.
+  for stage, title in reverse ["Check seed depth", "Count the stand", "Spray", "Side-dress"] {
+    _ = post_tip(admin, title, crop_id, stage, stage)
+  }
+
+  Farm { admin, ann, crop_id, north: plant(ann, "North", crop_id, february(14)) }
+}
+
+fn Farm.north_screen(self) -> BrowserTab { @ann.open_tab("/fields/{@north}") }
+fn Farm.warmth(self) -> Int { @ann.send(Server.standings.one(@north)).standing.warmth }
+
+fn Farm.remove_temperature(self, day: Date) {
+  @admin.send(Server.weather.remove(day, Seen.of(some(Reading { low: 50, high: 70 }))))
+}
+
+fn Farm.report_halfway(self, stage: Int) {
+  seen = Observation { day: march(1), stage, progress: :halfway }
+  @ann.send(Server.observations.report(@north, @crop_id, seen))
+}
+
+fn Farm.move_planting(self, id: Str, planted_on: Date) {
+  was = @ann.send(Server.fields.details(id))
+  _ = @ann.send(Server.fields.update(id, Edit.of(was, FieldDetails { ..was, planted_on })))
+}
+
+fn stages(tab: BrowserTab) -> List<Text> { tab.texts(css(".milestones small")) }
+
+// Each due tip's title, followed by its expiry in each field.
+fn due(tab: BrowserTab) -> List<Text> { tab.texts(css(".to-do h3, .to-do .badge")) }
+
+// Lets an open page hear of a change.
+fn catch_up() { wait(5s) }
+
+test "history dates the stages and the expiries" {
+  play(() => {
+    farm = open_farm()
+    north = farm.north_screen()
+    expect stages(north) == ["Feb 14", "Feb 24", "around Mar 9", "around Mar 24"]
+    expect due(north) == ["Count the stand", "Expires in about 8 days"]
+    expect north.texts(css(".stats dd"))[4..] == ["Three leaves", "in about 8 days"]
+    expect farm.admin.open_tab("/weather").is_visible("276 of the next 365 days have no history.")
+  })
+}
+
+test "today is counted while it has no temperature, unless the field was seen today" {
+  play(() => {
+    farm = open_farm()
+    north = farm.north_screen()
+    farm.remove_temperature(march(1))
+    catch_up()
+    expect farm.warmth() == 140 and stages(north)[2..] == ["around Mar 8", "around Mar 23"]
+    expect due(north) == ["Count the stand", "Expires in about 8 days"]
+
+    farm.report_halfway(2)
+    catch_up()
+    expect farm.warmth() == 450 and stages(north)[3] == "around Mar 9"
+    expect due(north) == ["Spray", "Expires in about 8 days"]
+  })
+}
+
+test "with no history, the dates are at the recent pace" {
+  play(() => {
+    farm = open_farm(has_history: false)
+    north = farm.north_screen()
+    expect stages(north)[2..]
+      == ["around Mar 16, at the recent pace", "around Apr 15, at the recent pace"]
+    expect due(north) == ["Count the stand", "Expires in about 15 days"]
+  })
+}
+
+test "with no history and no recent warmth, no stage has a date" {
+  play(() => {
+    farm = open_farm(has_history: false, low: 30, high: 40)
+    north = farm.north_screen()
+    expect farm.warmth() == 0
+    expect stages(north)[1..] == ["in 100 degree days", "in 300 degree days", "in 600 degree days"]
+  })
+}
+
+test "a date is only marked if one of its own counted days has no history" {
+  play(() => {
+    farm = open_farm(has_history: false)
+    fill(farm.admin, date(2026, 3, 2), date(2026, 3, 9), 60, 80)
+    expect stages(farm.north_screen())[2..] == ["around Mar 9", "around Apr 7, at the recent pace"]
+  })
+}
+
+test "history goes back ten years, and leaves the field's warmth alone" {
+  play(() => {
+    farm = open_farm()
+    north = farm.north_screen()
+    fill(farm.admin, date(2016, 3, 2), date(2016, 3, 4), 30, 40)
+    catch_up()
+    expect stages(north)[2] == "around Mar 9"
+    fill(farm.admin, date(2017, 3, 2), date(2017, 3, 4), 30, 40)
+    catch_up()
+    expect stages(north)[2] == "around Mar 10" and farm.warmth() == 150
+  })
+}
+
+test "a planned field has dates, which follow its planting date" {
+  play(() => {
+    farm = open_farm()
+    id = plant(farm.ann, "South", farm.crop_id, march(10))
+    south = farm.ann.open_tab("/fields/{id}")
+    expect stages(south) == ["around Mar 10", "around Mar 15", "around Mar 25", "around Apr 9"]
+    expect due(south).is_empty()
+
+    farm.move_planting(id, march(11))
+    catch_up()
+    expect stages(south)[..2] == ["around Mar 11", "around Mar 16"]
+
+    // The furthest planting that's allowed is counted from the day after it too.
+    farm.move_planting(id, date(2028, 2, 29))
+    catch_up()
+    expect stages(south)[..2] == ["around Feb 29, 2028", "around Mar 5, 2028"]
+  })
+}
+
+test "an observation can set the dates back, and a harvest ends them" {
+  play(() => {
+    farm = open_farm()
+    north = farm.north_screen()
+    north.click("Done: Count the stand in North")
+    farm.report_halfway(0)
+    catch_up()
+    expect farm.warmth() == 50
+    expect stages(north)[1..] == ["around Mar 4", "around Mar 14", "around Mar 29"]
+
+    north.click("Mark harvested")
+    expect stages(north) == ["Feb 14", "", "", ""]
+  })
+}
+
+test "if each day adds what was expected, a stage is reached on its date" {
+  play(() => {
+    farm = open_farm()
+    north = farm.north_screen()
+    for day in 2..=8 {
+      move_clock(24h)
+      enter(farm.admin, march(day), 60, 80)
+    }
+
+    catch_up()
+    expect farm.warmth() == 290 and stages(north)[2..] == ["around Mar 9", "around Mar 24"]
+
+    move_clock(24h)
+    enter(farm.admin, march(9), 60, 80)
+    catch_up()
+    expect farm.warmth() == 310 and stages(north)[2..] == ["Mar 9", "around Mar 24"]
+    expect due(north) == ["Spray", "Expires in about 15 days"]
+  })
+}
+
+test "missing days in the past add nothing to the dates" {
+  play(() => {
+    farm = open_farm()
+    for day in [20, 21] { farm.remove_temperature(february(day)) }
+    north = farm.north_screen()
+    expect farm.warmth() == 130 and north.is_visible("No temperature for Feb 20 to Feb 21.")
+    expect stages(north)[2..] == ["around Mar 10", "around Mar 25"]
+  })
+}
+
+test "a stage that takes 365 days has a date, and one that takes 366 doesn't" {
+  play(() => {
+    farm = open_farm(has_history: false)
+    var slow = copy corn
+    (slow.stages[2].starts_at, slow.stages[3].starts_at) = (150 + 3_650, 150 + 3_651)
+    north = farm.north_screen()
+    _ = farm.admin.send(Server.crops.update(farm.crop_id, Edit.of(corn, slow)))
+    catch_up()
+    expect stages(north)[2..] == ["around Feb 29, 2028, at the recent pace", "in 3,651 degree days"]
+  })
+}
