@@ -117,7 +117,9 @@ const only_for_admins = """
 fn play_with_corn(scene: fn()) {
   play(() => {
     admin = signed_in("admin")
-    _ = post_tip(admin, "Scout", admin.send(Server.crops.add(corn)), 0, 4)
+    crop_id = admin.send(Server.crops.add(corn))
+    _ = post_tip(admin, "Scout", crop_id, 0, 4)
+    _ = post_tip(admin, "Side-dress", crop_id, 2, 3)
     scene()
   })
 }

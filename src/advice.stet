@@ -10,7 +10,7 @@ import ./outlook { Outlook }
 import ./state { State }
 import ./timing { Advice, PostedTip, advice_for, is_most_urgent_first, most_urgent_first }
 
-fn tips_for(db: State, crop_id: Str) -> List<PostedTip> {
+pub fn tips_for(db: State, crop_id: Str) -> List<PostedTip> {
   claim every posted in result {
     db.tips.row(posted.id) is some(saved)
       and posted.tip == saved.tip

@@ -9,12 +9,15 @@ import ../share/observation { Observation }
 import ../share/temperature { Reading }
 import ./account { joined, signed_in }
 import ./crops
+import ./district { configure }
 import ./fields { FieldDetails, plant }
 import ./helpers { date, february, march }
 import ./main { play }
-import ./observations
+import ./observations { observe }
+import ./shared_fields { set_shared }
 import ./standings
 import ./tips { post_tip }
+import ./upcoming
 import ./weather { enter, fill }
 
 with scenarios, test_tabs
@@ -74,6 +77,9 @@ fn stages(tab: BrowserTab) -> List<Text> { tab.texts(css(".milestones small")) }
 // Each due tip's title, followed by its expiry in each field.
 fn due(tab: BrowserTab) -> List<Text> { tab.texts(css(".to-do h3, .to-do .badge")) }
 
+// The title of each tip that's coming up, followed by its dates.
+fn coming_up(tab: BrowserTab) -> List<Text> { tab.texts(css(".upcoming h3, .upcoming .when")) }
+
 // Lets an open page hear of a change.
 fn catch_up() { wait(5s) }
 
@@ -84,6 +90,7 @@ test "history dates the stages and the expiries" {
     expect stages(north) == ["Feb 14", "Feb 24", "around Mar 9", "around Mar 24"]
     expect due(north) == ["Count the stand", "Expires in about 8 days"]
     expect north.texts(css(".stats dd"))[4..] == ["Three leaves", "in about 8 days"]
+    expect coming_up(north) == ["Spray", "Due around Mar 9", "Side-dress", "Due around Mar 24"]
     expect farm.admin.open_tab("/weather").is_visible("276 of the next 365 days have no history.")
   })
 }
@@ -111,6 +118,7 @@ test "with no history, the dates are at the recent pace" {
     expect stages(north)[2..]
       == ["around Mar 16, at the recent pace", "around Apr 15, at the recent pace"]
     expect due(north) == ["Count the stand", "Expires in about 15 days"]
+    expect coming_up(north)[..2] == ["Spray", "Due around Mar 16, at the recent pace"]
   })
 }
 
@@ -120,6 +128,14 @@ test "with no history and no recent warmth, no stage has a date" {
     north = farm.north_screen()
     expect farm.warmth() == 0
     expect stages(north)[1..] == ["in 100 degree days", "in 300 degree days", "in 600 degree days"]
+    expect coming_up(north) == [
+      "Count the stand",
+      "Due at Emerged",
+      "Spray",
+      "Due at Three leaves",
+      "Side-dress",
+      "Due at Six leaves",
+    ]
   })
 }
 
@@ -155,6 +171,8 @@ test "a planned field has dates, which follow its planting date" {
     farm.move_planting(id, march(11))
     catch_up()
     expect stages(south)[..2] == ["around Mar 11", "around Mar 16"]
+    expect coming_up(south)[..4]
+      == ["Check seed depth", "Due around Mar 11", "Count the stand", "Due around Mar 16"]
 
     // The furthest planting that's allowed is counted from the day after it too.
     farm.move_planting(id, date(2028, 2, 29))
@@ -172,9 +190,11 @@ test "an observation can set the dates back, and a harvest ends them" {
     catch_up()
     expect farm.warmth() == 50
     expect stages(north)[1..] == ["around Mar 4", "around Mar 14", "around Mar 29"]
+    expect coming_up(north) == ["Spray", "Due around Mar 14", "Side-dress", "Due around Mar 29"]
 
     north.click("Mark harvested")
-    expect stages(north) == ["Feb 14", "", "", ""]
+    expect stages(north) == ["Feb 14", "", "", ""] and not north.is_visible("Coming up")
+    expect farm.ann.send(Server.upcoming.for_field(farm.north)).is_empty()
   })
 }
 
@@ -217,5 +237,53 @@ test "a stage that takes 365 days has a date, and one that takes 366 doesn't" {
     _ = farm.admin.send(Server.crops.update(farm.crop_id, Edit.of(corn, slow)))
     catch_up()
     expect stages(north)[2..] == ["around Feb 29, 2028, at the recent pace", "in 3,651 degree days"]
+  })
+}
+
+fn titles_ahead(reader: TestClient, id: Str) -> List<Text> {
+  reader.send(Server.upcoming.for_field(id)).map(it => it.posted.tip.title)
+}
+
+test "a field lists its own crop's tips by their first stages, and then by title" {
+  play(() => {
+    farm = open_farm()
+    north = farm.north_screen()
+    _ = post_tip(farm.admin, "Already due", farm.crop_id, 1, 3)
+    _ = post_tip(farm.admin, "Water", farm.crop_id, 2, 2)
+    _ = post_tip(farm.admin, "scout", farm.crop_id, 2, 3)
+    _ = post_tip(
+      farm.admin,
+      "For wheat",
+      farm.admin.send(Server.crops.add(Crop { ..corn, name: "Wheat" })),
+      2,
+      2,
+    )
+    catch_up()
+    expect north.texts(css(".upcoming h3")) == ["scout", "Spray", "Water", "Side-dress"]
+
+    observe(farm.ann, farm.north, march(1), 3)
+    catch_up()
+    expect north.is_visible("No tips are ahead in this field.")
+  })
+}
+
+test "only those who may open a field see what's ahead in it" {
+  play(() => {
+    (farm, bo) = (open_farm(), joined("bo"))
+    expect titles_ahead(farm.admin, farm.north) fails e and e.kind is :not_found
+    set_shared(farm.ann, farm.north, true)
+    expect titles_ahead(farm.admin, farm.north) == ["Spray", "Side-dress"]
+    expect titles_ahead(bo, farm.north) fails e and e.kind is :not_found
+  })
+}
+
+test "a passed tip isn't ahead when a change of time zone makes its field a planned one again" {
+  play(() => {
+    farm = open_farm()
+    id = plant(farm.ann, "South", farm.crop_id, march(1))
+    observe(farm.ann, id, march(1), 2)
+    configure(farm.admin, zone: "Pacific/Honolulu")  // It's still February 28 there.
+    expect coming_up(farm.ann.open_tab("/fields/{id}"))
+      == ["Spray", "Due around Mar 1", "Side-dress", "Due around Mar 16"]
   })
 }

@@ -22,6 +22,7 @@ import ./season
 import ./shared_fields
 import ./standings
 import ./tips { post_tip }
+import ./upcoming
 import ./weather
 
 // ## The model
@@ -143,6 +144,15 @@ fn Board.date_of(self, plot: Plot, stage: Int) -> ExpectedDate? {
 
   Reaching { day, is_at_recent_pace, .. } = try @look_ahead(plot).get(stage)
   ExpectedDate { day: date(day), is_at_recent_pace }
+}
+
+// The tips that are ahead in a field, which are never those whose stage has passed.
+fn Board.ahead(self, plot: Plot) -> List<Hint> {
+  if plot.harvested is not none { return [] }
+  stage = stage_of(@grow(plot).0)
+  @hints
+    .filter(it => it.crop == plot.crop and not plot.done.has(it.id) and stage <= it.last)
+    .filter(it => plot.planted > @today or stage < it.first)
 }
 
 // The days and degree days that are left, the field, the tip, and whether it's done.
@@ -392,6 +402,11 @@ fn Scene.expect_dates(self, plot: Plot) {
       expect milestone.arrival is :ahead(_)
     }
   }
+
+  sent = @farmers[plot.farmer].send(Server.upcoming.for_field(plot.id))
+  ahead = @board.ahead(plot).sorted_by(hint => hint.first)
+  expect sent.map(it => (it.posted.id, it.date))
+    == ahead.map(hint => (hint.id, @board.date_of(plot, hint.first)))
 }
 
 fn Scene.expect_shared_list(self, disabled: Int? = none) {

@@ -11,6 +11,7 @@ import ./roles { Role }
 import ./season
 import ./standings
 import ./state { Field, State }
+import ./upcoming
 
 // This doesn't use access.stet, or a mistake there would change the rule along with the code.
 spec fn is_hidden(stored: Private<Field>?, user: User) -> Bool {
@@ -34,7 +35,7 @@ fn outcome<T, E>(call: fn() -> T fails E) -> Outcome<T, E> {
 // ## Queries
 
 // Every query that takes a field's id. Add a case for each new one.
-pub type Query = details | page | season | tips
+pub type Query = details | page | season | tips | tips_ahead
 
 pub fn a_hidden_field_changes_no_reply(
   user: User,
@@ -54,6 +55,7 @@ pub fn a_hidden_field_changes_no_reply(
     :page => agrees(db, changed, it => standings.one(user, it, now, id))
     :season => agrees(db, changed, it => season.of_field(user, it, now, id))
     :tips => agrees(db, changed, it => advice.for_field(user, it, now, id))
+    :tips_ahead => agrees(db, changed, it => upcoming.for_field(user, it, now, id))
   }
 }
 

@@ -93,6 +93,7 @@ fn share_a_field() -> Neighbors {
   (admin, ann, (bo, _)) = (signed_in("admin"), joined("ann"), invited("bo"))
   crop_id = admin.send(Server.crops.add(corn))
   _ = post_tip(admin, "Scout", crop_id, 0, 2)
+  _ = post_tip(admin, "Side-dress", crop_id, 2, 3)  // This is coming up in both fields.
   _ = admin.send(Server.weather.paste("2027-02-26,80,60"))
   _ = plant(bo, "South", crop_id, february(22))
   id = plant(ann, "North", crop_id, february(20))

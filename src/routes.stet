@@ -16,6 +16,7 @@ import ./shared_fields
 import ./standings
 import ./state { database }
 import ./tips
+import ./upcoming
 import ./weather
 
 // To keep one user from filling the server, add `calls_per_tenant` (`stet doc OVERLOAD`).
@@ -40,6 +41,7 @@ pub fn add(edit router: backend.Router) {
   shared_fields.add_routes(edit router)
   standings.add_routes(edit router)
   tips.add_routes(edit router)
+  upcoming.add_routes(edit router)
   weather.add_routes(edit router)
   backend.add_sign_out(edit router, database)
   router.background(() => account_mail.send_codes(database))

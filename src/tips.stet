@@ -1,4 +1,5 @@
-// The advisers' library of tips. A farmer can't browse it, and only gets the tips that are due.
+// The advisers' library of tips. A farmer can't browse it, and only gets the tips that are due or
+// ahead in their fields.
 import calls { Edit, Seen }
 import fields
 import unicode

@@ -87,7 +87,7 @@ view FieldRow(row: Advice, may_change: Bool) {
   </li>
 }
 
-view TopicIcon(topic: Topic) {
+pub view TopicIcon(topic: Topic) {
   match topic {
     :scouting => <Icon name={icons.bug}/>
     :weeds => <Icon name={icons.shovel}/>

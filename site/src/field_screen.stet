@@ -6,7 +6,9 @@ import ../../src/advice
 import ../../src/fields
 import ../../src/season
 import ../../src/standings { FieldPage, Standing }
+import ../../src/upcoming
 import ./advice_list { AdviceList }
+import ./coming_up { TipsAhead }
 import ./field_card { MissingNotice, planting_of, stage_of }
 import ./layout { Shell }
 import ./observations { ObservationList, ReportDialog }
@@ -18,6 +20,7 @@ view FieldScreen(id: Text) at "/fields/{id}" in Shell {
   live me = await Server.account.me()
   live page = await Server.standings.one(id)
   live due = await Server.advice.for_field(id)
+  live ahead = await Server.upcoming.for_field(id)
   live so_far = await Server.season.of_field(id)
   live field = @page.standing
   var is_reporting = false
@@ -48,6 +51,7 @@ view FieldScreen(id: Text) at "/fields/{id}" in Shell {
       if @field.status is :planned {
         <p class="empty">"Its advice will begin on the day that it's planted."</p>
       }
+      if @field.status is not :harvested { <TipsAhead all={@ahead} today={@me.today}/> }
     </div>
     <div class="stack">
       <h2>"Stages"</h2>

@@ -1,0 +1,18 @@
+.coming-up { display: grid; gap: 0.6rem; padding: 0; list-style: none }
+.coming-up:empty { display: none }
+
+/* An outline, where a tip that's due has a solid card. */
+.upcoming {
+  --gap: 0.4rem;
+  display: grid;
+  grid-template-columns: auto minmax(0, 1fr);
+  gap: 0.7rem;
+  margin: 0;
+  padding: 0.8rem 1rem;
+  border: 1px dashed var(--muted-foreground);
+  border-radius: var(--radius);
+  overflow-wrap: anywhere;
+}
+h3 { font-size: 1rem }
+.prose { color: var(--muted-foreground) }
+.when { font-weight: 600 }

@@ -1,0 +1,39 @@
+// The tips that aren't due yet. They can't be marked done.
+import time { Date }
+import ../../src/timing { PostedTip }
+import ../../src/upcoming { TipAhead }
+import ./advice_list { TopicIcon }
+import ./wording { around }
+
+// All that's ahead in one field.
+pub view TipsAhead(all: List<TipAhead>, today: Date) {
+  <h2>"Coming up"</h2>
+  if all.is_empty() { <p class="muted">"No tips are ahead in this field."</p> }
+  <ol class="coming-up">
+    for ahead in all key ahead.posted.id {
+      <UpcomingCard posted={ahead.posted}>
+        <p class="when">
+          if ahead.date is some(date) {
+            "Due {around(date, today)}"
+          } else {
+            "Due at {ahead.stage_name}"
+          }
+        </p>
+      </UpcomingCard>
+    }
+  </ol>
+}
+
+view UpcomingCard(posted: PostedTip, children: view()) {
+  <li class="upcoming">
+    <span class="muted"><TopicIcon topic={posted.tip.topic}/></span>
+    <div class="stack">
+      <hgroup>
+        <h3>{posted.tip.title}</h3>
+        <small>"{posted.tip.topic.label} · {posted.author}"</small>
+      </hgroup>
+      if not posted.tip.body.is_blank() { <p class="prose">{posted.tip.body}</p> }
+      children()
+    </div>
+  </li>
+}
