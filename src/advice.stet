@@ -30,6 +30,12 @@ pub fn tips_for(db: State, crop_id: Str) -> List<PostedTip> {
   })
 }
 
+pub fn all_tips(db: State) -> List<PostedTip> {
+  db.tips.all().to_list().map(((id, saved)) => {
+    PostedTip { id, tip: saved.tip, author: account.name_of(db, saved.author_id) }
+  })
+}
+
 fn due_in(db: State, visible: Visible, today: Date, edit expected: Almanac) -> List<Advice> {
   proved require visible.is_saved(db)
   claim if db.fields_have_stages() { succeeds }

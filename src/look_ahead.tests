@@ -7,7 +7,9 @@ import server/scenarios { TestClient, move_clock, wait }
 import ../share/crop { Crop, Stage }
 import ../share/observation { Observation }
 import ../share/temperature { Reading }
+import ../share/tip { Tip }
 import ./account { joined, signed_in }
+import ./advice
 import ./crops
 import ./district { configure }
 import ./fields { FieldDetails, plant }
@@ -56,6 +58,7 @@ fn open_farm(has_history: Bool = true, low: Int = 50, high: Int = 70) -> Farm {
 }
 
 fn Farm.north_screen(self) -> BrowserTab { @ann.open_tab("/fields/{@north}") }
+fn Farm.today(self) -> BrowserTab { @ann.open_tab("/") }
 fn Farm.warmth(self) -> Int { @ann.send(Server.standings.one(@north)).standing.warmth }
 
 fn Farm.remove_temperature(self, day: Date) {
@@ -77,8 +80,10 @@ fn stages(tab: BrowserTab) -> List<Text> { tab.texts(css(".milestones small")) }
 // Each due tip's title, followed by its expiry in each field.
 fn due(tab: BrowserTab) -> List<Text> { tab.texts(css(".to-do h3, .to-do .badge")) }
 
-// The title of each tip that's coming up, followed by its dates.
-fn coming_up(tab: BrowserTab) -> List<Text> { tab.texts(css(".upcoming h3, .upcoming .when")) }
+// The title of each tip that's coming up, followed by its dates, which on Today have their fields.
+fn coming_up(tab: BrowserTab) -> List<Text> {
+  tab.texts(css(".upcoming h3, .upcoming a, .upcoming .when"))
+}
 
 // Lets an open page hear of a change.
 fn catch_up() { wait(5s) }
@@ -91,6 +96,8 @@ test "history dates the stages and the expiries" {
     expect due(north) == ["Count the stand", "Expires in about 8 days"]
     expect north.texts(css(".stats dd"))[4..] == ["Three leaves", "in about 8 days"]
     expect coming_up(north) == ["Spray", "Due around Mar 9", "Side-dress", "Due around Mar 24"]
+    expect coming_up(farm.today()) == ["Spray", "North", "Due around Mar 9"]
+    expect coming_up(joined("bo").open_tab("/")).is_empty()
     expect farm.admin.open_tab("/weather").is_visible("276 of the next 365 days have no history.")
   })
 }
@@ -98,7 +105,7 @@ test "history dates the stages and the expiries" {
 test "today is counted while it has no temperature, unless the field was seen today" {
   play(() => {
     farm = open_farm()
-    north = farm.north_screen()
+    (north, today) = (farm.north_screen(), farm.today())
     farm.remove_temperature(march(1))
     catch_up()
     expect farm.warmth() == 140 and stages(north)[2..] == ["around Mar 8", "around Mar 23"]
@@ -108,6 +115,7 @@ test "today is counted while it has no temperature, unless the field was seen to
     catch_up()
     expect farm.warmth() == 450 and stages(north)[3] == "around Mar 9"
     expect due(north) == ["Spray", "Expires in about 8 days"]
+    expect coming_up(today) == ["Side-dress", "North", "Due around Mar 9"]
   })
 }
 
@@ -119,6 +127,7 @@ test "with no history, the dates are at the recent pace" {
       == ["around Mar 16, at the recent pace", "around Apr 15, at the recent pace"]
     expect due(north) == ["Count the stand", "Expires in about 15 days"]
     expect coming_up(north)[..2] == ["Spray", "Due around Mar 16, at the recent pace"]
+    expect farm.today().is_visible("No tips are expected in the next two weeks.")
   })
 }
 
@@ -164,15 +173,19 @@ test "a planned field has dates, which follow its planting date" {
   play(() => {
     farm = open_farm()
     id = plant(farm.ann, "South", farm.crop_id, march(10))
-    south = farm.ann.open_tab("/fields/{id}")
+    (south, today) = (farm.ann.open_tab("/fields/{id}"), farm.today())
     expect stages(south) == ["around Mar 10", "around Mar 15", "around Mar 25", "around Apr 9"]
-    expect due(south).is_empty()
+    expect farm.ann.send(Server.advice.for_field(id)).is_empty()
+    expect coming_up(today)[..3] == ["Spray", "North", "Due around Mar 9"]
+    expect coming_up(today)[3..6] == ["Check seed depth", "South", "Due around Mar 10"]
+    expect coming_up(today)[6..] == ["Count the stand", "South", "Due around Mar 15"]
 
     farm.move_planting(id, march(11))
     catch_up()
     expect stages(south)[..2] == ["around Mar 11", "around Mar 16"]
     expect coming_up(south)[..4]
       == ["Check seed depth", "Due around Mar 11", "Count the stand", "Due around Mar 16"]
+    expect coming_up(today)[3..] == ["Check seed depth", "South", "Due around Mar 11"]
 
     // The furthest planting that's allowed is counted from the day after it too.
     farm.move_planting(id, date(2028, 2, 29))
@@ -184,24 +197,26 @@ test "a planned field has dates, which follow its planting date" {
 test "an observation can set the dates back, and a harvest ends them" {
   play(() => {
     farm = open_farm()
-    north = farm.north_screen()
+    (north, today) = (farm.north_screen(), farm.today())
     north.click("Done: Count the stand in North")
     farm.report_halfway(0)
     catch_up()
     expect farm.warmth() == 50
     expect stages(north)[1..] == ["around Mar 4", "around Mar 14", "around Mar 29"]
     expect coming_up(north) == ["Spray", "Due around Mar 14", "Side-dress", "Due around Mar 29"]
+    expect coming_up(today) == ["Spray", "North", "Due around Mar 14"]
 
     north.click("Mark harvested")
     expect stages(north) == ["Feb 14", "", "", ""] and not north.is_visible("Coming up")
     expect farm.ann.send(Server.upcoming.for_field(farm.north)).is_empty()
+    expect farm.ann.send(Server.upcoming.mine()).is_empty()
   })
 }
 
 test "if each day adds what was expected, a stage is reached on its date" {
   play(() => {
     farm = open_farm()
-    north = farm.north_screen()
+    (north, today) = (farm.north_screen(), farm.today())
     for day in 2..=8 {
       move_clock(24h)
       enter(farm.admin, march(day), 60, 80)
@@ -209,12 +224,13 @@ test "if each day adds what was expected, a stage is reached on its date" {
 
     catch_up()
     expect farm.warmth() == 290 and stages(north)[2..] == ["around Mar 9", "around Mar 24"]
+    expect coming_up(today) == ["Spray", "North", "Due around Mar 9"]
 
     move_clock(24h)
     enter(farm.admin, march(9), 60, 80)
     catch_up()
     expect farm.warmth() == 310 and stages(north)[2..] == ["Mar 9", "around Mar 24"]
-    expect due(north) == ["Spray", "Expires in about 15 days"]
+    expect due(north) == ["Spray", "Expires in about 15 days"] and coming_up(today).is_empty()
   })
 }
 
@@ -285,5 +301,56 @@ test "a passed tip isn't ahead when a change of time zone makes its field a plan
     configure(farm.admin, zone: "Pacific/Honolulu")  // It's still February 28 there.
     expect coming_up(farm.ann.open_tab("/fields/{id}"))
       == ["Spray", "Due around Mar 1", "Side-dress", "Due around Mar 16"]
+  })
+}
+
+test "Today shows a tip once and in full, with its soonest field first and no Done button" {
+  play(() => {
+    farm = open_farm()
+    _ = plant(farm.ann, "West", farm.crop_id, february(4))  // It has 250, so 3 days to go.
+    _ = plant(farm.ann, "East", farm.crop_id, march(1))     // It needs 15 days for Three leaves.
+    today = farm.today()
+    tip = Tip {
+      crop_id: farm.crop_id,
+      first_stage: 2,
+      last_stage: 3,
+      topic: :weeds,
+      title: "scout",
+      body: "Walk a W.",
+    }
+
+    _ = farm.admin.send(Server.tips.post(tip))
+    catch_up()
+    rows: List<Text> = ["West", "Due around Mar 4", "North", "Due around Mar 9"]
+    expect coming_up(today)[..5] == ["scout"] + rows
+    expect coming_up(today)[5..10] == ["Spray"] + rows
+    expect coming_up(today)[10..] == ["Count the stand", "East", "Due around Mar 6"]
+    expect today.is_visible("Walk a W.") and today.is_visible("Weeds · Admin")
+    expect today.count(css(".upcoming button")) == 0
+  })
+}
+
+test "a shared field's tips aren't coming up for an adviser" {
+  play(() => {
+    farm = open_farm()
+    set_shared(farm.ann, farm.north, true)
+    expect farm.admin.send(Server.upcoming.mine()).is_empty()
+  })
+}
+
+test "open pages look ahead again at midnight" {
+  set_time_limit(2m)
+  play(() => {
+    farm = open_farm(has_history: false)
+    farm.remove_temperature(march(1))
+    _ = plant(farm.ann, "South", farm.crop_id, march(16))
+    (north, today) = (farm.north_screen(), farm.today())
+    expect stages(north)[2] == "around Mar 16, at the recent pace" and coming_up(today).is_empty()
+
+    // March 1 ends with no temperature, and South's planting is then 14 days off.
+    move_clock(15h)
+    wait(11m)
+    expect stages(north)[2] == "around Mar 17, at the recent pace"
+    expect coming_up(today) == ["Check seed depth", "South", "Due around Mar 16"]
   })
 }

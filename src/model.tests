@@ -370,6 +370,8 @@ fn Scene.expect_agreement(self) {
     expect sent.sorted() == own.flat_map(plot => @board.due(plot)).sorted()
     expect sent == sent.sorted_by(due => (due.0, due.1))
 
+    @expect_coming_up(farmer, own)
+
     cards = farmer.send(Server.standings.mine()).sorted_by(card => card.name)
     expect cards.map(card => card.id) == own.map(plot => plot.id)
     for i, plot in own {
@@ -388,6 +390,24 @@ fn Scene.expect_agreement(self) {
   }
 
   @expect_shared_list()
+}
+
+fn Scene.expect_coming_up(self, farmer: TestClient, own: [Plot]) {
+  var wanted = List<(Text, List<(Text, ExpectedDate)>)>()
+  for hint in @board.hints {
+    var rows = List<(Text, ExpectedDate)>()
+    for plot in own {
+      if not @board.ahead(plot).has(hint) { continue }
+      expected = @board.date_of(plot, hint.first) else continue
+      if expected.day <= date(@board.today + 14) { rows.push((plot.id, expected)) }
+    }
+
+    if not rows.is_empty() { wanted.push((hint.id, rows.sorted_by(row => row.1.day))) }
+  }
+
+  sent = farmer.send(Server.upcoming.mine())
+  expect sent.map(it => (it.posted.id, it.rows.map(row => (row.field_id, row.date))))
+    == wanted.sorted_by(((_, rows)) => rows[0].1.day)
 }
 
 fn Scene.expect_dates(self, plot: Plot) {

@@ -15,4 +15,6 @@
 }
 h3 { font-size: 1rem }
 .prose { color: var(--muted-foreground) }
-.when { font-weight: 600 }
+ul { padding: 0; list-style: none }
+.row { margin: 0; padding-block: 0.15rem }
+a { font-weight: 600 }

@@ -1,9 +1,29 @@
 // The tips that aren't due yet. They can't be marked done.
 import time { Date }
 import ../../src/timing { PostedTip }
-import ../../src/upcoming { TipAhead }
+import ../../src/upcoming { TipAhead, Upcoming }
 import ./advice_list { TopicIcon }
 import ./wording { around }
+
+// What's expected soon in any of a person's fields.
+pub view ComingUp(all: List<Upcoming>, today: Date) {
+  <h2>"Coming up"</h2>
+  if all.is_empty() { <p class="muted">"No tips are expected in the next two weeks."</p> }
+  <ol class="coming-up">
+    for soon in all key soon.posted.id {
+      <UpcomingCard posted={soon.posted}>
+        <ul>
+          for row in soon.rows {
+            <li class="row">
+              <a href="/fields/{row.field_id}">{row.field_name}</a>
+              <span class="when">"Due {around(row.date, today)}"</span>
+            </li>
+          }
+        </ul>
+      </UpcomingCard>
+    }
+  </ol>
+}
 
 // All that's ahead in one field.
 pub view TipsAhead(all: List<TipAhead>, today: Date) {

@@ -1,17 +1,20 @@
-// The first screen: what to do today, and where each field stands.
+// The first screen: what to do today, what's coming up, and where each field stands.
 import locale
 import time { Date }
 import ../../src/account
 import ../../src/advice
 import ../../src/standings { Standing }
+import ../../src/upcoming
 import ./advice_list { AdviceList }
 import ./adviser_desk { AdviserDesk }
+import ./coming_up { ComingUp }
 import ./field_card { FieldCard, MissingNotice }
 import ./layout { Shell }
 
 view TodayScreen() at "/" in Shell {
   live me = await Server.account.me()
   live due = await Server.advice.mine()
+  live soon = await Server.upcoming.mine()
   live mine = await Server.standings.mine()
   live current = @mine.filter(field => field.status is not :harvested)
 
@@ -30,6 +33,7 @@ view TodayScreen() at "/" in Shell {
       <section class="stack">
         <h2>"Advice, most urgent first"</h2>
         <AdviceList all={@due} may_change={true}/>
+        <ComingUp all={@soon} today={@me.today}/>
       </section>
       <section class="stack">
         <h2>"Your fields"</h2>
