@@ -63,14 +63,18 @@ try {
   const today = Date.parse((await call("account/me")).today);
   const daysAgo = (days) => new Date(today - days * 86_400_000).toISOString().slice(0, 10);
 
-  // Each line has 17 bytes, and adds 20 degree days.
+  // Each line has 17 bytes, and adds 20 degree days. That's 16 years of history.
   const lines = Array.from({ length: Math.floor(100_000 / 17) }, (_, i) => `${daysAgo(i)},80,60\n`);
   assert.equal((await timed("weather/paste", { text: lines.join("") })).added, lines.length);
 
-  const stages = Array.from({ length: 20 }, (_, i) => ({ name: `Stage ${i}`, starts_at: 1_000 * i }));
+  assert.equal(await timed("weather/days_without_history"), 0);
+
+  const stages = Array.from({ length: 20 }, (_, i) => ({ name: `Stage ${i}`, starts_at: 985 * i }));
   const crop_id = await call("crops/add", { crop: { name: "Corn", base: 50, cap: 86, stages } });
   for (let last_stage = 0; last_stage < 20; last_stage++) {
     await call("tips/post", { tip: { crop_id, first_stage: 0, last_stage, title: `Tip ${last_stage}` } });
+    const tip = { crop_id, first_stage: 15, last_stage: 15, title: "Soon", body: "x".repeat(2_000) };
+    await call("tips/post", { tip });
   }
 
   // This leaves a day's room, in case midnight passes meanwhile.
@@ -84,6 +88,10 @@ try {
   assert.equal((await timed("advice/mine")).length, 200 * 6);
   assert.equal((await timed("season/of_field", { id })).days.at(-1).warmth, 729 * 20);
 
+  // Stage 15 is 195 degree days off, which takes ten days.
+  const inTenDays = { day: daysAgo(-10), is_at_recent_pace: false };
+  assert.deepEqual((await timed("upcoming/for_field", { id })).map((tip) => tip.date), Array(20).fill(inTenDays));
+
   // There's room for ten seasons of that farm, and no more.
   await join("stranger");
   const shared = { wanted: { ...wanted, is_shared: true } };
@@ -93,6 +101,9 @@ try {
   await assert.rejects(call("fields/add", shared), /got 400.*Delete/);
   assert.equal((await timed("standings/mine")).length, 2_000);
   assert.equal((await timed("advice/mine")).length, 2_000 * 6);
+  const upcoming = await timed("upcoming/mine");
+  assert.deepEqual(upcoming.map((tip) => tip.rows.length), Array(20).fill(2_000));
+  assert.deepEqual(upcoming[0].rows[0].date, inTenDays);
 
   await call("account/sign_in", admin);
   assert.equal((await timed("shared_fields/list")).length, 2_000);

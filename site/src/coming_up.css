@@ -3,7 +3,6 @@
 
 /* An outline, where a tip that's due has a solid card. */
 .upcoming {
-  --gap: 0.4rem;
   display: grid;
   grid-template-columns: auto minmax(0, 1fr);
   gap: 0.7rem;
@@ -13,6 +12,7 @@
   border-radius: var(--radius);
   overflow-wrap: anywhere;
 }
+.stack { gap: 0.4rem }
 h3 { font-size: 1rem }
 .prose { color: var(--muted-foreground) }
 ul { padding: 0; list-style: none }

@@ -25,7 +25,7 @@ li::before {
   border-radius: 50%;
   background: var(--background);
 }
-small { white-space: nowrap }
+small { flex: none; max-width: 55%; text-align: end }
 
 .reached { color: var(--foreground) }
 .reached::before { border-color: var(--primary); background: var(--primary) }
