@@ -18,3 +18,6 @@ h3 { font-size: 1rem }
 ul { padding: 0; list-style: none }
 .row { margin: 0; padding-block: 0.15rem }
 a { font-weight: 600 }
+
+/* A tip can have 2,000 rows, which needn't be laid out until it's scrolled to. */
+.upcoming { content-visibility: auto; contain-intrinsic-size: auto 7rem }
