@@ -37,7 +37,8 @@ pub fn all_tips(db: State) -> List<PostedTip> {
 }
 
 fn due_in(db: State, visible: Visible, today: Date, edit expected: Almanac) -> List<Advice> {
-  proved require visible.is_saved(db)
+  proved require visible.is_saved(db) and expected.is_up_to_date(db, today)
+  claim expected.is_up_to_date(db, today)
   claim if db.fields_have_stages() { succeeds }
   claim if succeeds {
     every advice in result {
@@ -86,6 +87,7 @@ export query mine(user: User, db: State, now: Now) -> List<Advice> {
       is_farmer_of(db, user, advice.field_id) and is_right(db, day, advice)
     }
 
+    invariant expected.is_up_to_date(db, today)
     invariant every i in 0..done { has_all_due(db, day, own[i].id, all) }
 
     invariant all.all_distinct(it => (it.field_id, it.posted.id))

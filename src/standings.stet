@@ -55,7 +55,8 @@ spec fn Standing.is_right(self, db: State, today: Date) -> Bool {
 
 fn standing_of(db: State, found: Outlook, today: Date, edit expected: Almanac) -> Standing {
   proved require db.field(found.id) is some(saved) and identical(saved, found.field)
-  proved require found.is_up_to_date(db, today)
+  proved require found.is_up_to_date(db, today) and expected.is_up_to_date(db, today)
+  claim expected.is_up_to_date(db, today)
   claim result.id == found.id and result.is_right(db, today)
 
   Outlook { id, field, crop, status, last_day, estimate, .. } = found
@@ -104,7 +105,7 @@ export query mine(user: User, db: State, now: Now) -> List<Standing> {
   own = access.own_fields(db, user)
   var all = List<Standing>(), expected = Almanac()
   for done, field in own {
-    invariant all.size == done
+    invariant all.size == done and expected.is_up_to_date(db, today)
     invariant every i, it in all { it.id == own[i].id and it.is_right(db, today) }
 
     all.push(standing_of(db, Outlook(db, field, today), today, edit expected))

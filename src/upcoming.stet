@@ -12,7 +12,10 @@ import ./timing { PostedTip }
 // A planned field is only past a stage if a change of time zone has moved today back before its
 // planting.
 fn is_ahead(found: Outlook, posted: PostedTip) -> Bool {
-  if posted.tip.crop_id != found.field.crop_id or found.field.done_tips.has(posted.id) { return false }
+  if posted.tip.crop_id != found.field.crop_id or found.field.done_tips.has(posted.id) {
+    return false
+  }
+
   match found.status {
     :planned => found.estimate.stage <= posted.tip.last_stage
     :growing => found.estimate.stage < posted.tip.first_stage

@@ -8,7 +8,9 @@ import ./wording { around }
 // What's expected soon in any of a person's fields.
 pub view ComingUp(all: List<Upcoming>, today: Date) {
   <h2>"Coming up"</h2>
-  if all.is_empty() { <p class="muted">"No tips are expected in the next two weeks."</p> }
+  if all.is_empty() {
+    <p class="muted">"No tips are expected in the next two weeks."</p>
+  }
   <ol class="coming-up">
     for soon in all key soon.posted.id {
       <UpcomingCard posted={soon.posted}>

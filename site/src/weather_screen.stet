@@ -49,7 +49,9 @@ view HistoryNotice() {
   if @without_history is some(count) and count > 0 {
     <div class="alert history">
       <p>
-        <strong>"{count} of the next 365 days {if count == 1 { "has" } else { "have" }} no history."</strong>
+        <strong>
+          "{count} of the next 365 days {if count == 1 { "has" } else { "have" }} no history."
+        </strong>
         " Pasting past years improves the dates that farmers are given."
       </p>
     </div>
