@@ -24,7 +24,7 @@ pub spec fn has_all_due(db: State, today: Date, field_id: Str, all: [Advice]) ->
   }
 }
 
-spec fn estimate_of(db: State, field: Field, crop: Crop, today: Date) -> Estimate? {
+pub spec fn estimate_of(db: State, field: Field, crop: Crop, today: Date) -> Estimate? {
   if not field.planting.fits(crop) { return none }
   day = field.planting.latest_day(db.temperatures, today)
   growth.estimate(crop, field.planting, db.temperatures, day)

@@ -126,7 +126,7 @@ pub fn Planting.last_seen(self, day: Date) -> Observation? {
 }
 
 // The days whose warmth counts, which begin with the one after `since`.
-fn days_after(since: Date, through: Date) -> List<Date> {
+pub fn days_after(since: Date, through: Date) -> List<Date> {
   claim every day: Date { result.has(day) == (since < day <= through) }
   claim every i in 1..result.size { result[i - 1] < result[i] }
   claim result.size == max(0, time.days_between(since, through))

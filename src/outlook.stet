@@ -91,11 +91,11 @@ pub fn recent_pace(crop: Crop, weather: Weather, today: Date) -> Warmth {
 }
 
 // Whether it takes just `count` of the coming days to add `left`.
-spec fn takes(coming: [ComingDay], left: Int, count: Int) -> Bool {
+pub spec fn takes(coming: [ComingDay], left: Int, count: Int) -> Bool {
   1 <= count <= coming.size and gain_of(coming[..count - 1]) < left <= gain_of(coming[..count])
 }
 
-spec fn gain_of(days: [ComingDay]) -> Int { days.sum(it => it.expected.warmth.units) }
+pub spec fn gain_of(days: [ComingDay]) -> Int { days.sum(it => it.expected.warmth.units) }
 
 // How many of the coming days it takes to add `left`, or none if all of them don't.
 fn days_to_gain(coming: [ComingDay], left: Warmth) -> Int? {
@@ -145,6 +145,25 @@ pub fn Outlook.until_start_of(self, stage: StageNumber, coming: [ComingDay]) -> 
 // It's at the recent pace if any day that was counted for it had no history.
 pub data ExpectedDate { day: Date, is_at_recent_pace: Bool }
 
+// The day on which the coming days will have added `left`, or none if all of them don't.
+pub fn date_of_gain(coming: [ComingDay], left: Warmth) -> ExpectedDate? {
+  require left > 0
+  claim (result is none) == (gain_of(coming) < left.units)
+  claim if result is some(date) {
+    any count in 1..=coming.size {
+      takes(coming, left.units, count)
+        and date.day == coming[count - 1].day
+        and date.is_at_recent_pace == (any i in 0..count { not coming[i].expected.has_history })
+    }
+  }
+
+  count = try days_to_gain(coming, left)
+  ExpectedDate {
+    day: coming[count - 1].day,
+    is_at_recent_pace: coming[..count].any(it => not it.expected.has_history),
+  }
+}
+
 // The day on which a stage is expected to begin. A planned field's first stage begins with its
 // planting, as does any other that it had reached before a change of time zone moved today back.
 pub fn Outlook.date_of(self, stage: StageNumber, coming: [ComingDay]) -> ExpectedDate? {
@@ -155,9 +174,5 @@ pub fn Outlook.date_of(self, stage: StageNumber, coming: [ComingDay]) -> Expecte
     return ExpectedDate { day: @field.planting.planted_on, is_at_recent_pace: false }
   }
 
-  count = try @until_start_of(stage, coming).days
-  ExpectedDate {
-    day: coming[count - 1].day,
-    is_at_recent_pace: coming[..count].any(it => not it.expected.has_history),
-  }
+  date_of_gain(coming, growth.start_of(@crop, stage) - @estimate.warmth)
 }

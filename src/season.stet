@@ -4,6 +4,7 @@ import server/backend { Now, User }
 import ../share/crop { Crop, StageNumber }
 import ./access
 import ./almanac { Almanac, ComingDay }
+import ./date_rules { expected_date }
 import ./growth { Planting, Warmth, Weather }
 import ./outlook { Countdown, ExpectedDate, Outlook }
 import ./state { State }
@@ -13,6 +14,14 @@ pub data SeasonDay { key day: Date, warmth: Int, stage: Int, is_missing: Bool, i
 
 // A stage that has no date is just `ahead`, with a countdown if the field is growing.
 pub type Arrival = reached(Date) | around(ExpectedDate) | ahead(Countdown?)
+
+spec fn Arrival.has_date(self, date: ExpectedDate?) -> Bool {
+  match self {
+    :reached(_) => true
+    :around(given) => date == given
+    :ahead(_) => date is none
+  }
+}
 
 pub data Milestone { name: Text, starts_at: Int, arrival: Arrival }
 
@@ -30,11 +39,22 @@ export query of_field(user: User, db: State, now: Now, id: Text) -> Season {
       }
   }
 
+  // A stage that hasn't been reached has its expected date, if there is one.
+  claim if succeeds {
+    every stage, it in result.milestones {
+      it.arrival.has_date(expected_date(db, db.district.date_at(now), id, stage))
+    }
+  }
+
   today = db.district.date_at(now)
   found = Outlook(db, access.visible_field(db, user, id), today)
   days = replay(found.crop, found.field.planting, db.temperatures, found.last_day, today)
   var expected = Almanac()
   coming = expected.coming_days(db, found, today)
+  prove every stage in 0..found.crop.stages.size {
+    found.date_of(stage, coming) == expected_date(db, today, id, stage)
+  }
+
   milestones = List.filled_by(found.crop.stages.size, number => Milestone {
     name: found.crop.stages[number].name,
     starts_at: found.crop.stages[number].starts_at,
