@@ -9,6 +9,7 @@ import ./almanac { Almanac }
 import ./outlook { Outlook }
 import ./state { State }
 import ./timing { Advice, PostedTip, advice_for, is_most_urgent_first, most_urgent_first }
+import ./upcoming_rules
 
 pub fn tips_for(db: State, crop_id: Str) -> List<PostedTip> {
   claim every posted in result {
@@ -31,6 +32,15 @@ pub fn tips_for(db: State, crop_id: Str) -> List<PostedTip> {
 }
 
 pub fn all_tips(db: State) -> List<PostedTip> {
+  claim every posted in result { upcoming_rules.is_saved(db, posted) }
+  claim every id: Text {
+    if db.tips.row(id) is not none {
+      any posted in result { posted.id == id }
+    }
+  }
+
+  claim result.all_distinct(it => it.id)
+
   db.tips.all().to_list().map(((id, saved)) => {
     PostedTip { id, tip: saved.tip, author: account.name_of(db, saved.author_id) }
   })

@@ -12,7 +12,7 @@ pub spec fn is_right(db: State, today: Date, advice: Advice) -> Bool {
 
   is_due(db, today, advice.field_id, advice.posted.id)
     and is_accurate(db, today, advice)
-    and is_in_time(db, advice)
+    and is_in_time(db, advice.field_id, advice.posted.tip.last_stage)
 }
 
 // The list leaves out no tip that's due in this field.
@@ -66,11 +66,10 @@ pub spec fn is_accurate(db: State, today: Date, advice: Advice) -> Bool {
 // The harm to avoid is advice that comes too late. So the field hasn't been harvested, its farmer
 // has never seen it at a later stage, and on no day since they last looked does the saved weather
 // take it to one. This doesn't ask what today is, since the time zone or the clock can move that.
-spec fn is_in_time(db: State, advice: Advice) -> Bool {
+pub spec fn is_in_time(db: State, field_id: Str, last_stage: Int) -> Bool {
   opaque
 
-  last_stage = advice.posted.tip.last_stage
-  db.field(advice.field_id) is some(field)
+  db.field(field_id) is some(field)
     and field.harvested_on is none
     and (every seen in field.planting.observations { seen.stage <= last_stage })
     and db.crops.row(field.crop_id) is some(grown)
@@ -91,12 +90,24 @@ pub proof fn a_due_tip_is_right(db: State, today: Date, advice: Advice) {
 
   claim is_right(db, today, advice)
 
-  if db.field(advice.field_id) is some(field) and db.crops.row(field.crop_id) is some(grown) {
+  a_stage_not_passed_is_in_time(db, today, advice.field_id, advice.posted.tip.last_stage)
+}
+
+pub proof fn a_stage_not_passed_is_in_time(db: State, today: Date, field_id: Str, last_stage: Int) {
+  require db.field(field_id) is some(it)
+    and it.harvested_on is none
+    and it.planting.latest_day(db.temperatures, today) returns _
+    and db.crops.row(it.crop_id) is some(saved)
+    and estimate_of(db, it, saved.crop, today) is some(estimate)
+    and estimate.stage <= last_stage
+
+  claim is_in_time(db, field_id, last_stage)
+
+  if db.field(field_id) is some(field) and db.crops.row(field.crop_id) is some(grown) {
     latest = field.planting.latest_day(db.temperatures, today)
     prove every day: Date {
       if field.planting.observations.all(seen => seen.day <= day) {
-        growth.estimate(grown.crop, field.planting, db.temperatures, day).stage
-          <= advice.posted.tip.last_stage
+        growth.estimate(grown.crop, field.planting, db.temperatures, day).stage <= last_stage
       }
     } by {
       growth.the_latest_day_is_the_furthest(

@@ -2,24 +2,69 @@
 import time { Date }
 import unicode
 import server/backend { Now, User }
-import ./access
+import ./access { Visible, is_farmer_of }
 import ./advice { all_tips, tips_for }
 import ./almanac { Almanac }
+import ./date_rules { expected_date }
 import ./outlook { ExpectedDate, Outlook }
 import ./state { State }
 import ./timing { PostedTip }
+import ./upcoming_rules { date_of, is_ahead, is_saved, is_soon, is_still_to_come }
+
+// A field, with the date of each of its crop's stages.
+data Dated { found: Outlook, dates: List<ExpectedDate?> }
+
+spec fn Dated.is_up_to_date(self, db: State, today: Date) -> Bool {
+  opaque
+
+  db.field(@found.id) is some(saved)
+    and identical(saved, @found.field)
+    and @found.is_up_to_date(db, today)
+    and (saved.harvested_on is not none
+      or saved.planting.latest_day(db.temperatures, today) returns _)
+    and @dates.size == @found.crop.stages.size
+    and every stage, date in @dates { date == expected_date(db, today, @found.id, stage) }
+}
+
+fn dated(db: State, visible: Visible, today: Date, edit expected: Almanac) -> Dated {
+  proved require visible.is_saved(db) and expected.is_up_to_date(db, today)
+  claim expected.is_up_to_date(db, today)
+  claim if db.fields_have_stages() { succeeds }
+  claim if succeeds {
+    result.found.id == visible.id and result.is_up_to_date(db, today)
+  }
+
+  found = Outlook(db, visible, today)
+  coming = expected.coming_days(db, found, today)
+  dates = List.filled_by(found.crop.stages.size, stage => found.date_of(stage, coming))
+  Dated { found, dates }
+}
 
 // A planned field is only past a stage if a change of time zone has moved today back before its
 // planting.
-fn is_ahead(found: Outlook, posted: PostedTip) -> Bool {
-  if posted.tip.crop_id != found.field.crop_id or found.field.done_tips.has(posted.id) {
-    return false
-  }
-
-  match found.status {
-    :planned => found.estimate.stage <= posted.tip.last_stage
-    :growing => found.estimate.stage < posted.tip.first_stage
+fn Dated.awaits(self, posted: PostedTip) -> Bool {
+  Outlook { field, status, estimate, .. } = @found
+  if posted.tip.crop_id != field.crop_id or field.done_tips.has(posted.id) { return false }
+  match status {
+    :planned => estimate.stage <= posted.tip.last_stage
+    :growing => estimate.stage < posted.tip.first_stage
     :harvested => false
+  }
+}
+
+// Whether what this says about a tip is what the rules do.
+spec fn Dated.agrees_about(self, db: State, today: Date, posted: PostedTip) -> Bool {
+  @awaits(posted) == is_ahead(db, today, @found.id, posted.id)
+    and (@dates.get(posted.tip.first_stage) else none) == date_of(db, today, @found.id, posted.id)
+    and if @awaits(posted) { is_still_to_come(db, today, @found.id, posted.id) }
+}
+
+proof fn follows_the_rules(db: State, today: Date, field: Dated, posted: PostedTip) {
+  require field.is_up_to_date(db, today) and is_saved(db, posted)
+  claim field.agrees_about(db, today, posted)
+
+  if field.awaits(posted) {
+    upcoming_rules.a_tip_ahead_is_still_to_come(db, today, field.found.id, posted.id)
   }
 }
 
@@ -29,19 +74,61 @@ fn is_ahead(found: Outlook, posted: PostedTip) -> Bool {
 // would recognize a list that went to the wrong person.
 pub data TipAhead { field_name: Text, posted: PostedTip, stage_name: Text, date: ExpectedDate? }
 
-export query for_field(user: User, db: State, now: Now, id: Text) -> List<TipAhead> {
-  today = db.district.date_at(now)
-  found = Outlook(db, access.visible_field(db, user, id), today)
-  var expected = Almanac()
-  coming = expected.coming_days(db, found, today)
-  all = tips_for(db, found.field.crop_id).filter(it => is_ahead(found, it)).map(posted => TipAhead {
-    field_name: found.field.name,
+fn ahead_in(field: Dated, tips: [PostedTip]) -> List<TipAhead> {
+  claim every it in result {
+    tips.has(it.posted)
+      and field.awaits(it.posted)
+      and it.date == (field.dates.get(it.posted.tip.first_stage) else none)
+  }
+
+  claim every posted in tips {
+    if field.awaits(posted) {
+      any it in result { it.posted == posted }
+    }
+  }
+
+  claim if tips.all_distinct(it => it.id) { result.all_distinct(it => it.posted.id) }
+
+  all = tips.filter(it => field.awaits(it)).map(posted => TipAhead {
+    field_name: field.found.field.name,
     posted,
-    stage_name: found.crop.stages[posted.tip.first_stage].name,
-    date: found.date_of(posted.tip.first_stage, coming),
+    stage_name: field.found.crop.stages[posted.tip.first_stage].name,
+    date: field.dates[posted.tip.first_stage],
   })
 
   all.sorted_by(it => (it.posted.tip.first_stage, unicode.name_key(it.posted.tip.title)))
+}
+
+export query for_field(user: User, db: State, now: Now, id: Text) -> List<TipAhead> {
+  spec day = db.district.date_at(now)
+  claim if db.fields_have_stages() { succeeds == access.may_see(db, user, id) }
+  claim if succeeds {
+    every it in result {
+      is_saved(db, it.posted)
+        and is_ahead(db, day, id, it.posted.id)
+        and it.date == date_of(db, day, id, it.posted.id)
+        and is_still_to_come(db, day, id, it.posted.id)
+    }
+  }
+
+  claim if succeeds {
+    every tip_id: Text {
+      if is_ahead(db, day, id, tip_id) {
+        any it in result { it.posted.id == tip_id }
+      }
+    }
+  }
+
+  claim if succeeds { result.all_distinct(it => it.posted.id) }
+
+  var expected = Almanac()
+  field = dated(db, access.visible_field(db, user, id), db.district.date_at(now), edit expected)
+  tips = tips_for(db, field.found.field.crop_id)
+  prove every posted in tips { field.agrees_about(db, day, posted) } by {
+    follows_the_rules(db, day, field, posted)
+  }
+
+  ahead_in(field, tips)
 }
 
 // ## Today
@@ -53,37 +140,113 @@ pub data FieldDate { key field_id: Text, field_name: Text, date: ExpectedDate }
 // A tip is sent once, however many fields it's coming up in. Its soonest field comes first.
 pub data Upcoming { posted: PostedTip, rows: List<FieldDate> } where not rows.is_empty()
 
-// A field, with the date of each of its crop's stages.
-data Dated { found: Outlook, dates: List<ExpectedDate?> }
-
 fn dated_fields(db: State, user: User, today: Date) -> List<Dated> {
+  claim if db.fields_have_stages() { succeeds }
+  claim if succeeds {
+    every it in result {
+      is_farmer_of(db, user, it.found.id) and it.is_up_to_date(db, today)
+    }
+  }
+
+  claim if succeeds {
+    every id: Text {
+      if is_farmer_of(db, user, id) {
+        any it in result { it.found.id == id }
+      }
+    }
+  }
+
+  own = access.own_fields(db, user)
   var all = List<Dated>(), expected = Almanac()
-  for field in access.own_fields(db, user) {
-    found = Outlook(db, field, today)
-    coming = expected.coming_days(db, found, today)
-    dates = List.filled_by(found.crop.stages.size, stage => found.date_of(stage, coming))
-    all.push(Dated { found, dates })
+  for done, field in own {
+    invariant all.size == done and expected.is_up_to_date(db, today)
+    invariant every i, it in all { it.found.id == own[i].id and it.is_up_to_date(db, today) }
+
+    all.push(dated(db, field, today, edit expected))
   }
 
   all
 }
 
 fn row_for(field: Dated, posted: PostedTip, today: Date) -> FieldDate? {
-  if not is_ahead(field.found, posted) { return none }
+  if not field.awaits(posted) { return none }
   date = try field.dates[posted.tip.first_stage]
   if time.days_between(today, date.day) > days_shown { return none }
   FieldDate { field_id: field.found.id, field_name: field.found.field.name, date }
 }
 
-fn upcoming_in(fields: [Dated], posted: PostedTip, today: Date) -> Upcoming? {
-  rows = fields.filter_map(field => row_for(field, posted, today))
-  if rows.is_empty() { return none }
-  Upcoming { posted, rows: rows.sorted_by(row => row.date.day) }
+// Whether this is a saved tip, with a row for just those of the user's fields where it's soon due.
+spec fn Upcoming.is_right(self, db: State, user: User, today: Date) -> Bool {
+  opaque
+
+  are_rows_right = every row in @rows {
+    is_farmer_of(db, user, row.field_id)
+      and is_soon(db, today, row.field_id, @posted.id)
+      and row.date == date_of(db, today, row.field_id, @posted.id)
+      and is_still_to_come(db, today, row.field_id, @posted.id)
+  }
+
+  has_all_rows = every id: Text {
+    if is_farmer_of(db, user, id) and is_soon(db, today, id, @posted.id) {
+      any row in @rows { row.field_id == id }
+    }
+  }
+
+  is_saved(db, @posted) and are_rows_right and has_all_rows
+}
+
+spec fn is_soon_for(db: State, user: User, today: Date, tip_id: Str) -> Bool {
+  opaque
+
+  any id: Text {
+    is_farmer_of(db, user, id) and is_soon(db, today, id, tip_id)
+  }
 }
 
 export query mine(user: User, db: State, now: Now) -> List<Upcoming> {
+  spec day = db.district.date_at(now)
+  claim if db.fields_have_stages() { succeeds }
+  claim if succeeds {
+    every it in result { it.is_right(db, user, day) }
+  }
+
+  claim if succeeds {
+    every tip_id: Text {
+      if is_soon_for(db, user, day, tip_id) {
+        any it in result { it.posted.id == tip_id }
+      }
+    }
+  }
+
+  claim if succeeds { result.all_distinct(it => it.posted.id) }
+
   today = db.district.date_at(now)
-  fields = dated_fields(db, user, today)
-  all = all_tips(db).filter_map(posted => upcoming_in(fields, posted, today))
+  (fields, tips) = (dated_fields(db, user, today), all_tips(db))
+  var all = List<Upcoming>()
+  for done, posted in tips {
+    invariant every it in all { it.is_right(db, user, day) }
+    invariant every it in all {
+      any i in 0..done { tips[i].id == it.posted.id }
+    }
+
+    invariant all.all_distinct(it => it.posted.id)
+    invariant every i in 0..done {
+      if is_soon_for(db, user, day, tips[i].id) {
+        any it in all { it.posted.id == tips[i].id }
+      }
+    }
+
+    prove every field in fields { field.agrees_about(db, day, posted) } by {
+      follows_the_rules(db, day, field, posted)
+    }
+
+    rows = fields.filter_map(field => row_for(field, posted, today))
+    prove if rows.is_empty() { not is_soon_for(db, user, day, posted.id) }
+    if rows.is_empty() { continue }
+    soon = Upcoming { posted, rows: rows.sorted_by(row => row.date.day) }
+    prove soon.is_right(db, user, day)
+    all.push(soon)
+  }
+
   all.sorted_by(it => (it.rows[0].date.day, unicode.name_key(it.posted.tip.title)))
 }
