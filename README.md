@@ -1,6 +1,6 @@
 # Crop Clock
 
-A farm advice board that shows each tip when a farmer's field reaches the right stage. Advisers enter each day's high and low, and post tips that are tied to a crop's stages. Farmers add their fields, report the stage that they see, and get the tips that apply today, with those about to expire first. NOTES.md has the rules.
+A farm advice board that shows each tip when a farmer's field reaches the right stage. Advisers enter each day's high and low, and post tips that are tied to a crop's stages. Farmers add their fields, report the stage that they see, and get the tips that apply today, with those about to expire first. They also see the tips that are coming up, and the date that each stage is expected, from the last ten years' temperatures. NOTES.md has the rules.
 
 The app can't tell a replanting from a correction, so it has one rule for both. Saving a planting date that's later than the saved one clears all of that field's done marks, including those of tips that aren't due now. An earlier date, the same date or a refused save keeps them, and other fields keep theirs.
 
@@ -11,7 +11,7 @@ It's written in Stet, and its tests and `stet run --watch` need Node 22.15 or la
     stet prove --thorough && stet test --thorough --scripts          # what a change has to pass
     stet accept                                                      # after a saved type changes
 
-Sign in as that admin, and open Settings to choose the time zone and the unit, or to load a sample season. Make advisers under People. Anyone can join as a farmer, with a mailed code that `stet run` prints. An admin can demote or disable any other admin. The server also starts with no settings, but then has no admin to open the board.
+Sign in as that admin, and open Settings to choose the time zone and the unit, or to load a sample season. Make advisers under People, and paste past years' temperatures under Weather. Anyone can join as a farmer, with a mailed code that `stet run` prints. An admin can demote or disable any other admin. The server also starts with no settings, but then has no admin to open the board.
 
 ## What's proved, and what's tested
 The proofs are about the server, and about the stage that's estimated. With days missing, the real crop can be further on. The proofs start from who is signed in and from the district's today, and getting those two right is only tested. They take the store's word that rows read back as they were saved, and say nothing of a call that panics.
@@ -29,7 +29,20 @@ The proofs are about the server, and about the stage that's estimated. With days
 **Proved of the tips that are sent,** for all of a farmer's fields and for one field (src/advice.stet, with the rules in src/advice_rules.stet):
 - They're every saved tip that's for a growing field's crop and its stage today, and no others. None is sent twice for one field.
 - None comes after its stage has passed, whether by the saved temperatures, by anything that the farmer has seen or by the harvest. That holds whatever the server takes today to be.
-- Each has the degree days that are left, and the days that those take at the pace of the last two weeks. None comes after one that has longer left.
+- Each has the degree days that are left, and the number of counted days that those are expected to take. None comes after one that has longer left.
+
+**Proved of expected dates** (src/almanac.stet, src/outlook.stet and src/season.stet, with the rules in src/date_rules.stet):
+- A coming day is expected to add the average warmth of the last ten times that it came round before today, leaving out years with no temperature, or else the pace of the last two weeks. February 29 uses February 28's.
+- The counted days are the first 365 from today on that have no temperature, and come after the field's planting and its latest observation.
+- A date that's given for a stage is the counted day on which its total is reached, or a planned field's planting date for the stage that it starts at. It's sent as being at the recent pace just if a day that was counted for it had no history. A stage that's listed as ahead only goes without a date if those days don't reach it, or the field is harvested.
+- If each counted day adds what was expected, and nothing else changes, the field reaches the stage on that date and not before.
+- Expected warmth has no say in a field's stage, its warmth, its missing days or which tips are due, since each of those is proved to follow from the saved rows alone.
+
+**Proved of the tips that are coming up** (src/upcoming.stet, with the rules in src/upcoming_rules.stet):
+- A field's list has every saved tip that's ahead in it and isn't done, and no others. Each is there once, with the date of its first stage.
+- Today's list has each tip that's ahead in one of the person's own fields with a date at most 14 days off, and no others. Each is there once, with the dates for just those fields.
+- In neither is a tip coming up in a field where it's due, or where its stage has passed, whether by the saved temperatures, by anything that the farmer has seen or by the harvest.
+- The order of both lists, the names of fields and stages in them, and that a field has just one row under a tip are only tested.
 
 **Proved of done marks** (src/fields.stet, src/advice.stet and src/observations.stet):
 - Editing a field clears its marks just when a later planting date is saved. It never adds one, or touches another field's.
@@ -45,7 +58,7 @@ The proofs are about the server, and about the stage that's estimated. With days
 **Proved of a field's privacy** (src/privacy.stet and src/access.stet):
 - A new field is saved with the details that were sent, including whether it's shared, and an edited one with those that its farmer is then shown. That no other change touches its sharing is only tested.
 - A field can be opened by its farmer, and by nobody else but an adviser or an admin while it's shared. The compiler checks that queries open fields only that way.
-- To anyone else, adding, changing or deleting it makes no difference to the four queries that take a field's id. The six mutations that take one refuse it just as they would if it weren't there. A new export has to be added to those proofs by hand.
+- To anyone else, adding, changing or deleting it makes no difference to the five queries that take a field's id. The six mutations that take one refuse it just as they would if it weren't there. A new export has to be added to those proofs by hand.
 - A farmer's lists have only their own fields, and the advisers' list only shared ones. That a hidden field doesn't show in their order, or in any other reply, is only tested.
 - Disabling or enabling someone changes no field, and the advisers' list has none of a disabled person's. That the list is built from the current fields and accounts, and that enabling someone brings their fields back, are only tested.
 - That a neighbor's open page is sent nothing when a field changes is only tested. Neither the proofs nor the tests cover how long a reply takes.
@@ -53,16 +66,16 @@ The proofs are about the server, and about the stage that's estimated. With days
 **Checked on every save, but not proved for every change:** only an adviser sets someone else's name, and a field's observations are in order, never go back a stage and aren't before its planting. It's proved that today's ways to report one, remove one and move the planting date keep to that.
 
 **Only tested:**
-- Everything on the page, the countdown to a field's next stage, the dates of its stages, the stage in the advisers' list, and the missing days in the chart and on the Weather screen.
+- Everything on the page, the countdown to a field's next stage, which of its stages are listed as reached and on what dates, the stage in the advisers' list, the missing days in the chart and on the Weather screen, and that screen's count of days with no history.
 - That the other mutations accept what they should, and save what was sent. src/model.tests compares the server with a plain model, over generated runs that also pass days, change the time zone, disable a farmer and restart.
 - That the server starts with a Celsius crop whose cap is too hot, and that the crop can then be corrected or retired.
 - That outsiders get the same replies from every route, whether or not a farmer adds a field, reports or removes an observation, edits a note, marks a tip done, harvests, stops sharing or deletes. Loading the sample is only tried where it's refused.
-- People acting at once, lost replies, crashes, and farms of 200 and 2,000 fields in the built program.
+- People acting at once, lost replies, crashes, and farms of 200 and 2,000 fields in the built program, with 16 years of history.
 
 The crops that an adviser can start from have round, typical totals, and the sample's tips are examples. No agronomist has checked either.
 
 ## Finding your way
-- src/ is the server. Start with state.stet, growth.stet and timing.stet. access.stet says who may see a field. advice_rules.stet and privacy.stet are only for the proofs.
+- src/ is the server. Start with state.stet, growth.stet and timing.stet. access.stet says who may see a field. almanac.stet has the expected warmth, and upcoming.stet the tips that are ahead. privacy.stet and the three files that end in _rules.stet are only for the proofs.
 - site/ is the page, which starts in site/src/app.stet. share/ has the types that both sides use.
 - The page uses Stet's look, data table, dialogs, menus, combobox, toasts, tooltips and icons. These parts were left out: the data table for the calendar and a crop's stages, which have one fixed order and nothing to filter; sortable, since stages are in the order of their totals; the range slider, since a tip's stages are chosen by name; and uploads, since temperatures are pasted as text. Stet has no part for charts.
 
