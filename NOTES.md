@@ -10,7 +10,7 @@ None.
 |-|-|-|
 | Visitor | The sign-in form | Join, as a farmer |
 | Farmer | Their own fields, the tips that are due or ahead in those, temperatures and crops | Add, change and delete their own fields, and report the stage that they see |
-| Adviser | Also every tip, the fields that are shared, and the list of people | Also enter temperatures, set up crops, post tips, and invite or disable farmers |
+| Adviser | Also every tip, the fields that are shared, which of those each tip applies in, and the list of people | Also enter temperatures, set up crops, post tips, and invite or disable farmers |
 | Admin | The same | Also give roles, and set the district's name, time zone and unit |
 
 - Only a field's own farmer can change it. Not even an admin can.
@@ -41,6 +41,11 @@ None.
 - A tip is never coming up in a field where it's due or its stage has passed.
 - Only those who may open a field see what's ahead in it.
 
+### Where a tip applies
+- A tip's three numbers are those of the rows that are listed for it, and no field is listed twice.
+- A row agrees with that field's own screen about the tip, down to the days left or the date.
+- A field that isn't shared is in no tip's list, and in none of its numbers.
+
 ## Other rules
 
 ### Warmth
@@ -62,13 +67,13 @@ None.
 - The counted days are those from today on that come after the field's planting and its latest observation, and have no temperature. So if a change of time zone leaves a later day with a temperature, that's already in the present warmth, and isn't counted again.
 - The days left, to a tip's expiry or to a stage, are the number of days that were counted. They're shown as days up to 21, as weeks up to 84, and otherwise as degree days.
 - A field's list of stages gives the date of each that's ahead, as in "around Mar 9". A planned field's first stage has its planting date, and a harvested field has no dates ahead. In a growing field, a stage with no date gives the degree days that are left.
-- Wherever a date is shown, it's marked "at the recent pace" if any day that was counted for it had no history. The days left aren't marked.
+- Wherever a date is shown, it's marked "at the recent pace" if any day that was counted for it had no history. The days left aren't marked. In a field's list of stages, those four words stay on one line.
 
 ### Coming up
 - A tip is ahead in a growing field of its crop until its first stage is reached. In a planned field all of its crop's tips are ahead, and in a harvested one none is. A tip that's marked done in a field isn't ahead there.
 - A change of time zone can make a field planned again after it has grown. A tip whose stage it has passed still isn't ahead, and one for the stage that it's at has the planting date.
 - Today has a "Coming up" section below the due tips. It has the tips that are ahead in the person's own fields, with a date at most 14 days after today. Each is shown once, in full, with a row and a date for each such field, and no Done button. Soonest come first, and ties go by title, whatever its capitals.
-- A field's screen lists all the tips that are ahead in it, in the order of their first stages and then by title. One with no date names its stage instead.
+- A field's screen lists all the tips that are ahead in it, in the order of their first stages and then by title. One with no date names its stage instead. So a farmer may read all of a crop's tips, by adding a planned field of it.
 - An open page follows a new temperature, observation, planting date, crop or tip as it's saved, and midnight within ten minutes.
 
 ### Crops and tips
@@ -80,6 +85,13 @@ None.
 - Due tips are ordered by their days left, and then by degree days. Those whose expiry has no date come after the rest, and tips that stay until the harvest come last.
 - A tip that's due in several of a farmer's fields is shown once, in the place of the most urgent.
 - A farmer can mark a tip done in each field. It stays done if the tip is edited, and goes when its stage has passed.
+
+### A tip's numbers and its list
+- The Tips table has three numbers of fields for each tip, which can be sorted by, and which its search ignores. Due is where the tip is due and isn't marked done, and Done is where it's due and is. Coming up is where it's ahead with a date at most 14 days after today, planned fields included.
+- They count the shared fields of people who aren't disabled. That goes for an adviser's own too, so their private ones are left out, and every adviser sees the same numbers.
+- A saved tip's screen lists those fields under "Where it applies", 25 to a page at first, or says that there are none. A row has a link to the field, its farmer, and the tip's expiry, its date or "Done", worded as on Today.
+- Due rows come first, ordered as on Today by days left and then by degree days. Then come those that are coming up, soonest first, and then the done ones. Ties go by farmer and then by field name, whatever their capitals.
+- The list is for the tip as it's saved, and not as it's being edited. It and the numbers follow changes while they're open, and what's typed stays.
 
 ### Fields and observations
 - A planting date can be up to two years ago, or up to a year ahead. No tip is due in a field before that date.
