@@ -131,6 +131,19 @@ test "with no history, the dates are at the recent pace" {
   })
 }
 
+test "a line never breaks inside a stage's mark of the recent pace" {
+  play(() => {
+    north = open_farm(has_history: false).north_screen()
+    for width in [320, 360, 390, 1_280] {
+      north.resize(width, 800)
+      one_line = north.bounding_boxes(css(".milestones small"))[0].height
+      expect north.bounding_boxes(css(".pace")).map(it => it.height < 1.5 * one_line)
+        == [true, true]
+      expect not north.overflows_horizontally(css(".milestones"))
+    }
+  })
+}
+
 test "with no history and no recent warmth, no stage has a date" {
   play(() => {
     farm = open_farm(has_history: false, low: 30, high: 40)

@@ -26,6 +26,7 @@ li::before {
   background: var(--background);
 }
 small { flex: none; max-width: 55%; text-align: end }
+.pace { white-space: nowrap }
 
 .reached { color: var(--foreground) }
 .reached::before { border-color: var(--primary); background: var(--primary) }

@@ -1,7 +1,7 @@
 // A crop's stages, with the day that a field reached each, or is expected to.
 import time { Date }
 import ../../src/season { Arrival, Milestone }
-import ./wording { around, how_long, short_date }
+import ./wording { around_day, how_long, pace_mark, short_date }
 
 pub view StageList(milestones: List<Milestone>, today: Date) {
   live current = milestones.find_last_where(it => it.arrival is :reached(_))
@@ -13,16 +13,19 @@ pub view StageList(milestones: List<Milestone>, today: Date) {
         aria-current={if @current == number { "step" }}
       >
         <span>{milestone.name}</span>
-        <small>{when(milestone.arrival, today)}</small>
+        <small><When arrival={milestone.arrival} today={today}/></small>
       </li>
     }
   </ol>
 }
 
-fn when(arrival: Arrival, today: Date) -> Text {
+view When(arrival: Arrival, today: Date) {
   match arrival {
-    :reached(day) => short_date(day, today)
-    :around(date) => around(date, today)
+    :reached(day) => "{short_date(day, today)}"
+    :around(date) => {
+      "{around_day(date.day, today)}"
+      if date.is_at_recent_pace { ", " <span class="pace">{pace_mark}</span> }
+    }
     :ahead(some(countdown)) => "in {how_long(countdown)}"
     :ahead(none) => ""
   }

@@ -8,10 +8,15 @@ pub fn short_date(day: Date, today: Date) -> Text {
   locale.date(day, if day.year == today.year { :month_and_day } else { :medium })
 }
 
+pub const pace_mark = "at the recent pace"
+
 // As in "around Mar 9".
+pub fn around_day(day: Date, today: Date) -> Text { "around {short_date(day, today)}" }
+
+// The same, with its mark if it needs one.
 pub fn around(date: ExpectedDate, today: Date) -> Text {
-  mark = if date.is_at_recent_pace { ", at the recent pace" } else { "" }
-  "around {short_date(date.day, today)}{mark}"
+  mark = if date.is_at_recent_pace { ", {pace_mark}" } else { "" }
+  "{around_day(date.day, today)}{mark}"
 }
 
 // As in "about 3 days". What's further off is less certain, so that's given in weeks, and then only
