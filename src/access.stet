@@ -78,14 +78,22 @@ pub fn own_fields(db: State, user: User) -> List<Visible> {
   db.fields.all_with_key(it => it.farmer, user.id).keys().filter_map(id => find(db, user, id))
 }
 
+// The fields that anyone has shared, including the user.
+pub fn all_shared(db: State, user: User) -> List<Visible> {
+  claim every it in result {
+    it.is_saved(db) and it.field.is_shared and may_see(db, user, it.id)
+  }
+
+  db.fields.all_by(it => it.shared).keys().filter_map(id => find(db, user, id))
+}
+
 // The fields that other people have shared.
 pub fn shared_fields(db: State, user: User) -> List<Visible> {
   claim every it in result {
     it.is_saved(db) and it.field.is_shared and may_see(db, user, it.id)
   }
 
-  ids = db.fields.all_by(it => it.shared).keys()
-  ids.filter_map(id => find(db, user, id)).filter(it => not it.may_change)
+  all_shared(db, user).filter(it => not it.may_change)
 }
 
 pub fn add_field(edit db: State, user: User, id: Str, take field: Field) {

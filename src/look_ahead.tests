@@ -24,7 +24,7 @@ import ./weather { enter, fill }
 
 with scenarios, test_tabs
 
-const corn = Crop {
+pub const corn = Crop {
   name: "Corn",
   base: 50,
   cap: 86,

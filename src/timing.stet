@@ -16,7 +16,7 @@ pub data Advice {
   is_done: Bool,
 }
 
-fn is_due(found: Outlook, tip: Tip) -> Bool {
+pub fn is_due(found: Outlook, tip: Tip) -> Bool {
   found.status is :growing
     and tip.crop_id == found.field.crop_id
     and tip.first_stage <= found.estimate.stage <= tip.last_stage
@@ -60,7 +60,7 @@ pub fn advice_for(found: Outlook, coming: [ComingDay], tips: [PostedTip]) -> Lis
   })
 }
 
-fn expiry(found: Outlook, coming: [ComingDay], tip: Tip) -> Countdown? {
+pub fn expiry(found: Outlook, coming: [ComingDay], tip: Tip) -> Countdown? {
   claim is_expiry(result, tip, found.crop, found.estimate.warmth, coming)
 
   following = tip.last_stage + 1

@@ -3,14 +3,25 @@
 import calls { Edit, Seen }
 import fields
 import unicode
-import server/backend { Staff, Tx }
+import server/backend { Now, Request, Staff, Tx, User }
+import server/members { Members }
 import ../share/crop { Crop }
 import ../share/tip { Tip }
-import ./account
+import ./advice { all_tips }
 import ./crops
-import ./state { SavedTip, State }
+import ./reach { Counts }
+import ./state { database, SavedTip, State }
+import ./timing { PostedTip }
 
-pub data TipRow { key id: Text, title: Text, crop: Text, stages: Text, topic: Text, author: Text }
+pub data TipRow {
+  key id: Text,
+  title: Text,
+  crop: Text,
+  stages: Text,
+  topic: Text,
+  author: Text,
+  counts: Counts,
+}
 
 pub TipRow is fields.Fields
 
@@ -23,24 +34,35 @@ fn stages_of(crop: Crop, tip: Tip) -> Text {
   if tip.first_stage == tip.last_stage { first } else { "{first} to {last}" }
 }
 
+// A query that takes `db` can't read the accounts, so this one reads both for itself.
+export query list(adviser: Staff, request: Request, now: Now) -> List<TipRow> {
+  (user, accounts) = (User.of_staff(adviser), database.members())
+  database.read(request, db => listed(db, accounts, user, now))
+}
+
 // Each crop's tips are in the order that a field meets them.
-export query list(_adviser: Staff, db: State) -> List<TipRow> {
-  var all = db.tips.all().to_list()
-  all.sort_by(((_, saved)) => (saved.tip.first_stage, saved.tip.last_stage))
-  rows = all.map(((id, saved)) => {
-    crop = copy crops.find(db, saved.tip.crop_id).crop
+fn listed(db: State, accounts: Members, adviser: User, now: Now) -> List<TipRow> {
+  all = all_tips(db).sorted_by(it => (it.tip.first_stage, it.tip.last_stage))
+  counts = reach.counts_for(db, accounts, adviser, db.district.date_at(now), all)
+  rows = List.filled_by(all.size, i => {
+    PostedTip { id, tip, author } = all[i]
+    crop = copy crops.find(db, tip.crop_id).crop
     TipRow {
       id,
-      title: saved.tip.title,
+      title: tip.title,
       crop: crop.name,
-      stages: stages_of(crop, saved.tip),
-      topic: saved.tip.topic.label,
-      author: account.name_of(db, saved.author_id),
+      stages: stages_of(crop, tip),
+      topic: tip.topic.label,
+      author,
+      counts: counts[i],
     }
   })
 
   rows.sorted_by(row => unicode.name_key(row.crop))
 }
+
+// Unlike `list`, this doesn't have to work out every shared field.
+export query count(_adviser: Staff, db: State) -> Int { db.tips.size() }
 
 export query one(_adviser: Staff, db: State, id: Text) -> Tip { find(db, id).tip }
 

@@ -29,7 +29,8 @@ test "one adviser posts a tip, and another corrects it and deletes it" with test
     office.type("Topic", "Nutrients")
     office.type("From the start of", "Six leaves")
     office.click("Post")
-    expect office.texts(css("tbody td")) == ["Side-dress", "Corn", "Six leaves", "Nutrients", "vi"]
+    expect office.texts(css("tbody td"))
+      == ["Side-dress", "Corn", "Six leaves", "Nutrients", "vi", "0", "0", "0"]
 
     desk = admin.open_tab("/tips")
     desk.click("Side-dress")
@@ -38,7 +39,8 @@ test "one adviser posts a tip, and another corrects it and deletes it" with test
     expect desk.has_text(css("form"), "A tip's last stage can't come before its first.")
     desk.type("Until the end of", "Silking")
     desk.click("Save")
-    expect desk.texts(css("tbody td"))[2..] == ["Six leaves to Silking", "Nutrients", "Admin"]
+    expect desk.texts(css("tbody td"))[2..]
+      == ["Six leaves to Silking", "Nutrients", "Admin", "0", "0", "0"]
 
     desk.click("Side-dress")
     desk.click("Delete tip")

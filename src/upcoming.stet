@@ -12,7 +12,7 @@ import ./timing { PostedTip }
 import ./upcoming_rules { date_of, is_ahead, is_saved, is_soon, is_still_to_come }
 
 // A field, with the date of each of its crop's stages.
-data Dated { found: Outlook, dates: List<ExpectedDate?> }
+pub data Dated { found: Outlook, dates: List<ExpectedDate?> }
 
 spec fn Dated.is_up_to_date(self, db: State, today: Date) -> Bool {
   opaque
@@ -26,7 +26,7 @@ spec fn Dated.is_up_to_date(self, db: State, today: Date) -> Bool {
     and every stage, date in @dates { date == expected_date(db, today, @found.id, stage) }
 }
 
-fn dated(db: State, visible: Visible, today: Date, edit expected: Almanac) -> Dated {
+pub fn dated(db: State, visible: Visible, today: Date, edit expected: Almanac) -> Dated {
   proved require visible.is_saved(db) and expected.is_up_to_date(db, today)
   claim expected.is_up_to_date(db, today)
   claim if db.fields_have_stages() { succeeds }
@@ -168,10 +168,15 @@ fn dated_fields(db: State, user: User, today: Date) -> List<Dated> {
   all
 }
 
+// A tip's date in this field, if it's ahead there and near enough to be shown on Today.
+pub fn Dated.date_if_soon(self, posted: PostedTip, today: Date) -> ExpectedDate? {
+  if not @awaits(posted) { return none }
+  date = try @dates[posted.tip.first_stage]
+  if time.days_between(today, date.day) <= days_shown { date } else { none }
+}
+
 fn row_for(field: Dated, posted: PostedTip, today: Date) -> FieldDate? {
-  if not field.awaits(posted) { return none }
-  date = try field.dates[posted.tip.first_stage]
-  if time.days_between(today, date.day) > days_shown { return none }
+  date = try field.date_if_soon(posted, today)
   FieldDate { field_id: field.found.id, field_name: field.found.field.name, date }
 }
 

@@ -7,9 +7,9 @@ import ./calendar { Calendar, GapNotice }
 pub view AdviserDesk(me: Me) {
   live week = Server.weather.last_week()
   live gaps = Server.weather.gaps()
-  live posted = Server.tips.list()
+  live tip_count = Server.tips.count()
 
-  if @posted?.is_empty() == true { <FirstSteps is_admin={me.is_admin}/> }
+  if @tip_count == 0 { <FirstSteps is_admin={me.is_admin}/> }
   <div class="stack">
     <div class="row">
       <h2>"This week's temperatures"</h2>

@@ -12,6 +12,9 @@ view TipsScreen() at "/tips" in AdviserShell {
     data_table.column("stages", "Shown during", sortable: false, cell_class: "wrap"),
     data_table.column("topic", "Topic", filter: true),
     data_table.column("author", "Written by"),
+    data_table.column("counts.due", "Due", searchable: false),
+    data_table.column("counts.done", "Done", searchable: false),
+    data_table.column("counts.coming_up", "Coming up", searchable: false),
   ]
   live table = data_table.table(@rows, row => row.id, @columns)
 
@@ -23,7 +26,7 @@ view TipsScreen() at "/tips" in AdviserShell {
     </hgroup>
     <a class="button primary" href="/tips/new"><Icon name={icons.plus}/>"Post a tip"</a>
   </header>
-  <DataTable table={@table} label="Tips" empty="Nobody has posted a tip yet.">
+  <DataTable table={@table} label="Tips" class="in-pane" empty="Nobody has posted a tip yet.">
     view cell(row, field) {
       match field {
         "title" => <a class="row-link" href="/tips/{row.id}">{row.title}</a>
@@ -31,4 +34,7 @@ view TipsScreen() at "/tips" in AdviserShell {
       }
     }
   </DataTable>
+  if not @rows.is_empty() {
+    <p class="muted">"The numbers count shared fields. Coming up covers the next two weeks."</p>
+  }
 }
