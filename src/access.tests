@@ -99,6 +99,7 @@ const for_advisers: List<Text> = [
   "/_calls/crops/update",
   "/_calls/district/*",
   "/_calls/people/*",
+  "/_calls/reach/*",
   "/_calls/sample/*",
   "/_calls/shared_fields/*",
   "/_calls/tips/*",

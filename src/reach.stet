@@ -1,12 +1,16 @@
 // Where each tip applies, which tells advisers whom it's reaching.
+import fields as named_fields
 import time { Date }
-import server/backend { User }
+import unicode
+import server/backend { Now, Request, Staff, User }
 import server/members { Members }
 import ./access { Visible }
+import ./account
 import ./almanac { Almanac, ComingDay }
 import ./outlook { Countdown, ExpectedDate }
-import ./state { State }
+import ./state { database, State }
 import ./timing { PostedTip }
+import ./tips as library
 import ./upcoming { Dated }
 
 // How a tip applies in a field. One that stays until the harvest has no `expires_in`.
@@ -70,4 +74,42 @@ pub fn counts_for(
   }
 
   all
+}
+
+// ## The list
+
+pub data ListedField { key id: Text, name: Text, farmer: Text, status: Status }
+
+pub ListedField is named_fields.Fields
+
+// A query that takes `db` can't read the accounts, so this one reads both for itself.
+export query of_tip(adviser: Staff, request: Request, now: Now, id: Text) -> List<ListedField> {
+  (user, accounts) = (User.of_staff(adviser), database.members())
+  database.read(request, db => listed(db, accounts, user, now, id))
+}
+
+fn listed(db: State, accounts: Members, adviser: User, now: Now, id: Str) -> List<ListedField> {
+  saved = library.find(db, id)
+  posted = PostedTip { id, tip: saved.tip, author: account.name_of(db, saved.author_id) }
+  today = db.district.date_at(now)
+  var rows = List<ListedField>(), expected = Almanac()
+  for visible in counted_fields(db, accounts, adviser) {
+    if visible.field.crop_id != posted.tip.crop_id { continue }
+    status = statuses_in(db, visible, today, [posted], edit expected)[0] else continue
+    farmer = account.name_of(db, visible.farmer_id)
+    rows.push(ListedField { id: visible.id, name: visible.field.name, farmer, status })
+  }
+
+  rows.sorted_by(row => {
+    (place_of(row.status, today), unicode.name_key(row.farmer), unicode.name_key(row.name))
+  })
+}
+
+// The most urgent come first, then the soonest, and then those that are done.
+fn place_of(status: Status, today: Date) -> (Int, (Int, Int, Int)) {
+  match status {
+    :due(expires_in) => (0, timing.urgency(expires_in))
+    :coming_up(date) => (1, (time.days_between(today, date.day), 0, 0))
+    :done => (2, (0, 0, 0))
+  }
 }

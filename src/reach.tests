@@ -12,6 +12,7 @@ import ./look_ahead { corn }
 import ./main { play }
 import ./observations
 import ./people { invited }
+import ./reach
 import ./shared_fields { set_shared }
 import ./tips { post_tip }
 import ./weather { enter, fill }
@@ -57,6 +58,7 @@ fn open_board() -> Board {
 }
 
 fn Board.table(self) -> BrowserTab { @admin.open_tab("/tips") }
+fn Board.screen(self, stage: Int) -> BrowserTab { @admin.open_tab("/tips/{@tip_ids[stage]}") }
 
 fn Board.mark_east_done(self) { @bo.send(Server.advice.set_done(@east, @tip_ids[1], true)) }
 
@@ -73,12 +75,47 @@ fn numbers(table: BrowserTab) -> List<Text> {
   table.texts(css("tbody td:nth-child(n + 6)")).chunks(3).map(cells => cells.join(", "))
 }
 
+// Each listed field, with its farmer and the tip's status there.
+fn rows(screen: BrowserTab) -> List<Text> {
+  screen.texts(css("tbody td")).chunks(3).map(cells => cells.join(" | "))
+}
+
+fn names(screen: BrowserTab) -> List<Text> { screen.texts(css(".row-link")) }
+
+const nowhere = "No shared field has this tip due, or coming up in the next two weeks."
+
 test "each tip has its three numbers" {
   play(() => {
     table = open_board().table()
     expect table.texts(css("th"))[5..] == ["Due", "Done", "Coming up"]
     expect table.texts(css(".row-link")) == titles
     expect numbers(table) == ["1, 0, 0", "2, 0, 1", "0, 0, 3", "0, 0, 0"]
+  })
+}
+
+test "a tip's screen lists its fields, and each row opens its own" {
+  play(() => {
+    board = open_board()
+    (stand, side_dress) = (board.screen(1), board.screen(3))
+    expect stand.is_visible("Where it applies") and not stand.is_visible(nowhere)
+    expect rows(stand) == [
+      "East | bo | Expires in about 3 days",
+      "North | ann | Expires in about 8 days",
+      "South | ann | Due around Mar 4",
+    ]
+
+    expect stand.texts(css("tbody .danger")) == ["Expires in about 3 days"]
+    expect rows(board.screen(2)) == [
+      "East | bo | Due around Mar 4",
+      "North | ann | Due around Mar 9",
+      "South | ann | Due around Mar 14",
+    ]
+
+    expect side_dress.is_visible(nowhere) and rows(side_dress).is_empty()
+    expect not board.admin.open_tab("/tips/new").is_visible("Where it applies")
+
+    stand.click("East")
+    expect stand.address() == "/fields/{board.east}" and stand.texts(css("h1")) == ["East"]
   })
 }
 
@@ -103,15 +140,17 @@ test "the table sorts by each number, and its search ignores them" {
 test "a tip that's marked done counts as done until its stage has passed" {
   play(() => {
     board = open_board()
-    table = board.table()
+    (table, side_dress) = (board.table(), board.screen(3))
     board.mark_east_done()
     catch_up()
     expect numbers(table)[1] == "1, 1, 1"
+    expect names(board.screen(1)) == ["North", "South", "East"]
 
     seen = Observation { day: march(1), stage: 2, progress: :halfway }
     board.bo.send(Server.observations.report(board.east, board.crop_id, seen))
     catch_up()
     expect numbers(table) == ["1, 0, 0", "1, 0, 1", "1, 0, 2", "0, 0, 1"]
+    expect rows(side_dress) == ["East | bo | Due around Mar 9"]
   })
 }
 
@@ -122,6 +161,7 @@ test "a planned field counts, if the tip's date is at most 14 days off" {
     board.move_south(march(10))
     catch_up()
     expect numbers(table) == ["0, 0, 1", "2, 0, 1", "0, 0, 2", "0, 0, 0"]
+    expect rows(board.screen(1))[2] == "South | ann | Due around Mar 15"
 
     board.move_south(march(11))
     catch_up()
@@ -132,18 +172,18 @@ test "a planned field counts, if the tip's date is at most 14 days off" {
 test "a harvested field is left out, and so is a disabled farmer's until they're enabled" {
   play(() => {
     board = open_board()
-    table = board.table()
+    (table, spray) = (board.table(), board.screen(2))
     board.ann.send(Server.fields.set_harvested(board.north, true))
     catch_up()
     expect numbers(table)[1..3] == ["1, 0, 1", "0, 0, 2"]
 
     board.admin.send(Server.people.set_disabled(board.bo_id, true))
     catch_up()
-    expect numbers(table)[1..3] == ["0, 0, 1", "0, 0, 1"]
+    expect numbers(table)[1..3] == ["0, 0, 1", "0, 0, 1"] and names(spray) == ["South"]
 
     board.admin.send(Server.people.set_disabled(board.bo_id, false))
     catch_up()
-    expect numbers(table)[1..3] == ["1, 0, 1", "0, 0, 2"]
+    expect numbers(table)[1..3] == ["1, 0, 1", "0, 0, 2"] and names(spray) == ["East", "South"]
   })
 }
 
@@ -158,32 +198,124 @@ test "fields move on as each day is entered" {
 
     catch_up()
     expect numbers(table) == ["0, 0, 0", "2, 0, 0", "1, 0, 2", "0, 0, 0"]
+    expect names(board.screen(1)) == ["North", "South"]
   })
 }
 
 test "a field only counts while it's shared, even if it's the adviser's own" {
   play(() => {
     board = open_board()
-    table = board.table()
+    (table, spray) = (board.table(), board.screen(2))
     plot = plant(board.admin, "Plot", board.crop_id, february(14))
     set_shared(board.bo, board.east, false)
     catch_up()
-    expect numbers(table)[1..3] == ["1, 0, 1", "0, 0, 2"]
+    expect numbers(table)[1..3] == ["1, 0, 1", "0, 0, 2"] and names(spray) == ["North", "South"]
 
     set_shared(board.admin, plot, true)
     catch_up()
     expect numbers(table)[1..3] == ["2, 0, 1", "0, 0, 3"]
+    expect names(spray) == ["Plot", "North", "South"]
     expect numbers(invited("vi", :adviser).0.open_tab("/tips")) == numbers(table)
   })
 }
 
-test "the numbers are in view on a phone, whichever way it's held" {
+test "the numbers and the list are in view on a phone, whichever way it's held" {
   play(() => {
-    table = open_board().table()
-    for (width, height) in [(320, 700), (390, 844), (844, 390)] {
-      table.resize(width, height)
-      cells = table.bounding_boxes(css("tbody td"))
-      expect cells.size == 4 * 8 and cells.all(it => it.width > 0 and it.x + it.width <= F64(width))
+    board = open_board()
+    _ = share(board.ann, "W".repeat(60), board.crop_id, february(14))
+    for (tab, count) in [(board.table(), 4 * 8), (board.screen(1), 4 * 3)] {
+      for (width, height) in [(320, 700), (390, 844), (844, 390)] {
+        tab.resize(width, height)
+        cells = tab.bounding_boxes(css("tbody td"))
+        expect cells.size == count
+        expect cells.all(it => it.width > 0 and it.x + it.width <= F64(width))
+      }
     }
+  })
+}
+
+test "the list follows a change, and leaves an edit to the tip alone" {
+  play(() => {
+    board = open_board()
+    stand = board.screen(1)
+    stand.type("Title", "Count the plants")
+    stand.type("Until the end of", "Six leaves")
+    stand.focus("Title")
+    board.mark_east_done()
+    catch_up()
+    expect rows(stand) == [
+      "North | ann | Expires in about 8 days",
+      "South | ann | Due around Mar 4",
+      "East | bo | Done",
+    ]
+
+    expect stand.value("Title") == "Count the plants" and stand.is_focused("Title")
+
+    stand.click("Save")
+    stand.click("Count the plants")
+    expect rows(stand)[0] == "North | ann | Until harvest"
+  })
+}
+
+test "a date with no history is marked, as it is on Today" {
+  play(() => {
+    (admin, ann) = (signed_in("admin"), joined("ann"))
+    fill(admin, february(1), march(1), 50, 70)
+    crop_id = admin.send(Server.crops.add(corn))
+    _ = share(ann, "East", crop_id, february(4))
+    expect rows(admin.open_tab("/tips/{post_tip(admin, "Spray", crop_id, 2, 2)}"))
+      == ["East | ann | Due around Mar 6, at the recent pace"]
+  })
+}
+
+test "ties go by farmer and then by field, whatever their capitals" {
+  play(() => {
+    board = open_board()
+    (cy, crop_id, tip_id) = (joined("Cy"), board.crop_id, board.tip_ids[1])
+    for (farmer, name) in [(cy, "Ash"), (board.ann, "Yew"), (board.ann, "elm")] {
+      _ = share(farmer, "{name} due", crop_id, february(14))
+      _ = share(farmer, "{name} soon", crop_id, february(24))
+    }
+
+    // How long a done tip has left makes no difference.
+    for (farmer, name, day) in [(cy, "Ash", 5), (board.ann, "Yew", 6), (board.ann, "elm", 7)] {
+      id = share(farmer, "{name} done", crop_id, february(day))
+      farmer.send(Server.advice.set_done(id, tip_id, true))
+    }
+
+    // This has 8 days left too, but it's no tie, since it has 160 degree days to go and not 150.
+    _ = share(board.ann, "Alder", crop_id, february(15))
+    sent = board.admin.send(Server.reach.of_tip(tip_id)).map(it => it.name)
+    expect sent[..6] == ["East", "elm due", "North", "Yew due", "Ash due", "Alder"]
+    expect sent[6..10] == ["elm soon", "South", "Yew soon", "Ash soon"]
+    expect sent[10..] == ["elm done", "Yew done", "Ash done"]
+  })
+}
+
+test "a long list is paged, and keeps its page through a change" {
+  play(() => {
+    board = open_board()
+    for number in 10..40 {
+      _ = share(board.ann, "Plot {number}", board.crop_id, february(14))
+    }
+
+    stand = board.screen(1)
+    expect rows(stand).size == 25 and stand.is_visible("1–25 of 33")
+    stand.type("Title", "Count the plants")
+    stand.click("Next page")
+    expect names(stand)[..1] == ["Plot 33"] and names(stand)[7..] == ["South"]
+
+    board.mark_east_done()
+    catch_up()
+    expect names(stand)[..1] == ["Plot 34"] and names(stand)[6..] == ["South", "East"]
+    expect stand.value("Title") == "Count the plants"
+  })
+}
+
+test "a farmer is refused a tip's list, and a tip that's gone has none" {
+  play(() => {
+    board = open_board()
+    expect board.ann.send(Server.reach.of_tip(board.tip_ids[1])) fails e and e.kind is :forbidden
+    expect board.admin.send(Server.reach.of_tip("gone")) fails e and e.kind is :not_found
   })
 }

@@ -9,6 +9,7 @@ import ./district
 import ./fields
 import ./observations
 import ./people
+import ./reach
 import ./reset
 import ./sample
 import ./season
@@ -35,6 +36,7 @@ pub fn add(edit router: backend.Router) {
   fields.add_routes(edit router)
   observations.add_routes(edit router)
   people.add_routes(edit router)
+  reach.add_routes(edit router)
   reset.add_routes(edit router)
   sample.add_routes(edit router)
   season.add_routes(edit router)

@@ -89,7 +89,7 @@ pub fn most_urgent_first(all: [Advice]) -> List<Advice> {
   all.sorted_by(advice => urgency(advice.expires_in))
 }
 
-fn urgency(expires_in: Countdown?) -> (Int, Int, Int) {
+pub fn urgency(expires_in: Countdown?) -> (Int, Int, Int) {
   countdown = expires_in else return (2, 0, 0)
   days = countdown.days else return (1, 0, countdown.warmth)
   (0, days, countdown.warmth)

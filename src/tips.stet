@@ -25,7 +25,7 @@ pub data TipRow {
 
 pub TipRow is fields.Fields
 
-fn find(db: State, id: Str) -> SavedTip {
+pub fn find(db: State, id: Str) -> SavedTip {
   db.tips.get(id) else fail calls.not_found("That tip has been deleted.")
 }
 

@@ -2,8 +2,9 @@
 import icons { Icon }
 import ../../share/tip { Topic }
 import ../../src/advice
+import ../../src/outlook { Countdown }
 import ../../src/timing { Advice, PostedTip }
-import ./wording { how_long }
+import ./wording { expiry }
 
 // A tip that has this many days left, or fewer, stands out.
 const urgent_days = 3
@@ -24,9 +25,11 @@ fn grouped(all: [Advice]) -> List<Group> {
   groups.values()
 }
 
-fn is_urgent(row: Advice) -> Bool {
-  not row.is_done and row.expires_in?.days is some(days) and days <= urgent_days
+pub fn ends_soon(expires_in: Countdown?) -> Bool {
+  expires_in?.days is some(days) and days <= urgent_days
 }
+
+fn is_urgent(row: Advice) -> Bool { not row.is_done and ends_soon(row.expires_in) }
 
 pub view AdviceList(all: List<Advice>, may_change: Bool) {
   live to_do = all.filter(row => not row.is_done)
@@ -70,9 +73,7 @@ view FieldRow(row: Advice, may_change: Bool) {
   <li class="row">
     <div class="row">
       <a href="/fields/{row.field_id}">{row.field_name}</a>
-      <span class="badge" class.danger={is_urgent(row)}>
-        if row.expires_in is some(left) { "Expires in {how_long(left)}" } else { "Until harvest" }
-      </span>
+      <span class="badge" class.danger={is_urgent(row)}>{expiry(row.expires_in)}</span>
     </div>
     if may_change {
       <button

@@ -5,9 +5,11 @@ import router
 import widgets/dialog
 import ../../share/crop { Stage, StageNumber }
 import ../../share/tip { Tip, Topic }
+import ../../src/account
 import ../../src/crops { ListedCrop }
 import ../../src/tips
 import ./layout { AdviserShell, Field }
+import ./tip_reach { WhereItApplies }
 
 view NewTipScreen() at "/tips/new" in AdviserShell {
   live all_crops = await Server.crops.list()
@@ -42,6 +44,7 @@ view NewTipScreen() at "/tips/new" in AdviserShell {
 }
 
 view EditTipScreen(id: Text) at "/tips/{id}" in AdviserShell {
+  live me = await Server.account.me()
   live all_crops = await Server.crops.list()
   live saved = await Server.tips.one(id)
   live decision = calls.deciding_on(@saved)
@@ -78,6 +81,7 @@ view EditTipScreen(id: Text) at "/tips/{id}" in AdviserShell {
       <button type="button" class="ghost danger end" on.click={await delete()}>"Delete tip"</button>
     </footer>
   </form>
+  <WhereItApplies tip_id={id} today={@me.today}/>
 }
 
 view TipFields(edit tip: Draft<Tip>, all_crops: List<ListedCrop>) {

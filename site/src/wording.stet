@@ -33,6 +33,11 @@ expect how_long(Countdown { warmth: 420, days: 21 }) == "about 21 days"
 expect how_long(Countdown { warmth: 500, days: 25 }) == "about 4 weeks"
 expect how_long(Countdown { warmth: 1_700, days: 85 }) == "1,700 degree days"
 
+// How long a tip that's due will last.
+pub fn expiry(expires_in: Countdown?) -> Text {
+  if expires_in is some(left) { "Expires in {how_long(left)}" } else { "Until harvest" }
+}
+
 // Joins days that follow one another, as in "Feb 3, Feb 10 to Feb 12".
 pub fn list_of_days(days: [Date], today: Date) -> Text {
   var runs = List<(Date, Date)>()
