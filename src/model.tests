@@ -16,8 +16,9 @@ import ./fields { FieldDetails, plant }
 import ./helpers { corn, march }
 import ./main { play }
 import ./observations
-import ./outlook { ExpectedDate }
+import ./outlook { Countdown, ExpectedDate }
 import ./people { id_of }
+import ./reach { Counts, Status }
 import ./season
 import ./shared_fields
 import ./standings
@@ -177,6 +178,20 @@ fn Board.due(self, plot: Plot) -> List<Due> {
     })
 }
 
+// How a tip applies in a field, and where that puts the field in the tip's list.
+fn Board.status(self, plot: Plot, hint: Hint) -> (List<Int>, Status)? {
+  if @due(plot).first_where(it => it.3 == hint.id) is some((days, warmth, _, _, is_done)) {
+    if is_done { return ([2], :done) }
+    left = Countdown { warmth, days: if days < no_limit { days } else { none } }
+    return ([0, days, warmth], :due(if warmth < no_limit { left } else { none }))
+  }
+
+  if not @ahead(plot).has(hint) { return none }
+  expected = try @date_of(plot, hint.first)
+  days_off = time.days_between(date(@today), expected.day)
+  if days_off <= 14 { ([1, days_off], :coming_up(expected)) } else { none }
+}
+
 // ## Steps
 
 type DaysAgo = Int where -1 <= it <= 20
@@ -244,6 +259,9 @@ fn open_scene() -> Scene {
   ] {
     id = plant(scene.farmers[farmer], name, crop_ids[crop], date(planted))
     scene.board.plots.push(Plot { id, name, farmer, crop, planted })
+    if name != "B" {
+      scene.edit_details(scene.board.plots.size - 1, planted, true)
+    }
   }
 
   for (crop, first, last) in [(0, 1, 4), (0, 2, 3), (0, 0, 2), (0, 1, 1), (1, 1, 3), (1, 0, 1)] {
@@ -311,6 +329,7 @@ fn Scene.perform(edit self, step: Step) {
       id = id_of(@admin, farmer_names[farmer])
       @admin.send(Server.people.set_disabled(id, true))
       @expect_shared_list(disabled: farmer)
+      @expect_reach(disabled: farmer)
       @admin.send(Server.people.set_disabled(id, false))
       @farmers[farmer] = signed_in(farmer_names[farmer])
     }
@@ -390,6 +409,7 @@ fn Scene.expect_agreement(self) {
   }
 
   @expect_shared_list()
+  @expect_reach()
 }
 
 fn Scene.expect_coming_up(self, farmer: TestClient, own: [Plot]) {
@@ -436,6 +456,25 @@ fn Scene.expect_shared_list(self, disabled: Int? = none) {
 
   expect @admin.send(Server.shared_fields.list()).map(it => (it.name, it.warmth)).sorted()
     == shared.map(plot => (plot.name, @board.grow(plot).0 / 100))
+}
+
+fn Scene.expect_reach(self, disabled: Int? = none) {
+  shared = @board.plots.filter(plot => plot.is_shared and plot.farmer != disabled)
+  library = @admin.send(Server.tips.list())
+  for hint in @board.hints {
+    wanted = shared.filter_map(plot => {
+      (place, status) = try @board.status(plot, hint)
+      (place, farmer_names[plot.farmer], plot.name, status)
+    })
+
+    expect @admin.send(Server.reach.of_tip(hint.id)).map(it => (it.farmer, it.name, it.status))
+      == wanted.sorted_by(it => (it.0, it.1, it.2)).map(it => (it.1, it.2, it.3))
+    expect library.first_where(it => it.id == hint.id)?.counts == Counts {
+      due: wanted.count(it => it.3 is :due(_)),
+      done: wanted.count(it => it.3 is :done),
+      coming_up: wanted.count(it => it.3 is :coming_up(_)),
+    }
+  }
 }
 
 test "the server agrees with a plain model of the board" (steps: Steps) with scenarios {

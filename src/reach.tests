@@ -1,5 +1,6 @@
 // Where each tip applies, on a board whose dates can be worked out by hand.
 import calls { Edit }
+import tasks
 import test_tabs { BrowserTab, css }
 import server/scenarios { TestClient, move_clock, wait }
 import ../share/observation { Observation }
@@ -254,6 +255,49 @@ test "the list follows a change, and leaves an edit to the tip alone" {
     stand.click("Save")
     stand.click("Count the plants")
     expect rows(stand)[0] == "North | ann | Until harvest"
+  })
+}
+
+test "the list looks ahead again at midnight, and leaves an edit alone" {
+  set_time_limit(2m)
+  play(() => {
+    board = open_board()
+    board.move_south(march(11))
+    stand = board.screen(1)
+    stand.type("Title", "Count the plants")
+    expect names(stand) == ["East", "North"]
+
+    move_clock(15h)
+    wait(11m)
+    expect rows(stand)[2..] == ["South | ann | Due around Mar 16"]
+    expect stand.value("Title") == "Count the plants"
+  })
+}
+
+test "a field is counted and listed once, while its farmer and others are changing things" {
+  play(() => {
+    board = open_board()
+    tip_id = board.tip_ids[1]
+    simulate(only: [], () => {
+      changes = [
+        board.bo.new_call(Server.advice.set_done(board.east, tip_id, true)),
+        board.ann.new_call(Server.advice.set_done(board.north, tip_id, true)),
+      ]
+
+      _ = tasks.map_index(4, i => match i {
+        0 | 1 => expect changes[i].send().status() == 200
+        2 => {
+          Counts { due, done, coming_up } = board.admin.send(Server.tips.list())[1].counts
+          expect due + done == 2 and coming_up == 1
+        }
+        else => {
+          listed = board.admin.send(Server.reach.of_tip(tip_id))
+          expect listed.map(it => it.name).sorted() == ["East", "North", "South"]
+        }
+      })
+    })
+
+    expect board.admin.send(Server.tips.list())[1].counts == Counts { done: 2, coming_up: 1 }
   })
 }
 
