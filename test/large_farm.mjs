@@ -109,11 +109,19 @@ try {
   assert.equal((await timed("shared_fields/list")).length, 2_000);
   await call("fields/add", { wanted });
 
-  // Disabling the stranger clears the list.
+  // Six tips are due in each shared field, and twenty are coming up. The admin's own are private.
+  const tips = await timed("tips/list");
+  const total = (name) => tips.reduce((sum, tip) => sum + tip.counts[name], 0);
+  assert.deepEqual(["due", "done", "coming_up"].map(total), [2_000 * 6, 0, 2_000 * 20]);
+  const [lasting, soon] = ["Tip 19", "Soon"].map((title) => tips.find((tip) => tip.title === title));
+  assert.equal((await timed("reach/of_tip", { id: lasting.id })).length, 2_000);
+
+  // Disabling the stranger clears the lists.
   const stranger = (await call("people/list")).find((person) => person.name === "stranger");
   for (const [is_disabled, listed] of [[true, 0], [false, 2_000]]) {
     await timed("people/set_disabled", { id: stranger.id, is_disabled });
     assert.equal((await timed("shared_fields/list")).length, listed);
+    assert.equal((await timed("reach/of_tip", { id: soon.id })).length, listed);
   }
 } finally {
   server.kill();
