@@ -84,7 +84,22 @@ pub fn all_shared(db: State, user: User) -> List<Visible> {
     it.is_saved(db) and it.field.is_shared and may_see(db, user, it.id)
   }
 
-  db.fields.all_by(it => it.shared).keys().filter_map(id => find(db, user, id))
+  claim result.all_distinct(it => it.id)
+  claim every id: Text {
+    if db.field(id)?.is_shared == true and user.role >= Role.adviser.rank() {
+      any it in result { it.id == id }
+    }
+  }
+
+  // An index could give a row several times. This one never does, but a proof can't tell.
+  ids = Set.of(db.fields.all_by(it => it.shared).keys()).into_list()
+  prove every id in ids { db.field(id)?.is_shared == true }
+  prove every id: Text {
+    if db.field(id)?.is_shared == true { ids.has(id) }
+  }
+
+  prove ids.all_distinct(id => id)
+  ids.filter_map(id => find(db, user, id))
 }
 
 // The fields that other people have shared.

@@ -8,17 +8,30 @@ import ./access { Visible }
 import ./account
 import ./almanac { Almanac, ComingDay }
 import ./outlook { Countdown, ExpectedDate }
+import ./reach_rules { applies, are_counts, is_shown, is_status }
+import ./roles { Role }
 import ./state { database, State }
 import ./timing { PostedTip }
 import ./tips as library
 import ./upcoming { Dated }
+import ./upcoming_rules { is_saved }
 
 // How a tip applies in a field. One that stays until the harvest has no `expires_in`.
 pub type Status = due(expires_in: Countdown?) | coming_up(date: ExpectedDate) | done
 
 // An adviser's own field has to be shared too, so all advisers get the same. No tip applies after a
 // harvest, so past seasons needn't be worked out.
-fn counted_fields(db: State, accounts: Members, adviser: User) -> List<Visible> {
+pub fn counted_fields(db: State, accounts: Members, adviser: User) -> List<Visible> {
+  claim every it in result { it.is_saved(db) and is_shown(db, accounts, it.id) }
+  claim result.all_distinct(it => it.id)
+  claim if adviser.role >= Role.adviser.rank() {
+    every id: Text {
+      if is_shown(db, accounts, id) and db.field(id)?.harvested_on is none {
+        any it in result { it.id == id }
+      }
+    }
+  }
+
   access.all_shared(db, adviser).filter(it => {
     it.field.harvested_on is none and accounts.get(it.farmer_id)?.disabled != true
   })
@@ -41,8 +54,25 @@ fn statuses_in(
   tips: [PostedTip],
   edit expected: Almanac,
 ) -> List<Status?> {
+  proved require visible.is_saved(db) and expected.is_up_to_date(db, today)
+  proved require every posted in tips { is_saved(db, posted) }
+  claim expected.is_up_to_date(db, today)
+  claim if db.fields_have_stages() { succeeds }
+  claim if succeeds {
+    result.size == tips.size
+      and every i, status in result { is_status(status, db, today, visible.id, tips[i].id) }
+  }
+
   field = upcoming.dated(db, visible, today, edit expected)
   coming = expected.coming_days(db, field.found, today)
+  prove every posted in tips {
+    if status_of(posted, field, coming, today) returns status {
+      is_status(status, db, today, visible.id, posted.id)
+    }
+  } by {
+    upcoming.follows_the_rules(db, today, field, posted)
+  }
+
   tips.map(posted => status_of(posted, field, coming, today))
 }
 
@@ -51,12 +81,12 @@ fn statuses_in(
 // In how many fields a tip has each status.
 pub data Counts { due: Int = 0, done: Int = 0, coming_up: Int = 0 }
 
-fn Counts.add(edit self, status: Status?) {
+fn Counts.plus(self, status: Status?) -> Counts {
   match status {
-    some(:due(_)) => @due += 1
-    some(:done) => @done += 1
-    some(:coming_up(_)) => @coming_up += 1
-    none => {}
+    some(:due(_)) => Counts { ..self, due: @due + 1 }
+    some(:done) => Counts { ..self, done: @done + 1 }
+    some(:coming_up(_)) => Counts { ..self, coming_up: @coming_up + 1 }
+    none => self
   }
 }
 
@@ -68,9 +98,22 @@ pub fn counts_for(
   today: Date,
   tips: [PostedTip],
 ) -> List<Counts> {
+  proved require every posted in tips { is_saved(db, posted) }
+  claim if db.fields_have_stages() { succeeds }
+  claim if succeeds {
+    result.size == tips.size and every i, counts in result {
+      are_counts(counts, db, today, counted_fields(db, accounts, adviser), tips[i].id)
+    }
+  }
+
+  counted = counted_fields(db, accounts, adviser)
   var all = List.filled(tips.size, Counts {}), expected = Almanac()
-  for visible in counted_fields(db, accounts, adviser) {
-    for i, status in statuses_in(db, visible, today, tips, edit expected) { all[i].add(status) }
+  for done, visible in counted {
+    invariant all.size == tips.size and expected.is_up_to_date(db, today)
+    invariant every i, counts in all { are_counts(counts, db, today, counted[..done], tips[i].id) }
+
+    statuses = statuses_in(db, visible, today, tips, edit expected)
+    all = List.filled_by(tips.size, i => all[i].plus(statuses[i]))
   }
 
   all
@@ -82,18 +125,72 @@ pub data ListedField { key id: Text, name: Text, farmer: Text, status: Status }
 
 pub ListedField is named_fields.Fields
 
+pub spec fn ListedField.is_right(self, db: State, today: Date, tip_id: Str) -> Bool {
+  @name == db.field(@id)?.name
+    and db.fields.row(@id) is some(stored)
+    and @farmer == (db.names.row(stored.owner) else "")
+    and is_status(@status, db, today, @id, tip_id)
+}
+
+pub spec fn counts_of(rows: [ListedField]) -> Counts {
+  Counts {
+    due: rows.count(row => row.status is :due(_)),
+    done: rows.count(row => row.status is :done),
+    coming_up: rows.count(row => row.status is :coming_up(_)),
+  }
+}
+
 // A query that takes `db` can't read the accounts, so this one reads both for itself.
 export query of_tip(adviser: Staff, request: Request, now: Now, id: Text) -> List<ListedField> {
+  claim if succeeds {
+    any listed(_, _, _, _, _) returned rows { result == rows }
+  }
+
   (user, accounts) = (User.of_staff(adviser), database.members())
   database.read(request, db => listed(db, accounts, user, now, id))
 }
 
 fn listed(db: State, accounts: Members, adviser: User, now: Now, id: Str) -> List<ListedField> {
+  spec day = db.district.date_at(now)
+  claim if db.fields_have_stages() { succeeds == (db.tips.row(id) is not none) }
+  claim if succeeds {
+    every row in result { is_shown(db, accounts, row.id) and row.is_right(db, day, id) }
+  }
+
+  claim if succeeds and adviser.role >= Role.adviser.rank() {
+    every field_id: Text {
+      if is_shown(db, accounts, field_id) and applies(db, day, field_id, id) {
+        any row in result { row.id == field_id }
+      }
+    }
+  }
+
+  claim if succeeds { result.all_distinct(row => row.id) }
+  claim if succeeds {
+    are_counts(counts_of(result), db, day, counted_fields(db, accounts, adviser), id)
+  }
+
   saved = library.find(db, id)
   posted = PostedTip { id, tip: saved.tip, author: account.name_of(db, saved.author_id) }
   today = db.district.date_at(now)
   var rows = List<ListedField>(), expected = Almanac()
-  for visible in counted_fields(db, accounts, adviser) {
+  counted = counted_fields(db, accounts, adviser)
+  for done, visible in counted {
+    invariant expected.is_up_to_date(db, today)
+    invariant every row in rows { is_shown(db, accounts, row.id) and row.is_right(db, day, id) }
+    invariant every i in 0..done {
+      if applies(db, day, counted[i].id, id) {
+        any row in rows { row.id == counted[i].id }
+      }
+    }
+
+    invariant rows.all_distinct(row => row.id)
+    invariant every row in rows {
+      any i in 0..done { counted[i].id == row.id }
+    }
+
+    invariant are_counts(counts_of(rows), db, day, counted[..done], id)
+
     if visible.field.crop_id != posted.tip.crop_id { continue }
     status = statuses_in(db, visible, today, [posted], edit expected)[0] else continue
     farmer = account.name_of(db, visible.farmer_id)

@@ -10,6 +10,7 @@ import ../share/tip { Tip }
 import ./advice { all_tips }
 import ./crops
 import ./reach { Counts }
+import ./reach_rules { are_counts }
 import ./state { database, SavedTip, State }
 import ./timing { PostedTip }
 
@@ -36,12 +37,23 @@ fn stages_of(crop: Crop, tip: Tip) -> Text {
 
 // A query that takes `db` can't read the accounts, so this one reads both for itself.
 export query list(adviser: Staff, request: Request, now: Now) -> List<TipRow> {
+  claim if succeeds {
+    any listed(_, _, _, _) returned rows { result == rows }
+  }
+
   (user, accounts) = (User.of_staff(adviser), database.members())
   database.read(request, db => listed(db, accounts, user, now))
 }
 
 // Each crop's tips are in the order that a field meets them.
 fn listed(db: State, accounts: Members, adviser: User, now: Now) -> List<TipRow> {
+  spec counted = reach.counted_fields(db, accounts, adviser)
+  claim if succeeds {
+    every row in result {
+      are_counts(row.counts, db, db.district.date_at(now), counted, row.id)
+    }
+  }
+
   all = all_tips(db).sorted_by(it => (it.tip.first_stage, it.tip.last_stage))
   counts = reach.counts_for(db, accounts, adviser, db.district.date_at(now), all)
   rows = List.filled_by(all.size, i => {

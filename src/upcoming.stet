@@ -14,7 +14,7 @@ import ./upcoming_rules { date_of, is_ahead, is_saved, is_soon, is_still_to_come
 // A field, with the date of each of its crop's stages.
 pub data Dated { found: Outlook, dates: List<ExpectedDate?> }
 
-spec fn Dated.is_up_to_date(self, db: State, today: Date) -> Bool {
+pub spec fn Dated.is_up_to_date(self, db: State, today: Date) -> Bool {
   opaque
 
   db.field(@found.id) is some(saved)
@@ -53,13 +53,13 @@ fn Dated.awaits(self, posted: PostedTip) -> Bool {
 }
 
 // Whether what this says about a tip is what the rules do.
-spec fn Dated.agrees_about(self, db: State, today: Date, posted: PostedTip) -> Bool {
+pub spec fn Dated.agrees_about(self, db: State, today: Date, posted: PostedTip) -> Bool {
   @awaits(posted) == is_ahead(db, today, @found.id, posted.id)
     and (@dates.get(posted.tip.first_stage) else none) == date_of(db, today, @found.id, posted.id)
     and if @awaits(posted) { is_still_to_come(db, today, @found.id, posted.id) }
 }
 
-proof fn follows_the_rules(db: State, today: Date, field: Dated, posted: PostedTip) {
+pub proof fn follows_the_rules(db: State, today: Date, field: Dated, posted: PostedTip) {
   require field.is_up_to_date(db, today) and is_saved(db, posted)
   claim field.agrees_about(db, today, posted)
 
