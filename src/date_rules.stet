@@ -125,7 +125,7 @@ proof fn entered_days_add_up(crop: Crop, weather: Weather, days: [Date], entered
   }
 }
 
-proof fn gain_never_falls(coming: [ComingDay], fewer: Int, more: Int) {
+pub proof fn gain_never_falls(coming: [ComingDay], fewer: Int, more: Int) {
   require 0 <= fewer <= more <= coming.size
   claim gain_of(coming[..fewer]) <= gain_of(coming[..more])
 

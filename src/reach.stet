@@ -150,7 +150,7 @@ export query of_tip(adviser: Staff, request: Request, now: Now, id: Text) -> Lis
   database.read(request, db => listed(db, accounts, user, now, id))
 }
 
-fn listed(db: State, accounts: Members, adviser: User, now: Now, id: Str) -> List<ListedField> {
+pub fn listed(db: State, accounts: Members, adviser: User, now: Now, id: Str) -> List<ListedField> {
   spec day = db.district.date_at(now)
   claim if db.fields_have_stages() { succeeds == (db.tips.row(id) is not none) }
   claim if succeeds {

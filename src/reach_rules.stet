@@ -1,14 +1,21 @@
 // What a tip's list of fields and its numbers have to be, in terms of just the saved rows, the
 // accounts and today's date. reach.stet and tips.stet claim these. None of it runs.
 import time { Date }
+import server/backend { Now, User }
 import server/members { Members }
+import ../share/crop { Stage }
 import ./access { Visible }
+import ./advice
 import ./advice_rules { estimate_of, is_due }
-import ./almanac
+import ./almanac { ComingDay }
+import ./date_rules { gain_never_falls }
+import ./growth { Warmth }
 import ./outlook { Countdown }
-import ./reach { Counts, Status }
+import ./reach { Counts, ListedField, Status }
 import ./state { State }
-import ./timing
+import ./timing { Advice }
+import ./tips
+import ./upcoming
 import ./upcoming_rules { date_of, is_soon, is_still_to_come }
 
 // The harm to avoid is showing advisers a field that's private, or sending them to someone who has
@@ -67,4 +74,92 @@ pub spec fn are_counts(
     and counts.done
       == among.count(it => is_due(db, today, it.id, tip_id) and db.is_done(it.id, tip_id))
     and counts.coming_up == among.count(it => is_soon(db, today, it.id, tip_id))
+}
+
+// ## How the screens agree
+
+// The Tips table's numbers are those of the rows on the tip's own screen.
+pub proof fn the_numbers_match_the_list(db: State, accounts: Members, adviser: User, now: Now) {
+  claim if tips.listed(db, accounts, adviser, now) returns library {
+    every tip in library {
+      if reach.listed(db, accounts, adviser, now, tip.id) returns rows {
+        tip.counts == reach.counts_of(rows)
+      }
+    }
+  }
+}
+
+// The field's own screen, whoever opens it, says the same of the tip as the row does.
+pub proof fn a_row_matches_its_field(
+  db: State,
+  accounts: Members,
+  adviser: User,
+  now: Now,
+  tip_id: Str,
+  row: ListedField,
+  reader: User,
+) {
+  require db.district.date_at(now) returns _
+    and reach.counted_fields(db, accounts, adviser) returns _
+  require reach.listed(db, accounts, adviser, now, tip_id) returns rows and rows.has(row)
+
+  claim if advice.for_field(reader, db, now, row.id) returns due {
+    (any it in due { it.posted.id == tip_id }) == (row.status is not :coming_up(_))
+      and every it in due {
+        if it.posted.id == tip_id {
+          row.status == if it.is_done { :done } else { :due(it.expires_in) }
+        }
+      }
+  }
+
+  claim if upcoming.for_field(reader, db, now, row.id) returns ahead {
+    (any it in ahead { it.posted.id == tip_id }) == (row.status is :coming_up(_))
+      and every it in ahead {
+        if it.posted.id == tip_id { it.date is some(date) and row.status == :coming_up(date) }
+      }
+  }
+
+  today = db.district.date_at(now)
+  prove is_status(row.status, db, today, row.id, tip_id)
+  if advice.for_field(reader, db, now, row.id) returns due {
+    prove every it in due {
+      if it.posted.id == tip_id {
+        row.status == if it.is_done { :done } else { :due(it.expires_in) }
+      }
+    } by {
+      if it.posted.id == tip_id { a_status_matches_the_advice(row.status, db, today, it) }
+    }
+  }
+}
+
+proof fn a_status_matches_the_advice(status: Status, db: State, today: Date, sent: Advice) {
+  require is_status(status, db, today, sent.field_id, sent.posted.id)
+  require advice_rules.is_right(db, today, sent)
+  claim status == if sent.is_done { :done } else { :due(sent.expires_in) }
+
+  if status is :due(some(left))
+      and sent.expires_in is some(other)
+      and db.field(sent.field_id) is some(field)
+      and db.crops.row(field.crop_id) is some(grown)
+      and estimate_of(db, field, grown.crop, today) is some(estimate)
+      and grown.crop.stages.get(sent.posted.tip.last_stage + 1) is some(next) {
+    coming = almanac.coming_days(grown.crop, db.temperatures, estimate.since, today)
+    a_stage_has_one_countdown(left, other, next, estimate.warmth, coming)
+  }
+}
+
+proof fn a_stage_has_one_countdown(
+  one: Countdown,
+  other: Countdown,
+  stage: Stage,
+  warmth: Warmth,
+  coming: [ComingDay],
+) {
+  require one.leads_to(stage, warmth, coming) and other.leads_to(stage, warmth, coming)
+  claim one == other
+
+  (days, other_days) = (one.days else coming.size + 1, other.days else coming.size + 1)
+  if days != other_days {
+    gain_never_falls(coming, min(days, other_days), max(days, other_days) - 1)
+  }
 }

@@ -46,7 +46,7 @@ export query list(adviser: Staff, request: Request, now: Now) -> List<TipRow> {
 }
 
 // Each crop's tips are in the order that a field meets them.
-fn listed(db: State, accounts: Members, adviser: User, now: Now) -> List<TipRow> {
+pub fn listed(db: State, accounts: Members, adviser: User, now: Now) -> List<TipRow> {
   spec counted = reach.counted_fields(db, accounts, adviser)
   claim if succeeds {
     every row in result {
