@@ -1,6 +1,6 @@
 # Crop Clock
 
-A farm advice board that shows each tip when a farmer's field reaches the right stage. Advisers enter each day's high and low, and post tips that are tied to a crop's stages. Farmers add their fields, report the stage that they see, and get the tips that apply today, with those about to expire first. They also see the tips that are coming up, and the date that each stage is expected, from the last ten years' temperatures. NOTES.md has the rules.
+A farm advice board that shows each tip when a farmer's field reaches the right stage. Advisers enter each day's high and low, and post tips that are tied to a crop's stages. Farmers add their fields, report the stage that they see, and get the tips that apply today, with those about to expire first. They also see the tips that are coming up, and the date that each stage is expected, from the last ten years' temperatures. Advisers see how many of the shared fields each tip is due, done or coming up in, and which. NOTES.md has the rules.
 
 The app can't tell a replanting from a correction, so it has one rule for both. Saving a planting date that's later than the saved one clears all of that field's done marks, including those of tips that aren't due now. An earlier date, the same date or a refused save keeps them, and other fields keep theirs.
 
@@ -44,6 +44,12 @@ The proofs are about the server, and about the stage that's estimated. With days
 - In neither is a tip coming up in a field where it's due, or where its stage has passed, whether by the saved temperatures, by anything that the farmer has seen or by the harvest.
 - The order of both lists, the names of fields and stages in them, and that a field has just one row under a tip are only tested.
 
+**Proved of where a tip applies** (src/reach.stet and src/tips.stet, with the rules in src/reach_rules.stet):
+- A tip's list has every shared field where it's due, or ahead with a date at most 14 days off, unless the farmer is disabled. It has no others, so never a private one, and none twice. Each row has its field's name and its farmer's.
+- With the same saved rows and accounts, and at the same moment, a tip's three numbers are those of its rows.
+- A row says what that field's own screen is sent about the tip: that it's done, that it's due with the same days and degree days left, or that it's ahead with the same date.
+- The order of the rows, that the Tips table has every tip, that both are built from the current fields and accounts, and that farmers are refused them are only tested.
+
 **Proved of done marks** (src/fields.stet, src/advice.stet and src/observations.stet):
 - Editing a field clears its marks just when a later planting date is saved. It never adds one, or touches another field's.
 - Marking a tip done, or undoing that, changes only that tip in that field. A harvest, or reporting or removing an observation, changes no mark. That the remaining mutations leave marks alone isn't proved.
@@ -75,7 +81,7 @@ The proofs are about the server, and about the stage that's estimated. With days
 The crops that an adviser can start from have round, typical totals, and the sample's tips are examples. No agronomist has checked either.
 
 ## Finding your way
-- src/ is the server. Start with state.stet, growth.stet and timing.stet. access.stet says who may see a field. almanac.stet has the expected warmth, and upcoming.stet the tips that are ahead. privacy.stet and the three files that end in _rules.stet are only for the proofs.
+- src/ is the server. Start with state.stet, growth.stet and timing.stet. access.stet says who may see a field. almanac.stet has the expected warmth, upcoming.stet the tips that are ahead, and reach.stet the fields where each tip applies. privacy.stet and the four files that end in _rules.stet are only for the proofs.
 - site/ is the page, which starts in site/src/app.stet. share/ has the types that both sides use.
 - The page uses Stet's look, data table, dialogs, menus, combobox, toasts, tooltips and icons. These parts were left out: the data table for the calendar and a crop's stages, which have one fixed order and nothing to filter; sortable, since stages are in the order of their totals; the range slider, since a tip's stages are chosen by name; and uploads, since temperatures are pasted as text. Stet has no part for charts.
 
