@@ -14,68 +14,83 @@ It's written in Stet, and its tests and `stet run --watch` need Node 22.15 or la
 Sign in as that admin, and open Settings to choose the time zone and the unit, or to load a sample season. Make advisers under People, and paste past years' temperatures under Weather. Anyone can join as a farmer, with a mailed code that `stet run` prints. An admin can demote or disable any other admin. The server also starts with no settings, but then has no admin to open the board.
 
 ## What's proved, and what's tested
-The proofs are about the server, and about the stage that's estimated. With days missing, the real crop can be further on. The proofs start from who is signed in and from the district's today, and getting those two right is only tested. They take the store's word that rows read back as they were saved, and say nothing of a call that panics.
+The proofs are about what the server saves and sends. Everything on the page is only tested, including what its forms fill in. The proofs share these limits:
+- A stage is the estimated one. With days missing, the real crop can be further on.
+- They start from who is signed in, that person's role and the district's today. Getting those right is only tested, and so is who may give a role, or invite or disable someone.
+- They trust that saved rows read back unchanged, and say nothing of a call that panics.
 
 **Proved for every change to the saved data** (src/state.stet):
-- Only a field's own farmer can change or delete it, and nobody gains a field beyond 2,000.
+- Only a field's own farmer can change or delete it, and nobody can add a field once they have 2,000.
 - Only advisers and admins change temperatures, crops and tips, and a tip carries the name of whoever last wrote it. Only admins change the settings.
-- A change that moves a field's planting date later leaves no tip done in it.
+- Moving a field's planting date later leaves no tip done in it.
 - No temperature or new observation is saved for a day after today.
 - No change puts an observation after its field's harvest, or moves one to another crop.
-- A crop is never removed and keeps its number of stages, and no tip or observation is ever without its stage. A new release also tests that on the rows that it starts with.
+- A crop is never removed and keeps its number of stages, so no tip or observation ever loses its stage. A new release also checks that on the data that it starts with.
 - On a Celsius board, no crop is added or edited to have a cap above 60°. One that an earlier release saved can stay as it is.
 - The unit can't change once there's a temperature or a crop.
 
-**Proved of the tips that are sent,** for all of a farmer's fields and for one field (src/advice.stet, with the rules in src/advice_rules.stet):
-- They're every saved tip that's for a growing field's crop and its stage today, and no others. None is sent twice for one field.
-- None comes after its stage has passed, whether by the saved temperatures, by anything that the farmer has seen or by the harvest. That holds whatever the server takes today to be.
-- Each has the degree days that are left, and the number of counted days that those are expected to take. None comes after one that has longer left.
+**Proved of a field's stage** (src/growth.stet, src/standings.stet, src/season.stet and src/observations.stet):
+- A field's warmth adds up each day since its planting, or since its latest observation. An observation restarts the count 0%, 50% or 80% of the way through the stage that was seen.
+- Each day is added once, never takes warmth away, and adds nothing if it's missing. The stage is the last one whose total has been reached.
+- On the day of an observation the stage is the one that was seen, and it's never an earlier one afterward. An observation doesn't change the stage or the warmth of any day before it.
+- The stage never goes back as days pass and missing ones are filled in. That takes a correction or a new observation.
+- A farmer's list has each of their fields. The stage and the warmth follow these rules there, on a field's own screen and for each day in its chart.
+- A field's missing days are exactly those with no temperature since its planting or its latest observation, up to yesterday or its harvest.
+- A farmer's report is saved, and other days' reports are kept. It's refused only if its stage isn't one of the crop's, if it's before the planting, after the harvest or in the future, or if it contradicts another day's.
+- A farmer can mark a field harvested at any time from its planting date on. Which date the harvest gets is only tested.
+
+**Proved of the tips that are due,** on Today and on a field's screen (src/advice.stet, with the rules in src/advice_rules.stet):
+- A growing field gets every tip for its crop and its present stage, once each, and no others.
+- No tip is sent once its stage has passed, whether by the saved temperatures, by anything that the farmer has seen or by the harvest. That holds even if the server has the wrong date.
+- Each tip has the right degree days left, and the days that those are expected to take. The tips with the least time left come first.
 
 **Proved of expected dates** (src/almanac.stet, src/outlook.stet and src/season.stet, with the rules in src/date_rules.stet):
-- A coming day is expected to add the average warmth of the last ten times that it came round before today, leaving out years with no temperature, or else the pace of the last two weeks. February 29 uses February 28's.
-- The counted days are the first 365 from today on that have no temperature, and come after the field's planting and its latest observation.
-- A date that's given for a stage is the counted day on which its total is reached, or a planned field's planting date for the stage that it starts at. It's sent as being at the recent pace just if a day that was counted for it had no history. A stage that's listed as ahead only goes without a date if those days don't reach it, or the field is harvested.
-- If each counted day adds what was expected, and nothing else changes, the field reaches the stage on that date and not before.
-- Expected warmth has no say in a field's stage, its warmth, its missing days or which tips are due, since each of those is proved to follow from the saved rows alone.
+- A coming day is expected to add the average warmth of that date in the last ten years, leaving out years with no temperature. February 29 uses February 28's. A day with no such history is expected to add the recent pace, which is the average of the last two weeks.
+- A field looks ahead over 365 days, from today on. Those leave out any day that has a temperature, or isn't after its planting and its latest observation.
+- A stage's date is the day on which its total is expected to be reached. A planned field's first stage has the planting date.
+- A date is marked "at the recent pace" exactly when a day that was counted for it had no history.
+- A stage that's listed as ahead has a date, unless the 365 days don't reach it or the field is harvested.
+- If each day adds what was expected, and nothing else changes, the field reaches the stage on that date and not before.
+- Expected warmth never changes a field's stage, its warmth, its missing days or which tips are due.
 
 **Proved of the tips that are coming up** (src/upcoming.stet, with the rules in src/upcoming_rules.stet):
-- A field's list has every saved tip that's ahead in it and isn't done, and no others. Each is there once, with the date of its first stage.
+- A field's list has every tip that's ahead in it and isn't done, and no others. Each is there once, with the date of its first stage.
 - Today's list has each tip that's ahead in one of the person's own fields with a date at most 14 days off, and no others. Each is there once, with the dates for just those fields.
-- In neither is a tip coming up in a field where it's due, or where its stage has passed, whether by the saved temperatures, by anything that the farmer has seen or by the harvest.
-- The order of both lists, the names of fields and stages in them, and that a field has just one row under a tip are only tested.
+- A tip is never coming up in a field where it's due, or where its stage has passed.
+- Only tested: the order of both lists, the names of fields and stages in them, and that a field has just one row under a tip.
 
-**Proved of where a tip applies** (src/reach.stet and src/tips.stet, with the rules in src/reach_rules.stet):
+**Proved of where a tip applies** (src/reach.stet and src/tips.stet, with the rules in src/reach_rules.stet). These cover working out a tip's list and its numbers. That each request uses the right tip and adviser, and the current date, fields and accounts, is only tested.
 - A tip's list has every shared field where it's due, or ahead with a date at most 14 days off, unless the farmer is disabled. It has no others, so never a private one, and none twice. Each row has its field's name and its farmer's.
-- With the same saved rows and accounts, and at the same moment, a tip's three numbers are those of its rows.
-- A row says what that field's own screen is sent about the tip: that it's done, that it's due with the same days and degree days left, or that it's ahead with the same date.
-- The order of the rows, that the Tips table has every tip, that both are built from the current fields and accounts, and that farmers are refused them are only tested.
+- A tip's three numbers match its list, when both are worked out at the same moment.
+- A row agrees with that field's own screen about whether the tip is done, the days and degree days that it has left, and its date.
+- Only tested: the order of the rows, that the Tips table has every tip with its own title beside its numbers, and that farmers are refused both.
 
 **Proved of done marks** (src/fields.stet, src/advice.stet and src/observations.stet):
-- Editing a field clears its marks just when a later planting date is saved. It never adds one, or touches another field's.
-- Marking a tip done, or undoing that, changes only that tip in that field. A harvest, or reporting or removing an observation, changes no mark. That the remaining mutations leave marks alone isn't proved.
+- Editing a field clears its marks exactly when a later planting date is saved. It never adds one, or touches another field's.
+- Marking a tip done, or undoing that, changes that mark and no other.
+- A harvest, or reporting or removing an observation, changes no mark. That other changes, such as editing a tip, leave marks alone isn't proved.
 
-**Proved of a field's stage** (src/growth.stet, src/standings.stet and src/season.stet):
-- Its warmth is the sum of each day's since its planting, or since its latest observation, which restarts the count 0%, 50% or 80% of the way through the stage that was seen. A day is counted once, never takes warmth away, and adds nothing if it's missing. The stage is the last one whose total has been reached.
-- On the day of an observation the stage is the one that was seen, and it's never an earlier one afterward. An observation changes nothing before its date.
-- The stage never goes back as days pass and missing ones are filled in. That takes a correction or a new observation.
-- A farmer's list has each of their fields. There and on a field's own screen, the stage and the warmth are those of the saved field and weather, and the missing days are exactly the counted days before today that have no temperature. Each day in the chart has that day's stage and warmth.
-- A farmer's report is refused only if it's for another crop or a stage that isn't there, is before the planting, after the harvest or in the future, or contradicts another day's. Otherwise it's saved, and other days' are kept. Marking a field harvested is refused only before its planting date.
+**Proved of a field's privacy** (src/privacy.stet, src/access.stet and src/fields.stet):
+- A field can be opened by its farmer, and by advisers and admins while it's shared. Nobody else can open it, and the compiler checks that no query has another way in.
+- A new field is saved as shared or private, just as the farmer's request said.
+- Anyone else who asks for a field by its id, or tries to change it, gets the same answer as if it didn't exist. That covers today's five queries and six mutations that take a field's id. A new one has to be added to the proofs by hand.
+- A farmer's lists have only their own fields. The advisers' list has only shared ones, and none of a disabled person's.
+- Disabling or enabling someone changes no field.
+- Only tested: that an edit which turns sharing on or off is saved that way, that nothing else changes it, and that a shared field's screen says that it's shared.
+- Only tested: that the advisers' list is built from the current fields and accounts, and that enabling someone brings their fields back.
+- Only tested: that a hidden field leaves no trace in the order of a list or in any other reply, and that a neighbor's open page is sent nothing when it changes. Neither the proofs nor the tests cover how long a reply takes.
 
-**Proved of a field's privacy** (src/privacy.stet and src/access.stet):
-- A new field is saved with the details that were sent, including whether it's shared, and an edited one with those that its farmer is then shown. That no other change touches its sharing is only tested.
-- A field can be opened by its farmer, and by nobody else but an adviser or an admin while it's shared. The compiler checks that queries open fields only that way.
-- To anyone else, adding, changing or deleting it makes no difference to the five queries that take a field's id. The six mutations that take one refuse it just as they would if it weren't there. A new export has to be added to those proofs by hand.
-- A farmer's lists have only their own fields, and the advisers' list only shared ones. That a hidden field doesn't show in their order, or in any other reply, is only tested.
-- Disabling or enabling someone changes no field, and the advisers' list has none of a disabled person's. That the list is built from the current fields and accounts, and that enabling someone brings their fields back, are only tested.
-- That a neighbor's open page is sent nothing when a field changes is only tested. Neither the proofs nor the tests cover how long a reply takes.
+**Checked on every save, but not proved for every change:**
+- Only an adviser or an admin sets someone else's name.
+- A field's observations are in order, never go back a stage and aren't before its planting. It's proved that reporting one, removing one and moving the planting date all keep to that.
 
-**Checked on every save, but not proved for every change:** only an adviser sets someone else's name, and a field's observations are in order, never go back a stage and aren't before its planting. It's proved that today's ways to report one, remove one and move the planting date keep to that.
-
-**Only tested:**
-- Everything on the page, the countdown to a field's next stage, which of its stages are listed as reached and on what dates, the stage in the advisers' list, the missing days in the chart and on the Weather screen, and that screen's count of days with no history.
-- That the other mutations accept what they should, and save what was sent. src/model.tests compares the server with a plain model, over generated runs that also pass days, change the time zone, disable a farmer and restart.
+**Also only tested:**
+- Reading pasted temperatures.
+- The countdown to a field's next stage, which of its stages are listed as reached and on what dates, and that its chart has every day and its list every stage.
+- The stage in the advisers' list, the missing days in the chart and on the Weather screen, and that screen's count of days with no history.
+- That other changes are accepted when they should be, and saved as they were sent. src/model.tests compares the server with a plain model, over generated runs that also pass days, change the time zone, disable a farmer and restart.
 - That the server starts with a Celsius crop whose cap is too hot, and that the crop can then be corrected or retired.
-- That outsiders get the same replies from every route, whether or not a farmer adds a field, reports or removes an observation, edits a note, marks a tip done, harvests, stops sharing or deletes. Loading the sample is only tried where it's refused.
+- That outsiders get the same replies from every route, whether or not a farmer adds a field, reports or removes an observation, edits a note, marks a tip done, harvests, stops sharing or deletes. That test only tries loading the sample where it's refused.
 - People acting at once, lost replies, crashes, and farms of 200 and 2,000 fields in the built program, with 16 years of history.
 
 The crops that an adviser can start from have round, typical totals, and the sample's tips are examples. No agronomist has checked either.
