@@ -34,3 +34,34 @@ Each of these was seen, and none breaks a written rule.
 - A visitor, a neighbor, an admin changing someone else's field, a repeated request, three pastes at once, 16 callers racing to the limit on fields, and a kill and restart.
 - Thirty odd pastes, with decimal commas, quotes, a byte order mark, blank cells and repeated days.
 - In the page: sorting numbers of two digits, a list that shrinks while on its second page, an adviser demoted, a farmer disabled and a tip deleted under open screens, a change of time zone that makes a field planned again, a report open at midnight, and markup and long names on a phone.
+
+## 2027-01-09, a second look
+The code is the same as in the review above, so its findings still stand. This one looked at crops, settings, accounts, harvests and running the server. It found two small bugs, both in the page, and none in what's proved.
+
+### Bugs
+**1. A double click on a stage's ✕ removes two stages, and a saved crop can't get one back.**
+- Input: under "Add a crop", press Corn, and double-click the ✕ of Three leaves (V3). Then press "Add crop". This was in Chromium, with the clicks 100 ms apart and again at 250 ms.
+- Right: only Three leaves goes, since that's the one that the adviser pressed. The page ignores the second half of a double click on Done and on "Undo harvest".
+- Seen: Six leaves (V6) goes too, with no message, and the crop is saved with eight stages. Unless the adviser notices before saving, no tip or observation can ever name Six leaves in that crop, since stages can't be added later.
+
+**2. Settings can show the wrong unit as fixed, and then refuses every save.**
+- Input: on a new board, the admin types a district name and picks Celsius. Before they save, an adviser enters the first temperature. The admin presses Save.
+- Right: the unit is now fixed as Fahrenheit, so the locked box shows Fahrenheit, and the name can still be saved.
+- Seen: the box is locked on Celsius, above "This is fixed once the first temperature or crop has been saved". Each Save is refused with "The unit can't be changed…", and the admin can't pick Fahrenheit again. A reload frees the form, and drops the typed name, which is quoted in a notice.
+
+### For the owner to decide
+Each of these was seen, and none breaks a written rule. Only the first changes the advice that a farmer gets. The examples start from `open_board` in src/reach.tests, unless they need a new board.
+- **"Keep mine" in a crop's form undoes a colleague's correction that was never shown.** Vi types a description for Six leaves, while a colleague corrects Three leaves from 300 to 240, which moves Bo's East on to "Spray". Her save is stopped with "Stages: This changed while you were editing", but her form still has 300, and doesn't say what changed. "Keep mine" saves 300 again, so Bo loses "Spray" and gets "Count the stand" back. The form for a temperature does show the colleague's figure.
+- **One press of "Undo harvest" loses the harvest's date for good.** It doesn't ask first, and no date can be typed. East was harvested on March 1 with 250. Undoing that on March 11 and marking it again gave March 11 and 430, with Three leaves reached on March 4, after the real harvest.
+- **A second report for a day erases the first one's note.** Bo reports Emerged with "Cutworm in the wet end", and then reports again to change "halfway" to "nearly over". The form opens blank and doesn't say that it will replace anything, and the note is gone.
+- **Advisers can't tell two farmers with one name apart, and no name can be corrected.** A second person joined as "ann" and shared a North. "Where it applies", the advisers' list and the field's screen give only the name, so there's no telling whom to call. Nobody can change a name once its account is in use, so the first admin's tips are always signed "Admin".
+- **Loading the sample ignores the settings that are typed just above it.** The admin of a new board picks Celsius and Europe/Berlin, and presses "Load a sample season" without saving. Both are dropped with no notice, and the board is fixed in Fahrenheit.
+- **Sending an invitation again can lower its role.** The form goes back to "farmer" each time, so inviting an adviser again with just their name and address makes them a farmer. The list of people shows that, but nothing asks.
+
+### What was tried, and held
+- Accounts: joining with an invited or a taken address, a short password or an expired code, an adviser inviting an invited admin again, a disabled person's link, two admins removing each other at once, and an old session and an old link after a change of password.
+- Privacy: a second farmer signing in on a browser that had unsaved notes, an old edit form saved after sharing was turned off elsewhere, and a session that ends under an open report.
+- Running it: restarts with ADMIN_EMAIL set to a farmer's address and to a new one, a second server on the same data, and a journal that's cut short, damaged or missing. An open page caught up after 25 minutes without the server, and after 25 offline.
+- The largest input, in Chromium: Today opened in about 3 s with 2,000 fields and 10,000 rows of advice, and Done took under 1 s. With 2,000 tips and 52 crops, the Tips table's query took 0.1 s.
+- In the page: two advisers on one day's temperature, a tip moved to another crop during an edit, decimal commas typed as temperatures, blank names, odd time zones, months from the year 0 to 9999, five browser languages, and 480 random steps.
+- README.md's `stet release` passed. Its `--verify` and `stet deploy docker` need tools that weren't installed, so those and out/backup weren't tried.
