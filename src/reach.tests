@@ -21,7 +21,7 @@ import ./weather { enter, fill }
 with scenarios, test_tabs
 
 // `tip_ids` has the one tip of each stage.
-data Board {
+pub data Board {
   admin: TestClient,
   ann: TestClient,
   bo: TestClient,
@@ -40,7 +40,7 @@ fn share(farmer: TestClient, name: Str, crop_id: Str, planted_on: Date) -> Text 
 }
 
 // North has 150, South 50 and East 250. A day in March or April is expected to add 20.
-fn open_board() -> Board {
+pub fn open_board() -> Board {
   (admin, ann, (bo, bo_id)) = (signed_in("admin"), joined("ann"), invited("bo"))
   fill(admin, february(1), march(1), 50, 70)
   fill(admin, date(2026, 3, 1), date(2026, 4, 30), 60, 80)
@@ -69,7 +69,7 @@ fn Board.move_south(self, planted_on: Date) {
 }
 
 // Lets an open page hear of a change.
-fn catch_up() { wait(5s) }
+pub fn catch_up() { wait(5s) }
 
 // Each tip's Due, Done and Coming up.
 fn numbers(table: BrowserTab) -> List<Text> {
