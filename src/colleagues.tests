@@ -1,10 +1,13 @@
 // Two advisers change one tip or one crop at the same time.
 import calls { Edit }
-import test_tabs { BrowserTab }
+import test_tabs { BrowserTab, css }
 import server/scenarios { TestClient }
 import ../share/tip { Tip }
+import ./account { signed_in }
 import ./advice
+import ./crops
 import ./helpers { march }
+import ./look_ahead { corn }
 import ./main { play }
 import ./observations { observe }
 import ./people { invited }
@@ -73,5 +76,100 @@ test "a last stage that only kept up with the first gives way to a colleague's l
     expect not desk.is_visible("Keep mine")
     desk.click("Save")
     expect saved_stages(board.admin, id) == (2, 3)
+  })
+}
+
+const first_box = "From the start of"
+const last_box = "Until the end of"
+
+// A button in the question that the form asks about one box.
+fn answer_for(box: Str, answer: Str) -> Text {
+  css("div:has(> label > [aria-label='{box}'], > [aria-label='{box}']) button", text: answer)
+}
+
+table Answer | label: Str {
+  keep_mine  | "Keep mine"
+  use_theirs | "Use theirs"
+}
+
+type CornStage = Int where 0 <= it < 4
+
+type TipStep =
+  | pick_first(CornStage)
+  | pick_last(CornStage)
+  | colleague_moves(CornStage, CornStage)
+  | save(Answer)
+
+type TipSteps = List<TipStep> where it.size <= 8
+
+// The stages that are saved, and those that the adviser has changed in their form.
+data TipModel { saved: (Int, Int), own_first: Int? = none, own_last: Int? = none }
+
+fn TipModel.stages(self) -> (Int, Int) {
+  first = @own_first else @saved.0
+  (first, max(first, @own_last else @saved.1))
+}
+
+// A box that shows what's saved holds no change.
+fn TipModel.drop_what_is_saved(edit self) {
+  if @own_first == @saved.0 { @own_first = none }
+  if @own_last == @saved.1 { @own_last = none }
+}
+
+test "a tip ends where the adviser picked, or else where it's saved, and never before it starts" (
+  steps: TipSteps,
+) {
+  set_time_limit(5m)
+  play(() => {
+    admin = signed_in("admin")
+    id = post_tip(admin, "Scout", admin.send(Server.crops.add(corn)), 1, 2)
+    desk = admin.open_tab("/tips/{id}")
+    var model = TipModel { saved: (1, 2) }
+    for step in steps + [:save(:keep_mine), :save(:keep_mine)] {
+      (first, last) = model.stages()
+      match step {
+        :pick_first(stage) => {
+          if stage == first { continue }  // A browser sends nothing.
+          desk.type(first_box, corn.stages[stage].name)
+          model.own_first = stage
+        }
+        :pick_last(offset) => {
+          stage = min(first + offset, 3)  // An earlier one is refused, as src/tips.tests shows.
+          if stage == last { continue }
+          desk.type(last_box, corn.stages[stage].name)
+          model.own_last = stage
+        }
+        :colleague_moves(one, other) => {
+          model.saved = (min(one, other), max(one, other))
+          move_tip(admin, id, model.saved.0, model.saved.1)
+        }
+        :save(answer) => {
+          desk.click("Save")
+          if desk.address() == "/tips" {
+            expect saved_stages(admin, id) == (first, last)
+            return
+          }
+
+          expect saved_stages(admin, id) == model.saved
+          if desk.count(answer_for(first_box, answer.label)) > 0 {
+            expect model.own_first is not none
+            desk.click(answer_for(first_box, answer.label))
+            if answer is :use_theirs { model.own_first = none }
+          }
+
+          if desk.count(answer_for(last_box, answer.label)) > 0 {
+            expect model.own_last is not none
+            desk.click(answer_for(last_box, answer.label))
+            if answer is :use_theirs { model.own_last = none }
+          }
+        }
+      }
+
+      model.drop_what_is_saved()
+      expect (desk.value(first_box), desk.value(last_box))
+        == ("{model.stages().0}", "{model.stages().1}")
+    }
+
+    panic("the tip was never saved")
   })
 }
