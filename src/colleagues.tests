@@ -79,6 +79,58 @@ test "a last stage that only kept up with the first gives way to a colleague's l
   })
 }
 
+test "a colleague's last stage that the adviser has taken replaces the one that they picked" {
+  play(() => {
+    board = open_board()
+    id = board.tip_ids[1]
+    desk = invited("vi", :adviser).0.open_tab("/tips/{id}")
+    desk.type("Until the end of", "Six leaves")
+    move_tip(board.admin, id, 1, 2)
+    save_is_stopped(desk)
+    desk.click("Use theirs")
+    desk.type("From the start of", "Planted")
+    desk.click("Save")
+    expect saved_stages(board.admin, id) == (0, 2)
+  })
+}
+
+test "a tip's last stage keeps up with its first, whichever of them a colleague moved" {
+  play(() => {
+    board = open_board()
+    id = post_tip(board.admin, "Herbicide", board.crop_id, 0, 3)
+    desk = invited("vi", :adviser).0.open_tab("/tips/{id}")
+    if each(true, false) {
+      desk.type("From the start of", "Three leaves")
+      move_tip(board.admin, id, 0, 1)
+    } else {
+      desk.type("Until the end of", "Emerged")
+      move_tip(board.admin, id, 2, 3)
+    }
+
+    save_is_stopped(desk)
+    if desk.is_visible("Use theirs") { desk.click("Use theirs") }
+    desk.click("Save")
+    expect saved_stages(board.admin, id) == (2, 2)
+  })
+}
+
+test "a colleague's last stage is kept even if the page only hears of it from the refused save" {
+  play(() => {
+    board = open_board()
+    id = board.tip_ids[1]
+    desk = invited("vi", :adviser).0.open_tab("/tips/{id}")
+    desk.type("From the start of", "Three leaves")
+    desk.set_network(:late_request(2s))
+    desk.click("Save")
+    move_tip(board.admin, id, 1, 3)
+    desk.set_network(:ok)
+    expect saved_stages(board.admin, id) == (1, 3)
+    desk.click(each("Keep mine", "Use theirs"))
+    desk.click("Save")
+    expect saved_stages(board.admin, id) == (2, 3)
+  })
+}
+
 const first_box = "From the start of"
 const last_box = "Until the end of"
 
@@ -110,10 +162,12 @@ fn TipModel.stages(self) -> (Int, Int) {
   (first, max(first, @own_last else @saved.1))
 }
 
-// A box that shows what's saved holds no change.
-fn TipModel.drop_what_is_saved(edit self) {
-  if @own_first == @saved.0 { @own_first = none }
-  if @own_last == @saved.1 { @own_last = none }
+// A box that shows what's saved holds no change, so it takes the colleague's.
+fn TipModel.hear_of(edit self, moved: (Int, Int)) {
+  (first, last) = @stages()
+  if first == @saved.0 { @own_first = none }
+  if last == @saved.1 and last != moved.1 { @own_last = none }
+  @saved = moved
 }
 
 test "a tip ends where the adviser picked, or else where it's saved, and never before it starts" (
@@ -140,7 +194,7 @@ test "a tip ends where the adviser picked, or else where it's saved, and never b
           model.own_last = stage
         }
         :colleague_moves(one, other) => {
-          model.saved = (min(one, other), max(one, other))
+          model.hear_of((min(one, other), max(one, other)))
           move_tip(admin, id, model.saved.0, model.saved.1)
         }
         :save(answer) => {
@@ -158,14 +212,13 @@ test "a tip ends where the adviser picked, or else where it's saved, and never b
           }
 
           if desk.count(answer_for(last_box, answer.label)) > 0 {
-            expect model.own_last is not none
+            expect model.own_last is not none or first > model.saved.1
             desk.click(answer_for(last_box, answer.label))
             if answer is :use_theirs { model.own_last = none }
           }
         }
       }
 
-      model.drop_what_is_saved()
       expect (desk.value(first_box), desk.value(last_box))
         == ("{model.stages().0}", "{model.stages().1}")
     }

@@ -74,7 +74,7 @@ view EditTipScreen(id: Text) at "/tips/{id}" in AdviserShell {
       router.push("/tips")
     }
   >
-    <TipFields tip={edit @draft} all_crops={@all_crops}/>
+    <TipFields tip={edit @draft} all_crops={@all_crops} saved_last={@saved.last_stage}/>
     <footer>
       <button class="primary">"Save"</button>
       <button type="button" on.click={router.push("/tips")}>"Cancel"</button>
@@ -84,22 +84,49 @@ view EditTipScreen(id: Text) at "/tips/{id}" in AdviserShell {
   <WhereItApplies tip_id={id} today={@me.today}/>
 }
 
-view TipFields(edit tip: Draft<Tip>, all_crops: List<ListedCrop>) {
+view TipFields(edit tip: Draft<Tip>, all_crops: List<ListedCrop>, saved_last: StageNumber? = none) {
   live stages: List<Stage> =
     all_crops.first_where(it => it.id == @tip.crop_id.text())?.crop.stages else []
-  var chosen_last: StageNumber? = @tip.last_stage.value()
+  var chosen_last: StageNumber? = none
 
-  // The old crop's stages mean nothing for the new one.
+  // What this view last put in the box. Any other stage there is a colleague's.
+  var placed_last: StageNumber? = saved_last
+
+  fn choose_last() {
+    @chosen_last = @tip.last_stage.value()
+    @placed_last = @chosen_last
+  }
+
+  // The old crop's stages mean nothing for the new one, whose last stage just follows its first.
   fn clear_stages() {
     @tip.first_stage = Draft<StageNumber>.blank()
     @tip.last_stage = Draft<StageNumber>.blank()
-    @chosen_last = none
+    @chosen_last = 0
+    @placed_last = none
   }
 
-  // Most tips are for one stage, so the last follows the first, unless a later one was chosen.
+  // The last stage is the chosen one, or else the saved one, and only moves to keep up.
   fn keep_stages_in_order() {
     first = @tip.first_stage.value() else return
-    @tip.last_stage.set(max(first, @chosen_last else 0))
+    last = max(first, @chosen_last else saved_last else 0)
+    @tip.last_stage.set(last)
+    @placed_last = last
+  }
+
+  task follow_stages {
+    restart on @tip.first_stage.value(), saved_last
+
+    await next_draw()  // The draft takes in a colleague's change just after it's drawn.
+    keep_stages_in_order()
+  }
+
+  // No handler runs when the form puts a colleague's stage in the box, as for "Use theirs".
+  task drop_replaced_choice {
+    restart on @tip.last_stage.value()
+
+    if @tip.last_stage.value() == @placed_last { return }
+    @chosen_last = none
+    keep_stages_in_order()
   }
 
   <Field label="Title" placeholder="Side-dress nitrogen" value={edit @tip.title} required/>
@@ -119,17 +146,12 @@ view TipFields(edit tip: Draft<Tip>, all_crops: List<ListedCrop>) {
         for topic in Topic.all { <option value={topic.name}>{topic.label}</option> }
       </select>
     </label>
-    <StageSelect
-      label="From the start of"
-      stages={@stages}
-      stage={edit @tip.first_stage}
-      on.pick={keep_stages_in_order()}
-    />
+    <StageSelect label="From the start of" stages={@stages} stage={edit @tip.first_stage}/>
     <StageSelect
       label="Until the end of"
       stages={@stages}
       stage={edit @tip.last_stage}
-      on.pick={@chosen_last = @tip.last_stage.value()}
+      on.pick={choose_last()}
     />
   </div>
   <div>
