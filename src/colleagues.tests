@@ -2,6 +2,7 @@
 import calls { Edit }
 import test_tabs { BrowserTab, css }
 import server/scenarios { TestClient }
+import ../share/crop { Stage }
 import ../share/tip { Tip }
 import ./account { signed_in }
 import ./advice
@@ -224,5 +225,68 @@ test "a tip ends where the adviser picked, or else where it's saved, and never b
     }
 
     panic("the tip was never saved")
+  })
+}
+
+// ## Crops
+
+// A colleague types in these boxes of the crop's form, and saves.
+fn correct_crop(adviser: TestClient, id: Str, entries: [(Str, Str)]) {
+  desk = adviser.open_tab("/crops/{id}")
+  for (box, text) in entries { desk.type(box, text) }
+  desk.click("Save")
+  expect desk.address() == "/crops"
+  desk.close()
+  catch_up()
+}
+
+fn Board.crop_form(self) -> BrowserTab { invited("vi", :adviser).0.open_tab("/crops/{@crop_id}") }
+fn Board.stages(self) -> List<Stage> { @admin.send(Server.crops.one(@crop_id)).crop.stages }
+fn Board.totals(self) -> List<Int> { @stages().map(it => Int(it.starts_at)) }
+
+test "changes to different stages are both kept" {
+  play(() => {
+    board = open_board()
+    desk = board.crop_form()
+    desk.type("Signs of stage 4", "Six collars")
+    correct_crop(board.admin, board.crop_id, [("Start of stage 3", "240")])
+    save_is_stopped(desk)
+    expect desk.value("Start of stage 3") == "240" and not desk.is_visible("Keep mine")
+    desk.click("Save")
+    expect board.totals() == [0, 100, 240, 600] and board.stages()[3].signs == "Six collars"
+    expect due_for_bo(board) == ["Spray"]
+  })
+}
+
+test "changes that together put the totals out of order are refused, and what was typed stays" {
+  play(() => {
+    board = open_board()
+    desk = board.crop_form()
+    desk.type("Start of stage 2", "260")
+    correct_crop(board.admin, board.crop_id, [("Start of stage 3", "240")])
+    for _ in 0..2 {
+      desk.click("Save")
+      expect desk.has_text(css("form"), "each needs more warmth than the one before")
+    }
+
+    expect desk.value("Start of stage 2") == "260" and desk.value("Start of stage 3") == "240"
+    expect board.totals() == [0, 100, 240, 600]
+  })
+}
+
+test "a total that both changed shows the colleague's, and the answer settles that one alone" {
+  (answer, total) = each((Answer.keep_mine, 280), (Answer.use_theirs, 240))
+  play(() => {
+    board = open_board()
+    desk = board.crop_form()
+    desk.type("Start of stage 3", "280")
+    correct_crop(board.admin, board.crop_id, [
+      ("Start of stage 3", "240"), ("Start of stage 4", "550"),
+    ])
+    save_is_stopped(desk)
+    expect desk.screen().contains("This changed to “240” while you were editing.")
+    desk.click(answer.label)
+    desk.click("Save")
+    expect board.totals() == [0, 100, total, 550]
   })
 }
