@@ -2,7 +2,8 @@
 import calls { Edit }
 import test_tabs { BrowserTab, css }
 import server/scenarios { TestClient }
-import ../share/crop { Stage }
+import ../share/crop { Crop, Stage }
+import ../share/temperature { Tenths }
 import ../share/tip { Tip }
 import ./account { signed_in }
 import ./advice
@@ -135,10 +136,17 @@ test "a colleague's last stage is kept even if the page only hears of it from th
 const first_box = "From the start of"
 const last_box = "Until the end of"
 
-// A button in the question that the form asks about one box.
-fn answer_for(box: Str, answer: Str) -> Text {
-  css("div:has(> label > [aria-label='{box}'], > [aria-label='{box}']) button", text: answer)
+// A box, with anything that the form says or asks about it.
+fn around(box: Str) -> Text {
+  match box {
+    "Crop name" => "form > .pair > :first-child"
+    "Base (°F)" => ".pair > .pair > :first-child"
+    "Cap (°F)" => ".pair > .pair > :last-child"
+    else => "div:has(> label > [aria-label='{box}'], > [aria-label='{box}'])"
+  }
 }
+
+fn answer_for(box: Str, answer: Str) -> Text { css("{around(box)} button", text: answer) }
 
 table Answer | label: Str {
   keep_mine  | "Keep mine"
@@ -288,5 +296,99 @@ test "a total that both changed shows the colleague's, and the answer settles th
     desk.click(answer.label)
     desk.click("Save")
     expect board.totals() == [0, 100, total, 550]
+  })
+}
+
+// Each box of a three-stage crop, with what it starts with and two other entries. Some of the
+// totals are out of order together.
+const crop_boxes: List<(Text, List<Text>)> = [
+  ("Start of stage 2", ["100", "160", "240"]),
+  ("Start of stage 3", ["200", "140", "260"]),
+  ("Signs of stage 1", ["", "Sown", "Drilled"]),
+  ("Signs of stage 2", ["Shoots", "", "Spikes"]),
+  ("Signs of stage 3", ["", "Dry", "Brown"]),
+  ("Name of stage 1", ["Planted", "Sown", "Drilled"]),
+  ("Name of stage 2", ["Emerged", "Up", "Ripe"]),
+  ("Name of stage 3", ["Ripe", "Mature", "Dry"]),
+  ("Crop name", ["Peas", "Beans", "Lentils"]),
+  ("Base (°F)", ["40.5", "41.5", "42.5"]),
+  ("Cap (°F)", ["80.5", "81.5", "82.5"]),
+]
+
+fn crop_of(entries: [Text]) -> Crop? {
+  totals = [0, try entries[0].to_int(), try entries[1].to_int()]
+  if totals[1] >= totals[2] { return none }
+  Crop {
+    name: entries[8],
+    base: try Tenths.read(entries[9]),
+    cap: try Tenths.read(entries[10]),
+    stages: [0, 1, 2].map(i => Stage {
+      name: entries[5 + i],
+      starts_at: totals[i],
+      signs: entries[2 + i],
+    }),
+  }
+}
+
+type BoxNumber = Int where 0 <= it < 11
+type Entry = Int where 0 <= it < 3
+
+// The adviser may type in a box, a colleague may then save it, and the adviser may press Save.
+data CropStep { box: BoxNumber, own: Entry?, theirs: Entry?, save: Answer? }
+type CropSteps = List<CropStep> where it.size <= 6
+
+test "each box of a crop is saved as the adviser changed it, or else as it's saved now" (
+  steps: CropSteps,
+) {
+  set_time_limit(5m)
+  play(() => {
+    admin = signed_in("admin")
+    var saved = crop_boxes.map(it => it.1[0])
+    var shown = copy saved
+    var clashes = Set<Int>()
+    id = admin.send(Server.crops.add(crop_of(saved) else panic("those are in order")))
+    desk = admin.open_tab("/crops/{id}")
+    finish = CropStep { box: 0, own: none, theirs: none, save: :keep_mine }
+    for CropStep { box, own, theirs, save } in steps + [finish, finish] {
+      (label, entries) = crop_boxes[box]
+      if own is some(entry) {
+        desk.type(label, entries[entry])
+        shown[box] = entries[entry]
+      }
+
+      if theirs is some(entry) and entries[entry] != saved[box] {
+        var wanted = copy saved
+        wanted[box] = entries[entry]
+        if crop_of(wanted) is not none {
+          correct_crop(admin, id, [(label, entries[entry])])
+          if shown[box] == saved[box] { shown[box] = entries[entry] } else { _ = clashes.add(box) }
+          saved = wanted
+        }
+      }
+
+      if save is some(answer) {
+        desk.click("Save")
+        if desk.address() == "/crops" {
+          expect crop_of(shown) == admin.send(Server.crops.one(id)).crop
+          expect clashes.all(it => shown[it] == saved[it])
+          return
+        }
+
+        expect crop_of(saved) == admin.send(Server.crops.one(id)).crop
+        for number, (asked, _) in crop_boxes {
+          if desk.count(answer_for(asked, answer.label)) == 0 { continue }
+          expect clashes.swap_remove(number)
+          told = if saved[number] == "" { "cleared" } else { "“{saved[number]}”" }
+          expect desk.has_text(css(around(asked)), told)
+          desk.click(answer_for(asked, answer.label))
+          if answer is :use_theirs { shown[number] = saved[number] }
+        }
+      }
+
+      expect crop_boxes.map(it => desk.value(it.0)) == shown
+    }
+
+    expect crop_of(shown) is none
+    expect desk.has_text(css("form"), "each needs more warmth than the one before")
   })
 }
