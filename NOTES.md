@@ -20,7 +20,7 @@ None.
 - Each person has at most 2,000 fields, counting harvested ones.
 - Only advisers and admins change temperatures, crops and tips.
 - A tip carries the name of the adviser who last wrote it.
-- Saving a tip never undoes a colleague's change to something that the adviser didn't change, except that its last stage keeps up with its first.
+- Saving a tip or a crop never undoes a colleague's change to something that the adviser didn't change, except that a tip's last stage keeps up with its first.
 
 ### Stages and tips
 - A field's stage is the last one whose total of warmth it has reached.
@@ -80,6 +80,7 @@ None.
 ### Crops and tips
 - A crop has 2 to 20 stages, of which the first begins at 0, and no two crops share a name. Once it's saved, its names and totals can be corrected, but stages can't be added or removed.
 - A Celsius board refuses to add a crop, or to save any edit of one, with a cap above 60°. The form says that it's too hot to be in °C, and keeps what was typed. A crop that already has such a cap doesn't stop the server from starting. Its fields go on, and it can be corrected, retired or offered again.
+- If a colleague saves a crop while an adviser is editing it, the adviser's next save is stopped once, and changes to different boxes are both kept. A box that both changed shows the colleague's value, and "Keep mine" or "Use theirs" settles that box alone. If the changes together put the totals out of order, the save is refused with the reason, and what was typed stays.
 - A crop can be retired, but not deleted. Its fields go on, and no new field can have it.
 - A tip holds for one stage, or for several in a row. One that includes the last stage stays until the harvest.
 - In a tip's form, the last stage is the one that the adviser picked there, or else the one that's saved now, and moves only to keep up with the first. "Use theirs" drops the pick, and so does a colleague's change while the box shows the saved stage. Choosing another crop clears both stages, and the last then follows the first until one is picked.

@@ -8,7 +8,7 @@ import ./account { joined, signed_in }
 import ./advice
 import ./crops
 import ./fields { FieldDetails, plant }
-import ./helpers { corn, february }
+import ./helpers { corn, crop_edit, february }
 import ./main { play }
 import ./observations { observe }
 import ./people { invited }
@@ -80,7 +80,7 @@ test "no other farmer can tell that a field is there, nor an adviser unless it's
 pub fn try_advisers_writes(outsider: TestClient, crop_id: Str) {
   _ = outsider.post_call(Server.weather.paste("2027-02-01,60,40"))
   _ = outsider.post_call(Server.crops.add(corn))
-  _ = outsider.post_call(Server.crops.update(crop_id, Edit.of(corn, corn)))
+  _ = outsider.post_call(Server.crops.update(crop_id, crop_edit(corn, corn)))
   _ = outsider.post_call(Server.tips.post(Tip {
     crop_id,
     first_stage: 0,
@@ -133,7 +133,7 @@ fn set_up_users(name: Str) -> Customer {
   ((clerk, _), (leaver, leaver_id)) =
     (invited("clerk-{name}", :adviser), invited("left-{name}", :adviser))
   crop_id = copy admin.send(Server.crops.list())[0].id
-  _ = admin.send(Server.crops.update(crop_id, Edit.of(corn, corn)))
+  _ = admin.send(Server.crops.update(crop_id, crop_edit(corn, corn)))
   _ = admin.send(Server.weather.paste("2027-02-25,80,60"))
   field_id = plant(user, "{name}'s field", crop_id, february(1))
   observe(user, field_id, february(20), 1)

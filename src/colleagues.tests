@@ -299,6 +299,22 @@ test "a total that both changed shows the colleague's, and the answer settles th
   })
 }
 
+test "a description that both changed shows the colleague's, even if it's blank or long" {
+  long = "Count the collars. ".repeat(10) + "Not leaves"
+  (theirs, told) = each(("", "A colleague has cleared this."), (long, long))
+  play(() => {
+    board = open_board()
+    desk = board.crop_form()
+    correct_crop(board.admin, board.crop_id, [("Signs of stage 4", "Knee high")])
+    desk.type("Signs of stage 4", "Six collars")
+    correct_crop(board.admin, board.crop_id, [("Signs of stage 4", theirs)])
+    save_is_stopped(desk)
+    expect desk.has_text(css("form"), told)
+    desk.click("Use theirs")
+    expect desk.value("Signs of stage 4") == theirs and not desk.screen().contains("A colleague")
+  })
+}
+
 // Each box of a three-stage crop, with what it starts with and two other entries. Some of the
 // totals are out of order together.
 const crop_boxes: List<(Text, List<Text>)> = [

@@ -3,6 +3,7 @@ import calls { Edit }
 import unicode
 import server/backend { Staff, Tx, User }
 import ../share/crop { Crop }
+import ../share/keyed_crop { KeyedCrop, with_keys, without_keys }
 import ../share/temperature { Unit, show_degrees }
 import ./state { SavedCrop, State }
 
@@ -50,9 +51,14 @@ export mutation add(_adviser: Staff, edit db: State, edit tx: Tx, crop: Crop) ->
   id
 }
 
-export mutation update(_adviser: Staff, edit db: State, id: Text, change: Edit<Crop>) -> Crop {
+export mutation update(
+  _adviser: Staff,
+  edit db: State,
+  id: Text,
+  change: Edit<KeyedCrop>,
+) -> KeyedCrop {
   saved = find(db, id)
-  crop = change.over(saved.crop)
+  crop = without_keys(change.over(with_keys(saved.crop)))
   check_name_is_free(db, id, crop.name)
   check_cap(crop, db.district.unit)
   if crop.stages.size != saved.crop.stages.size {
@@ -60,7 +66,7 @@ export mutation update(_adviser: Staff, edit db: State, id: Text, change: Edit<C
   }
 
   db.crops.put(id, SavedCrop { ..saved, crop })
-  crop
+  with_keys(crop)
 }
 
 // A crop is never deleted, since a field that no adviser can see may have it.

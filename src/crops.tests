@@ -2,7 +2,7 @@ import test_tabs { css }
 import server/scenarios
 import ./account { joined, signed_in }
 import ./district { configure }
-import ./helpers { corn }
+import ./helpers { corn, crop_edit }
 import ./main { play }
 
 with scenarios
@@ -57,7 +57,7 @@ test "a saved crop keeps its name to itself, its number of stages and its unit" 
       and e.message.contains("already a crop")
 
     shorter = Crop { ..corn, stages: corn.stages.filter(stage => stage.starts_at < 500) }
-    expect admin.send(Server.crops.update(id, Edit.of(corn, shorter))) fails e
+    expect admin.send(Server.crops.update(id, crop_edit(corn, shorter))) fails e
       and e.message.contains("can't be added or removed")
     expect configure(admin, unit: :celsius) fails e and e.message.contains("can't be changed")
   })
@@ -108,7 +108,7 @@ test "a Fahrenheit board takes any cap that a temperature can be" {
     admin = signed_in("admin")
     id = admin.send(Server.crops.add(corn))
     expect admin.send(Server.crops.one(id)).crop == Crop { ..corn, base: 50, cap: 86 }
-    _ = admin.send(Server.crops.update(id, Edit.of(corn, Crop { ..corn, cap: 140 })))
+    _ = admin.send(Server.crops.update(id, crop_edit(corn, Crop { ..corn, cap: 140 })))
     expect admin.send(Server.crops.one(id)).crop.cap == 140
   })
 }

@@ -9,7 +9,7 @@ import ./account { signed_in }
 import ./crops
 import ./district { District }
 import ./fields { plant }
-import ./helpers { corn, february }
+import ./helpers { corn, crop_edit, february }
 import ./main
 import ./standings
 import ./state { SavedCrop }
@@ -56,9 +56,9 @@ test "a Celsius crop with Fahrenheit figures still loads, and can be retired or 
     admin.send(Server.crops.set_retired("corn", true))
     expect admin.send(Server.standings.one(id)).standing.warmth == 0
 
-    renaming = Server.crops.update("corn", Edit.of(corn, Crop { ..corn, name: "Maize" }))
+    renaming = Server.crops.update("corn", crop_edit(corn, Crop { ..corn, name: "Maize" }))
     expect admin.send(renaming) fails e and e.message.contains("too hot to be in °C")
-    _ = admin.send(Server.crops.update("corn", Edit.of(corn, Crop { ..corn, base: 10, cap: 30 })))
+    _ = admin.send(Server.crops.update("corn", crop_edit(corn, Crop { ..corn, base: 10, cap: 30 })))
     expect admin.send(Server.standings.one(id)).standing.warmth == 10
   })
 }

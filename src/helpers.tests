@@ -1,6 +1,8 @@
 // Dates and a crop for tests. A scene starts on Monday, March 1, 2027, just after 09:00 UTC.
+import calls { Edit }
 import time { Date }
 import ../share/crop { Crop, Stage }
+import ../share/keyed_crop { KeyedCrop, with_keys }
 
 pub fn date(year: Int, month: Int, day: Int) -> Date {
   Date.of(year, month, day) else panic("no such day")
@@ -21,4 +23,8 @@ pub const corn = Crop {
     Stage { name: "Silking", starts_at: 300 },
     Stage { name: "Mature", starts_at: 500 },
   ],
+}
+
+pub fn crop_edit(was: Crop, now: Crop) -> Edit<KeyedCrop> {
+  Edit.of(with_keys(was), with_keys(now))
 }

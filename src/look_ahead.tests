@@ -13,7 +13,7 @@ import ./advice
 import ./crops
 import ./district { configure }
 import ./fields { FieldDetails, plant }
-import ./helpers { date, february, march }
+import ./helpers { crop_edit, date, february, march }
 import ./main { play }
 import ./observations { observe }
 import ./shared_fields { set_shared }
@@ -263,7 +263,7 @@ test "a stage that takes 365 days has a date, and one that takes 366 doesn't" {
     var slow = copy corn
     (slow.stages[2].starts_at, slow.stages[3].starts_at) = (150 + 3_650, 150 + 3_651)
     north = farm.north_screen()
-    _ = farm.admin.send(Server.crops.update(farm.crop_id, Edit.of(corn, slow)))
+    _ = farm.admin.send(Server.crops.update(farm.crop_id, crop_edit(corn, slow)))
     catch_up()
     expect stages(north)[2..] == ["around Feb 29, 2028, at the recent pace", "in 3,651 degree days"]
   })

@@ -2,7 +2,8 @@
 import editing { Draft }
 import icons { Icon }
 import router
-import ../../share/crop { Crop, Stage, max_stages }
+import ../../share/crop { Stage, max_stages }
+import ../../share/keyed_crop { KeyedCrop, KeyedStage, with_keys, without_keys }
 import ../../share/temperature { Unit }
 import ../../share/usual_crops
 import ../../src/account
@@ -11,10 +12,12 @@ import ./layout { AdviserShell, Field }
 
 view NewCropScreen() at "/crops/new" in AdviserShell {
   live me = await Server.account.me()
-  var draft = Draft<Crop>.blank().preset((edit crop) => {
-    crop.stages.push(Draft.of(Stage { name: "Planted", starts_at: 0 }))
-    _ = crop.stages.add()
+  var draft = Draft<KeyedCrop>.blank().preset((edit crop) => {
+    crop.stages.push(Draft.of(KeyedStage { id: 0, stage: Stage { name: "Planted", starts_at: 0 } }))
+    crop.stages.push(blank_stage(1))
   })
+
+  fn add(keyed: KeyedCrop) { _ = await Server.crops.add(without_keys(keyed)) }
 
   <title>"Add a crop"</title>
   <h1>"Add a crop"</h1>
@@ -23,7 +26,7 @@ view NewCropScreen() at "/crops/new" in AdviserShell {
     edits={edit @draft}
     key={1}
     on.submit={
-      _ = await Server.crops.add(form)
+      await add(form)
       form.reset()
       router.push("/crops")
     }
@@ -31,7 +34,9 @@ view NewCropScreen() at "/crops/new" in AdviserShell {
     <div class="row">
       <span class="muted">"Start from typical figures, and check them for your varieties:"</span>
       for usual in usual_crops.all(@me.unit) key usual.name {
-        <button type="button" class="small" on.click={@draft.set(usual)}>{usual.name}</button>
+        <button type="button" class="small" on.click={@draft.set(with_keys(usual))}>
+          {usual.name}
+        </button>
       }
     </div>
     <CropFields crop={edit @draft} unit={@me.unit} is_new={true}/>
@@ -48,7 +53,7 @@ view NewCropScreen() at "/crops/new" in AdviserShell {
 view EditCropScreen(id: Text) at "/crops/{id}" in AdviserShell {
   live me = await Server.account.me()
   live saved = await Server.crops.one(id)
-  var draft = Draft.of(@saved.crop)
+  var draft = Draft.of(with_keys(@saved.crop))
 
   <title>"Edit {@saved.crop.name}"</title>
   <header>
@@ -75,7 +80,7 @@ view EditCropScreen(id: Text) at "/crops/{id}" in AdviserShell {
       router.push("/crops")
     }
   >
-    <CropFields crop={edit @draft} unit={@me.unit} is_new={false}/>
+    <CropFields crop={edit @draft} unit={@me.unit} is_new={false} saved={@saved.crop.stages}/>
     <footer>
       <button class="primary">"Save"</button>
       <button type="button" on.click={router.push("/crops")}>"Cancel"</button>
@@ -83,7 +88,13 @@ view EditCropScreen(id: Text) at "/crops/{id}" in AdviserShell {
   </form>
 }
 
-view CropFields(edit crop: Draft<Crop>, unit: Unit, is_new: Bool) {
+fn blank_stage(id: Int) -> Draft<KeyedStage> {
+  var row = Draft<KeyedStage>.blank()
+  row.id.set(id)
+  row
+}
+
+view CropFields(edit crop: Draft<KeyedCrop>, unit: Unit, is_new: Bool, saved: List<Stage> = []) {
   <div class="pair">
     <Field label="Crop name" value={edit @crop.name} required/>
     <div class="pair">
@@ -106,13 +117,13 @@ view CropFields(edit crop: Draft<Crop>, unit: Unit, is_new: Bool) {
   for i, _ in @crop.stages key i {
     <div class="stage">
       <div>
-        <input aria-label="Name of stage {i + 1}" value={edit @crop.stages[i].name} required/>
+        <input aria-label="Name of stage {i + 1}" value={edit @crop.stages[i].stage.name} required/>
       </div>
       <div>
         <input
           aria-label="Start of stage {i + 1}"
           inputmode="numeric"
-          value={edit @crop.stages[i].starts_at}
+          value={edit @crop.stages[i].stage.starts_at}
           readonly={i == 0}
           required
         />
@@ -121,8 +132,11 @@ view CropFields(edit crop: Draft<Crop>, unit: Unit, is_new: Bool) {
         <input
           aria-label="Signs of stage {i + 1}"
           placeholder="How to recognize it"
-          value={edit @crop.stages[i].signs}
+          value={edit @crop.stages[i].stage.signs}
         />
+        if saved.get(i) is some(stage) {
+          <ChangedSigns saved={stage.signs} typed={@crop.stages[i].stage.signs.text()}/>
+        }
       </div>
       if is_new {
         <div class="tools">
@@ -131,7 +145,7 @@ view CropFields(edit crop: Draft<Crop>, unit: Unit, is_new: Bool) {
             class="ghost icon"
             aria-label="Add a stage after stage {i + 1}"
             disabled={@crop.stages.size >= max_stages}
-            on.click={@crop.stages.insert(i + 1, Draft<Stage>.blank())}
+            on.click={@crop.stages.insert(i + 1, blank_stage(Random.below(1 << 50)))}
           >
             <Icon name={icons.plus}/>
           </button>
@@ -147,5 +161,26 @@ view CropFields(edit crop: Draft<Crop>, unit: Unit, is_new: Bool) {
         </div>
       }
     </div>
+  }
+}
+
+// The form quotes a colleague's text when it asks which to keep, but not if that's blank, and only
+// its first 160 characters.
+view ChangedSigns(saved: Text, typed: Str) {
+  var opened_with = saved
+  var has_changed = false
+
+  task notice_change {
+    restart on saved
+
+    if saved != @opened_with { @has_changed = true }
+  }
+
+  if @has_changed and saved != typed {
+    if saved.is_blank() {
+      <small>"A colleague has cleared this."</small>
+    } else if saved.char_count() >= 160 {
+      <small>"A colleague has written “{saved}”"</small>
+    }
   }
 }
