@@ -3,6 +3,7 @@ import server/scenarios { TestClient, becomes_true }
 import ../share/temperature { Degrees }
 import ./account { joined, signed_in }
 import ./advice { season_with_tips }
+import ./district { configure }
 import ./fields { plant }
 import ./helpers { date, february, march }
 import ./main { play }
@@ -79,6 +80,43 @@ test "one bad line refuses all that was pasted" {
     expect admin.send(Server.weather.paste("2027-03-01,50,40\n2027-03-02,50,40")) fails e
       and e.message == "2027-03-02: That day hasn't come yet."
     expect admin.send(Server.weather.month(none)).days.all(day => day.reading is none)
+  })
+}
+
+fn reading_on(client: TestClient, day: Date) -> Reading? {
+  client.send(Server.weather.month(day.year_month())).days[day.day - 1].reading
+}
+
+test "a Fahrenheit board refuses a paste that's headed as Celsius, and its text stays"
+    with test_tabs {
+  headings =
+    each("Date,High (°C),Low (°C)", "date,max celsius,min celsius", "Date,High (°F),Low (c)")
+  play(() => {
+    admin = signed_in("admin")
+    office = admin.open_tab("/weather")
+    office.click("Paste many days")
+    office.type("Temperatures", "{headings}\n2026-05-01,27,16")
+    office.click("Add these days")
+    expect reading_on(admin, date(2026, 5, 1)) is none
+    expect office.has_text(css("dialog"), "is in Celsius, but this board uses Fahrenheit.")
+    expect office.value("Temperatures") == "{headings}\n2026-05-01,27,16"
+
+    _ = admin.send(Server.weather.paste("Date (UTC),High (°F),Low (°F)\n2026-05-01,81,61"))
+    _ = admin.send(Server.weather.paste("Date,High,Low\n2026-05-02,27,16"))
+    expect reading_on(admin, date(2026, 5, 1)) == Reading { low: 61, high: 81 }
+    expect reading_on(admin, date(2026, 5, 2)) == Reading { low: 16, high: 27 }
+  })
+}
+
+test "a Celsius board refuses a paste that's headed as Fahrenheit" {
+  play(() => {
+    admin = signed_in("admin")
+    configure(admin, unit: :celsius)
+    expect admin.send(Server.weather.paste("Date,High (F),Low (F)\n2027-01-05,41,28")) fails e
+      and e.message.contains("“High (F)” is in Fahrenheit, but this board uses Celsius.")
+
+    _ = admin.send(Server.weather.paste("Date,High (°C),Low (°C)\n2027-01-05,5,-2"))
+    expect reading_on(admin, date(2027, 1, 5)) == Reading { low: -2, high: 5 }
   })
 }
 
