@@ -1,6 +1,6 @@
 import test_tabs { css }
 import server/scenarios { TestClient, becomes_true }
-import ../share/temperature { Degrees }
+import ../share/temperature { Degrees, Unit }
 import ./account { joined, signed_in }
 import ./advice { season_with_tips }
 import ./district { configure }
@@ -117,6 +117,62 @@ test "a Celsius board refuses a paste that's headed as Fahrenheit" {
 
     _ = admin.send(Server.weather.paste("Date,High (°C),Low (°C)\n2027-01-05,5,-2"))
     expect reading_on(admin, date(2027, 1, 5)) == Reading { low: -2, high: 5 }
+  })
+}
+
+// What a heading may say besides its name. The last four only look like a unit.
+table Mark    | text: Str    | unit: Unit? {
+  degrees_c   | "°C"         | :celsius
+  bracketed_c | "(C)"        | :celsius
+  celsius     | "Celsius"    | :celsius
+  degrees_f   | "°F"         | :fahrenheit
+  bracketed_f | "(F)"        | :fahrenheit
+  fahrenheit  | "Fahrenheit" | :fahrenheit
+  nothing     | ""           | none
+  zone        | "(UTC)"      | none
+  degrees     | "(°)"        | none
+  letters     | "C of F"     | none
+}
+
+// `small_letters` has a bit for each of the mark's characters.
+data Heading { mark: Mark, small_letters: u16, is_mark_first: Bool, is_quoted: Bool }
+
+fn Heading.written(self, name: Str) -> Text {
+  var mark = ""
+  for i, letter in @mark.text.chars.list() {
+    is_small = (@small_letters >> i) % 2 == 1
+    mark.add(if is_small { "{letter}".lower_ascii() } else { "{letter}".upper_ascii() })
+  }
+
+  text = if @is_mark_first { "{mark}_{name}" } else { "{name} {mark}" }
+  if @is_quoted { "\"{text}\"" } else { text }
+}
+
+type Headings = List<Heading> where 1 <= it.size <= 4
+
+test "a paste is saved as it is, unless a heading names the unit that the board doesn't use" (
+  unit: Unit,
+  headings: Headings,
+) {
+  set_time_limit(5m)
+  var names = List<Text>()
+  for i, heading in headings {
+    names.push(heading.written(["Date", "High", "Low", "Note"][i]))
+  }
+
+  text = "{names.join(",")}\n2027-02-01,27,16\n2027-02-02,28,17"
+  play(() => {
+    admin = signed_in("admin")
+    configure(admin, unit: unit)
+    if headings.any(it => it.mark.unit is some(named) and named != unit) {
+      expect admin.send(Server.weather.paste(text)) fails e
+        and e.message.contains("Celsius")
+        and e.message.contains("Fahrenheit")
+      expect [1, 2].all(day => reading_on(admin, february(day)) is none)
+    } else {
+      expect admin.send(Server.weather.paste(text)).added == 2
+      expect reading_on(admin, february(1)) == Reading { low: 16, high: 27 }
+    }
   })
 }
 
