@@ -35,6 +35,7 @@ None.
 - A field's observations never go back a stage, or come before its planting date or after its harvest.
 - Editing a crop never leaves a tip or an observation without its stage.
 - Saved temperatures never change their unit.
+- No temperature is saved from a paste whose headings name the unit that the board doesn't use.
 
 ### Looking ahead
 - If each counted day adds what was expected, a field reaches each stage on just the date that was given.
@@ -58,6 +59,7 @@ None.
 - A total is shown rounded down, and the warmth that's left rounded up.
 - A Celsius board refuses a high above 60°.
 - One paste holds up to 100,000 bytes. Pasted days never replace a temperature, and one bad line refuses them all. The first line may be headings, if none of them begins with a number.
+- A heading names Celsius if it has "°C", "(C)" or "Celsius" in it, and Fahrenheit if it has "°F", "(F)" or "Fahrenheit", whatever the capitals. If one names the other unit, the message quotes it and names both units, and the pasted text stays.
 - The Weather screen lists the months with gaps in the past year, from the first temperature on. A field lists the missing days since its planting or its latest observation.
 - The Weather screen tells advisers how many of the 365 days after today have no history, if any, and that pasting past years improves the dates.
 

@@ -4,6 +4,8 @@ A farm advice board that shows each tip when a farmer's field reaches the right 
 
 The app can't tell a replanting from a correction, so it has one rule for both. Saving a planting date that's later than the saved one clears all of that field's done marks, including those of tips that aren't due now. An earlier date, the same date or a refused save keeps them, and other fields keep theirs.
 
+Pasted temperatures are never converted. A paste is refused if one of its headings names the unit that the board doesn't use, but that's the only way for the app to tell. Where no heading names a unit, the figures are taken to be in the board's, so Celsius figures under "Date,High,Low" are saved as Fahrenheit on a Fahrenheit board.
+
 ## Starting it
 It's written in Stet, and its tests and `stet run --watch` need Node 22.15 or later.
 
@@ -85,7 +87,7 @@ The proofs are about what the server saves and sends. Everything on the page is 
 - A field's observations are in order, never go back a stage and aren't before its planting. It's proved that reporting one, removing one and moving the planting date all keep to that.
 
 **Also only tested:**
-- Reading pasted temperatures.
+- Reading pasted temperatures, and refusing those whose headings name the other unit.
 - The countdown to a field's next stage, which of its stages are listed as reached and on what dates, and that its chart has every day and its list every stage.
 - The stage in the advisers' list, the missing days in the chart and on the Weather screen, and that screen's count of days with no history.
 - That other changes are accepted when they should be, and saved as they were sent. src/model.tests compares the server with a plain model, over generated runs that also pass days, change the time zone, disable a farmer and restart.

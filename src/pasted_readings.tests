@@ -8,22 +8,31 @@ test "a day is read whatever its separator, and whichever temperature is first" 
     "Дата;Макс (2 м);Мин (2 м)\n2027-02-03;41,5;-3",
   )
 
-  readings = read(text)
+  readings = read(text, :fahrenheit)
   expect readings.size == 1 and readings.get(february(3)) == Reading { low: -3, high: 41.5 }
 }
 
 test "a mistake is named" {
-  expect read("2027-02-30, 50, 40") fails e and e.message.contains("“2027-02-30,")
-  expect read("2027-02-03, 500, 40") fails e and e.message.contains("should be like")
-  expect read("2027-02-03, 50") fails e and e.message.contains("should be like")
-  expect read("2027-02-03,50,40\n2027-02-03,51,40") fails e
+  expect read("2027-02-30, 50, 40", :fahrenheit) fails e and e.message.contains("“2027-02-30,")
+  expect read("2027-02-03, 500, 40", :fahrenheit) fails e and e.message.contains("should be like")
+  expect read("2027-02-03, 50", :fahrenheit) fails e and e.message.contains("should be like")
+  expect read("2027-02-03,50,40\n2027-02-03,51,40", :fahrenheit) fails e
     and e.message == "2027-02-03 is there twice."
-  expect read(each("", "Date,High,Low")) fails e and e.message == "Paste at least one day."
+  expect read(each("", "Date,High,Low"), :fahrenheit) fails e
+    and e.message == "Paste at least one day."
 }
 
 test "a first line that has temperatures but no date isn't taken for headings" {
   first = each(",78,55", "yesterday,78,55")
-  expect read("{first}\n2027-02-03,50,40") fails e and e.message.contains("78, 55” should be like")
+  expect read("{first}\n2027-02-03,50,40", :fahrenheit) fails e
+    and e.message.contains("78, 55” should be like")
+}
+
+test "headings in the other unit are named, even where they wouldn't be taken for headings" {
+  headings =
+    each("Date (UTC-6),High (°C),Low", " \nDate,High (°C),Low", "Date,High,Low\n,High (°C),")
+  expect read("{headings}\n2027-02-03,27,16", :fahrenheit) fails e
+    and e.message == "“High (°C)” is in Celsius, but this board uses Fahrenheit."
 }
 
 // What's wrong with a generated line. Each still has a temperature that an adviser meant to enter.
@@ -49,12 +58,12 @@ test "every line that has a temperature is read, or else they're all refused" (l
 
   text = rows.join("\n").replace(",", each(",", ";", "\t"))
   if lines.all(line => line.slip is :right) {
-    expect read(text) == wanted
+    expect read(text, :fahrenheit) == wanted
   } else {
-    expect read(text) fails e and e.message.contains("should be like")
+    expect read(text, :fahrenheit) fails e and e.message.contains("should be like")
   }
 }
 
 test "no text causes a panic" (text: Text) {
-  _ = read(text) catch _ { return }
+  _ = read(text, :fahrenheit) catch _ { return }
 }

@@ -102,7 +102,7 @@ pub data Pasted { added: Int, kept: Int }
 // A day that already has a temperature keeps it, since the adviser can't see what they'd replace.
 export mutation paste(_adviser: Staff, edit db: State, edit tx: Tx, text: PastedText) -> Pasted {
   today = db.district.date_at(tx.now)
-  readings = pasted_readings.read(text)
+  readings = pasted_readings.read(text, db.district.unit)
   var added = 0
   for day, reading in readings {
     invariant every date: Date {
