@@ -1,5 +1,5 @@
-import test_tabs { css }
-import server/scenarios
+import test_tabs { BrowserTab, css }
+import server/scenarios { wait }
 import ./account { joined, signed_in }
 import ./district { configure }
 import ./helpers { corn, crop_edit }
@@ -73,6 +73,22 @@ test "a usual crop fills in the form, in the district's unit" with test_tabs {
     office.click("Add crop")
     expect office.is_visible("Base 0°C, cap 35°C")
     expect office.texts(css("li .number")) == ["0", "100", "528", "694", "861", "1,250", "1,583"]
+  })
+}
+
+fn stage_names(office: BrowserTab) -> List<Text> {
+  List.filled_by(office.count(css(".tools")), i => office.value("Name of stage {i + 1}"))
+}
+
+test "a double click removes one stage, and a later press removes another" with test_tabs {
+  play(() => {
+    office = signed_in("admin").open_tab("/crops/new")
+    office.click("Corn")
+    office.double_click("Remove stage 3")
+    expect stage_names(office).size == 9 and stage_names(office)[2] == "Six leaves (V6)"
+    wait(2s)
+    office.click("Remove stage 3")
+    expect stage_names(office).size == 8 and stage_names(office)[2] == "Ten leaves (V10)"
   })
 }
 
