@@ -81,6 +81,7 @@ None.
 
 ### Crops and tips
 - A crop has 2 to 20 stages, of which the first begins at 0, and no two crops share a name. Once it's saved, its names and totals can be corrected, but stages can't be added or removed.
+- Under "Add a crop", a double click on a stage's ✕ removes that stage alone. Two separate presses remove two.
 - A Celsius board refuses to add a crop, or to save any edit of one, with a cap above 60°. The form says that it's too hot to be in °C, and keeps what was typed. A crop that already has such a cap doesn't stop the server from starting. Its fields go on, and it can be corrected, retired or offered again.
 - If a colleague saves a crop while an adviser is editing it, the adviser's next save is stopped once, and changes to different boxes are both kept. A box that both changed shows the colleague's value, and "Keep mine" or "Use theirs" settles that box alone. If the changes together put the totals out of order, the save is refused with the reason, and what was typed stays.
 - A crop can be retired, but not deleted. Its fields go on, and no new field can have it.

@@ -93,30 +93,37 @@ test "a double click removes one stage, and a later press removes another" with 
 }
 
 test "only the stage that's pressed goes, wherever it is and however it came" with test_tabs {
-  set_time_limit(5m)
+  set_time_limit(2m)
   (is_from_corn, is_double) = (each(true, false), each(true, false))
+  pressed = each(1..if is_from_corn { 12 } else { 4 })
   play(() => {
     office = signed_in("admin").open_tab("/crops/new")
-    for pressed in 1..if is_from_corn { 12 } else { 4 } {
-      office.click("Cancel")
-      office.click("Add a crop")
-      if is_from_corn { office.click("Corn") }
-      for name in ["Added first", "Added second"] {
-        office.click("Add a stage after stage 1")
-        office.type("Name of stage 2", name)
-      }
-
-      var names = stage_names(office)
-      _ = names.remove(pressed)
-      button = "Remove stage {pressed + 1}"
-      if is_double { office.double_click(button) } else { office.click(button) }
-      expect stage_names(office) == names
-
-      // A separate press counts, even straight afterward.
-      _ = names.remove(1)
-      office.click("Remove stage 2")
-      expect stage_names(office) == names
+    if is_from_corn { office.click("Corn") }
+    for name in ["Added first", "Added second"] {
+      office.click("Add a stage after stage 1")
+      office.type("Name of stage 2", name)
     }
+
+    var names = stage_names(office)
+    _ = names.remove(pressed)
+    button = "Remove stage {pressed + 1}"
+    if is_double { office.double_click(button) } else { office.click(button) }
+    expect stage_names(office) == names
+
+    // A separate press counts, even straight afterward.
+    _ = names.remove(1)
+    office.click("Remove stage 2")
+    expect stage_names(office) == names
+  })
+}
+
+test "two presses of Enter remove two stages" with test_tabs {
+  play(() => {
+    office = signed_in("admin").open_tab("/crops/new")
+    office.click("Corn")
+    office.press_in("Remove stage 3", "enter")
+    office.press("enter")
+    expect stage_names(office).size == 8 and stage_names(office)[2] == "Ten leaves (V10)"
   })
 }
 

@@ -95,6 +95,12 @@ fn blank_stage(id: Int) -> Draft<KeyedStage> {
 }
 
 view CropFields(edit crop: Draft<KeyedCrop>, unit: Unit, is_new: Bool, saved: List<Stage> = []) {
+  // The pressed button goes with its row, so the keyboard moves on to the next row's.
+  fn remove_stage(i: Int) {
+    _ = @crop.stages.remove(i)
+    if i < @crop.stages.size { Window.focus("remove-stage-{i}") }
+  }
+
   <div class="pair">
     <Field label="Crop name" value={edit @crop.name} required/>
     <div class="pair">
@@ -114,7 +120,9 @@ view CropFields(edit crop: Draft<KeyedCrop>, unit: Unit, is_new: Bool, saved: Li
     <span>"Degree days"</span>
     <span class="wide-only">"What a farmer would see"</span>
   </div>
-  for i, _ in @crop.stages key i {
+
+  // Rows go by their keys. With `key i`, a double click on one's ✕ would remove the next too.
+  for i, _ in @crop.stages {
     <div class="stage">
       <div>
         <input aria-label="Name of stage {i + 1}" value={edit @crop.stages[i].stage.name} required/>
@@ -151,10 +159,11 @@ view CropFields(edit crop: Draft<KeyedCrop>, unit: Unit, is_new: Bool, saved: Li
           </button>
           <button
             type="button"
+            id="remove-stage-{i}"
             class="ghost icon"
             aria-label="Remove stage {i + 1}"
             disabled={i == 0}
-            on.click={_ = @crop.stages.remove(i)}
+            on.click={remove_stage(i)}
           >
             <Icon name={icons.x}/>
           </button>
