@@ -1,3 +1,4 @@
+import calls { Seen }
 import test_tabs { css }
 import zone
 import server/scenarios { wait }
@@ -9,6 +10,7 @@ import ./fields { plant }
 import ./helpers { corn, february, march }
 import ./main { play }
 import ./observations { observe }
+import ./reach { open_board }
 import ./standings { open_season }
 import ./state { Temperature }
 import ./crops
@@ -61,6 +63,31 @@ test "a stage that's seen partway through keeps the date that the estimate gave 
 
     ann.send(Server.observations.report(id, crop_id, seen))
     expect ann.send(Server.season.of_field(id)).milestones[2].arrival == :reached(february(18))
+  })
+}
+
+test "a stage has the date of its latest report as just begun" with scenarios, test_tabs {
+  first = Observation { day: february(14), stage: 1, progress: :just_begun }
+  second = Observation { day: february(20), stage: 1, progress: :nearly_over }
+  third = Observation { day: february(25), stage: 1, progress: :just_begun }
+  play(() => {
+    board = open_board()
+    for seen in [first, second, third] {
+      board.bo.send(Server.observations.report(board.east, board.crop_id, seen))
+    }
+
+    removed: Observation? = each(none, some(second), some(third))
+    if removed is some(seen) {
+      board.bo.send(Server.observations.remove(board.east, Seen.of(seen)))
+    }
+
+    farm = board.bo.open_tab("/fields/{board.east}")
+    (warmth, dates) = (farm.texts(css(".stats dd"))[2], farm.texts(css(".milestones small"))[..3])
+    if removed == third {
+      expect warmth == "350" and dates == ["Feb 4", "Feb 14", "Feb 24"]
+    } else {
+      expect warmth == "140" and dates == ["Feb 4", "Feb 25", "around Mar 9"]
+    }
   })
 }
 
