@@ -86,6 +86,19 @@ fn Board.grow(self, plot: Plot) -> (Int, List<Date>) {
 
 fn stage_of(warmth: Int) -> Int { totals.count(total => total <= warmth) - 1 }
 
+// A stage is dated by its latest report as just begun, or else by when it was last reached.
+fn Board.reached_on(self, plot: Plot, stage: Int) -> Int {
+  if stage == 0 { return plot.planted }
+  begun = Sighting { stage, progress: :just_begun }
+  if plot.seen.keys().filter(day => plot.seen.get(day) == begun).max() is some(day) { return day }
+  var day = @last_day(plot)
+  while day > plot.planted and stage_of(@grow(Plot { ..plot, harvested: day - 1 }).0) >= stage {
+    day -= 1
+  }
+
+  day
+}
+
 fn Board.is_growing(self, plot: Plot) -> Bool { plot.harvested is none and plot.planted <= @today }
 
 fn Board.average(self, crop: Int, days: [Int]) -> Int {
@@ -435,7 +448,7 @@ fn Scene.expect_dates(self, plot: Plot) {
   has_begun = plot.planted <= @board.last_day(plot)
   for stage, milestone in @farmers[plot.farmer].send(Server.season.of_field(plot.id)).milestones {
     if has_begun and stage <= stage_of(@board.grow(plot).0) {
-      expect milestone.arrival is :reached(_)
+      expect milestone.arrival == :reached(date(@board.reached_on(plot, stage)))
     } else if @board.date_of(plot, stage) is some(expected) {
       expect milestone.arrival == :around(expected)
     } else {

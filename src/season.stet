@@ -2,12 +2,13 @@
 import time { Date }
 import server/backend { Now, User }
 import ../share/crop { Crop, StageNumber }
+import ../share/observation { Observation }
 import ./access
 import ./almanac { Almanac, ComingDay }
 import ./date_rules { expected_date }
 import ./growth { Planting, Warmth, Weather }
 import ./outlook { Countdown, ExpectedDate, Outlook }
-import ./state { State }
+import ./state { Field, State }
 
 // `warmth` is the total at the end of the day, rounded down.
 pub data SeasonDay { key day: Date, warmth: Int, stage: Int, is_missing: Bool, is_observed: Bool }
@@ -46,6 +47,15 @@ export query of_field(user: User, db: State, now: Now, id: Text) -> Season {
     }
   }
 
+  // A stage that was reported as just begun has the date of the latest such report.
+  claim if succeeds {
+    db.field(id) is some(field) and every seen in field.planting.observations {
+      if dates_its_stage(field, seen) {
+        result.milestones.get(seen.stage)?.arrival == :reached(seen.day)
+      }
+    }
+  }
+
   today = db.district.date_at(now)
   found = Outlook(db, access.visible_field(db, user, id), today)
   days = replay(found.crop, found.field.planting, db.temperatures, found.last_day, today)
@@ -62,6 +72,17 @@ export query of_field(user: User, db: State, now: Now, id: Text) -> Season {
   })
 
   Season { field_name: found.field.name, days, milestones }
+}
+
+spec fn dates_its_stage(field: Field, seen: Observation) -> Bool {
+  is_a_start(field, seen) and every other in field.planting.observations {
+    if other.stage == seen.stage and is_a_start(field, other) { other.day <= seen.day }
+  }
+}
+
+// An earlier release could save a report for a day after the harvest, which counts for nothing.
+spec fn is_a_start(field: Field, seen: Observation) -> Bool {
+  seen.stage > 0 and seen.progress is :just_begun and seen.day <= (field.harvested_on else seen.day)
 }
 
 spec fn SeasonDay.follows_estimate(self, crop: Crop, planting: Planting, weather: Weather) -> Bool {
