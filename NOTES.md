@@ -33,6 +33,7 @@ None.
 - A cold day never takes warmth away.
 - Nobody records a temperature or an observation for a day that hasn't come.
 - A field's observations never go back a stage, or come before its planting date or after its harvest.
+- A stage after the first that was reported as just begun has the date of the latest such report.
 - Editing a crop never leaves a tip or an observation without its stage.
 - Saved temperatures never change their unit.
 - No temperature is saved from a paste whose headings name the unit that the board doesn't use.
@@ -107,7 +108,8 @@ None.
 - Marking a field harvested stops its count on that day, and ends its tips. It can be undone.
 - An observation says whether its stage has just begun, is about halfway or is nearly over. The count restarts 0%, 50% or 80% of the way through that stage.
 - If a change of time zone moves today back before an observation or a temperature, that still counts, and a harvest is given its date. Such a temperature can be corrected once its day has come.
-- An observation may go back within its stage, as with "just begun" after "nearly over". That sets the count back, and becomes the stage's date.
+- An observation may go back within its stage, as with "just begun" after "nearly over". That sets the count back.
+- A stage with no report as just begun is dated by the last time that the count reached it, and the first stage always has the planting date. A report that an earlier release saved for a day after the harvest dates nothing.
 - A second observation for a day replaces the first. One that would have the crop go back a stage is refused.
 - A field's dates are shown with their year, unless it's this one.
 - A field's crop can't be changed while it has observations.

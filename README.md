@@ -37,6 +37,7 @@ The proofs are about what the server saves and sends. Everything on the page is 
 - On the day of an observation the stage is the one that was seen, and it's never an earlier one afterward. An observation doesn't change the stage or the warmth of any day before it.
 - The stage never goes back as days pass and missing ones are filled in. That takes a correction or a new observation.
 - A farmer's list has each of their fields. The stage and the warmth follow these rules there, on a field's own screen and for each day in its chart.
+- In a field's list of stages, one after the first that was reported as just begun has the date of the latest such report. That leaves out a report for a day after the harvest, which only an earlier release could save.
 - A field's missing days are exactly those with no temperature since its planting or its latest observation, up to yesterday or its harvest.
 - A farmer's report is saved, and other days' reports are kept. It's refused only if its stage isn't one of the crop's, if it's before the planting, after the harvest or in the future, or if it contradicts another day's.
 - A farmer can mark a field harvested at any time from its planting date on. Which date the harvest gets is only tested.
@@ -88,7 +89,8 @@ The proofs are about what the server saves and sends. Everything on the page is 
 
 **Also only tested:**
 - Reading pasted temperatures, and refusing those whose headings name the other unit.
-- The countdown to a field's next stage, which of its stages are listed as reached and on what dates, and that its chart has every day and its list every stage.
+- The countdown to a field's next stage, and that its chart has every day and its list every stage.
+- Whether a stage is listed as reached, and on what date, if it's the first or wasn't reported as just begun.
 - The stage in the advisers' list, the missing days in the chart and on the Weather screen, and that screen's count of days with no history.
 - That other changes are accepted when they should be, and saved as they were sent. src/model.tests compares the server with a plain model, over generated runs that also pass days, change the time zone, disable a farmer and restart.
 - That the server starts with a Celsius crop whose cap is too hot, and that the crop can then be corrected or retired.

@@ -143,19 +143,27 @@ fn replay(
   days
 }
 
-// The farmer's word that a stage had just begun dates it. Otherwise its date is the last time that
-// the estimate reached it, since an observation can set that back.
+// The farmer's latest word that a stage had just begun dates it. Otherwise its date is the last
+// time that the estimate reached it, since an observation can set that back.
 fn arrival_at(
   found: Outlook,
   days: [SeasonDay],
   coming: [ComingDay],
   stage: StageNumber,
 ) -> Arrival {
-  for seen in found.field.planting.observations {
-    is_its_start = stage > 0 and seen.stage == stage and seen.progress is :just_begun
-    if is_its_start and seen.day <= found.last_day { return :reached(seen.day) }
+  proved require every seen in found.field.planting.observations {
+    (seen.day <= found.last_day) == (seen.day <= (found.field.harvested_on else seen.day))
   }
 
+  claim every seen in found.field.planting.observations {
+    if seen.stage == stage and dates_its_stage(found.field, seen) { result == :reached(seen.day) }
+  }
+
+  begun = found.field.planting.observations.last_where(seen => {
+    seen.stage == stage and seen.progress is :just_begun and seen.day <= found.last_day
+  })
+
+  if stage > 0 and begun is some(seen) { return :reached(seen.day) }
   first = days.find_last_where(it => it.stage < stage).map(before => before + 1) else 0
   if days.get(first) is some(reached) { return :reached(reached.day) }
   if found.date_of(stage, coming) is some(date) { return :around(date) }
