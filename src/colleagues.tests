@@ -133,6 +133,22 @@ test "a colleague's last stage is kept even if the page only hears of it from th
   })
 }
 
+test "a colleague's changes to a tip's other boxes are kept when its stages are changed" {
+  play(() => {
+    board = open_board()
+    id = board.tip_ids[1]
+    desk = invited("vi", :adviser).0.open_tab("/tips/{id}")
+    desk.type("From the start of", "Planted")
+    was = board.admin.send(Server.tips.one(id))
+    theirs = Tip { ..was, title: "Count the plants", topic: :scouting, body: "Walk ten rows." }
+    _ = board.admin.send(Server.tips.update(id, Edit.of(was, theirs)))
+    catch_up()
+    save_is_stopped(desk)
+    desk.click("Save")
+    expect board.admin.send(Server.tips.one(id)) == Tip { ..theirs, first_stage: 0 }
+  })
+}
+
 const first_box = "From the start of"
 const last_box = "Until the end of"
 

@@ -65,12 +65,21 @@ try {
 
   // Each line has 17 bytes, and adds 20 degree days. That's 16 years of history.
   const lines = Array.from({ length: Math.floor(100_000 / 17) }, (_, i) => `${daysAgo(i)},80,60\n`);
+  const inCelsius = `${"x,".repeat(49_989)}(C)\n${lines[0]}`;
+  await assert.rejects(call("weather/paste", { text: inCelsius }), /got 400.*Celsius.*Fahrenheit/);
   assert.equal((await timed("weather/paste", { text: lines.join("") })).added, lines.length);
 
   assert.equal(await timed("weather/days_without_history"), 0);
 
   const stages = Array.from({ length: 20 }, (_, i) => ({ name: `Stage ${i}`, starts_at: 985 * i }));
   const crop_id = await call("crops/add", { crop: { name: "Corn", base: 50, cap: 86, stages } });
+  const described = (signs) => {
+    const rows = stages.map((stage, id) => ({ id, stage: { ...stage, signs } }));
+    return { name: "Corn", base: 50, cap: 86, stages: rows };
+  };
+  const change = { was: described(""), now: described("x".repeat(200)) };
+  assert.deepEqual(await timed("crops/update", { id: crop_id, change }), change.now);
+
   for (let last_stage = 0; last_stage < 20; last_stage++) {
     await call("tips/post", { tip: { crop_id, first_stage: 0, last_stage, title: `Tip ${last_stage}` } });
     const tip = { crop_id, first_stage: 15, last_stage: 15, title: "Soon", body: "x".repeat(2_000) };
@@ -91,6 +100,12 @@ try {
   // Stage 15 is 195 degree days off, which takes ten days.
   const inTenDays = { day: daysAgo(-10), is_at_recent_pace: false };
   assert.deepEqual((await timed("upcoming/for_field", { id })).map((tip) => tip.date), Array(20).fill(inTenDays));
+
+  // One field is reported as just begun on every day that it has grown.
+  for (let days = 729; days >= 0; days--) {
+    await call("observations/report", { id, crop_id, seen: { day: daysAgo(days), stage: 1 } });
+  }
+  assert.deepEqual((await timed("season/of_field", { id })).milestones[1].arrival, { reached: daysAgo(0) });
 
   // There's room for ten seasons of that farm, and no more.
   await join("stranger");
