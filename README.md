@@ -93,6 +93,7 @@ The proofs are about what the server saves and sends. Everything on the page is 
 - Whether a stage is listed as reached, and on what date, if it's the first or wasn't reported as just begun.
 - The stage in the advisers' list, the missing days in the chart and on the Weather screen, and that screen's count of days with no history.
 - That other changes are accepted when they should be, and saved as they were sent. src/model.tests compares the server with a plain model, over generated runs that also pass days, change the time zone, disable a farmer and restart.
+- That saving a tip or a crop keeps a colleague's changes to other boxes, and that a double click removes just one stage.
 - That the server starts with a Celsius crop whose cap is too hot, and that the crop can then be corrected or retired.
 - That outsiders get the same replies from every route, whether or not a farmer adds a field, reports or removes an observation, edits a note, marks a tip done, harvests, stops sharing or deletes. That test only tries loading the sample where it's refused.
 - People acting at once, lost replies, crashes, and farms of 200 and 2,000 fields in the built program, with 16 years of history.
