@@ -149,6 +149,20 @@ test "a colleague's changes to a tip's other boxes are kept when its stages are 
   })
 }
 
+test "a tip that a colleague has moved twice is saved at the first press, with their stages" {
+  play(() => {
+    board = open_board()
+    id = post_tip(board.admin, "Herbicide", board.crop_id, 0, 3)
+    desk = invited("vi", :adviser).0.open_tab("/tips/{id}")
+    move_tip(board.admin, id, 2, 3)
+    move_tip(board.admin, id, 0, 1)
+    desk.type("Title", "Weedkiller")
+    desk.click("Save")
+    expect board.admin.send(Server.tips.one(id)).title == "Weedkiller"
+    expect saved_stages(board.admin, id) == (0, 1)
+  })
+}
+
 const first_box = "From the start of"
 const last_box = "Until the end of"
 
@@ -312,6 +326,24 @@ test "a total that both changed shows the colleague's, and the answer settles th
     desk.click(answer.label)
     desk.click("Save")
     expect board.totals() == [0, 100, total, 550]
+  })
+}
+
+test "two totals that both changed can get different answers, and the colleague's cap is kept" {
+  play(() => {
+    board = open_board()
+    desk = board.crop_form()
+    desk.type("Start of stage 3", "280")
+    desk.type("Start of stage 4", "650")
+    correct_crop(board.admin, board.crop_id, [
+      ("Start of stage 3", "240"), ("Start of stage 4", "550"), ("Cap (°F)", "84"),
+    ])
+    save_is_stopped(desk)
+    desk.click(answer_for("Start of stage 3", "Keep mine"))
+    desk.click(answer_for("Start of stage 4", "Use theirs"))
+    desk.click("Save")
+    expect board.totals() == [0, 100, 280, 550]
+    expect board.admin.send(Server.crops.one(board.crop_id)).crop.cap == 84
   })
 }
 

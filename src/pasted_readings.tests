@@ -28,6 +28,19 @@ test "a first line that has temperatures but no date isn't taken for headings" {
     and e.message.contains("78, 55” should be like")
 }
 
+test "only the first line that isn't empty can be headings, and its first cell has no digit" {
+  expect read("\nDate,High,Low\n2026-05-01,81,61", :fahrenheit).size == 1
+
+  (text, quoted) = each(
+    ("Date,High,Low\n2026-05-01,81,61\nDate,High,Low\n2026-05-02,80,60", "Date, High, Low"),
+    (" \nDate,High,Low\n2026-05-01,81,61", "Date, High, Low"),
+    ("Date (UTC-6),High,Low\n2026-05-01,81,61", "Date (UTC-6), High, Low"),
+  )
+
+  expect read(text, :fahrenheit) fails e
+    and e.message == "“{quoted}” should be like “2027-05-14, 78, 55”."
+}
+
 test "headings in the other unit are named, even where they wouldn't be taken for headings" {
   headings =
     each("Date (UTC-6),High (°C),Low", " \nDate,High (°C),Low", "Date,High,Low\n,High (°C),")

@@ -4,6 +4,7 @@ import tasks
 import test_tabs { BrowserTab, css }
 import server/scenarios { TestClient, move_clock, wait }
 import ../share/observation { Observation }
+import ../share/tip { Tip }
 import ./account { joined, signed_in }
 import ./advice
 import ./crops
@@ -11,7 +12,7 @@ import ./fields { FieldDetails, plant }
 import ./helpers { date, february, march }
 import ./look_ahead { corn }
 import ./main { play }
-import ./observations
+import ./observations { observe }
 import ./people { invited }
 import ./reach
 import ./shared_fields { set_shared }
@@ -217,6 +218,53 @@ test "a field only counts while it's shared, even if it's the adviser's own" {
     expect numbers(table)[1..3] == ["2, 0, 1", "0, 0, 3"]
     expect names(spray) == ["Plot", "North", "South"]
     expect numbers(invited("vi", :adviser).0.open_tab("/tips")) == numbers(table)
+  })
+}
+
+test "an adviser's own shared field is in a tip's list, but not under “Shared by farmers”" {
+  play(() => {
+    board = open_board()
+    _ = share(board.admin, "Plot", board.crop_id, february(14))
+    (vi, _) = invited("vi", :adviser)
+    expect names(board.admin.open_tab("/fields")).sorted() == ["East", "North", "South"]
+    expect names(vi.open_tab("/fields")).sorted() == ["East", "North", "Plot", "South"]
+    for adviser in [board.admin, vi] {
+      expect names(adviser.open_tab("/tips/{board.tip_ids[1]}"))
+        == ["East", "Plot", "North", "South"]
+    }
+  })
+}
+
+test "a retired crop's tips are still due, coming up and counted" {
+  play(() => {
+    board = open_board()
+    board.admin.send(Server.crops.set_retired(board.crop_id, true))
+    today = board.bo.open_tab("/")
+    expect today.texts(css(".to-do h3, .to-do .badge"))
+      == ["Count the stand", "Expires in about 3 days"]
+    expect today.texts(css(".upcoming h3, .upcoming .when")) == ["Spray", "Due around Mar 4"]
+    expect numbers(board.table())[1] == "2, 0, 1"
+  })
+}
+
+test "a done tip that's moved to a later stage isn't coming up, and is done when that comes" {
+  play(() => {
+    board = open_board()
+    board.mark_east_done()
+    (id, table) = (board.tip_ids[1], board.table())
+    was = board.admin.send(Server.tips.one(id))
+    moved = Tip { ..was, first_stage: 2, last_stage: 2 }
+    _ = board.admin.send(Server.tips.update(id, Edit.of(was, moved)))
+    catch_up()
+    expect board.bo.open_tab("/").texts(css(".upcoming h3")) == ["Spray"]
+    row = table.texts(css(".row-link")).find("Count the stand") else panic("it isn't listed")
+    expect numbers(table)[row] == "0, 0, 2"
+
+    observe(board.bo, board.east, march(1), 2)
+    catch_up()
+    expect numbers(table)[row] == "0, 1, 2"
+    expect rows(board.screen(1))
+      == ["North | ann | Due around Mar 9", "South | ann | Due around Mar 14", "East | bo | Done"]
   })
 }
 

@@ -91,6 +91,18 @@ test "a stage has the date of its latest report as just begun" with scenarios, t
   })
 }
 
+test "a report that the first stage has just begun sets the count back, but not its date"
+    with scenarios, test_tabs {
+  play(() => {
+    board = open_board()
+    observe(board.bo, board.east, february(10), 0)
+    farm = board.bo.open_tab("/fields/{board.east}")
+    expect farm.texts(css(".stats dd"))[2] == "190"
+    expect farm.texts(css(".milestones small"))
+      == ["Feb 4", "Feb 20", "around Mar 7", "around Mar 22"]
+  })
+}
+
 test "a field with no season yet has no chart" with scenarios, test_tabs {
   play(() => {
     (crop_id, ann) = (open_season(signed_in("admin")), joined("ann"))

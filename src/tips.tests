@@ -4,6 +4,7 @@ import ./account { joined, signed_in }
 import ./helpers { corn }
 import ./main { play }
 import ./people { invited }
+import ./reach { catch_up, open_board }
 
 with scenarios
 
@@ -46,6 +47,29 @@ test "one adviser posts a tip, and another corrects it and deletes it" with test
     desk.click("Delete tip")
     desk.click("Delete")
     expect desk.is_visible("Nobody has posted a tip yet.")
+  })
+}
+
+test "a tip only takes an adviser's name if they change it, and then does on every screen"
+    with test_tabs {
+  play(() => {
+    board = open_board()
+    desk = invited("vi", :adviser).0.open_tab("/tips/{board.tip_ids[2]}")
+    (today, east) = (board.bo.open_tab("/"), board.bo.open_tab("/fields/{board.east}"))
+    desk.click("Save")
+    catch_up()
+    expect today.texts(css(".upcoming h3, .upcoming small")) == ["Spray", "General · Admin"]
+
+    desk.click("Spray")
+    desk.type("Title", "Spray early")
+    desk.click("Save")
+    catch_up()
+    for farm in [today, east] {
+      expect farm.texts(css(".upcoming h3, .upcoming small"))[..2]
+        == ["Spray early", "General · vi"]
+    }
+
+    expect desk.texts(css("tbody td:nth-child(5)")) == ["Admin", "Admin", "vi", "Admin"]
   })
 }
 
