@@ -8,7 +8,7 @@ import ./account { joined, signed_in }
 import ./advice
 import ./crops
 import ./fields { FieldDetails, plant }
-import ./helpers { corn, crop_edit, february }
+import ./helpers { crop_edit, february, quick_corn }
 import ./main { play }
 import ./observations { observe }
 import ./people { invited }
@@ -50,7 +50,7 @@ test "only advisers can tell what a farmer's email address is" with scenarios {
       () => admin.post_call(Server.people.invite("Ann", "amy@example.com", :farmer)),
     )
 
-    crop_id = admin.send(Server.crops.add(corn))
+    crop_id = admin.send(Server.crops.add(quick_corn))
     _ = plant(bo, "South", crop_id, february(2))
     try_advisers_writes(bo, crop_id)
   })
@@ -62,7 +62,7 @@ test "no other farmer can tell that a field is there, nor an adviser unless it's
   is_shared = each(false, true)
   two_worlds.run(play, worlds => {
     (admin, ann, (bo, _)) = (signed_in("admin"), joined("ann"), invited("bo"))
-    crop_id = admin.send(Server.crops.add(corn))
+    crop_id = admin.send(Server.crops.add(quick_corn))
     _ = plant(bo, "South", crop_id, february(2))
     var outsiders: List<TestClient> = [bo, anonymous()]
     if not is_shared { outsiders.push(admin) }
@@ -79,8 +79,8 @@ test "no other farmer can tell that a field is there, nor an adviser unless it's
 // two_worlds can't make up arguments for these, so each outsider sends them in the scene.
 pub fn try_advisers_writes(outsider: TestClient, crop_id: Str) {
   _ = outsider.post_call(Server.weather.paste("2027-02-01,60,40"))
-  _ = outsider.post_call(Server.crops.add(corn))
-  _ = outsider.post_call(Server.crops.update(crop_id, crop_edit(corn, corn)))
+  _ = outsider.post_call(Server.crops.add(quick_corn))
+  _ = outsider.post_call(Server.crops.update(crop_id, crop_edit(quick_corn, quick_corn)))
   _ = outsider.post_call(Server.tips.post(Tip {
     crop_id,
     first_stage: 0,
@@ -118,7 +118,7 @@ const only_for_admins = """
 fn play_with_corn(scene: fn()) {
   play(() => {
     admin = signed_in("admin")
-    crop_id = admin.send(Server.crops.add(corn))
+    crop_id = admin.send(Server.crops.add(quick_corn))
     _ = post_tip(admin, "Scout", crop_id, 0, 4)
     _ = post_tip(admin, "Side-dress", crop_id, 2, 3)
     scene()
@@ -133,7 +133,7 @@ fn set_up_users(name: Str) -> Customer {
   ((clerk, _), (leaver, leaver_id)) =
     (invited("clerk-{name}", :adviser), invited("left-{name}", :adviser))
   crop_id = copy admin.send(Server.crops.list())[0].id
-  _ = admin.send(Server.crops.update(crop_id, crop_edit(corn, corn)))
+  _ = admin.send(Server.crops.update(crop_id, crop_edit(quick_corn, quick_corn)))
   _ = admin.send(Server.weather.paste("2027-02-25,80,60"))
   field_id = plant(user, "{name}'s field", crop_id, february(1))
   observe(user, field_id, february(20), 1)

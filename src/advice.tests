@@ -5,7 +5,7 @@ import ./account { joined, signed_in }
 import ./crops
 import ./district { configure }
 import ./fields { plant }
-import ./helpers { corn, february, march }
+import ./helpers { february, march, quick_corn }
 import ./main { play }
 import ./observations { observe }
 import ./standings { open_season }
@@ -112,7 +112,7 @@ test "across crops, days decide what's urgent, and not degree days" {
   play(() => {
     (admin, ann) = (signed_in("admin"), joined("ann"))
     corn_id = open_season(admin)
-    wheat_id = admin.send(Server.crops.add(Crop { ..corn, name: "Wheat", base: 30 }))
+    wheat_id = admin.send(Server.crops.add(Crop { ..quick_corn, name: "Wheat", base: 30 }))
     _ = post_tip(admin, "For corn", corn_id, 1, 1)
     _ = post_tip(admin, "For wheat", wheat_id, 2, 2)
     _ = plant(ann, "North", corn_id, february(25))   // It has 90 to go, at 20 a day.

@@ -1,6 +1,6 @@
 import server/store
 import ../share/temperature { Degrees, Reading }
-import ./helpers { corn, date, february, march }
+import ./helpers { date, february, march, quick_corn }
 import ./state { Temperature }
 
 // Each of these days has the same low and high.
@@ -39,7 +39,7 @@ test "February 29 has February 28's history, and none of its own" {
 // What March 2 is expected to add on March 1, if the recent pace is 10.
 fn expected_after(years: [(Int, Degrees)]) -> Expected {
   history: List<(Date, Degrees)> = years.map(((year, degrees)) => (date(year, 3, 2), degrees))
-  expected_on(corn, weather_of(history + [(march(1), 60)]), march(1), 3, 2)
+  expected_on(quick_corn, weather_of(history + [(march(1), 60)]), march(1), 3, 2)
 }
 
 test "a day is expected to add the average warmth of the years that have a temperature" {

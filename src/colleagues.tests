@@ -8,8 +8,7 @@ import ../share/tip { Tip }
 import ./account { signed_in }
 import ./advice
 import ./crops
-import ./helpers { march }
-import ./look_ahead { corn }
+import ./helpers { march, slow_corn }
 import ./main { play }
 import ./observations { observe }
 import ./people { invited }
@@ -215,7 +214,7 @@ test "a tip ends where the adviser picked, or else where it's saved, and never b
   set_time_limit(5m)
   play(() => {
     admin = signed_in("admin")
-    id = post_tip(admin, "Scout", admin.send(Server.crops.add(corn)), 1, 2)
+    id = post_tip(admin, "Scout", admin.send(Server.crops.add(slow_corn)), 1, 2)
     desk = admin.open_tab("/tips/{id}")
     var model = TipModel { saved: (1, 2) }
     for step in steps + [:save(:keep_mine), :save(:keep_mine)] {
@@ -223,13 +222,13 @@ test "a tip ends where the adviser picked, or else where it's saved, and never b
       match step {
         :pick_first(stage) => {
           if stage == first { continue }  // A browser sends nothing.
-          desk.type(first_box, corn.stages[stage].name)
+          desk.type(first_box, slow_corn.stages[stage].name)
           model.own_first = stage
         }
         :pick_last(offset) => {
           stage = min(first + offset, 3)  // An earlier one is refused, as src/tips.tests shows.
           if stage == last { continue }
-          desk.type(last_box, corn.stages[stage].name)
+          desk.type(last_box, slow_corn.stages[stage].name)
           model.own_last = stage
         }
         :colleague_moves(one, other) => {

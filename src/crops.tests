@@ -2,7 +2,7 @@ import test_tabs { BrowserTab, css }
 import server/scenarios { wait }
 import ./account { joined, signed_in }
 import ./district { configure }
-import ./helpers { corn, crop_edit }
+import ./helpers { crop_edit, quick_corn }
 import ./main { play }
 
 with scenarios
@@ -38,7 +38,7 @@ test "an adviser sets up a crop, and a farmer can read it" with test_tabs {
 test "an adviser corrects a total, and retires the crop" with test_tabs {
   play(() => {
     admin = signed_in("admin")
-    _ = admin.send(Server.crops.add(corn))
+    _ = admin.send(Server.crops.add(quick_corn))
     office = admin.open_tab("/crops")
     office.click("Edit Corn")
     office.click("Retire this crop")
@@ -52,12 +52,16 @@ test "an adviser corrects a total, and retires the crop" with test_tabs {
 test "a saved crop keeps its name to itself, its number of stages and its unit" {
   play(() => {
     admin = signed_in("admin")
-    id = admin.send(Server.crops.add(corn))
-    expect admin.send(Server.crops.add(Crop { ..corn, name: " CORN" })) fails e
+    id = admin.send(Server.crops.add(quick_corn))
+    expect admin.send(Server.crops.add(Crop { ..quick_corn, name: " CORN" })) fails e
       and e.message.contains("already a crop")
 
-    shorter = Crop { ..corn, stages: corn.stages.filter(stage => stage.starts_at < 500) }
-    expect admin.send(Server.crops.update(id, crop_edit(corn, shorter))) fails e
+    shorter = Crop {
+      ..quick_corn,
+      stages: quick_corn.stages.filter(stage => stage.starts_at < 500),
+    }
+
+    expect admin.send(Server.crops.update(id, crop_edit(quick_corn, shorter))) fails e
       and e.message.contains("can't be added or removed")
     expect configure(admin, unit: :celsius) fails e and e.message.contains("can't be changed")
   })
@@ -157,9 +161,9 @@ test "a Celsius board refuses a cap above 60, and the form keeps its figures" wi
 test "a Fahrenheit board takes any cap that a temperature can be" {
   play(() => {
     admin = signed_in("admin")
-    id = admin.send(Server.crops.add(corn))
-    expect admin.send(Server.crops.one(id)).crop == Crop { ..corn, base: 50, cap: 86 }
-    _ = admin.send(Server.crops.update(id, crop_edit(corn, Crop { ..corn, cap: 140 })))
+    id = admin.send(Server.crops.add(quick_corn))
+    expect admin.send(Server.crops.one(id)).crop == Crop { ..quick_corn, base: 50, cap: 86 }
+    _ = admin.send(Server.crops.update(id, crop_edit(quick_corn, Crop { ..quick_corn, cap: 140 })))
     expect admin.send(Server.crops.one(id)).crop.cap == 140
   })
 }

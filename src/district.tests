@@ -3,7 +3,7 @@ import server/scenarios { TestClient, becomes_true, move_clock, wait }
 import ./account { joined, signed_in }
 import ./crops
 import ./fields { plant }
-import ./helpers { corn, february, march }
+import ./helpers { february, march, quick_corn }
 import ./main { play }
 import ./people { invited }
 import ./weather { enter }
@@ -71,7 +71,7 @@ test "no form loses its typing when the day and the month change" with test_tabs
   play(() => {
     admin = signed_in("admin")
     configure(admin, zone: "Pacific/Honolulu")
-    id = plant(admin, "North", admin.send(Server.crops.add(corn)), february(1))
+    id = plant(admin, "North", admin.send(Server.crops.add(quick_corn)), february(1))
     forms: List<(Text, Text?, Text)> = [
       ("/", "Enter Feb 22", "High (°F)"),
       ("/", "Enter Feb 28", "High (°F)"),

@@ -9,7 +9,7 @@ import ./account { signed_in }
 import ./crops
 import ./district { District }
 import ./fields { plant }
-import ./helpers { corn, crop_edit, february }
+import ./helpers { crop_edit, february, quick_corn }
 import ./main
 import ./standings
 import ./state { SavedCrop }
@@ -34,7 +34,7 @@ fn save_as_earlier_release() {
   with saved_state.Store = database.open() {
     database.change(rules.no_caller(), (db, _) => {
       db.district.unit = :celsius
-      db.crops.insert("corn", SavedCrop { crop: corn })
+      db.crops.insert("corn", SavedCrop { crop: quick_corn })
     })
   }
 }
@@ -56,9 +56,15 @@ test "a Celsius crop with Fahrenheit figures still loads, and can be retired or 
     admin.send(Server.crops.set_retired("corn", true))
     expect admin.send(Server.standings.one(id)).standing.warmth == 0
 
-    renaming = Server.crops.update("corn", crop_edit(corn, Crop { ..corn, name: "Maize" }))
+    renaming =
+      Server.crops.update("corn", crop_edit(quick_corn, Crop { ..quick_corn, name: "Maize" }))
     expect admin.send(renaming) fails e and e.message.contains("too hot to be in °C")
-    _ = admin.send(Server.crops.update("corn", crop_edit(corn, Crop { ..corn, base: 10, cap: 30 })))
+    _ = admin.send(Server.crops.update("corn", crop_edit(quick_corn, Crop {
+      ..quick_corn,
+      base: 10,
+      cap: 30,
+    })))
+
     expect admin.send(Server.standings.one(id)).standing.warmth == 10
   })
 }

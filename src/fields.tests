@@ -2,7 +2,7 @@ import test_tabs { css }
 import server/scenarios { TestClient, anonymous }
 import ./account { joined, signed_in }
 import ./crops
-import ./helpers { corn, february, march }
+import ./helpers { february, march, quick_corn }
 import ./main { play }
 import ./standings
 
@@ -14,7 +14,7 @@ pub fn plant(farmer: TestClient, name: Str, crop_id: Str, planted_on: Date) -> T
 
 test "a farmer adds a field, corrects it and deletes it" with test_tabs {
   play(() => {
-    _ = signed_in("admin").send(Server.crops.add(corn))
+    _ = signed_in("admin").send(Server.crops.add(quick_corn))
     ann = joined("ann")
     farm = ann.open_tab("/fields")
     farm.click("Add a field")
@@ -43,7 +43,7 @@ test "a farmer adds a field, corrects it and deletes it" with test_tabs {
 test "nobody else can read, change or delete a field, not even an admin" {
   play(() => {
     (admin, ann) = (signed_in("admin"), joined("ann"))
-    id = plant(ann, "North", admin.send(Server.crops.add(corn)), february(1))
+    id = plant(ann, "North", admin.send(Server.crops.add(quick_corn)), february(1))
     was = ann.send(Server.fields.details(id))
     renaming = Server.fields.update(id, Edit.of(was, FieldDetails { ..was, name: "Mine" }))
     for other in [joined("bo"), admin] {
@@ -62,7 +62,7 @@ test "nobody else can read, change or delete a field, not even an admin" {
 
 test "a planting date can be up to two years ago, or up to a year ahead" {
   play(() => {
-    (crop_id, ann) = (signed_in("admin").send(Server.crops.add(corn)), joined("ann"))
+    (crop_id, ann) = (signed_in("admin").send(Server.crops.add(quick_corn)), joined("ann"))
     for (days, is_allowed) in [(-731, false), (-730, true), (365, true), (366, false)] {
       planted_on = march(1).plus_days(days) else panic("that's near 2027")
       reply = ann.post_call(Server.fields.add(FieldDetails { name: "North", crop_id, planted_on }))
@@ -74,7 +74,7 @@ test "a planting date can be up to two years ago, or up to a year ahead" {
 test "a retired crop can't be planted, but its fields can still be edited" {
   play(() => {
     (admin, ann) = (signed_in("admin"), joined("ann"))
-    crop_id = admin.send(Server.crops.add(corn))
+    crop_id = admin.send(Server.crops.add(quick_corn))
     id = plant(ann, "North", crop_id, february(1))
     admin.send(Server.crops.set_retired(crop_id, true))
     expect plant(ann, "South", crop_id, february(1)) fails e
@@ -89,7 +89,7 @@ test "a retired crop can't be planted, but its fields can still be edited" {
 test "a screen that's behind can't overwrite or delete a field" {
   play(() => {
     ann = joined("ann")
-    id = plant(ann, "North", signed_in("admin").send(Server.crops.add(corn)), february(1))
+    id = plant(ann, "North", signed_in("admin").send(Server.crops.add(quick_corn)), february(1))
     was = ann.send(Server.fields.details(id))
     renaming = Server.fields.update(id, Edit.of(was, FieldDetails { ..was, name: "Top" }))
     _ = ann.send(Server.fields.update(id, Edit.of(was, FieldDetails { ..was, notes: "Clay" })))

@@ -1,6 +1,6 @@
-import ./helpers { corn, february }
+import ./helpers { february, quick_corn }
 
-// Every day of February adds 20 degree days to the tests' corn, apart from those in `missing`.
+// Every day of February adds 20 degree days to the quick corn, apart from those in `missing`.
 pub fn warm_february(missing: [Int] = []) -> Weather {
   var weather: Weather = store.Table()
   for day in 1..=28 {
@@ -15,17 +15,19 @@ pub fn warm_february(missing: [Int] = []) -> Weather {
 }
 
 fn standing(planting: Planting, day: Int, missing: [Int] = []) -> (Int, Warmth) {
-  found = estimate(corn, planting, warm_february(missing), february(day))
+  found = estimate(quick_corn, planting, warm_february(missing), february(day))
   (found.stage, found.warmth)
 }
 
-expect warmth_of(corn, Reading { low: 60, high: 80 }) == 20
-expect warmth_of(corn, Reading { low: 30, high: 70 }) == 10
-expect warmth_of(corn, Reading { low: 70, high: 104 }) == 28
-expect warmth_of(corn, Reading { low: -5, high: 49 }) == 0
-expect warmth_of(corn, Reading { low: 50, high: 50.1 }) == 0.05
+expect warmth_of(quick_corn, Reading { low: 60, high: 80 }) == 20
+expect warmth_of(quick_corn, Reading { low: 30, high: 70 }) == 10
+expect warmth_of(quick_corn, Reading { low: 70, high: 104 }) == 28
+expect warmth_of(quick_corn, Reading { low: -5, high: 49 }) == 0
+expect warmth_of(quick_corn, Reading { low: 50, high: 50.1 }) == 0.05
 
-expect stage_at(corn, 49.95) == 0 and stage_at(corn, 50) == 1 and stage_at(corn, 9_999) == 4
+expect stage_at(quick_corn, 49.95) == 0
+  and stage_at(quick_corn, 50) == 1
+  and stage_at(quick_corn, 9_999) == 4
 
 test "neighbors who planted three weeks apart are at different stages" {
   expect standing(Planting { planted_on: february(1) }, 25) == (3, 480)
@@ -66,8 +68,10 @@ test "an observation overrides the estimate from its date on, whether it's ahead
 }
 
 test "an observation can be partway through its stage, unless that's the last" {
-  expect warmth_seen(corn, Observation { day: february(5), stage: 2, progress: :halfway }) == 225
-  expect warmth_seen(corn, Observation { day: february(5), stage: 3, progress: :nearly_over })
+  expect warmth_seen(quick_corn, Observation { day: february(5), stage: 2, progress: :halfway })
+    == 225
+  expect warmth_seen(quick_corn, Observation { day: february(5), stage: 3, progress: :nearly_over })
     == 460
-  expect warmth_seen(corn, Observation { day: february(5), stage: 4, progress: :halfway }) == 500
+  expect warmth_seen(quick_corn, Observation { day: february(5), stage: 4, progress: :halfway })
+    == 500
 }

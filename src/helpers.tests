@@ -1,4 +1,4 @@
-// Dates and a crop for tests. A scene starts on Monday, March 1, 2027, just after 09:00 UTC.
+// Dates and crops for tests. A scene starts on Monday, March 1, 2027, just after 09:00 UTC.
 import calls { Edit }
 import time { Date }
 import ../share/crop { Crop, Stage }
@@ -11,8 +11,9 @@ pub fn date(year: Int, month: Int, day: Int) -> Date {
 pub fn february(day: Int) -> Date { date(2027, 2, day) }
 pub fn march(day: Int) -> Date { date(2027, 3, day) }
 
-// Its totals are small, so that a test can work them out by hand. A day from 60° to 80° adds 20.
-pub const corn = Crop {
+// A day from 60° to 80° adds 20 to either crop, so a test can work out its totals by hand. This one
+// goes through all its stages in February.
+pub const quick_corn = Crop {
   name: "Corn",
   base: 50,
   cap: 86,
@@ -22,6 +23,19 @@ pub const corn = Crop {
     Stage { name: "Six leaves", starts_at: 150 },
     Stage { name: "Silking", starts_at: 300 },
     Stage { name: "Mature", starts_at: 500 },
+  ],
+}
+
+// This one still has stages ahead in March.
+pub const slow_corn = Crop {
+  name: "Corn",
+  base: 50,
+  cap: 86,
+  stages: [
+    Stage { name: "Planted", starts_at: 0 },
+    Stage { name: "Emerged", starts_at: 100 },
+    Stage { name: "Three leaves", starts_at: 300 },
+    Stage { name: "Six leaves", starts_at: 600 },
   ],
 }
 

@@ -4,7 +4,7 @@ import calls { Edit, Seen }
 import test_tabs { BrowserTab, css }
 import time { Date }
 import server/scenarios { TestClient, move_clock, wait }
-import ../share/crop { Crop, Stage }
+import ../share/crop { Crop }
 import ../share/observation { Observation }
 import ../share/temperature { Reading }
 import ../share/tip { Tip }
@@ -13,7 +13,7 @@ import ./advice
 import ./crops
 import ./district { configure }
 import ./fields { FieldDetails, plant }
-import ./helpers { crop_edit, date, february, march }
+import ./helpers { crop_edit, date, february, march, slow_corn }
 import ./main { play }
 import ./observations { observe }
 import ./shared_fields { set_shared }
@@ -23,18 +23,6 @@ import ./upcoming
 import ./weather { enter, fill }
 
 with scenarios, test_tabs
-
-pub const corn = Crop {
-  name: "Corn",
-  base: 50,
-  cap: 86,
-  stages: [
-    Stage { name: "Planted", starts_at: 0 },
-    Stage { name: "Emerged", starts_at: 100 },
-    Stage { name: "Three leaves", starts_at: 300 },
-    Stage { name: "Six leaves", starts_at: 600 },
-  ],
-}
 
 data Farm { admin: TestClient, ann: TestClient, crop_id: Text, north: Text }
 
@@ -47,7 +35,7 @@ fn open_farm(has_history: Bool = true, low: Int = 50, high: Int = 70) -> Farm {
     fill(admin, date(2026, 3, 1), date(2026, 4, 30), 70, 80)
   }
 
-  crop_id = admin.send(Server.crops.add(corn))
+  crop_id = admin.send(Server.crops.add(slow_corn))
 
   // They're posted from last to first, so that they have to be sorted.
   for stage, title in reverse ["Check seed depth", "Count the stand", "Spray", "Side-dress"] {
@@ -260,10 +248,10 @@ test "missing days in the past add nothing to the dates" {
 test "a stage that takes 365 days has a date, and one that takes 366 doesn't" {
   play(() => {
     farm = open_farm(has_history: false)
-    var slow = copy corn
-    (slow.stages[2].starts_at, slow.stages[3].starts_at) = (150 + 3_650, 150 + 3_651)
+    var slower = copy slow_corn
+    (slower.stages[2].starts_at, slower.stages[3].starts_at) = (150 + 3_650, 150 + 3_651)
     north = farm.north_screen()
-    _ = farm.admin.send(Server.crops.update(farm.crop_id, crop_edit(corn, slow)))
+    _ = farm.admin.send(Server.crops.update(farm.crop_id, crop_edit(slow_corn, slower)))
     catch_up()
     expect stages(north)[2..] == ["around Feb 29, 2028, at the recent pace", "in 3,651 degree days"]
   })
@@ -283,7 +271,7 @@ test "a field lists its own crop's tips by their first stages, and then by title
     _ = post_tip(
       farm.admin,
       "For wheat",
-      farm.admin.send(Server.crops.add(Crop { ..corn, name: "Wheat" })),
+      farm.admin.send(Server.crops.add(Crop { ..slow_corn, name: "Wheat" })),
       2,
       2,
     )

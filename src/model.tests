@@ -13,7 +13,7 @@ import ./advice
 import ./crops
 import ./district { configure }
 import ./fields { FieldDetails, plant }
-import ./helpers { corn, march }
+import ./helpers { march, quick_corn }
 import ./main { play }
 import ./observations
 import ./outlook { Countdown, ExpectedDate }
@@ -244,8 +244,9 @@ data Scene {
 // Two crops grow at different speeds, in weather that varies and has gaps.
 fn open_scene() -> Scene {
   admin = signed_in("admin")
-  crop_ids =
-    [corn, Crop { ..corn, name: "Wheat", base: 30 }].map(it => admin.send(Server.crops.add(it)))
+  crop_ids = [quick_corn, Crop { ..quick_corn, name: "Wheat", base: 30 }].map(
+    it => admin.send(Server.crops.add(it))
+  )
   var scene = Scene { admin, farmers: farmer_names.map(name => joined(name)), crop_ids }
   var lines = ""
   for days_ago in 1..=20 {

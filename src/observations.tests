@@ -3,7 +3,7 @@ import test_tabs { css }
 import server/scenarios { TestClient }
 import ./account { joined, signed_in }
 import ./fields { FieldDetails, plant }
-import ./helpers { corn, february, march }
+import ./helpers { february, march, quick_corn }
 import ./main { play }
 import ./standings { open_season }
 
@@ -74,7 +74,7 @@ test "editing a field can't strand an observation" {
   play(() => {
     (admin, ann) = (signed_in("admin"), joined("ann"))
     id = plant(ann, "North", open_season(admin), february(10))
-    popcorn = admin.send(Server.crops.add(Crop { ..corn, name: "Popcorn" }))
+    popcorn = admin.send(Server.crops.add(Crop { ..quick_corn, name: "Popcorn" }))
     observe(ann, id, february(20), 2)
     was = ann.send(Server.fields.details(id))
     changed = each(

@@ -1,13 +1,13 @@
 import ../share/temperature { Reading }
 import ./growth { warm_february }
-import ./helpers { corn, february }
+import ./helpers { february, quick_corn }
 import ./state { Temperature }
 
 // Gives the pace on February 20, if one day added 34 degree days and the others 20.
 fn pace_with_hot_day(day: Int, missing: [Int] = []) -> Warmth {
   var weather = warm_february(missing)
   weather.put(february(day), Temperature { reading: Reading { low: 84, high: 84 }, adviser_id: "" })
-  recent_pace(corn, weather, february(20))
+  recent_pace(quick_corn, weather, february(20))
 }
 
 test "the pace is taken from today and the thirteen days before it" {

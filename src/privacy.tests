@@ -8,7 +8,7 @@ import ./access { try_advisers_writes }
 import ./account { joined, signed_in }
 import ./crops
 import ./fields { plant }
-import ./helpers { corn, february }
+import ./helpers { february, quick_corn }
 import ./main { play }
 import ./people { invited }
 import ./shared_fields { set_shared }
@@ -91,7 +91,7 @@ const first_seen = Observation { day: february(24), stage: 1 }
 
 fn share_a_field() -> Neighbors {
   (admin, ann, (bo, _)) = (signed_in("admin"), joined("ann"), invited("bo"))
-  crop_id = admin.send(Server.crops.add(corn))
+  crop_id = admin.send(Server.crops.add(quick_corn))
   _ = post_tip(admin, "Scout", crop_id, 0, 2)
   _ = post_tip(admin, "Side-dress", crop_id, 2, 3)  // This is coming up in both fields.
   _ = admin.send(Server.weather.paste("2027-02-26,80,60"))

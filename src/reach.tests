@@ -9,8 +9,7 @@ import ./account { joined, signed_in }
 import ./advice
 import ./crops
 import ./fields { FieldDetails, plant }
-import ./helpers { date, february, march }
-import ./look_ahead { corn }
+import ./helpers { date, february, march, slow_corn }
 import ./main { play }
 import ./observations { observe }
 import ./people { invited }
@@ -45,7 +44,7 @@ pub fn open_board() -> Board {
   (admin, ann, (bo, bo_id)) = (signed_in("admin"), joined("ann"), invited("bo"))
   fill(admin, february(1), march(1), 50, 70)
   fill(admin, date(2026, 3, 1), date(2026, 4, 30), 60, 80)
-  crop_id = admin.send(Server.crops.add(corn))
+  crop_id = admin.send(Server.crops.add(slow_corn))
   Board {
     admin,
     ann,
@@ -353,7 +352,7 @@ test "a date with no history is marked, as it is on Today" {
   play(() => {
     (admin, ann) = (signed_in("admin"), joined("ann"))
     fill(admin, february(1), march(1), 50, 70)
-    crop_id = admin.send(Server.crops.add(corn))
+    crop_id = admin.send(Server.crops.add(slow_corn))
     _ = share(ann, "East", crop_id, february(4))
     expect rows(admin.open_tab("/tips/{post_tip(admin, "Spray", crop_id, 2, 2)}"))
       == ["East | ann | Due around Mar 6, at the recent pace"]

@@ -7,7 +7,7 @@ import ../share/observation { Observation, Progress }
 import ../share/temperature { Reading, Tenths }
 import ./account { joined, signed_in }
 import ./fields { plant }
-import ./helpers { corn, february, march }
+import ./helpers { february, march, quick_corn }
 import ./main { play }
 import ./observations { observe }
 import ./reach { open_board }
@@ -123,7 +123,7 @@ test "each date on a field's screen has its year, unless it's this one" (days_ag
     with scenarios, test_tabs {
   set_time_limit(5m)
   play(() => {
-    (crop_id, ann) = (signed_in("admin").send(Server.crops.add(corn)), joined("ann"))
+    (crop_id, ann) = (signed_in("admin").send(Server.crops.add(quick_corn)), joined("ann"))
     [planted, seen, next, ..] = (march(1).plus_days(-days_ago) else march(1)).through(march(1))[..]
       else panic("there are three days or more")
 
@@ -181,9 +181,9 @@ test "replaying a season agrees with the proved estimate on every day" (drawn: L
   }
 
   planting = Planting { planted_on: february(1), observations }
-  days = replay(corn, planting, weather, day, day)
+  days = replay(quick_corn, planting, weather, day, day)
   for replayed in days {
-    proved = growth.estimate(corn, planting, weather, replayed.day)
+    proved = growth.estimate(quick_corn, planting, weather, replayed.day)
     expect (replayed.stage, replayed.warmth) == (proved.stage, proved.warmth.to_int(:down))
   }
 

@@ -5,14 +5,14 @@ import ./account { joined, signed_in }
 import ./crops
 import ./district { configure }
 import ./fields { FieldDetails, plant }
-import ./helpers { corn, february, march }
+import ./helpers { february, march, quick_corn }
 import ./main { play }
 import ./observations { observe }
 import ./weather { enter }
 
 with scenarios
 
-// Sets up the tests' corn, and gives its id. Each day of February adds 20 degree days to it, apart
+// Sets up the quick corn, and gives its id. Each day of February adds 20 degree days to it, apart
 // from those in `missing`.
 pub fn open_season(admin: TestClient, missing: [Int] = []) -> Text {
   var lines = ""
@@ -21,7 +21,7 @@ pub fn open_season(admin: TestClient, missing: [Int] = []) -> Text {
   }
 
   _ = admin.send(Server.weather.paste(lines))
-  admin.send(Server.crops.add(corn))
+  admin.send(Server.crops.add(quick_corn))
 }
 
 test "each field's card has its own stage, and says when the next is due" with test_tabs {
@@ -67,7 +67,7 @@ test "missing days from an earlier year are named with their year" with test_tab
 test "with no recent warmth, the next stage is given in degree days" with test_tabs {
   play(() => {
     (admin, ann) = (signed_in("admin"), joined("ann"))
-    _ = plant(ann, "North", admin.send(Server.crops.add(corn)), february(27))
+    _ = plant(ann, "North", admin.send(Server.crops.add(quick_corn)), february(27))
     enter(admin, february(28), 20, 45)
     expect ann.open_tab("/fields").texts(css(".next")) == ["Emerged in 50 degree days"]
   })
@@ -126,7 +126,7 @@ test "a card's plant gains leaves with its stage" with test_tabs {
 test "the warmth so far and the warmth to go add up to the next stage's total" {
   play(() => {
     (admin, ann) = (signed_in("admin"), joined("ann"))
-    id = plant(ann, "North", admin.send(Server.crops.add(corn)), february(27))
+    id = plant(ann, "North", admin.send(Server.crops.add(quick_corn)), february(27))
     enter(admin, february(28), 50, 99)  // The cap makes this 18.
     enter(admin, march(1), 40, 51)      // This adds 0.5.
     field = copy ann.send(Server.standings.one(id)).standing

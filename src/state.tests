@@ -1,6 +1,6 @@
 // These tests break each rule in `State.rules` on purpose. The mutations never do, so nothing else
 // would notice if a rule were weakened or removed.
-import ./helpers { corn, march }
+import ./helpers { march, quick_corn }
 
 // Returns whether the rules let this person make this edit to the sample, at noon on March 10.
 fn is_allowed(user_id: Str, role: Role, make_edit: fn(edit State)) -> Bool {
@@ -17,7 +17,7 @@ const mild = Temperature { reading: Reading { low: 50, high: 70 }, adviser_id: "
 fn sample() -> State {
   var db = State {}
   db.temperatures.insert(march(1), mild)
-  db.crops.insert("corn", SavedCrop { crop: corn })
+  db.crops.insert("corn", SavedCrop { crop: quick_corn })
   db.tips.insert("scout", tip_by("vi"))
   db.fields.insert("north", field_of("ann"))
   db
@@ -55,17 +55,17 @@ test "saved temperatures never change their unit" {
 }
 
 test "only an adviser can change a crop" {
-  retired = SavedCrop { crop: corn, is_retired: true }
+  retired = SavedCrop { crop: quick_corn, is_retired: true }
   expect is_allowed("vi", :adviser, db => db.crops.put("corn", retired))
   expect not is_allowed("ann", :farmer, db => db.crops.put(each("corn", "new"), retired))
 }
 
 test "no crop is saved with a cap that's too hot, but one that has it can be retired" {
   (id, saved, is_fine) = each(
-    ("new", SavedCrop { crop: Crop { ..corn, cap: 60 } }, true),
-    ("new", SavedCrop { crop: Crop { ..corn, cap: 60.1 } }, false),
-    ("corn", SavedCrop { crop: Crop { ..corn, name: "Maize" } }, false),
-    ("corn", SavedCrop { crop: corn, is_retired: true }, true),
+    ("new", SavedCrop { crop: Crop { ..quick_corn, cap: 60 } }, true),
+    ("new", SavedCrop { crop: Crop { ..quick_corn, cap: 60.1 } }, false),
+    ("corn", SavedCrop { crop: Crop { ..quick_corn, name: "Maize" } }, false),
+    ("corn", SavedCrop { crop: quick_corn, is_retired: true }, true),
   )
 
   var before = sample()
@@ -78,7 +78,7 @@ test "no crop is saved with a cap that's too hot, but one that has it can be ret
 }
 
 test "a crop is never removed, and keeps its stages" {
-  shorter = Crop { ..corn, stages: corn.stages.filter(stage => stage.starts_at < 500) }
+  shorter = Crop { ..quick_corn, stages: quick_corn.stages.filter(stage => stage.starts_at < 500) }
   expect not is_allowed("al", :admin, db => db.crops.put("corn", SavedCrop { crop: shorter }))
   expect not is_allowed("al", :admin, db => db.crops.remove("corn"))
 }
@@ -131,7 +131,7 @@ fn seen_on(day: Int, harvested_on: Date? = none, crop_id: Str = "corn") -> Field
 // Returns the rule that refuses this edit of Ann's field, at noon on March 10.
 fn rule_against(was: Field, wanted: Field) -> Text? {
   var before = sample()
-  before.crops.insert("popcorn", SavedCrop { crop: corn })
+  before.crops.insert("popcorn", SavedCrop { crop: quick_corn })
   before.fields.put("north", Private("ann", was))
   var after = copy before
   var tx = saved_state.fake_tx("ann", march(10).start_of_day() + 12h, Role.farmer.rank())

@@ -1,7 +1,7 @@
 import test_tabs { css }
 import server/scenarios { TestClient }
 import ./account { joined, signed_in }
-import ./helpers { corn }
+import ./helpers { quick_corn }
 import ./main { play }
 import ./people { invited }
 import ./reach { catch_up, open_board }
@@ -21,7 +21,7 @@ pub fn post_tip(
 test "one adviser posts a tip, and another corrects it and deletes it" with test_tabs {
   play(() => {
     admin = signed_in("admin")
-    _ = admin.send(Server.crops.add(corn))
+    _ = admin.send(Server.crops.add(quick_corn))
     office = invited("vi", :adviser).0.open_tab("/tips")
     expect office.is_visible("Nobody has posted a tip yet.")
     office.click("Post a tip")
@@ -76,8 +76,8 @@ test "a tip only takes an adviser's name if they change it, and then does on eve
 test "choosing another crop clears a tip's stages" with test_tabs {
   play(() => {
     admin = signed_in("admin")
-    _ = admin.send(Server.crops.add(Crop { ..corn, name: "Popcorn" }))
-    id = post_tip(admin, "Scout", admin.send(Server.crops.add(corn)), 1, 2)
+    _ = admin.send(Server.crops.add(Crop { ..quick_corn, name: "Popcorn" }))
+    id = post_tip(admin, "Scout", admin.send(Server.crops.add(quick_corn)), 1, 2)
     desk = admin.open_tab("/tips/{id}")
     desk.type("Crop", "Popcorn")
     expect desk.value("From the start of") == "" and desk.value("Until the end of") == ""
@@ -90,7 +90,7 @@ test "choosing another crop clears a tip's stages" with test_tabs {
 test "a first stage that's picked by mistake doesn't stay as the tip's last" with test_tabs {
   play(() => {
     admin = signed_in("admin")
-    _ = admin.send(Server.crops.add(corn))
+    _ = admin.send(Server.crops.add(quick_corn))
     desk = admin.open_tab("/tips/new")
     desk.type("Title", "Spray")
     desk.type("Crop", "Corn")
@@ -112,8 +112,8 @@ test "the form ends a tip with its first stage, unless the adviser chose a later
   set_time_limit(5m)
   play(() => {
     admin = signed_in("admin")
-    _ = admin.send(Server.crops.add(Crop { ..corn, name: "Popcorn" }))
-    id = post_tip(admin, "Scout", admin.send(Server.crops.add(corn)), 1, 2)
+    _ = admin.send(Server.crops.add(Crop { ..quick_corn, name: "Popcorn" }))
+    id = post_tip(admin, "Scout", admin.send(Server.crops.add(quick_corn)), 1, 2)
     desk = admin.open_tab(if is_new { "/tips/new" } else { "/tips/{id}" })
     if is_new { desk.type("Crop", "Corn") }
     var chosen_end: Int = if is_new { 0 } else { 2 }, is_corn = true
@@ -121,12 +121,12 @@ test "the form ends a tip with its first stage, unless the adviser chose a later
       match pick {
         :first(stage) => {
           if desk.value("From the start of") == "{stage}" { continue }  // A browser sends nothing.
-          desk.type("From the start of", corn.stages[stage].name)
+          desk.type("From the start of", quick_corn.stages[stage].name)
           expect desk.value("Until the end of") == "{max(Int(stage), chosen_end)}"
         }
         :last(stage) => {
           if desk.value("Until the end of") == "{stage}" { continue }
-          desk.type("Until the end of", corn.stages[stage].name)
+          desk.type("Until the end of", quick_corn.stages[stage].name)
           chosen_end = stage
         }
         :other_crop => {
@@ -141,10 +141,16 @@ test "the form ends a tip with its first stage, unless the adviser chose a later
 test "the library is in the order of crops, and then of stages" {
   play(() => {
     admin = signed_in("admin")
-    corn_id = admin.send(Server.crops.add(corn))
+    corn_id = admin.send(Server.crops.add(quick_corn))
     _ = post_tip(admin, "Third", corn_id, 3, 3)
     _ = post_tip(admin, "Second", corn_id, 1, 4)
-    _ = post_tip(admin, "First", admin.send(Server.crops.add(Crop { ..corn, name: "Beans" })), 4, 4)
+    _ = post_tip(
+      admin,
+      "First",
+      admin.send(Server.crops.add(Crop { ..quick_corn, name: "Beans" })),
+      4,
+      4,
+    )
     expect admin.send(Server.tips.list()).map(row => row.title) == ["First", "Second", "Third"]
   })
 }
@@ -152,7 +158,7 @@ test "the library is in the order of crops, and then of stages" {
 test "a tip needs an adviser, a real stage, and a screen that's up to date" {
   play(() => {
     (admin, ann) = (signed_in("admin"), joined("ann"))
-    crop_id = admin.send(Server.crops.add(corn))
+    crop_id = admin.send(Server.crops.add(quick_corn))
     expect post_tip(ann, "Scout", crop_id, 1, 1) fails e and e.kind is :forbidden
     expect ann.send(Server.tips.list()) fails e and e.kind is :forbidden
     expect post_tip(admin, "Scout", crop_id, 1, 5) fails e and e.message.contains("its stages")
