@@ -3,17 +3,14 @@ import server/access_test { Customer }
 import server/request_search
 import server/scenarios { TestClient, anonymous }
 import server/two_worlds
-import ../share/tip { Tip }
 import ./account { joined, signed_in }
+import ./actions { observe, plant, post_tip, try_advisers_writes }
 import ./advice
 import ./crops
-import ./fields { FieldDetails, plant }
+import ./fields { FieldDetails }
 import ./helpers { crop_edit, february, quick_corn }
 import ./main { play }
-import ./observations { observe }
 import ./people { invited }
-import ./sample
-import ./tips { post_tip }
 import ./weather
 
 // This fails if a user can see or change what's another's, or use what's only for advisers. It
@@ -74,21 +71,6 @@ test "no other farmer can tell that a field is there, nor an adviser unless it's
     )
     for outsider in outsiders { try_advisers_writes(outsider, crop_id) }
   })
-}
-
-// two_worlds can't make up arguments for these, so each outsider sends them in the scene.
-pub fn try_advisers_writes(outsider: TestClient, crop_id: Str) {
-  _ = outsider.post_call(Server.weather.paste("2027-02-01,60,40"))
-  _ = outsider.post_call(Server.crops.add(quick_corn))
-  _ = outsider.post_call(Server.crops.update(crop_id, crop_edit(quick_corn, quick_corn)))
-  _ = outsider.post_call(Server.tips.post(Tip {
-    crop_id,
-    first_stage: 0,
-    last_stage: 1,
-    title: "Scout",
-  }))
-
-  _ = outsider.post_call(Server.sample.load())
 }
 
 const for_advisers: List<Text> = [

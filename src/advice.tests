@@ -2,15 +2,12 @@ import test_tabs { css }
 import server/scenarios { TestClient, becomes_true }
 import ../share/crop { Crop }
 import ./account { joined, signed_in }
+import ./actions { configure, due_titles, enter, observe, plant, post_tip }
 import ./crops
-import ./district { configure }
-import ./fields { plant }
+import ./fields
 import ./helpers { february, march, quick_corn }
 import ./main { play }
-import ./observations { observe }
 import ./standings { open_season }
-import ./tips { post_tip }
-import ./weather { enter }
 
 with scenarios
 
@@ -22,10 +19,6 @@ pub fn season_with_tips(admin: TestClient) -> Text {
   _ = post_tip(admin, "Side-dress", crop_id, 1, 2)
   _ = post_tip(admin, "Count the stand", crop_id, 1, 1)
   crop_id
-}
-
-pub fn titles(farmer: TestClient) -> List<Text> {
-  farmer.send(Server.advice.mine()).map(advice => advice.posted.tip.title)
 }
 
 test "neighbors who planted three weeks apart get different advice" with test_tabs {
@@ -60,7 +53,7 @@ test "a tip that's posted after its stage has passed never appears" {
     crop_id = open_season(admin)
     _ = plant(ann, "North", crop_id, february(4))
     _ = post_tip(admin, "Too late", crop_id, 0, 2)
-    expect titles(ann).is_empty()
+    expect due_titles(ann).is_empty()
   })
 }
 
@@ -69,7 +62,7 @@ test "advice follows what the farmer saw" {
     (crop_id, ann) = (season_with_tips(signed_in("admin")), joined("ann"))
     id = plant(ann, "North", crop_id, february(25))
     observe(ann, id, march(1), 3)
-    expect titles(ann) == ["Watch for rust", "Keep records"]
+    expect due_titles(ann) == ["Watch for rust", "Keep records"]
   })
 }
 
@@ -79,7 +72,7 @@ test "a tip doesn't come back when a change of time zone moves today before what
     id = plant(ann, "North", season_with_tips(admin), february(25))
     observe(ann, id, march(1), 3)
     configure(admin, zone: "Pacific/Honolulu")  // It's still February 28 there.
-    expect titles(ann) == ["Watch for rust", "Keep records"]
+    expect due_titles(ann) == ["Watch for rust", "Keep records"]
   })
 }
 
@@ -88,9 +81,9 @@ test "a tip doesn't come back when a change of time zone moves today before a te
     (admin, ann) = (signed_in("admin"), joined("ann"))
     _ = plant(ann, "North", season_with_tips(admin), february(21))  // 7 days make 140.
     enter(admin, march(1), 60, 80)
-    expect titles(ann) == ["Side-dress", "Keep records"]
+    expect due_titles(ann) == ["Side-dress", "Keep records"]
     configure(admin, zone: "Pacific/Honolulu")  // It's still February 28 there.
-    expect titles(ann) == ["Side-dress", "Keep records"]
+    expect due_titles(ann) == ["Side-dress", "Keep records"]
   })
 }
 
@@ -100,11 +93,11 @@ test "a field that's planned or harvested gets no advice" {
     crop_id = open_season(admin)
     _ = post_tip(admin, "All season", crop_id, 0, 4)
     _ = plant(ann, "Tomorrow's", crop_id, march(2))
-    expect titles(ann).is_empty()
+    expect due_titles(ann).is_empty()
     id = plant(ann, "Today's", crop_id, march(1))
-    expect titles(ann) == ["All season"]
+    expect due_titles(ann) == ["All season"]
     ann.send(Server.fields.set_harvested(id, true))
-    expect titles(ann).is_empty()
+    expect due_titles(ann).is_empty()
   })
 }
 
@@ -117,7 +110,7 @@ test "across crops, days decide what's urgent, and not degree days" {
     _ = post_tip(admin, "For wheat", wheat_id, 2, 2)
     _ = plant(ann, "North", corn_id, february(25))   // It has 90 to go, at 20 a day.
     _ = plant(ann, "South", wheat_id, february(24))  // It has 140 to go, at 40 a day.
-    expect titles(ann) == ["For wheat", "For corn"]
+    expect due_titles(ann) == ["For wheat", "For corn"]
   })
 }
 

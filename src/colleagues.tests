@@ -6,14 +6,13 @@ import ../share/crop { Crop, Stage }
 import ../share/temperature { Tenths }
 import ../share/tip { Tip }
 import ./account { signed_in }
-import ./advice
+import ./actions { catch_up, due_titles, move_tip, observe, post_tip }
 import ./crops
 import ./helpers { march, slow_corn }
 import ./main { play }
-import ./observations { observe }
 import ./people { invited }
-import ./reach { Board, catch_up, open_board }
-import ./tips { post_tip }
+import ./reach { Board, open_board }
+import ./tips
 
 with scenarios, test_tabs
 
@@ -23,17 +22,7 @@ fn save_is_stopped(desk: BrowserTab) {
   expect desk.screen().contains("That wasn't saved, because this has changed")
 }
 
-fn due_for_bo(board: Board) -> List<Text> {
-  board.bo.send(Server.advice.mine()).map(it => it.posted.tip.title)
-}
-
 // ## Tips
-
-fn move_tip(adviser: TestClient, id: Str, first_stage: Int, last_stage: Int) {
-  was = adviser.send(Server.tips.one(id))
-  _ = adviser.send(Server.tips.update(id, Edit.of(was, Tip { ..was, first_stage, last_stage })))
-  catch_up()
-}
 
 fn saved_stages(adviser: TestClient, id: Str) -> (Int, Int) {
   tip = adviser.send(Server.tips.one(id))
@@ -50,7 +39,7 @@ test "a tip that a colleague has ended earlier stays that way when its first sta
     desk.type("From the start of", "Emerged")
     desk.click("Save")
     expect saved_stages(board.admin, id) == (1, 1)
-    expect due_for_bo(board) == ["Spray"]
+    expect due_titles(board.bo) == ["Spray"]
   })
 }
 
@@ -291,7 +280,7 @@ test "changes to different stages are both kept" {
     expect desk.value("Start of stage 3") == "240" and not desk.is_visible("Keep mine")
     desk.click("Save")
     expect board.totals() == [0, 100, 240, 600] and board.stages()[3].signs == "Six collars"
-    expect due_for_bo(board) == ["Spray"]
+    expect due_titles(board.bo) == ["Spray"]
   })
 }
 

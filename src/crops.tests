@@ -1,7 +1,7 @@
 import test_tabs { BrowserTab, css }
 import server/scenarios { wait }
 import ./account { joined, signed_in }
-import ./district { configure }
+import ./actions { configure }
 import ./helpers { crop_edit, quick_corn }
 import ./main { play }
 

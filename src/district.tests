@@ -1,19 +1,13 @@
 import test_tabs { css }
 import server/scenarios { TestClient, becomes_true, move_clock, wait }
 import ./account { joined, signed_in }
+import ./actions { catch_up, configure, enter, plant }
 import ./crops
-import ./fields { plant }
 import ./helpers { february, march, quick_corn }
 import ./main { play }
 import ./people { invited }
-import ./weather { enter }
 
 with scenarios
-
-pub fn configure(admin: TestClient, zone: Str = "UTC", unit: Unit = :fahrenheit) {
-  was = admin.send(Server.district.settings()).settings
-  _ = admin.send(Server.district.update(Edit.of(was, Settings { name: "Elm Valley", zone, unit })))
-}
 
 test "an admin names the district, and picks its zone and its unit" with test_tabs {
   play(() => {
@@ -47,7 +41,7 @@ test "today is the district's, and an open page follows it past midnight" with t
 fn pass_midnight(admin: TestClient) {
   move_clock(1h)
   enter(admin, march(1), 60, 80)
-  wait(5s)
+  catch_up()
 }
 
 test "a temperature that's being entered as the month ends can still be saved" with test_tabs {

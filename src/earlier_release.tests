@@ -6,14 +6,13 @@ import server/scenarios { start_build }
 import server/store
 import ../share/crop { Crop }
 import ./account { signed_in }
+import ./actions { enter, plant }
 import ./crops
 import ./district { District }
-import ./fields { plant }
 import ./helpers { crop_edit, february, quick_corn }
 import ./main
 import ./standings
 import ./state { SavedCrop }
-import ./weather { enter }
 
 with scenarios
 

@@ -1,16 +1,13 @@
 import test_tabs { css }
 import server/scenarios { TestClient, anonymous }
 import ./account { joined, signed_in }
+import ./actions { plant }
 import ./crops
 import ./helpers { february, march, quick_corn }
 import ./main { play }
 import ./standings
 
 with scenarios
-
-pub fn plant(farmer: TestClient, name: Str, crop_id: Str, planted_on: Date) -> Text {
-  farmer.send(Server.fields.add(FieldDetails { name, crop_id, planted_on }))
-}
 
 test "a farmer adds a field, corrects it and deletes it" with test_tabs {
   play(() => {

@@ -1,18 +1,4 @@
-import ./helpers { february, quick_corn }
-
-// Every day of February adds 20 degree days to the quick corn, apart from those in `missing`.
-pub fn warm_february(missing: [Int] = []) -> Weather {
-  var weather: Weather = store.Table()
-  for day in 1..=28 {
-    if missing.has(day) { continue }
-    weather.put(february(day), Temperature {
-      reading: Reading { low: 60, high: 80 },
-      adviser_id: "",
-    })
-  }
-
-  weather
-}
+import ./helpers { february, quick_corn, warm_february }
 
 fn standing(planting: Planting, day: Int, missing: [Int] = []) -> (Int, Warmth) {
   found = estimate(quick_corn, planting, warm_february(missing), february(day))

@@ -1,8 +1,12 @@
-// Dates and crops for tests. A scene starts on Monday, March 1, 2027, just after 09:00 UTC.
+// Plain values for tests. A scene starts on Monday, March 1, 2027, just after 09:00 UTC.
 import calls { Edit }
 import time { Date }
+import server/store
 import ../share/crop { Crop, Stage }
 import ../share/keyed_crop { KeyedCrop, with_keys }
+import ../share/temperature { Reading }
+import ./growth { Weather }
+import ./state { Temperature }
 
 pub fn date(year: Int, month: Int, day: Int) -> Date {
   Date.of(year, month, day) else panic("no such day")
@@ -41,4 +45,18 @@ pub const slow_corn = Crop {
 
 pub fn crop_edit(was: Crop, now: Crop) -> Edit<KeyedCrop> {
   Edit.of(with_keys(was), with_keys(now))
+}
+
+// Every day of February adds 20 degree days to either crop, apart from those in `missing`.
+pub fn warm_february(missing: [Int] = []) -> Weather {
+  var weather: Weather = store.Table()
+  for day in 1..=28 {
+    if missing.has(day) { continue }
+    weather.put(february(day), Temperature {
+      reading: Reading { low: 60, high: 80 },
+      adviser_id: "",
+    })
+  }
+
+  weather
 }

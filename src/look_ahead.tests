@@ -9,18 +9,18 @@ import ../share/observation { Observation }
 import ../share/temperature { Reading }
 import ../share/tip { Tip }
 import ./account { joined, signed_in }
+import ./actions {
+  catch_up, configure, enter, fill, move_planting, observe, plant, post_tip, set_shared,
+}
 import ./advice
 import ./crops
-import ./district { configure }
-import ./fields { FieldDetails, plant }
 import ./helpers { crop_edit, date, february, march, slow_corn }
 import ./main { play }
-import ./observations { observe }
-import ./shared_fields { set_shared }
+import ./observations
 import ./standings
-import ./tips { post_tip }
+import ./tips
 import ./upcoming
-import ./weather { enter, fill }
+import ./weather
 
 with scenarios, test_tabs
 
@@ -58,11 +58,6 @@ fn Farm.report_halfway(self, stage: Int) {
   @ann.send(Server.observations.report(@north, @crop_id, seen))
 }
 
-fn Farm.move_planting(self, id: Str, planted_on: Date) {
-  was = @ann.send(Server.fields.details(id))
-  _ = @ann.send(Server.fields.update(id, Edit.of(was, FieldDetails { ..was, planted_on })))
-}
-
 fn stages(tab: BrowserTab) -> List<Text> { tab.texts(css(".milestones small")) }
 
 // Each due tip's title, followed by its expiry in each field.
@@ -72,9 +67,6 @@ fn due(tab: BrowserTab) -> List<Text> { tab.texts(css(".to-do h3, .to-do .badge"
 fn coming_up(tab: BrowserTab) -> List<Text> {
   tab.texts(css(".upcoming h3, .upcoming a, .upcoming .when"))
 }
-
-// Lets an open page hear of a change.
-fn catch_up() { wait(5s) }
 
 test "history dates the stages and the expiries" {
   play(() => {
@@ -181,7 +173,7 @@ test "a planned field has dates, which follow its planting date" {
     expect coming_up(today)[3..6] == ["Check seed depth", "South", "Due around Mar 10"]
     expect coming_up(today)[6..] == ["Count the stand", "South", "Due around Mar 15"]
 
-    farm.move_planting(id, march(11))
+    move_planting(farm.ann, id, march(11))
     catch_up()
     expect stages(south)[..2] == ["around Mar 11", "around Mar 16"]
     expect coming_up(south)[..4]
@@ -189,7 +181,7 @@ test "a planned field has dates, which follow its planting date" {
     expect coming_up(today)[3..] == ["Check seed depth", "South", "Due around Mar 11"]
 
     // The furthest planting that's allowed is counted from the day after it too.
-    farm.move_planting(id, date(2028, 2, 29))
+    move_planting(farm.ann, id, date(2028, 2, 29))
     catch_up()
     expect stages(south)[..2] == ["around Feb 29, 2028", "around Mar 5, 2028"]
   })

@@ -6,15 +6,16 @@ import server/scenarios { becomes_true, kill, start, wait }
 import ../share/observation { Observation }
 import ../share/temperature { Reading, Tenths }
 import ./account { joined, signed_in }
-import ./advice { season_with_tips, titles }
-import ./fields { FieldDetails, plant }
+import ./actions { due_titles, enter, observe, plant }
+import ./advice { season_with_tips }
+import ./fields { FieldDetails }
 import ./helpers { february, march }
 import ./main { play }
-import ./observations { observe }
+import ./observations
 import ./people { invited }
 import ./standings { open_season }
 import ./tips
-import ./weather { enter }
+import ./weather
 
 with scenarios
 
@@ -104,7 +105,7 @@ test "after a restart, a farmer has the same advice, and a neighbor still has no
     observe(ann, id, february(28), 3)
     kill()
     start([])
-    expect titles(ann) == ["Watch for rust", "Keep records"] and titles(bo).is_empty()
+    expect due_titles(ann) == ["Watch for rust", "Keep records"] and due_titles(bo).is_empty()
     expect bo.send(Server.standings.one(id)) fails e and e.kind is :not_found
   })
 }

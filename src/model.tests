@@ -9,10 +9,10 @@ import ../share/observation { Observation, Progress }
 import ../share/temperature { Reading, Tenths }
 import ../share/tip { Tip }
 import ./account { joined, signed_in }
+import ./actions { configure, plant, post_tip }
 import ./advice
 import ./crops
-import ./district { configure }
-import ./fields { FieldDetails, plant }
+import ./fields { FieldDetails }
 import ./helpers { march, quick_corn }
 import ./main { play }
 import ./observations
@@ -22,7 +22,7 @@ import ./reach { Counts, Status }
 import ./season
 import ./shared_fields
 import ./standings
-import ./tips { post_tip }
+import ./tips
 import ./upcoming
 import ./weather
 

@@ -2,17 +2,13 @@ import calls { Edit }
 import test_tabs { css }
 import server/scenarios { TestClient }
 import ./account { joined, signed_in }
-import ./fields { FieldDetails, plant }
+import ./actions { observe, plant }
+import ./fields { FieldDetails }
 import ./helpers { february, march, quick_corn }
 import ./main { play }
 import ./standings { open_season }
 
 with scenarios
-
-pub fn observe(farmer: TestClient, id: Str, day: Date, stage: Int) {
-  crop_id = copy farmer.send(Server.standings.one(id)).crop_id
-  farmer.send(Server.observations.report(id, crop_id, Observation { day, stage }))
-}
 
 test "what a farmer sees replaces the estimate, until they remove it" with test_tabs {
   play(() => {

@@ -1,6 +1,5 @@
 import ../share/temperature { Reading }
-import ./growth { warm_february }
-import ./helpers { february, quick_corn }
+import ./helpers { february, quick_corn, warm_february }
 import ./state { Temperature }
 
 // Gives the pace on February 20, if one day added 34 degree days and the others 20.

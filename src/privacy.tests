@@ -4,15 +4,13 @@
 import test_tabs
 import server/scenarios { Call, TestClient, anonymous, wait }
 import server/two_worlds
-import ./access { try_advisers_writes }
 import ./account { joined, signed_in }
+import ./actions { plant, post_tip, set_shared, try_advisers_writes }
 import ./crops
-import ./fields { plant }
+import ./fields
 import ./helpers { february, quick_corn }
 import ./main { play }
 import ./people { invited }
-import ./shared_fields { set_shared }
-import ./tips { post_tip }
 import ./weather
 
 with scenarios

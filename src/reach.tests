@@ -4,19 +4,20 @@ import tasks
 import test_tabs { BrowserTab, css }
 import server/scenarios { TestClient, move_clock, wait }
 import ../share/observation { Observation }
-import ../share/tip { Tip }
 import ./account { joined, signed_in }
+import ./actions {
+  catch_up, enter, fill, move_planting, move_tip, observe, plant, plant_shared, post_tip,
+  set_shared,
+}
 import ./advice
 import ./crops
-import ./fields { FieldDetails, plant }
+import ./fields { FieldDetails }
 import ./helpers { date, february, march, slow_corn }
 import ./main { play }
-import ./observations { observe }
+import ./observations
 import ./people { invited }
 import ./reach
-import ./shared_fields { set_shared }
-import ./tips { post_tip }
-import ./weather { enter, fill }
+import ./tips
 
 with scenarios, test_tabs
 
@@ -35,10 +36,6 @@ pub data Board {
 
 const titles: List<Text> = ["Check seed depth", "Count the stand", "Spray", "Side-dress"]
 
-fn share(farmer: TestClient, name: Str, crop_id: Str, planted_on: Date) -> Text {
-  farmer.send(Server.fields.add(FieldDetails { name, crop_id, planted_on, is_shared: true }))
-}
-
 // North has 150, South 50 and East 250. A day in March or April is expected to add 20.
 pub fn open_board() -> Board {
   (admin, ann, (bo, bo_id)) = (signed_in("admin"), joined("ann"), invited("bo"))
@@ -52,9 +49,9 @@ pub fn open_board() -> Board {
     bo_id,
     crop_id,
     tip_ids: [0, 1, 2, 3].map(stage => post_tip(admin, titles[stage], crop_id, stage, stage)),
-    north: share(ann, "North", crop_id, february(14)),
-    south: share(ann, "South", crop_id, february(24)),
-    east: share(bo, "East", crop_id, february(4)),
+    north: plant_shared(ann, "North", crop_id, february(14)),
+    south: plant_shared(ann, "South", crop_id, february(24)),
+    east: plant_shared(bo, "East", crop_id, february(4)),
   }
 }
 
@@ -62,14 +59,6 @@ fn Board.table(self) -> BrowserTab { @admin.open_tab("/tips") }
 fn Board.screen(self, stage: Int) -> BrowserTab { @admin.open_tab("/tips/{@tip_ids[stage]}") }
 
 fn Board.mark_east_done(self) { @bo.send(Server.advice.set_done(@east, @tip_ids[1], true)) }
-
-fn Board.move_south(self, planted_on: Date) {
-  was = @ann.send(Server.fields.details(@south))
-  _ = @ann.send(Server.fields.update(@south, Edit.of(was, FieldDetails { ..was, planted_on })))
-}
-
-// Lets an open page hear of a change.
-pub fn catch_up() { wait(5s) }
 
 // Each tip's Due, Done and Coming up.
 fn numbers(table: BrowserTab) -> List<Text> {
@@ -159,12 +148,12 @@ test "a planned field counts, if the tip's date is at most 14 days off" {
   play(() => {
     board = open_board()
     table = board.table()
-    board.move_south(march(10))
+    move_planting(board.ann, board.south, march(10))
     catch_up()
     expect numbers(table) == ["0, 0, 1", "2, 0, 1", "0, 0, 2", "0, 0, 0"]
     expect rows(board.screen(1))[2] == "South | ann | Due around Mar 15"
 
-    board.move_south(march(11))
+    move_planting(board.ann, board.south, march(11))
     catch_up()
     expect numbers(table)[1] == "2, 0, 0"
   })
@@ -223,7 +212,7 @@ test "a field only counts while it's shared, even if it's the adviser's own" {
 test "an adviser's own shared field is in a tip's list, but not under “Shared by farmers”" {
   play(() => {
     board = open_board()
-    _ = share(board.admin, "Plot", board.crop_id, february(14))
+    _ = plant_shared(board.admin, "Plot", board.crop_id, february(14))
     (vi, _) = invited("vi", :adviser)
     expect names(board.admin.open_tab("/fields")).sorted() == ["East", "North", "South"]
     expect names(vi.open_tab("/fields")).sorted() == ["East", "North", "Plot", "South"]
@@ -251,10 +240,7 @@ test "a done tip that's moved to a later stage isn't coming up, and is done when
     board = open_board()
     board.mark_east_done()
     (id, table) = (board.tip_ids[1], board.table())
-    was = board.admin.send(Server.tips.one(id))
-    moved = Tip { ..was, first_stage: 2, last_stage: 2 }
-    _ = board.admin.send(Server.tips.update(id, Edit.of(was, moved)))
-    catch_up()
+    move_tip(board.admin, id, 2, 2)
     expect board.bo.open_tab("/").texts(css(".upcoming h3")) == ["Spray"]
     row = table.texts(css(".row-link")).find("Count the stand") else panic("it isn't listed")
     expect numbers(table)[row] == "0, 0, 2"
@@ -270,7 +256,7 @@ test "a done tip that's moved to a later stage isn't coming up, and is done when
 test "the numbers and the list are in view on a phone, whichever way it's held" {
   play(() => {
     board = open_board()
-    _ = share(board.ann, "W".repeat(60), board.crop_id, february(14))
+    _ = plant_shared(board.ann, "W".repeat(60), board.crop_id, february(14))
     for (tab, count) in [(board.table(), 4 * 8), (board.screen(1), 4 * 3)] {
       for (width, height) in [(320, 700), (390, 844), (844, 390)] {
         tab.resize(width, height)
@@ -309,7 +295,7 @@ test "the list looks ahead again at midnight, and leaves an edit alone" {
   set_time_limit(2m)
   play(() => {
     board = open_board()
-    board.move_south(march(11))
+    move_planting(board.ann, board.south, march(11))
     stand = board.screen(1)
     stand.type("Title", "Count the plants")
     expect names(stand) == ["East", "North"]
@@ -353,7 +339,7 @@ test "a date with no history is marked, as it is on Today" {
     (admin, ann) = (signed_in("admin"), joined("ann"))
     fill(admin, february(1), march(1), 50, 70)
     crop_id = admin.send(Server.crops.add(slow_corn))
-    _ = share(ann, "East", crop_id, february(4))
+    _ = plant_shared(ann, "East", crop_id, february(4))
     expect rows(admin.open_tab("/tips/{post_tip(admin, "Spray", crop_id, 2, 2)}"))
       == ["East | ann | Due around Mar 6, at the recent pace"]
   })
@@ -364,18 +350,18 @@ test "ties go by farmer and then by field, whatever their capitals" {
     board = open_board()
     (cy, crop_id, tip_id) = (joined("Cy"), board.crop_id, board.tip_ids[1])
     for (farmer, name) in [(cy, "Ash"), (board.ann, "Yew"), (board.ann, "elm")] {
-      _ = share(farmer, "{name} due", crop_id, february(14))
-      _ = share(farmer, "{name} soon", crop_id, february(24))
+      _ = plant_shared(farmer, "{name} due", crop_id, february(14))
+      _ = plant_shared(farmer, "{name} soon", crop_id, february(24))
     }
 
     // How long a done tip has left makes no difference.
     for (farmer, name, day) in [(cy, "Ash", 5), (board.ann, "Yew", 6), (board.ann, "elm", 7)] {
-      id = share(farmer, "{name} done", crop_id, february(day))
+      id = plant_shared(farmer, "{name} done", crop_id, february(day))
       farmer.send(Server.advice.set_done(id, tip_id, true))
     }
 
     // This has 8 days left too, but it's no tie, since it has 160 degree days to go and not 150.
-    _ = share(board.ann, "Alder", crop_id, february(15))
+    _ = plant_shared(board.ann, "Alder", crop_id, february(15))
     sent = board.admin.send(Server.reach.of_tip(tip_id)).map(it => it.name)
     expect sent[..6] == ["East", "elm due", "North", "Yew due", "Ash due", "Alder"]
     expect sent[6..10] == ["elm soon", "South", "Yew soon", "Ash soon"]
@@ -387,7 +373,7 @@ test "a long list is paged, and keeps its page through a change" {
   play(() => {
     board = open_board()
     for number in 10..40 {
-      _ = share(board.ann, "Plot {number}", board.crop_id, february(14))
+      _ = plant_shared(board.ann, "Plot {number}", board.crop_id, february(14))
     }
 
     stand = board.screen(1)

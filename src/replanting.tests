@@ -2,20 +2,17 @@
 import calls { Edit }
 import tasks
 import test_tabs { css }
-import time { Date }
 import server/scenarios { TestClient, becomes_true, kill, start, wait }
 import ../share/crop { Crop, Stage }
 import ./account { joined, signed_in }
+import ./actions { enter, move_planting, observe, plant, post_tip, set_shared }
 import ./advice
 import ./crops
-import ./fields { FieldDetails, plant }
+import ./fields { FieldDetails }
 import ./helpers { february, march }
 import ./main { play }
-import ./observations { observe }
-import ./shared_fields { set_shared }
 import ./standings
-import ./tips { post_tip }
-import ./weather { enter }
+import ./weather
 
 with scenarios
 
@@ -40,11 +37,6 @@ fn open_farm() -> Farm {
   ids = ["North", "South"].map(name => plant(ann, name, crop_id, february(14)))
   for id in ids { ann.send(Server.advice.set_done(id, tip_id, true)) }
   Farm { admin, ann, north: ids[0], tip_id }
-}
-
-fn Farm.move_north(self, planted_on: Date) {
-  was = @ann.send(Server.fields.details(@north))
-  _ = @ann.send(Server.fields.update(@north, Edit.of(was, FieldDetails { ..was, planted_on })))
 }
 
 // Each field's warmth, and what has become of the tip there.
@@ -99,7 +91,7 @@ test "an earlier date, a new name and sharing all keep the marks" with test_tabs
 test "a replanted field gets its tip again when it reaches the stage" {
   play(() => {
     farm = open_farm()
-    farm.move_north(march(1))
+    move_planting(farm.ann, farm.north, march(1))
     expect farm.summary() == ["North: 0, not shown", "South: 150, done"]
     wait(240h)
     for day in 2..=11 { enter(farm.admin, march(day), 50, 70) }
@@ -111,7 +103,7 @@ test "a later date that's refused keeps the marks" {
   play(() => {
     farm = open_farm()
     observe(farm.ann, farm.north, february(25), 1)
-    expect farm.move_north(february(27)) fails e
+    expect move_planting(farm.ann, farm.north, february(27)) fails e
       and e.message == "You saw this crop before that date. Remove that observation first."
     expect farm.summary() == ["North: 140, done", "South: 150, done"]
   })
@@ -120,12 +112,12 @@ test "a later date that's refused keeps the marks" {
 test "a mark is cleared while its tip isn't due, and no earlier date or restart brings it back" {
   play(() => {
     farm = open_farm()
-    farm.move_north(february(1))
+    move_planting(farm.ann, farm.north, february(1))
     farm.ann.send(Server.fields.set_harvested(farm.north, true))
     expect farm.summary() == ["North: 280, not shown", "South: 150, done"]
-    farm.move_north(march(1))
+    move_planting(farm.ann, farm.north, march(1))
     farm.ann.send(Server.fields.set_harvested(farm.north, false))
-    farm.move_north(february(14))
+    move_planting(farm.ann, farm.north, february(14))
     kill()
     start([])
     expect farm.summary() == ["North: 150, to do", "South: 150, done"]
@@ -147,7 +139,7 @@ test "the warning follows both the typed date and the saved one" with test_tabs 
       expect tab.has_text(css("form"), warning) == is_later
     }
 
-    farm.move_north(february(10))  // She does this on another device.
+    move_planting(farm.ann, farm.north, february(10))  // She does this on another device.
     expect becomes_true(15s, () => tab.has_text(css("form"), warning))
   })
 }

@@ -1,7 +1,7 @@
 import test_tabs { css }
 import server/scenarios
 import ./account { signed_in }
-import ./district { configure }
+import ./actions { configure }
 import ./main { play }
 import ./people { invited }
 

@@ -6,10 +6,11 @@ import server/store
 import ../share/observation { Observation, Progress }
 import ../share/temperature { Reading, Tenths }
 import ./account { joined, signed_in }
-import ./fields { plant }
+import ./actions { observe, plant }
+import ./fields
 import ./helpers { february, march, quick_corn }
 import ./main { play }
-import ./observations { observe }
+import ./observations
 import ./reach { open_board }
 import ./standings { open_season }
 import ./state { Temperature }

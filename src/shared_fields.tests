@@ -4,21 +4,17 @@ import test_tabs { css }
 import server/scenarios { TestClient, becomes_true, kill, start }
 import ../share/observation { Observation }
 import ./account { joined, signed_in }
+import ./actions { observe, plant, set_shared }
 import ./advice { season_with_tips }
-import ./fields { FieldDetails, plant }
+import ./fields { FieldDetails }
 import ./helpers { february, march }
 import ./main { play }
-import ./observations { observe }
+import ./observations
 import ./people { invited }
 import ./season
 import ./standings
 
 with scenarios
-
-pub fn set_shared(farmer: TestClient, id: Str, is_shared: Bool) {
-  was = farmer.send(Server.fields.details(id))
-  _ = farmer.send(Server.fields.update(id, Edit.of(was, FieldDetails { ..was, is_shared })))
-}
 
 test "an adviser reads a field for just as long as its farmer shares it" with test_tabs {
   play(() => {

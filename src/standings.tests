@@ -2,13 +2,12 @@ import calls { Edit }
 import test_tabs { css }
 import server/scenarios { TestClient, becomes_true, wait }
 import ./account { joined, signed_in }
+import ./actions { configure, enter, observe, plant }
 import ./crops
-import ./district { configure }
-import ./fields { FieldDetails, plant }
+import ./fields { FieldDetails }
 import ./helpers { february, march, quick_corn }
 import ./main { play }
-import ./observations { observe }
-import ./weather { enter }
+import ./weather
 
 with scenarios
 

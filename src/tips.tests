@@ -1,22 +1,13 @@
 import test_tabs { css }
 import server/scenarios { TestClient }
 import ./account { joined, signed_in }
+import ./actions { catch_up, post_tip }
 import ./helpers { quick_corn }
 import ./main { play }
 import ./people { invited }
-import ./reach { catch_up, open_board }
+import ./reach { open_board }
 
 with scenarios
-
-pub fn post_tip(
-  adviser: TestClient,
-  title: Str,
-  crop_id: Str,
-  first_stage: Int,
-  last_stage: Int,
-) -> Text {
-  adviser.send(Server.tips.post(Tip { crop_id, first_stage, last_stage, title }))
-}
 
 test "one adviser posts a tip, and another corrects it and deletes it" with test_tabs {
   play(() => {

@@ -2,25 +2,13 @@ import test_tabs { css }
 import server/scenarios { TestClient, becomes_true }
 import ../share/temperature { Degrees, Unit }
 import ./account { joined, signed_in }
+import ./actions { configure, enter, fill, plant }
 import ./advice { season_with_tips }
-import ./district { configure }
-import ./fields { plant }
 import ./helpers { date, february, march }
 import ./main { play }
 import ./standings { open_season }
 
 with scenarios
-
-// Enters the temperature of a day that has none.
-pub fn enter(adviser: TestClient, day: Date, low: Degrees, high: Degrees) {
-  _ = adviser.send(Server.weather.record(day, Edit.of(none, some(Reading { low, high }))))
-}
-
-// Gives the same temperature to each of these days that has none.
-pub fn fill(adviser: TestClient, first: Date, last: Date, low: Int, high: Int) {
-  lines = first.through(last).map(day => "{day},{high},{low}")
-  _ = adviser.send(Server.weather.paste(lines.join("\n")))
-}
 
 test "an adviser enters a day, and a farmer sees it and the days that are missing" with test_tabs {
   play(() => {
