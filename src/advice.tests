@@ -1,25 +1,15 @@
 import test_tabs { css }
-import server/scenarios { TestClient, becomes_true }
+import server/scenarios { becomes_true }
 import ../share/crop { Crop }
 import ./account { joined, signed_in }
 import ./actions { configure, due_titles, enter, observe, plant, post_tip }
+import ./boards { open_season, season_with_tips }
 import ./crops
 import ./fields
 import ./helpers { february, march, quick_corn }
 import ./main { play }
-import ./standings { open_season }
 
 with scenarios
-
-// The tips are posted from the last to expire to the first, so that they have to be sorted.
-pub fn season_with_tips(admin: TestClient) -> Text {
-  crop_id = open_season(admin)
-  _ = post_tip(admin, "Keep records", crop_id, 1, 4)
-  _ = post_tip(admin, "Watch for rust", crop_id, 3, 3)
-  _ = post_tip(admin, "Side-dress", crop_id, 1, 2)
-  _ = post_tip(admin, "Count the stand", crop_id, 1, 1)
-  crop_id
-}
 
 test "neighbors who planted three weeks apart get different advice" with test_tabs {
   play(() => {

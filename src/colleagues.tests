@@ -7,11 +7,11 @@ import ../share/temperature { Tenths }
 import ../share/tip { Tip }
 import ./account { signed_in }
 import ./actions { catch_up, due_titles, move_tip, observe, post_tip }
+import ./boards { Board, open_board }
 import ./crops
 import ./helpers { march, slow_corn }
 import ./main { play }
 import ./people { invited }
-import ./reach { Board, open_board }
 import ./tips
 
 with scenarios, test_tabs

@@ -1,5 +1,5 @@
 // Starts the server on rows that an earlier release could save, and that today's rules refuse.
-import calls { Edit }
+import calls
 import server/rules
 import server/saved_state
 import server/scenarios { start_build }

@@ -1,6 +1,6 @@
 // Expected dates, and the tips that are coming up, on a board whose dates can be worked out by
 // hand.
-import calls { Edit, Seen }
+import calls { Seen }
 import test_tabs { BrowserTab, css }
 import time { Date }
 import server/scenarios { TestClient, move_clock, wait }
@@ -8,11 +8,12 @@ import ../share/crop { Crop }
 import ../share/observation { Observation }
 import ../share/temperature { Reading }
 import ../share/tip { Tip }
-import ./account { joined, signed_in }
+import ./account { joined }
 import ./actions {
   catch_up, configure, enter, fill, move_planting, observe, plant, post_tip, set_shared,
 }
 import ./advice
+import ./boards { Farm, open_farm }
 import ./crops
 import ./helpers { crop_edit, date, february, march, slow_corn }
 import ./main { play }
@@ -23,27 +24,6 @@ import ./upcoming
 import ./weather
 
 with scenarios, test_tabs
-
-data Farm { admin: TestClient, ann: TestClient, crop_id: Text, north: Text }
-
-// The recent pace is 10, a day in March or April is expected to add 20, and Ann's North has 150.
-fn open_farm(has_history: Bool = true, low: Int = 50, high: Int = 70) -> Farm {
-  (admin, ann) = (signed_in("admin"), joined("ann"))
-  fill(admin, february(1), march(1), low, high)
-  if has_history {
-    fill(admin, date(2025, 3, 1), date(2025, 4, 30), 60, 70)
-    fill(admin, date(2026, 3, 1), date(2026, 4, 30), 70, 80)
-  }
-
-  crop_id = admin.send(Server.crops.add(slow_corn))
-
-  // They're posted from last to first, so that they have to be sorted.
-  for stage, title in reverse ["Check seed depth", "Count the stand", "Spray", "Side-dress"] {
-    _ = post_tip(admin, title, crop_id, stage, stage)
-  }
-
-  Farm { admin, ann, crop_id, north: plant(ann, "North", crop_id, february(14)) }
-}
 
 fn Farm.north_screen(self) -> BrowserTab { @ann.open_tab("/fields/{@north}") }
 fn Farm.today(self) -> BrowserTab { @ann.open_tab("/") }
@@ -101,7 +81,7 @@ test "today is counted while it has no temperature, unless the field was seen to
 
 test "with no history, the dates are at the recent pace" {
   play(() => {
-    farm = open_farm(has_history: false)
+    farm = open_farm(history: :no_years)
     north = farm.north_screen()
     expect stages(north)[2..]
       == ["around Mar 16, at the recent pace", "around Apr 15, at the recent pace"]
@@ -113,7 +93,7 @@ test "with no history, the dates are at the recent pace" {
 
 test "a line never breaks inside a stage's mark of the recent pace" {
   play(() => {
-    north = open_farm(has_history: false).north_screen()
+    north = open_farm(history: :no_years).north_screen()
     for width in [320, 360, 390, 1_280] {
       north.resize(width, 800)
       one_line = north.bounding_boxes(css(".milestones small"))[0].height
@@ -126,7 +106,7 @@ test "a line never breaks inside a stage's mark of the recent pace" {
 
 test "with no history and no recent warmth, no stage has a date" {
   play(() => {
-    farm = open_farm(has_history: false, low: 30, high: 40)
+    farm = open_farm(history: :no_years, low: 30, high: 40)
     north = farm.north_screen()
     expect farm.warmth() == 0
     expect stages(north)[1..] == ["in 100 degree days", "in 300 degree days", "in 600 degree days"]
@@ -143,7 +123,7 @@ test "with no history and no recent warmth, no stage has a date" {
 
 test "a date is only marked if one of its own counted days has no history" {
   play(() => {
-    farm = open_farm(has_history: false)
+    farm = open_farm(history: :no_years)
     fill(farm.admin, date(2026, 3, 2), date(2026, 3, 9), 60, 80)
     expect stages(farm.north_screen())[2..] == ["around Mar 9", "around Apr 7, at the recent pace"]
   })
@@ -239,7 +219,7 @@ test "missing days in the past add nothing to the dates" {
 
 test "a stage that takes 365 days has a date, and one that takes 366 doesn't" {
   play(() => {
-    farm = open_farm(has_history: false)
+    farm = open_farm(history: :no_years)
     var slower = copy slow_corn
     (slower.stages[2].starts_at, slower.stages[3].starts_at) = (150 + 3_650, 150 + 3_651)
     north = farm.north_screen()
@@ -334,7 +314,7 @@ test "a shared field's tips aren't coming up for an adviser" {
 test "open pages look ahead again at midnight" {
   set_time_limit(2m)
   play(() => {
-    farm = open_farm(has_history: false)
+    farm = open_farm(history: :no_years)
     farm.remove_temperature(march(1))
     _ = plant(farm.ann, "South", farm.crop_id, march(16))
     (north, today) = (farm.north_screen(), farm.today())

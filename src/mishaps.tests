@@ -7,13 +7,14 @@ import ../share/observation { Observation }
 import ../share/temperature { Reading, Tenths }
 import ./account { joined, signed_in }
 import ./actions { due_titles, enter, observe, plant }
-import ./advice { season_with_tips }
+import ./advice
+import ./boards { open_season, season_with_tips }
 import ./fields { FieldDetails }
 import ./helpers { february, march }
 import ./main { play }
 import ./observations
 import ./people { invited }
-import ./standings { open_season }
+import ./standings
 import ./tips
 import ./weather
 

@@ -1,12 +1,13 @@
 import calls { Edit }
 import test_tabs { css }
-import server/scenarios { TestClient }
+import server/scenarios
 import ./account { joined, signed_in }
 import ./actions { observe, plant }
+import ./boards { open_season }
 import ./fields { FieldDetails }
 import ./helpers { february, march, quick_corn }
 import ./main { play }
-import ./standings { open_season }
+import ./standings
 
 with scenarios
 

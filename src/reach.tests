@@ -1,18 +1,18 @@
 // Where each tip applies, on a board whose dates can be worked out by hand.
-import calls { Edit }
+import calls
 import tasks
 import test_tabs { BrowserTab, css }
-import server/scenarios { TestClient, move_clock, wait }
+import server/scenarios { move_clock, wait }
 import ../share/observation { Observation }
-import ./account { joined, signed_in }
+import ./account { joined }
 import ./actions {
-  catch_up, enter, fill, move_planting, move_tip, observe, plant, plant_shared, post_tip,
-  set_shared,
+  catch_up, enter, move_planting, move_tip, observe, plant, plant_shared, set_shared,
 }
 import ./advice
+import ./boards { Board, Farm, open_board, open_farm, tip_titles }
 import ./crops
-import ./fields { FieldDetails }
-import ./helpers { date, february, march, slow_corn }
+import ./fields
+import ./helpers { february, march }
 import ./main { play }
 import ./observations
 import ./people { invited }
@@ -20,40 +20,6 @@ import ./reach
 import ./tips
 
 with scenarios, test_tabs
-
-// `tip_ids` has the one tip of each stage.
-pub data Board {
-  admin: TestClient,
-  ann: TestClient,
-  bo: TestClient,
-  bo_id: Text,
-  crop_id: Text,
-  tip_ids: List<Text>,
-  north: Text,
-  south: Text,
-  east: Text,
-}
-
-const titles: List<Text> = ["Check seed depth", "Count the stand", "Spray", "Side-dress"]
-
-// North has 150, South 50 and East 250. A day in March or April is expected to add 20.
-pub fn open_board() -> Board {
-  (admin, ann, (bo, bo_id)) = (signed_in("admin"), joined("ann"), invited("bo"))
-  fill(admin, february(1), march(1), 50, 70)
-  fill(admin, date(2026, 3, 1), date(2026, 4, 30), 60, 80)
-  crop_id = admin.send(Server.crops.add(slow_corn))
-  Board {
-    admin,
-    ann,
-    bo,
-    bo_id,
-    crop_id,
-    tip_ids: [0, 1, 2, 3].map(stage => post_tip(admin, titles[stage], crop_id, stage, stage)),
-    north: plant_shared(ann, "North", crop_id, february(14)),
-    south: plant_shared(ann, "South", crop_id, february(24)),
-    east: plant_shared(bo, "East", crop_id, february(4)),
-  }
-}
 
 fn Board.table(self) -> BrowserTab { @admin.open_tab("/tips") }
 fn Board.screen(self, stage: Int) -> BrowserTab { @admin.open_tab("/tips/{@tip_ids[stage]}") }
@@ -78,7 +44,7 @@ test "each tip has its three numbers" {
   play(() => {
     table = open_board().table()
     expect table.texts(css("th"))[5..] == ["Due", "Done", "Coming up"]
-    expect table.texts(css(".row-link")) == titles
+    expect table.texts(css(".row-link")) == tip_titles
     expect numbers(table) == ["1, 0, 0", "2, 0, 1", "0, 0, 3", "0, 0, 0"]
   })
 }
@@ -114,7 +80,11 @@ test "the table sorts by each number, and its search ignores them" {
     board = open_board()
     board.ann.send(Server.advice.set_done(board.south, board.tip_ids[0], true))
     table = board.table()
-    for (column, highest) in [("Due", titles[1]), ("Done", titles[0]), ("Coming up", titles[2])] {
+    for (column, highest) in [
+      ("Due", tip_titles[1]),
+      ("Done", tip_titles[0]),
+      ("Coming up", tip_titles[2]),
+    ] {
       table.click(css("th button", text: column))
       expect table.texts(css(".row-link")).last() == highest
       table.click(css("th button", text: column))
@@ -336,11 +306,9 @@ test "a field is counted and listed once, while its farmer and others are changi
 
 test "a date with no history is marked, as it is on Today" {
   play(() => {
-    (admin, ann) = (signed_in("admin"), joined("ann"))
-    fill(admin, february(1), march(1), 50, 70)
-    crop_id = admin.send(Server.crops.add(slow_corn))
+    Farm { admin, ann, crop_id, tip_ids, .. } = open_farm(history: :no_years)
     _ = plant_shared(ann, "East", crop_id, february(4))
-    expect rows(admin.open_tab("/tips/{post_tip(admin, "Spray", crop_id, 2, 2)}"))
+    expect rows(admin.open_tab("/tips/{tip_ids[2]}"))
       == ["East | ann | Due around Mar 6, at the recent pace"]
   })
 }

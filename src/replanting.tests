@@ -2,46 +2,34 @@
 import calls { Edit }
 import tasks
 import test_tabs { css }
-import server/scenarios { TestClient, becomes_true, kill, start, wait }
-import ../share/crop { Crop, Stage }
-import ./account { joined, signed_in }
-import ./actions { enter, move_planting, observe, plant, post_tip, set_shared }
+import server/scenarios { becomes_true, kill, start, wait }
+import ./actions { enter, move_planting, observe, plant, set_shared }
 import ./advice
-import ./crops
+import ./boards { Farm, open_farm }
 import ./fields { FieldDetails }
 import ./helpers { february, march }
 import ./main { play }
 import ./standings
-import ./weather
 
 with scenarios
 
 const warning = "done marks will be cleared"
 
-data Farm { admin: TestClient, ann: TestClient, north: Text, tip_id: Text }
+// Ann has marked "Count the stand" done in North and South, which both have 150. It's due from 100
+// to 300.
+fn farm_with_marks() -> Farm {
+  farm = open_farm()
+  south = plant(farm.ann, "South", farm.crop_id, february(14))
+  for id in [farm.north, south] {
+    farm.ann.send(Server.advice.set_done(id, farm.tip_ids[1], true))
+  }
 
-// Each day adds 10, and the tip is due from 100 to 300. Ann has marked it done in North and South,
-// which both have 150.
-fn open_farm() -> Farm {
-  (admin, ann) = (signed_in("admin"), joined("ann"))
-  days = february(1).through(march(1)).map(day => "{day},70,50")
-  _ = admin.send(Server.weather.paste(days.join("\n")))
-  stages: List<Stage> = [
-    Stage { name: "Planted", starts_at: 0 },
-    Stage { name: "Emerged", starts_at: 100 },
-    Stage { name: "Three leaves", starts_at: 300 },
-  ]
-
-  crop_id = admin.send(Server.crops.add(Crop { name: "Corn", base: 50, cap: 86, stages }))
-  tip_id = post_tip(admin, "Count the stand", crop_id, 1, 1)
-  ids = ["North", "South"].map(name => plant(ann, name, crop_id, february(14)))
-  for id in ids { ann.send(Server.advice.set_done(id, tip_id, true)) }
-  Farm { admin, ann, north: ids[0], tip_id }
+  farm
 }
 
-// Each field's warmth, and what has become of the tip there.
+// Each field's warmth, and what has become of that tip there.
 fn Farm.summary(self) -> List<Text> {
-  due = @ann.send(Server.advice.mine())
+  due = @ann.send(Server.advice.mine()).filter(it => it.posted.id == @tip_ids[1])
   @ann.send(Server.standings.mine()).sorted_by(field => field.name).map(field => {
     tip = match due.first_where(it => it.field_id == field.id)?.is_done {
       some(true) => "done"
@@ -55,7 +43,7 @@ fn Farm.summary(self) -> List<Text> {
 
 test "a later date clears that field's marks, as its form says, and no other's" with test_tabs {
   play(() => {
-    farm = open_farm()
+    farm = farm_with_marks()
     tab = farm.ann.open_tab("/fields/{farm.north}/edit")
     expect not tab.has_text(css("form"), warning)
     tab.type("Planting date", "2027-02-16")
@@ -72,7 +60,7 @@ test "a later date clears that field's marks, as its form says, and no other's" 
 
 test "an earlier date, a new name and sharing all keep the marks" with test_tabs {
   play(() => {
-    farm = open_farm()
+    farm = farm_with_marks()
     tab = farm.ann.open_tab("/fields/{farm.north}/edit")
     tab.type("Planting date", "2027-02-12")
     expect not tab.has_text(css("form"), warning)
@@ -90,7 +78,7 @@ test "an earlier date, a new name and sharing all keep the marks" with test_tabs
 
 test "a replanted field gets its tip again when it reaches the stage" {
   play(() => {
-    farm = open_farm()
+    farm = farm_with_marks()
     move_planting(farm.ann, farm.north, march(1))
     expect farm.summary() == ["North: 0, not shown", "South: 150, done"]
     wait(240h)
@@ -101,7 +89,7 @@ test "a replanted field gets its tip again when it reaches the stage" {
 
 test "a later date that's refused keeps the marks" {
   play(() => {
-    farm = open_farm()
+    farm = farm_with_marks()
     observe(farm.ann, farm.north, february(25), 1)
     expect move_planting(farm.ann, farm.north, february(27)) fails e
       and e.message == "You saw this crop before that date. Remove that observation first."
@@ -111,7 +99,7 @@ test "a later date that's refused keeps the marks" {
 
 test "a mark is cleared while its tip isn't due, and no earlier date or restart brings it back" {
   play(() => {
-    farm = open_farm()
+    farm = farm_with_marks()
     move_planting(farm.ann, farm.north, february(1))
     farm.ann.send(Server.fields.set_harvested(farm.north, true))
     expect farm.summary() == ["North: 280, not shown", "South: 150, done"]
@@ -126,7 +114,7 @@ test "a mark is cleared while its tip isn't due, and no earlier date or restart 
 
 test "the warning follows both the typed date and the saved one" with test_tabs {
   play(() => {
-    farm = open_farm()
+    farm = farm_with_marks()
     tab = farm.ann.open_tab("/fields/{farm.north}/edit")
     for (typed, is_later) in [
       ("2027-02-15", true),
@@ -146,13 +134,13 @@ test "the warning follows both the typed date and the saved one" with test_tabs 
 
 test "a later date that's sent twice doesn't clear a mark that was made in between" {
   play(() => {
-    farm = open_farm()
+    farm = farm_with_marks()
     was = farm.ann.send(Server.fields.details(farm.north))
     wanted = FieldDetails { ..was, planted_on: february(16) }
     moving = Server.fields.update(farm.north, Edit.of(was, wanted))
     same_call = farm.ann.with_header("idempotency-key", "replant")
     _ = same_call.send(moving)
-    farm.ann.send(Server.advice.set_done(farm.north, farm.tip_id, true))
+    farm.ann.send(Server.advice.set_done(farm.north, farm.tip_ids[1], true))
     _ = same_call.send(moving)
     expect farm.summary() == ["North: 130, done", "South: 150, done"]
   })
@@ -160,7 +148,7 @@ test "a later date that's sent twice doesn't clear a mark that was made in betwe
 
 test "changes that are sent along with a later date don't put the old marks back" {
   play(() => {
-    farm = open_farm()
+    farm = farm_with_marks()
     was = farm.ann.send(Server.fields.details(farm.north))
     moving = Edit.of(was, FieldDetails { ..was, planted_on: february(16) })
     simulate(only: [], () => {

@@ -7,12 +7,11 @@ import ../share/observation { Observation, Progress }
 import ../share/temperature { Reading, Tenths }
 import ./account { joined, signed_in }
 import ./actions { observe, plant }
+import ./boards { open_board, open_season }
 import ./fields
 import ./helpers { february, march, quick_corn }
 import ./main { play }
 import ./observations
-import ./reach { open_board }
-import ./standings { open_season }
 import ./state { Temperature }
 import ./crops
 

@@ -5,7 +5,8 @@ import server/scenarios { TestClient, becomes_true, kill, start }
 import ../share/observation { Observation }
 import ./account { joined, signed_in }
 import ./actions { observe, plant, set_shared }
-import ./advice { season_with_tips }
+import ./advice
+import ./boards { season_with_tips }
 import ./fields { FieldDetails }
 import ./helpers { february, march }
 import ./main { play }

@@ -1,27 +1,15 @@
 import calls { Edit }
 import test_tabs { css }
-import server/scenarios { TestClient, becomes_true, wait }
+import server/scenarios { becomes_true, wait }
 import ./account { joined, signed_in }
 import ./actions { configure, enter, observe, plant }
+import ./boards { open_season }
 import ./crops
 import ./fields { FieldDetails }
 import ./helpers { february, march, quick_corn }
 import ./main { play }
-import ./weather
 
 with scenarios
-
-// Sets up the quick corn, and gives its id. Each day of February adds 20 degree days to it, apart
-// from those in `missing`.
-pub fn open_season(admin: TestClient, missing: [Int] = []) -> Text {
-  var lines = ""
-  for day in 1..=28 {
-    if not missing.has(day) { lines.add("{february(day)},80,60\n") }
-  }
-
-  _ = admin.send(Server.weather.paste(lines))
-  admin.send(Server.crops.add(quick_corn))
-}
 
 test "each field's card has its own stage, and says when the next is due" with test_tabs {
   play(() => {

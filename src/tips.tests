@@ -1,11 +1,11 @@
 import test_tabs { css }
-import server/scenarios { TestClient }
+import server/scenarios
 import ./account { joined, signed_in }
 import ./actions { catch_up, post_tip }
+import ./boards { open_board }
 import ./helpers { quick_corn }
 import ./main { play }
 import ./people { invited }
-import ./reach { open_board }
 
 with scenarios
 

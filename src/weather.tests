@@ -1,12 +1,11 @@
 import test_tabs { css }
 import server/scenarios { TestClient, becomes_true }
-import ../share/temperature { Degrees, Unit }
+import ../share/temperature { Unit }
 import ./account { joined, signed_in }
 import ./actions { configure, enter, fill, plant }
-import ./advice { season_with_tips }
+import ./boards { open_season, season_with_tips }
 import ./helpers { date, february, march }
 import ./main { play }
-import ./standings { open_season }
 
 with scenarios
 
