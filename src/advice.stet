@@ -3,48 +3,12 @@ import calls
 import time { Date }
 import server/backend { Now, User }
 import ./access { Visible, is_farmer_of }
-import ./account
 import ./advice_rules { has_all_due, is_right }
 import ./almanac { Almanac }
 import ./outlook { Outlook }
+import ./posted_tips
 import ./state { State }
-import ./timing { Advice, PostedTip, advice_for, is_most_urgent_first, most_urgent_first }
-import ./upcoming_rules
-
-pub fn tips_for(db: State, crop_id: Str) -> List<PostedTip> {
-  claim every posted in result {
-    db.tips.row(posted.id) is some(saved)
-      and posted.tip == saved.tip
-      and posted.author == (db.names.row(saved.author_id) else "")
-  }
-
-  claim every id: Text {
-    if db.tips.row(id)?.tip.crop_id == crop_id {
-      any posted in result { posted.id == id }
-    }
-  }
-
-  claim result.all_distinct(it => it.id)
-
-  db.tips.all_with_key(it => it.crop, crop_id).to_list().map(((id, saved)) => {
-    PostedTip { id, tip: saved.tip, author: account.name_of(db, saved.author_id) }
-  })
-}
-
-pub fn all_tips(db: State) -> List<PostedTip> {
-  claim every posted in result { upcoming_rules.is_saved(db, posted) }
-  claim every id: Text {
-    if db.tips.row(id) is not none {
-      any posted in result { posted.id == id }
-    }
-  }
-
-  claim result.all_distinct(it => it.id)
-
-  db.tips.all().to_list().map(((id, saved)) => {
-    PostedTip { id, tip: saved.tip, author: account.name_of(db, saved.author_id) }
-  })
-}
+import ./timing { Advice, advice_for, is_most_urgent_first, most_urgent_first }
 
 fn due_in(db: State, visible: Visible, today: Date, edit expected: Almanac) -> List<Advice> {
   proved require visible.is_saved(db) and expected.is_up_to_date(db, today)
@@ -61,7 +25,7 @@ fn due_in(db: State, visible: Visible, today: Date, edit expected: Almanac) -> L
 
   found = Outlook(db, visible, today)
   coming = expected.coming_days(db, found, today)
-  due = advice_for(found, coming, tips_for(db, visible.field.crop_id))
+  due = advice_for(found, coming, posted_tips.for_crop(db, visible.field.crop_id))
   prove every advice in due { advice_rules.is_due(db, today, visible.id, advice.posted.id) }
   prove every advice in due { advice_rules.is_accurate(db, today, advice) }
   prove every advice in due { is_right(db, today, advice) } by {

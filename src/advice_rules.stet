@@ -4,6 +4,7 @@ import time { Date }
 import ../share/crop { Crop }
 import ./almanac
 import ./growth { Estimate }
+import ./outlook { Countdown }
 import ./state { Field, State }
 import ./timing { Advice }
 
@@ -49,13 +50,24 @@ pub spec fn is_accurate(db: State, today: Date, advice: Advice) -> Bool {
   db.field(advice.field_id) is some(field)
     and advice.field_name == field.name
     and advice.is_done == field.done_tips.has(advice.posted.id)
-    and db.tips.row(advice.posted.id) is some(saved)
-    and advice.posted.tip == saved.tip
-    and advice.posted.author == (db.names.row(saved.author_id) else "")
+    and advice.posted.is_saved(db)
+    and is_time_left(advice.expires_in, db, today, advice.field_id, advice.posted.id)
+}
+
+// Whether this is how long the tip has left in the field, where none says that it doesn't expire.
+pub spec fn is_time_left(
+  left: Countdown?,
+  db: State,
+  today: Date,
+  field_id: Str,
+  tip_id: Str,
+) -> Bool {
+  db.field(field_id) is some(field)
+    and db.tips.row(tip_id) is some(saved)
     and db.crops.row(field.crop_id) is some(grown)
     and estimate_of(db, field, grown.crop, today) is some(estimate)
     and timing.is_expiry(
-      advice.expires_in,
+      left,
       saved.tip,
       grown.crop,
       estimate.warmth,

@@ -8,13 +8,12 @@ import ./access { Visible }
 import ./account
 import ./almanac { Almanac, ComingDay }
 import ./outlook { Countdown, ExpectedDate }
+import ./posted_tips { PostedTip }
 import ./reach_rules { applies, are_counts, is_shown, is_status }
 import ./roles { Role }
 import ./state { database, State }
-import ./timing { PostedTip }
-import ./tips as library
+import ./timing
 import ./upcoming { Dated }
-import ./upcoming_rules { is_saved }
 
 // How a tip applies in a field. One that stays until the harvest has no `expires_in`.
 pub type Status = due(expires_in: Countdown?) | coming_up(date: ExpectedDate) | done
@@ -55,7 +54,7 @@ fn statuses_in(
   edit expected: Almanac,
 ) -> List<Status?> {
   proved require visible.is_saved(db) and expected.is_up_to_date(db, today)
-  proved require every posted in tips { is_saved(db, posted) }
+  proved require every posted in tips { posted.is_saved(db) }
   claim expected.is_up_to_date(db, today)
   claim if db.fields_have_stages() { succeeds }
   claim if succeeds {
@@ -98,7 +97,7 @@ pub fn counts_for(
   today: Date,
   tips: [PostedTip],
 ) -> List<Counts> {
-  proved require every posted in tips { is_saved(db, posted) }
+  proved require every posted in tips { posted.is_saved(db) }
   claim if db.fields_have_stages() { succeeds }
   claim if succeeds {
     result.size == tips.size and every i, counts in result {
@@ -170,8 +169,7 @@ pub fn listed(db: State, accounts: Members, adviser: User, now: Now, id: Str) ->
     are_counts(counts_of(result), db, day, counted_fields(db, accounts, adviser), id)
   }
 
-  saved = library.find(db, id)
-  posted = PostedTip { id, tip: saved.tip, author: account.name_of(db, saved.author_id) }
+  posted = posted_tips.find(db, id)
   today = db.district.date_at(now)
   var rows = List<ListedField>(), expected = Almanac()
   counted = counted_fields(db, accounts, adviser)

@@ -6,7 +6,7 @@ import server/members { Members }
 import ../share/crop { Stage }
 import ./access { Visible }
 import ./advice
-import ./advice_rules { estimate_of, is_due }
+import ./advice_rules { estimate_of, is_due, is_time_left }
 import ./almanac { ComingDay }
 import ./date_rules { gain_never_falls }
 import ./growth { Warmth }
@@ -45,20 +45,6 @@ pub spec fn is_status(status: Status?, db: State, today: Date, field_id: Str, ti
     }
     none => not applies(db, today, field_id, tip_id)
   }
-}
-
-spec fn is_time_left(left: Countdown?, db: State, today: Date, field_id: Str, tip_id: Str) -> Bool {
-  db.field(field_id) is some(field)
-    and db.tips.row(tip_id) is some(saved)
-    and db.crops.row(field.crop_id) is some(grown)
-    and estimate_of(db, field, grown.crop, today) is some(estimate)
-    and timing.is_expiry(
-      left,
-      saved.tip,
-      grown.crop,
-      estimate.warmth,
-      almanac.coming_days(grown.crop, db.temperatures, estimate.since, today),
-    )
 }
 
 // Whether these are the tip's numbers among those fields.

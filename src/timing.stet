@@ -4,8 +4,7 @@ import ../share/tip { Tip }
 import ./almanac { ComingDay }
 import ./growth { Warmth }
 import ./outlook { Countdown, Outlook }
-
-pub data PostedTip { id: Text, tip: Tip, author: Text }
+import ./posted_tips { PostedTip }
 
 // One tip for one field. A tip that lasts into the crop's final stage has no `expires_in`.
 pub data Advice {

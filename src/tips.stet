@@ -7,12 +7,11 @@ import server/backend { Now, Request, Staff, Tx, User }
 import server/members { Members }
 import ../share/crop { Crop }
 import ../share/tip { Tip }
-import ./advice { all_tips }
 import ./crops
+import ./posted_tips { PostedTip }
 import ./reach { Counts }
 import ./reach_rules { are_counts }
 import ./state { database, SavedTip, State }
-import ./timing { PostedTip }
 
 pub data TipRow {
   key id: Text,
@@ -25,10 +24,6 @@ pub data TipRow {
 }
 
 pub TipRow is fields.Fields
-
-pub fn find(db: State, id: Str) -> SavedTip {
-  db.tips.get(id) else fail calls.not_found("That tip has been deleted.")
-}
 
 fn stages_of(crop: Crop, tip: Tip) -> Text {
   (first, last) = (crop.stages[tip.first_stage].name, crop.stages[tip.last_stage].name)
@@ -54,7 +49,7 @@ pub fn listed(db: State, accounts: Members, adviser: User, now: Now) -> List<Tip
     }
   }
 
-  all = all_tips(db).sorted_by(it => (it.tip.first_stage, it.tip.last_stage))
+  all = posted_tips.all(db).sorted_by(it => (it.tip.first_stage, it.tip.last_stage))
   counts = reach.counts_for(db, accounts, adviser, db.district.date_at(now), all)
   rows = List.filled_by(all.size, i => {
     PostedTip { id, tip, author } = all[i]
@@ -76,7 +71,7 @@ pub fn listed(db: State, accounts: Members, adviser: User, now: Now) -> List<Tip
 // Unlike `list`, this doesn't have to work out every shared field.
 export query count(_adviser: Staff, db: State) -> Int { db.tips.size() }
 
-export query one(_adviser: Staff, db: State, id: Text) -> Tip { find(db, id).tip }
+export query one(_adviser: Staff, db: State, id: Text) -> Tip { posted_tips.find(db, id).tip }
 
 fn check_stages(db: State, tip: Tip) {
   if not db.has_stage(tip.crop_id, tip.last_stage) {
@@ -99,7 +94,7 @@ export mutation update(
   id: Text,
   change: Edit<Tip>,
 ) -> Tip {
-  saved = find(db, id)
+  saved = posted_tips.find(db, id)
   tip = change.over(saved.tip)
   check_stages(db, tip)
   if tip != saved.tip { db.tips.put(id, SavedTip { tip, author_id: tx.user_id }) }

@@ -3,13 +3,12 @@ import time { Date }
 import unicode
 import server/backend { Now, User }
 import ./access { Visible, is_farmer_of }
-import ./advice { all_tips, tips_for }
 import ./almanac { Almanac }
 import ./date_rules { expected_date }
 import ./outlook { ExpectedDate, Outlook }
+import ./posted_tips { PostedTip }
 import ./state { State }
-import ./timing { PostedTip }
-import ./upcoming_rules { date_of, is_ahead, is_saved, is_soon, is_still_to_come }
+import ./upcoming_rules { date_of, is_ahead, is_soon, is_still_to_come }
 
 // A field, with the date of each of its crop's stages.
 pub data Dated { found: Outlook, dates: List<ExpectedDate?> }
@@ -60,7 +59,7 @@ pub spec fn Dated.agrees_about(self, db: State, today: Date, posted: PostedTip) 
 }
 
 pub proof fn follows_the_rules(db: State, today: Date, field: Dated, posted: PostedTip) {
-  require field.is_up_to_date(db, today) and is_saved(db, posted)
+  require field.is_up_to_date(db, today) and posted.is_saved(db)
   claim field.agrees_about(db, today, posted)
 
   if field.awaits(posted) {
@@ -104,7 +103,7 @@ export query for_field(user: User, db: State, now: Now, id: Text) -> List<TipAhe
   claim if db.fields_have_stages() { succeeds == access.may_see(db, user, id) }
   claim if succeeds {
     every it in result {
-      is_saved(db, it.posted)
+      it.posted.is_saved(db)
         and is_ahead(db, day, id, it.posted.id)
         and it.date == date_of(db, day, id, it.posted.id)
         and is_still_to_come(db, day, id, it.posted.id)
@@ -123,7 +122,7 @@ export query for_field(user: User, db: State, now: Now, id: Text) -> List<TipAhe
 
   var expected = Almanac()
   field = dated(db, access.visible_field(db, user, id), db.district.date_at(now), edit expected)
-  tips = tips_for(db, field.found.field.crop_id)
+  tips = posted_tips.for_crop(db, field.found.field.crop_id)
   prove every posted in tips { field.agrees_about(db, day, posted) } by {
     follows_the_rules(db, day, field, posted)
   }
@@ -197,7 +196,7 @@ spec fn Upcoming.is_right(self, db: State, user: User, today: Date) -> Bool {
     }
   }
 
-  is_saved(db, @posted) and are_rows_right and has_all_rows
+  @posted.is_saved(db) and are_rows_right and has_all_rows
 }
 
 spec fn is_soon_for(db: State, user: User, today: Date, tip_id: Str) -> Bool {
@@ -226,7 +225,7 @@ export query mine(user: User, db: State, now: Now) -> List<Upcoming> {
   claim if succeeds { result.all_distinct(it => it.posted.id) }
 
   today = db.district.date_at(now)
-  (fields, tips) = (dated_fields(db, user, today), all_tips(db))
+  (fields, tips) = (dated_fields(db, user, today), posted_tips.all(db))
   var all = List<Upcoming>()
   for done, posted in tips {
     invariant every it in all { it.is_right(db, user, day) }

@@ -5,7 +5,6 @@ import ./advice_rules { estimate_of, is_due, is_in_time }
 import ./date_rules { expected_date }
 import ./outlook { ExpectedDate }
 import ./state { State }
-import ./timing { PostedTip }
 
 // A tip is ahead in a field of its crop that hasn't been harvested, unless it's done there. That
 // lasts until its first stage, or while the field is planned, for as long as it hasn't passed.
@@ -34,12 +33,6 @@ pub spec fn is_soon(db: State, today: Date, field_id: Str, tip_id: Str) -> Bool 
   is_ahead(db, today, field_id, tip_id)
     and date_of(db, today, field_id, tip_id) is some(date)
     and time.days_between(today, date.day) <= 14
-}
-
-pub spec fn is_saved(db: State, posted: PostedTip) -> Bool {
-  db.tips.row(posted.id) is some(saved)
-    and posted.tip == saved.tip
-    and posted.author == (db.names.row(saved.author_id) else "")
 }
 
 // The harm to avoid is telling a farmer to wait for a tip that's due now, or that's too late.

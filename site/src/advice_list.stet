@@ -3,7 +3,8 @@ import icons { Icon }
 import ../../share/tip { Topic }
 import ../../src/advice
 import ../../src/outlook { Countdown }
-import ../../src/timing { Advice, PostedTip }
+import ../../src/posted_tips { PostedTip }
+import ../../src/timing { Advice }
 import ./wording { expiry }
 
 // A tip that has this many days left, or fewer, stands out.

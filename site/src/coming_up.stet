@@ -1,6 +1,6 @@
 // The tips that aren't due yet. They can't be marked done.
 import time { Date }
-import ../../src/timing { PostedTip }
+import ../../src/posted_tips { PostedTip }
 import ../../src/upcoming { TipAhead, Upcoming }
 import ./advice_list { TopicIcon }
 import ./wording { around }
