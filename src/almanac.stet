@@ -8,6 +8,7 @@ import ./state { State }
 
 const years_of_history = 10
 const max_counted_days = 365
+const earliest_date = Date { year: 0, month: 1, day: 1 }
 
 // ## Expected warmth
 
@@ -48,6 +49,31 @@ pub fn history_of(weather: Weather, today: Date, month: Month, day: Day) -> List
   history
 }
 
+// The days of the last two weeks that have a temperature. Today is one of the fourteen.
+fn recent_days(weather: Weather, today: Date) -> List<Date> {
+  claim every day: Date {
+    result.has(day) == (0 <= time.days_between(day, today) < 14 and weather.row(day) is not none)
+  }
+
+  claim every i in 1..result.size { result[i - 1] < result[i] }
+
+  (today.plus_days(-13) else earliest_date).through(today).filter(day => weather.has(day))
+}
+
+// The average warmth of those days, or 0 if there are none.
+fn recent_pace(crop: Crop, weather: Weather, today: Date) -> Warmth {
+  spec count = recent_days(weather, today).size
+  spec total = recent_days(weather, today).sum(day => growth.warmth_on(crop, weather, day))
+  claim result >= 0 and if count == 0 { result == 0 }
+
+  // It's rounded to the nearest hundredth, and up from halfway.
+  claim if count > 0 { -count < 2 * (result.units * count - total.units) <= count }
+
+  known = recent_days(weather, today)
+  if known.is_empty() { return 0 }
+  known.sum(day => growth.warmth_on(crop, weather, day)).div(known.size, :half_up)
+}
+
 pub data Expected { warmth: Warmth, has_history: Bool } where warmth >= 0
 
 // The average warmth of a day's history, or else the recent pace.
@@ -56,7 +82,7 @@ fn expected_on(crop: Crop, weather: Weather, today: Date, month: Month, day: Day
   spec sum =
     history_of(weather, today, month, day).sum(past => growth.warmth_on(crop, weather, past))
   claim result.has_history == (count > 0)
-  claim if count == 0 { result.warmth == outlook.recent_pace(crop, weather, today) }
+  claim if count == 0 { result.warmth == recent_pace(crop, weather, today) }
 
   // It's rounded to the nearest hundredth, and up from halfway.
   claim if count > 0 {
@@ -65,7 +91,7 @@ fn expected_on(crop: Crop, weather: Weather, today: Date, month: Month, day: Day
 
   history = history_of(weather, today, month, day)
   if history.is_empty() {
-    return Expected { warmth: outlook.recent_pace(crop, weather, today), has_history: false }
+    return Expected { warmth: recent_pace(crop, weather, today), has_history: false }
   }
 
   total = history.sum(past => growth.warmth_on(crop, weather, past))

@@ -1,6 +1,6 @@
 import server/store
 import ../share/temperature { Degrees, Reading }
-import ./helpers { date, february, march, quick_corn }
+import ./helpers { date, february, march, quick_corn, warm_february }
 import ./state { Temperature }
 
 // Each of these days has the same low and high.
@@ -34,6 +34,24 @@ test "February 29 has February 28's history, and none of its own" {
   weather = weather_of([(date(2024, 2, 29), 70), (date(2025, 2, 28), 70), (date(2028, 2, 28), 70)])
   expect history_of(weather, date(2028, 2, 28), 2, 29) == [date(2025, 2, 28)]
   expect history_of(weather, date(2028, 2, 29), 2, 29) == [date(2028, 2, 28), date(2025, 2, 28)]
+}
+
+// Gives the pace on February 20, if one day added 34 degree days and the others 20.
+fn pace_with_hot_day(day: Int, missing: [Int] = []) -> Warmth {
+  var weather = warm_february(missing)
+  weather.put(february(day), Temperature { reading: Reading { low: 84, high: 84 }, adviser_id: "" })
+  recent_pace(quick_corn, weather, february(20))
+}
+
+test "the pace is taken from today and the thirteen days before it" {
+  expect pace_with_hot_day(each(7, 20)) == 21
+  expect pace_with_hot_day(each(6, 21)) == 20
+}
+
+test "a day with no temperature doesn't slow the pace" {
+  expect pace_with_hot_day(7, missing: [8, 9, 10, 11, 12, 13, 20]) == 22
+  expect pace_with_hot_day(7, missing: [20]) == 21.08
+  expect pace_with_hot_day(6, missing: List.filled_by(14, i => 7 + i)) == 0
 }
 
 // What March 2 is expected to add on March 1, if the recent pace is 10.

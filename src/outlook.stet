@@ -1,11 +1,11 @@
-// Where a field stands today, and how fast it's moving. Every screen that shows a stage starts
-// here.
+// Where a field stands today, and how far off its stages are. Every screen that shows a stage
+// starts here.
 import time { Date }
 import ../share/crop { Crop, Stage, StageNumber }
 import ./access { Visible }
 import ./almanac { ComingDay }
 import ./crops
-import ./growth { Estimate, Warmth, Weather }
+import ./growth { Estimate, Warmth }
 import ./state { Field, State }
 
 pub type Status = planned | growing | harvested
@@ -61,33 +61,6 @@ pub fn status_of(field: Field, today: Date) -> Status {
 
   if field.harvested_on is not none { return :harvested }
   if field.planting.planted_on > today { :planned } else { :growing }
-}
-
-const earliest_date = Date { year: 0, month: 1, day: 1 }
-
-// The days of the last two weeks that have a temperature. Today is one of the fourteen.
-fn recent_days(weather: Weather, today: Date) -> List<Date> {
-  claim every day: Date {
-    result.has(day) == (0 <= time.days_between(day, today) < 14 and weather.row(day) is not none)
-  }
-
-  claim every i in 1..result.size { result[i - 1] < result[i] }
-
-  (today.plus_days(-13) else earliest_date).through(today).filter(day => weather.has(day))
-}
-
-// The average warmth of those days, or 0 if there are none.
-pub fn recent_pace(crop: Crop, weather: Weather, today: Date) -> Warmth {
-  spec count = recent_days(weather, today).size
-  spec total = recent_days(weather, today).sum(day => growth.warmth_on(crop, weather, day))
-  claim result >= 0 and if count == 0 { result == 0 }
-
-  // It's rounded to the nearest hundredth, and up from halfway.
-  claim if count > 0 { -count < 2 * (result.units * count - total.units) <= count }
-
-  known = recent_days(weather, today)
-  if known.is_empty() { return 0 }
-  known.sum(day => growth.warmth_on(crop, weather, day)).div(known.size, :half_up)
 }
 
 // Whether it takes just `count` of the coming days to add `left`.
