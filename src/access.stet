@@ -79,7 +79,7 @@ pub fn own_fields(db: State, user: User) -> List<Visible> {
 }
 
 // The fields that anyone has shared, including the user.
-pub fn all_shared(db: State, user: User) -> List<Visible> {
+pub fn shared_by_anyone(db: State, user: User) -> List<Visible> {
   claim every it in result {
     it.is_saved(db) and it.field.is_shared and may_see(db, user, it.id)
   }
@@ -103,12 +103,12 @@ pub fn all_shared(db: State, user: User) -> List<Visible> {
 }
 
 // The fields that other people have shared.
-pub fn shared_fields(db: State, user: User) -> List<Visible> {
+pub fn shared_by_others(db: State, user: User) -> List<Visible> {
   claim every it in result {
     it.is_saved(db) and it.field.is_shared and may_see(db, user, it.id)
   }
 
-  all_shared(db, user).filter(it => not it.may_change)
+  shared_by_anyone(db, user).filter(it => not it.may_change)
 }
 
 pub fn add_field(edit db: State, user: User, id: Str, take field: Field) {

@@ -13,16 +13,18 @@ pub fn find(db: State, id: Str) -> SavedCrop {
   db.crops.get(id) else fail calls.not_found("There's no such crop.")
 }
 
-fn listed(id: Str, saved: SavedCrop) -> ListedCrop {
+fn listed_crop(id: Str, saved: SavedCrop) -> ListedCrop {
   ListedCrop { id, crop: saved.crop, is_retired: saved.is_retired }
 }
 
 export query list(_user: User, db: State) -> List<ListedCrop> {
-  all = db.crops.all().map(row => listed(row.key(), row.value()))
+  all = db.crops.all().map(row => listed_crop(row.key(), row.value()))
   all.sorted_by(it => (it.is_retired, unicode.name_key(it.crop.name)))
 }
 
-export query one(_adviser: Staff, db: State, id: Text) -> ListedCrop { listed(id, find(db, id)) }
+export query one(_adviser: Staff, db: State, id: Text) -> ListedCrop {
+  listed_crop(id, find(db, id))
+}
 
 // Farmers pick a crop by its name, so two can't share one.
 fn check_name_is_free(db: State, id: Str, name: Str) {

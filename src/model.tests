@@ -18,7 +18,7 @@ import ./main { play }
 import ./observations
 import ./outlook { Countdown, ExpectedDate }
 import ./people { id_of }
-import ./reach { Counts, Status }
+import ./reach { Counts, TipStatus }
 import ./season
 import ./shared_fields
 import ./standings
@@ -192,7 +192,7 @@ fn Board.due(self, plot: Plot) -> List<Due> {
 }
 
 // How a tip applies in a field, and where that puts the field in the tip's list.
-fn Board.status(self, plot: Plot, hint: Hint) -> (List<Int>, Status)? {
+fn Board.status(self, plot: Plot, hint: Hint) -> (List<Int>, TipStatus)? {
   if @due(plot).first_where(it => it.3 == hint.id) is some((days, warmth, _, _, is_done)) {
     if is_done { return ([2], :done) }
     left = Countdown { warmth, days: if days < no_limit { days } else { none } }

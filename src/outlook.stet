@@ -8,14 +8,14 @@ import ./crops
 import ./growth { Estimate, Warmth }
 import ./state { Field, State }
 
-pub type Status = planned | growing | harvested
+pub type FieldStatus = planned | growing | harvested
 
 // `last_day` is the day of the harvest, or else the planting's `latest_day`.
 pub type Outlook {
   pub readonly id: Text,
   pub readonly field: Field,
   pub readonly crop: Crop,
-  pub readonly status: Status,
+  pub readonly status: FieldStatus,
   pub readonly last_day: Date,
   pub readonly estimate: Estimate,
 }
@@ -39,7 +39,7 @@ pub fn Outlook.new(db: State, visible: Visible, today: Date) -> Outlook {
     id,
     field,
     crop,
-    status: status_of(field, today),
+    status: field_status(field, today),
     last_day,
     estimate: growth.estimate(crop, field.planting, db.temperatures, last_day),
   }
@@ -50,12 +50,12 @@ pub spec fn Outlook.is_up_to_date(self, db: State, today: Date) -> Bool {
   db.crops.row(@field.crop_id) is some(saved)
     and identical(@crop, saved.crop)
     and @field.planting.fits(@crop)
-    and @status == status_of(@field, today)
+    and @status == field_status(@field, today)
     and @last_day == (@field.harvested_on else @field.planting.latest_day(db.temperatures, today))
     and @estimate == growth.estimate(@crop, @field.planting, db.temperatures, @last_day)
 }
 
-pub fn status_of(field: Field, today: Date) -> Status {
+pub fn field_status(field: Field, today: Date) -> FieldStatus {
   claim (result is :harvested) == (field.harvested_on is not none)
   claim (result is :growing) == (field.harvested_on is none and field.planting.planted_on <= today)
 

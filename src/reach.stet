@@ -9,14 +9,14 @@ import ./account
 import ./almanac { Almanac, ComingDay }
 import ./outlook { Countdown, ExpectedDate }
 import ./posted_tips { PostedTip }
-import ./reach_rules { applies, are_counts, is_shown, is_status }
+import ./reach_rules { applies, are_counts, is_shown, is_tip_status }
 import ./roles { Role }
 import ./state { database, State }
 import ./timing
 import ./upcoming { Dated }
 
 // How a tip applies in a field. One that stays until the harvest has no `expires_in`.
-pub type Status = due(expires_in: Countdown?) | coming_up(date: ExpectedDate) | done
+pub type TipStatus = due(expires_in: Countdown?) | coming_up(date: ExpectedDate) | done
 
 // An adviser's own field has to be shared too, so all advisers get the same. No tip applies after a
 // harvest, so past seasons needn't be worked out.
@@ -31,12 +31,12 @@ pub fn counted_fields(db: State, accounts: Members, adviser: User) -> List<Visib
     }
   }
 
-  access.all_shared(db, adviser).filter(it => {
+  access.shared_by_anyone(db, adviser).filter(it => {
     it.field.harvested_on is none and accounts.get(it.farmer_id)?.disabled != true
   })
 }
 
-fn status_of(posted: PostedTip, field: Dated, coming: [ComingDay], today: Date) -> Status? {
+fn tip_status(posted: PostedTip, field: Dated, coming: [ComingDay], today: Date) -> TipStatus? {
   if not timing.is_due(field.found, posted.tip) {
     return :coming_up(try field.date_if_soon(posted, today))
   }
@@ -52,27 +52,27 @@ fn statuses_in(
   today: Date,
   tips: [PostedTip],
   edit expected: Almanac,
-) -> List<Status?> {
+) -> List<TipStatus?> {
   proved require visible.is_saved(db) and expected.is_up_to_date(db, today)
   proved require every posted in tips { posted.is_saved(db) }
   claim expected.is_up_to_date(db, today)
   claim if db.fields_have_stages() { succeeds }
   claim if succeeds {
     result.size == tips.size
-      and every i, status in result { is_status(status, db, today, visible.id, tips[i].id) }
+      and every i, status in result { is_tip_status(status, db, today, visible.id, tips[i].id) }
   }
 
   field = upcoming.dated(db, visible, today, edit expected)
   coming = expected.coming_days(db, field.found, today)
   prove every posted in tips {
-    if status_of(posted, field, coming, today) returns status {
-      is_status(status, db, today, visible.id, posted.id)
+    if tip_status(posted, field, coming, today) returns status {
+      is_tip_status(status, db, today, visible.id, posted.id)
     }
   } by {
     upcoming.follows_the_rules(db, today, field, posted)
   }
 
-  tips.map(posted => status_of(posted, field, coming, today))
+  tips.map(posted => tip_status(posted, field, coming, today))
 }
 
 // ## The numbers
@@ -80,7 +80,7 @@ fn statuses_in(
 // In how many fields a tip has each status.
 pub data Counts { due: Int = 0, done: Int = 0, coming_up: Int = 0 }
 
-fn Counts.plus(self, status: Status?) -> Counts {
+fn Counts.plus(self, status: TipStatus?) -> Counts {
   match status {
     some(:due(_)) => Counts { ..self, due: @due + 1 }
     some(:done) => Counts { ..self, done: @done + 1 }
@@ -120,7 +120,7 @@ pub fn counts_for(
 
 // ## The list
 
-pub data ListedField { key id: Text, name: Text, farmer: Text, status: Status }
+pub data ListedField { key id: Text, name: Text, farmer: Text, status: TipStatus }
 
 pub ListedField is named_fields.Fields
 
@@ -128,7 +128,7 @@ pub spec fn ListedField.is_right(self, db: State, today: Date, tip_id: Str) -> B
   @name == db.field(@id)?.name
     and db.fields.row(@id) is some(stored)
     and @farmer == (db.names.row(stored.owner) else "")
-    and is_status(@status, db, today, @id, tip_id)
+    and is_tip_status(@status, db, today, @id, tip_id)
 }
 
 pub spec fn counts_of(rows: [ListedField]) -> Counts {
@@ -142,14 +142,20 @@ pub spec fn counts_of(rows: [ListedField]) -> Counts {
 // A query that takes `db` can't read the accounts, so this one reads both for itself.
 export query of_tip(adviser: Staff, request: Request, now: Now, id: Text) -> List<ListedField> {
   claim if succeeds {
-    any listed(_, _, _, _, _) returned rows { result == rows }
+    any where_it_applies(_, _, _, _, _) returned rows { result == rows }
   }
 
   (user, accounts) = (User.of_staff(adviser), database.members())
-  database.read(request, db => listed(db, accounts, user, now, id))
+  database.read(request, db => where_it_applies(db, accounts, user, now, id))
 }
 
-pub fn listed(db: State, accounts: Members, adviser: User, now: Now, id: Str) -> List<ListedField> {
+pub fn where_it_applies(
+  db: State,
+  accounts: Members,
+  adviser: User,
+  now: Now,
+  id: Str,
+) -> List<ListedField> {
   spec day = db.district.date_at(now)
   claim if db.fields_have_stages() { succeeds == (db.tips.row(id) is not none) }
   claim if succeeds {
@@ -201,7 +207,7 @@ pub fn listed(db: State, accounts: Members, adviser: User, now: Now, id: Str) ->
 }
 
 // The most urgent come first, then the soonest, and then those that are done.
-fn place_of(status: Status, today: Date) -> (Int, (Int, Int, Int)) {
+fn place_of(status: TipStatus, today: Date) -> (Int, (Int, Int, Int)) {
   match status {
     :due(expires_in) => (0, timing.urgency(expires_in))
     :coming_up(date) => (1, (time.days_between(today, date.day), 0, 0))

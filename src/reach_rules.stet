@@ -11,7 +11,7 @@ import ./almanac { ComingDay }
 import ./date_rules { gain_never_falls }
 import ./growth { Warmth }
 import ./outlook { Countdown }
-import ./reach { Counts, ListedField, Status }
+import ./reach { Counts, ListedField, TipStatus }
 import ./state { State }
 import ./timing { Advice }
 import ./tips
@@ -31,7 +31,13 @@ pub spec fn applies(db: State, today: Date, field_id: Str, tip_id: Str) -> Bool 
 }
 
 // Whether this is how the tip applies in the field, where none says that it doesn't.
-pub spec fn is_status(status: Status?, db: State, today: Date, field_id: Str, tip_id: Str) -> Bool {
+pub spec fn is_tip_status(
+  status: TipStatus?,
+  db: State,
+  today: Date,
+  field_id: Str,
+  tip_id: Str,
+) -> Bool {
   opaque
 
   (due, done) = (is_due(db, today, field_id, tip_id), db.is_done(field_id, tip_id))
@@ -66,9 +72,9 @@ pub spec fn are_counts(
 
 // The Tips table's numbers are those of the rows on the tip's own screen.
 pub proof fn the_numbers_match_the_list(db: State, accounts: Members, adviser: User, now: Now) {
-  claim if tips.listed(db, accounts, adviser, now) returns library {
+  claim if tips.tip_rows(db, accounts, adviser, now) returns library {
     every tip in library {
-      if reach.listed(db, accounts, adviser, now, tip.id) returns rows {
+      if reach.where_it_applies(db, accounts, adviser, now, tip.id) returns rows {
         tip.counts == reach.counts_of(rows)
       }
     }
@@ -87,7 +93,7 @@ pub proof fn a_row_matches_its_field(
 ) {
   require db.district.date_at(now) returns _
     and reach.counted_fields(db, accounts, adviser) returns _
-  require reach.listed(db, accounts, adviser, now, tip_id) returns rows and rows.has(row)
+  require reach.where_it_applies(db, accounts, adviser, now, tip_id) returns rows and rows.has(row)
 
   claim if advice.for_field(reader, db, now, row.id) returns due {
     (any it in due { it.posted.id == tip_id }) == (row.status is not :coming_up(_))
@@ -106,7 +112,7 @@ pub proof fn a_row_matches_its_field(
   }
 
   today = db.district.date_at(now)
-  prove is_status(row.status, db, today, row.id, tip_id)
+  prove is_tip_status(row.status, db, today, row.id, tip_id)
   if advice.for_field(reader, db, now, row.id) returns due {
     prove every it in due {
       if it.posted.id == tip_id {
@@ -118,8 +124,8 @@ pub proof fn a_row_matches_its_field(
   }
 }
 
-proof fn a_status_matches_the_advice(status: Status, db: State, today: Date, sent: Advice) {
-  require is_status(status, db, today, sent.field_id, sent.posted.id)
+proof fn a_status_matches_the_advice(status: TipStatus, db: State, today: Date, sent: Advice) {
+  require is_tip_status(status, db, today, sent.field_id, sent.posted.id)
   require advice_rules.is_right(db, today, sent)
   claim status == if sent.is_done { :done } else { :due(sent.expires_in) }
 

@@ -23,15 +23,15 @@ pub SharedField is named_fields.Fields
 // A query that takes `db` can't read the accounts, so this one reads both for itself.
 export query list(adviser: Staff, request: Request, now: Now) -> List<SharedField> {
   claim if succeeds {
-    any listed(_, _, _, _) returned rows { result == rows }
+    any growing_fields(_, _, _, _) returned rows { result == rows }
   }
 
   (user, accounts) = (User.of_staff(adviser), database.members())
-  database.read(request, db => listed(db, accounts, user, now))
+  database.read(request, db => growing_fields(db, accounts, user, now))
 }
 
 // A field is listed while it's growing, unless its farmer is disabled.
-fn listed(db: State, accounts: Members, adviser: User, now: Now) -> List<SharedField> {
+fn growing_fields(db: State, accounts: Members, adviser: User, now: Now) -> List<SharedField> {
   claim if succeeds {
     every it in result { db.field(it.id)?.is_shared == true }
   }
@@ -43,9 +43,9 @@ fn listed(db: State, accounts: Members, adviser: User, now: Now) -> List<SharedF
   }
 
   today = db.district.date_at(now)
-  access.shared_fields(db, adviser).filter_map(visible => {
+  access.shared_by_others(db, adviser).filter_map(visible => {
     if accounts.get(visible.farmer_id)?.disabled == true { return none }
-    if outlook.status_of(visible.field, today) is not :growing { return none }
+    if outlook.field_status(visible.field, today) is not :growing { return none }
     found = Outlook(db, visible, today)
     SharedField {
       id: visible.id,

@@ -8,7 +8,7 @@ import ./access { is_farmer_of }
 import ./account
 import ./almanac { Almanac, ComingDay }
 import ./growth
-import ./outlook { Countdown, Outlook, Status }
+import ./outlook { Countdown, Outlook, FieldStatus }
 import ./state { State }
 
 pub data NextStage { name: Text, countdown: Countdown }
@@ -19,7 +19,7 @@ pub data Standing {
   key id: Text,
   name: Text,
   crop_name: Text,
-  status: Status,
+  status: FieldStatus,
   planted_on: Date,
   harvested_on: Date?,
   stage: Int,
@@ -45,7 +45,7 @@ spec fn Standing.is_right(self, db: State, today: Date) -> Bool {
       == (estimate.since < day <= last_day and day < today and db.temperatures.row(day) is none)
   }
 
-  @status == outlook.status_of(field, today)
+  @status == outlook.field_status(field, today)
     and @stage == estimate.stage
     and @stage_name == crop.stages.get(estimate.stage)?.name
     and 100 * @warmth <= estimate.warmth.units < 100 * (@warmth + 1)

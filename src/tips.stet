@@ -33,15 +33,15 @@ fn stages_of(crop: Crop, tip: Tip) -> Text {
 // A query that takes `db` can't read the accounts, so this one reads both for itself.
 export query list(adviser: Staff, request: Request, now: Now) -> List<TipRow> {
   claim if succeeds {
-    any listed(_, _, _, _) returned rows { result == rows }
+    any tip_rows(_, _, _, _) returned rows { result == rows }
   }
 
   (user, accounts) = (User.of_staff(adviser), database.members())
-  database.read(request, db => listed(db, accounts, user, now))
+  database.read(request, db => tip_rows(db, accounts, user, now))
 }
 
 // Each crop's tips are in the order that a field meets them.
-pub fn listed(db: State, accounts: Members, adviser: User, now: Now) -> List<TipRow> {
+pub fn tip_rows(db: State, accounts: Members, adviser: User, now: Now) -> List<TipRow> {
   spec counted = reach.counted_fields(db, accounts, adviser)
   claim if succeeds {
     every row in result {

@@ -1,7 +1,7 @@
 // The shared fields where a tip is due, coming up or done.
 import time { Date }
 import extra/data_table
-import ../../src/reach { Status }
+import ../../src/reach { TipStatus }
 import ./advice_list { ends_soon }
 import ./wording { around, expiry }
 
@@ -36,7 +36,7 @@ pub view WhereItApplies(tip_id: Str, today: Date) {
   </section>
 }
 
-view StatusCell(status: Status, today: Date) {
+view StatusCell(status: TipStatus, today: Date) {
   match status {
     :due(expires_in) => <span class="badge" class.danger={ends_soon(expires_in)}>
       {expiry(expires_in)}
