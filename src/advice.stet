@@ -23,9 +23,9 @@ fn due_in(db: State, visible: Visible, today: Date, edit expected: Almanac) -> L
   claim if succeeds { has_all_due(db, today, visible.id, result) }
   claim if succeeds { result.all_distinct(it => it.posted.id) }
 
-  found = Outlook(db, visible, today)
-  coming = expected.coming_days(db, found, today)
-  due = advice_for(found, coming, posted_tips.for_crop(db, visible.field.crop_id))
+  outlook = Outlook(db, visible, today)
+  coming = expected.coming_days(db, outlook, today)
+  due = advice_for(outlook, coming, posted_tips.for_crop(db, visible.field.crop_id))
   prove every advice in due { advice_rules.is_due(db, today, visible.id, advice.posted.id) }
   prove every advice in due { advice_rules.is_accurate(db, today, advice) }
   prove every advice in due { is_right(db, today, advice) } by {

@@ -184,22 +184,22 @@ fn expected_year(crop: Crop, weather: Weather, today: Date) -> List<List<Expecte
 }
 
 // A harvested field has none.
-pub fn Almanac.coming_days(edit self, db: State, found: Outlook, today: Date) -> List<ComingDay> {
-  proved require @is_up_to_date(db, today) and found.is_up_to_date(db, today)
+pub fn Almanac.coming_days(edit self, db: State, outlook: Outlook, today: Date) -> List<ComingDay> {
+  proved require @is_up_to_date(db, today) and outlook.is_up_to_date(db, today)
   claim @is_up_to_date(db, today)
-  claim if found.status is :harvested {
+  claim if outlook.status is :harvested {
     result.is_empty()
   } else {
-    result == coming_days(found.crop, db.temperatures, found.estimate.since, today)
+    result == coming_days(outlook.crop, db.temperatures, outlook.estimate.since, today)
   }
 
-  if found.status is :harvested { return [] }
-  crop_id = found.field.crop_id
+  if outlook.status is :harvested { return [] }
+  crop_id = outlook.field.crop_id
   if not @years.has(crop_id) {
-    @years[crop_id] = expected_year(found.crop, db.temperatures, today)
+    @years[crop_id] = expected_year(outlook.crop, db.temperatures, today)
   }
 
   year = @years.get(crop_id) else panic("it was just added")
-  counted_days(db.temperatures, found.estimate.since, today)
+  counted_days(db.temperatures, outlook.estimate.since, today)
     .map(day => ComingDay { day, expected: year[day.month - 1][day.day - 1] })
 }

@@ -13,7 +13,7 @@ import ./reach_rules { applies, are_counts, is_shown, is_tip_status }
 import ./roles { Role }
 import ./state { database, State }
 import ./timing
-import ./upcoming { Dated }
+import ./upcoming { Schedule }
 
 // How a tip applies in a field. One that stays until the harvest has no `expires_in`.
 pub type TipStatus = due(expires_in: Countdown?) | coming_up(date: ExpectedDate) | done
@@ -36,13 +36,18 @@ pub fn counted_fields(db: State, accounts: Members, adviser: User) -> List<Visib
   })
 }
 
-fn tip_status(posted: PostedTip, field: Dated, coming: [ComingDay], today: Date) -> TipStatus? {
-  if not timing.is_due(field.found, posted.tip) {
-    return :coming_up(try field.date_if_soon(posted, today))
+fn tip_status(
+  posted: PostedTip,
+  schedule: Schedule,
+  coming: [ComingDay],
+  today: Date,
+) -> TipStatus? {
+  if not timing.is_due(schedule.outlook, posted.tip) {
+    return :coming_up(try schedule.date_if_soon(posted, today))
   }
 
-  if field.found.field.done_tips.has(posted.id) { return :done }
-  :due(timing.expiry(field.found, coming, posted.tip))
+  if schedule.outlook.field.done_tips.has(posted.id) { return :done }
+  :due(timing.expiry(schedule.outlook, coming, posted.tip))
 }
 
 // Each of these tips' status in one field, or none where it doesn't apply.
@@ -62,17 +67,17 @@ fn statuses_in(
       and every i, status in result { is_tip_status(status, db, today, visible.id, tips[i].id) }
   }
 
-  field = upcoming.dated(db, visible, today, edit expected)
-  coming = expected.coming_days(db, field.found, today)
+  schedule = upcoming.schedule_of(db, visible, today, edit expected)
+  coming = expected.coming_days(db, schedule.outlook, today)
   prove every posted in tips {
-    if tip_status(posted, field, coming, today) returns status {
+    if tip_status(posted, schedule, coming, today) returns status {
       is_tip_status(status, db, today, visible.id, posted.id)
     }
   } by {
-    upcoming.follows_the_rules(db, today, field, posted)
+    upcoming.follows_the_rules(db, today, schedule, posted)
   }
 
-  tips.map(posted => tip_status(posted, field, coming, today))
+  tips.map(posted => tip_status(posted, schedule, coming, today))
 }
 
 // ## The numbers

@@ -57,21 +57,21 @@ export query of_field(user: User, db: State, now: Now, id: Text) -> Season {
   }
 
   today = db.district.date_at(now)
-  found = Outlook(db, access.visible_field(db, user, id), today)
-  days = replay(found.crop, found.field.planting, db.temperatures, found.last_day, today)
+  outlook = Outlook(db, access.visible_field(db, user, id), today)
+  days = replay(outlook.crop, outlook.field.planting, db.temperatures, outlook.last_day, today)
   var expected = Almanac()
-  coming = expected.coming_days(db, found, today)
-  prove every stage in 0..found.crop.stages.size {
-    found.date_of(stage, coming) == expected_date(db, today, id, stage)
+  coming = expected.coming_days(db, outlook, today)
+  prove every stage in 0..outlook.crop.stages.size {
+    outlook.date_of(stage, coming) == expected_date(db, today, id, stage)
   }
 
-  milestones = List.filled_by(found.crop.stages.size, number => Milestone {
-    name: found.crop.stages[number].name,
-    starts_at: found.crop.stages[number].starts_at,
-    arrival: arrival_at(found, days, coming, number),
+  milestones = List.filled_by(outlook.crop.stages.size, number => Milestone {
+    name: outlook.crop.stages[number].name,
+    starts_at: outlook.crop.stages[number].starts_at,
+    arrival: arrival_at(outlook, days, coming, number),
   })
 
-  Season { field_name: found.field.name, days, milestones }
+  Season { field_name: outlook.field.name, days, milestones }
 }
 
 spec fn dates_its_stage(field: Field, seen: Observation) -> Bool {
@@ -146,26 +146,26 @@ fn replay(
 // The farmer's latest word that a stage had just begun dates it. Otherwise its date is the last
 // time that the estimate reached it, since an observation can set that back.
 fn arrival_at(
-  found: Outlook,
+  outlook: Outlook,
   days: [SeasonDay],
   coming: [ComingDay],
   stage: StageNumber,
 ) -> Arrival {
-  proved require every seen in found.field.planting.observations {
-    (seen.day <= found.last_day) == (seen.day <= (found.field.harvested_on else seen.day))
+  proved require every seen in outlook.field.planting.observations {
+    (seen.day <= outlook.last_day) == (seen.day <= (outlook.field.harvested_on else seen.day))
   }
 
-  claim every seen in found.field.planting.observations {
-    if seen.stage == stage and dates_its_stage(found.field, seen) { result == :reached(seen.day) }
+  claim every seen in outlook.field.planting.observations {
+    if seen.stage == stage and dates_its_stage(outlook.field, seen) { result == :reached(seen.day) }
   }
 
-  begun = found.field.planting.observations.last_where(seen => {
-    seen.stage == stage and seen.progress is :just_begun and seen.day <= found.last_day
+  begun = outlook.field.planting.observations.last_where(seen => {
+    seen.stage == stage and seen.progress is :just_begun and seen.day <= outlook.last_day
   })
 
   if stage > 0 and begun is some(seen) { return :reached(seen.day) }
   first = days.find_last_where(it => it.stage < stage).map(before => before + 1) else 0
   if days.get(first) is some(reached) { return :reached(reached.day) }
-  if found.date_of(stage, coming) is some(date) { return :around(date) }
-  :ahead(if found.status is :growing { found.until_start_of(stage, coming) } else { none })
+  if outlook.date_of(stage, coming) is some(date) { return :around(date) }
+  :ahead(if outlook.status is :growing { outlook.until_start_of(stage, coming) } else { none })
 }

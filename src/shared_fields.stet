@@ -5,7 +5,7 @@ import server/backend { Now, Request, Staff, User }
 import server/members { Members }
 import ./access
 import ./account
-import ./outlook { Outlook }
+import ./outlook { Outlook, field_status }
 import ./state { database, State }
 
 pub data SharedField {
@@ -45,16 +45,16 @@ fn growing_fields(db: State, accounts: Members, adviser: User, now: Now) -> List
   today = db.district.date_at(now)
   access.shared_by_others(db, adviser).filter_map(visible => {
     if accounts.get(visible.farmer_id)?.disabled == true { return none }
-    if outlook.field_status(visible.field, today) is not :growing { return none }
-    found = Outlook(db, visible, today)
+    if field_status(visible.field, today) is not :growing { return none }
+    outlook = Outlook(db, visible, today)
     SharedField {
       id: visible.id,
-      name: found.field.name,
+      name: outlook.field.name,
       farmer: account.name_of(db, visible.farmer_id),
-      crop: found.crop.name,
-      planted_on: found.field.planting.planted_on,
-      stage: found.crop.stages[found.estimate.stage].name,
-      warmth: found.estimate.warmth.to_int(:down),
+      crop: outlook.crop.name,
+      planted_on: outlook.field.planting.planted_on,
+      stage: outlook.crop.stages[outlook.estimate.stage].name,
+      warmth: outlook.estimate.warmth.to_int(:down),
     }
   })
 }

@@ -8,7 +8,7 @@ import ./access { is_farmer_of }
 import ./account
 import ./almanac { Almanac, ComingDay }
 import ./growth
-import ./outlook { Countdown, Outlook, FieldStatus }
+import ./outlook { Countdown, FieldStatus, Outlook, field_status }
 import ./state { State }
 
 pub data NextStage { name: Text, countdown: Countdown }
@@ -45,7 +45,7 @@ spec fn Standing.is_right(self, db: State, today: Date) -> Bool {
       == (estimate.since < day <= last_day and day < today and db.temperatures.row(day) is none)
   }
 
-  @status == outlook.field_status(field, today)
+  @status == field_status(field, today)
     and @stage == estimate.stage
     and @stage_name == crop.stages.get(estimate.stage)?.name
     and 100 * @warmth <= estimate.warmth.units < 100 * (@warmth + 1)
@@ -53,13 +53,13 @@ spec fn Standing.is_right(self, db: State, today: Date) -> Bool {
     and are_missing_days_right
 }
 
-fn standing_of(db: State, found: Outlook, today: Date, edit expected: Almanac) -> Standing {
-  proved require db.field(found.id) is some(saved) and identical(saved, found.field)
-  proved require found.is_up_to_date(db, today) and expected.is_up_to_date(db, today)
+fn standing_of(db: State, outlook: Outlook, today: Date, edit expected: Almanac) -> Standing {
+  proved require db.field(outlook.id) is some(saved) and identical(saved, outlook.field)
+  proved require outlook.is_up_to_date(db, today) and expected.is_up_to_date(db, today)
   claim expected.is_up_to_date(db, today)
-  claim result.id == found.id and result.is_right(db, today)
+  claim result.id == outlook.id and result.is_right(db, today)
 
-  Outlook { id, field, crop, status, last_day, estimate, .. } = found
+  Outlook { id, field, crop, status, last_day, estimate, .. } = outlook
   Standing {
     id,
     name: field.name,
@@ -71,17 +71,17 @@ fn standing_of(db: State, found: Outlook, today: Date, edit expected: Almanac) -
     stage_count: crop.stages.size,
     stage_name: crop.stages[estimate.stage].name,
     warmth: estimate.warmth.to_int(:down),
-    next: next_stage(found, expected.coming_days(db, found, today)),
+    next: next_stage(outlook, expected.coming_days(db, outlook, today)),
     observed_on: estimate.last_seen?.day,
     missing: growth.missing_days(db.temperatures, estimate.since, last_day, today),
   }
 }
 
-fn next_stage(found: Outlook, coming: [ComingDay]) -> NextStage? {
-  if found.status is not :growing { return none }
-  number = found.estimate.stage + 1
-  stage = try found.crop.stages.get(number)
-  NextStage { name: stage.name, countdown: found.until_start_of(number, coming) }
+fn next_stage(outlook: Outlook, coming: [ComingDay]) -> NextStage? {
+  if outlook.status is not :growing { return none }
+  number = outlook.estimate.stage + 1
+  stage = try outlook.crop.stages.get(number)
+  NextStage { name: stage.name, countdown: outlook.until_start_of(number, coming) }
 }
 
 // Growing fields come first, and harvested ones last.
@@ -133,16 +133,16 @@ export query one(user: User, db: State, now: Now, id: Text) -> FieldPage {
 
   today = db.district.date_at(now)
   visible = access.visible_field(db, user, id)
-  found = Outlook(db, visible, today)
+  outlook = Outlook(db, visible, today)
   var expected = Almanac()
   FieldPage {
-    standing: standing_of(db, found, today, edit expected),
+    standing: standing_of(db, outlook, today, edit expected),
     farmer: account.name_of(db, visible.farmer_id),
     may_change: visible.may_change,
-    is_shared: found.field.is_shared,
-    notes: found.field.notes,
-    crop_id: found.field.crop_id,
-    stages: found.crop.stages,
-    observations: found.field.planting.observations,
+    is_shared: outlook.field.is_shared,
+    notes: outlook.field.notes,
+    crop_id: outlook.field.crop_id,
+    stages: outlook.crop.stages,
+    observations: outlook.field.planting.observations,
   }
 }

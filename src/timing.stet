@@ -15,55 +15,59 @@ pub data Advice {
   is_done: Bool,
 }
 
-pub fn is_due(found: Outlook, tip: Tip) -> Bool {
-  found.status is :growing
-    and tip.crop_id == found.field.crop_id
-    and tip.first_stage <= found.estimate.stage <= tip.last_stage
+pub fn is_due(outlook: Outlook, tip: Tip) -> Bool {
+  outlook.status is :growing
+    and tip.crop_id == outlook.field.crop_id
+    and tip.first_stage <= outlook.estimate.stage <= tip.last_stage
 }
 
-pub fn advice_for(found: Outlook, coming: [ComingDay], tips: [PostedTip]) -> List<Advice> {
+pub fn advice_for(outlook: Outlook, coming: [ComingDay], tips: [PostedTip]) -> List<Advice> {
   // A growing field gets every tip for its crop and its stage, and nothing else.
   claim result.map(advice => advice.posted) == tips.filter(it => {
-    found.status is :growing
-      and it.tip.crop_id == found.field.crop_id
-      and it.tip.first_stage <= found.estimate.stage <= it.tip.last_stage
+    outlook.status is :growing
+      and it.tip.crop_id == outlook.field.crop_id
+      and it.tip.first_stage <= outlook.estimate.stage <= it.tip.last_stage
   })
 
   claim if tips.all_distinct(it => it.id) { result.all_distinct(it => it.posted.id) }
 
   // No tip comes too late, whether the warmth or the farmer says that its stage has passed.
   claim every advice in result {
-    every number, stage in found.crop.stages {
+    every number, stage in outlook.crop.stages {
       if number > advice.posted.tip.last_stage {
-        found.estimate.warmth.units < 100 * stage.starts_at
+        outlook.estimate.warmth.units < 100 * stage.starts_at
       }
     }
   }
 
   claim every advice in result {
-    every seen in found.field.planting.observations {
-      if seen.day <= found.last_day { seen.stage <= advice.posted.tip.last_stage }
+    every seen in outlook.field.planting.observations {
+      if seen.day <= outlook.last_day { seen.stage <= advice.posted.tip.last_stage }
     }
   }
 
   claim every advice in result {
-    is_expiry(advice.expires_in, advice.posted.tip, found.crop, found.estimate.warmth, coming)
+    is_expiry(advice.expires_in, advice.posted.tip, outlook.crop, outlook.estimate.warmth, coming)
   }
 
-  tips.filter(it => is_due(found, it.tip)).map(posted => Advice {
-    field_id: found.id,
-    field_name: found.field.name,
+  tips.filter(it => is_due(outlook, it.tip)).map(posted => Advice {
+    field_id: outlook.id,
+    field_name: outlook.field.name,
     posted,
-    expires_in: expiry(found, coming, posted.tip),
-    is_done: found.field.done_tips.has(posted.id),
+    expires_in: expiry(outlook, coming, posted.tip),
+    is_done: outlook.field.done_tips.has(posted.id),
   })
 }
 
-pub fn expiry(found: Outlook, coming: [ComingDay], tip: Tip) -> Countdown? {
-  claim is_expiry(result, tip, found.crop, found.estimate.warmth, coming)
+pub fn expiry(outlook: Outlook, coming: [ComingDay], tip: Tip) -> Countdown? {
+  claim is_expiry(result, tip, outlook.crop, outlook.estimate.warmth, coming)
 
   following = tip.last_stage + 1
-  if following < found.crop.stages.size { found.until_start_of(following, coming) } else { none }
+  if following < outlook.crop.stages.size {
+    outlook.until_start_of(following, coming)
+  } else {
+    none
+  }
 }
 
 // A tip expires when the stage after its last one begins. If the crop has no such stage, it

@@ -10,39 +10,39 @@ import ./posted_tips { PostedTip }
 import ./state { State }
 import ./upcoming_rules { date_of, is_ahead, is_soon, is_still_to_come }
 
-// A field, with the date of each of its crop's stages.
-pub data Dated { found: Outlook, dates: List<ExpectedDate?> }
+// Where a field stands, and the date on which each of its crop's stages is expected.
+pub data Schedule { outlook: Outlook, dates: List<ExpectedDate?> }
 
-pub spec fn Dated.is_up_to_date(self, db: State, today: Date) -> Bool {
+pub spec fn Schedule.is_up_to_date(self, db: State, today: Date) -> Bool {
   opaque
 
-  db.field(@found.id) is some(saved)
-    and identical(saved, @found.field)
-    and @found.is_up_to_date(db, today)
+  db.field(@outlook.id) is some(saved)
+    and identical(saved, @outlook.field)
+    and @outlook.is_up_to_date(db, today)
     and (saved.harvested_on is not none
       or saved.planting.latest_day(db.temperatures, today) returns _)
-    and @dates.size == @found.crop.stages.size
-    and every stage, date in @dates { date == expected_date(db, today, @found.id, stage) }
+    and @dates.size == @outlook.crop.stages.size
+    and every stage, date in @dates { date == expected_date(db, today, @outlook.id, stage) }
 }
 
-pub fn dated(db: State, visible: Visible, today: Date, edit expected: Almanac) -> Dated {
+pub fn schedule_of(db: State, visible: Visible, today: Date, edit expected: Almanac) -> Schedule {
   proved require visible.is_saved(db) and expected.is_up_to_date(db, today)
   claim expected.is_up_to_date(db, today)
   claim if db.fields_have_stages() { succeeds }
   claim if succeeds {
-    result.found.id == visible.id and result.is_up_to_date(db, today)
+    result.outlook.id == visible.id and result.is_up_to_date(db, today)
   }
 
-  found = Outlook(db, visible, today)
-  coming = expected.coming_days(db, found, today)
-  dates = List.filled_by(found.crop.stages.size, stage => found.date_of(stage, coming))
-  Dated { found, dates }
+  outlook = Outlook(db, visible, today)
+  coming = expected.coming_days(db, outlook, today)
+  dates = List.filled_by(outlook.crop.stages.size, stage => outlook.date_of(stage, coming))
+  Schedule { outlook, dates }
 }
 
 // A planned field is only past a stage if a change of time zone has moved today back before its
 // planting.
-fn Dated.awaits(self, posted: PostedTip) -> Bool {
-  Outlook { field, status, estimate, .. } = @found
+fn Schedule.awaits(self, posted: PostedTip) -> Bool {
+  Outlook { field, status, estimate, .. } = @outlook
   if posted.tip.crop_id != field.crop_id or field.done_tips.has(posted.id) { return false }
   match status {
     :planned => estimate.stage <= posted.tip.last_stage
@@ -52,18 +52,18 @@ fn Dated.awaits(self, posted: PostedTip) -> Bool {
 }
 
 // Whether what this says about a tip is what the rules do.
-pub spec fn Dated.agrees_about(self, db: State, today: Date, posted: PostedTip) -> Bool {
-  @awaits(posted) == is_ahead(db, today, @found.id, posted.id)
-    and (@dates.get(posted.tip.first_stage) else none) == date_of(db, today, @found.id, posted.id)
-    and if @awaits(posted) { is_still_to_come(db, today, @found.id, posted.id) }
+pub spec fn Schedule.agrees_about(self, db: State, today: Date, posted: PostedTip) -> Bool {
+  @awaits(posted) == is_ahead(db, today, @outlook.id, posted.id)
+    and (@dates.get(posted.tip.first_stage) else none) == date_of(db, today, @outlook.id, posted.id)
+    and if @awaits(posted) { is_still_to_come(db, today, @outlook.id, posted.id) }
 }
 
-pub proof fn follows_the_rules(db: State, today: Date, field: Dated, posted: PostedTip) {
-  require field.is_up_to_date(db, today) and posted.is_saved(db)
-  claim field.agrees_about(db, today, posted)
+pub proof fn follows_the_rules(db: State, today: Date, schedule: Schedule, posted: PostedTip) {
+  require schedule.is_up_to_date(db, today) and posted.is_saved(db)
+  claim schedule.agrees_about(db, today, posted)
 
-  if field.awaits(posted) {
-    upcoming_rules.a_tip_ahead_is_still_to_come(db, today, field.found.id, posted.id)
+  if schedule.awaits(posted) {
+    upcoming_rules.a_tip_ahead_is_still_to_come(db, today, schedule.outlook.id, posted.id)
   }
 }
 
@@ -73,26 +73,26 @@ pub proof fn follows_the_rules(db: State, today: Date, field: Dated, posted: Pos
 // would recognize a list that went to the wrong person.
 pub data TipAhead { field_name: Text, posted: PostedTip, stage_name: Text, date: ExpectedDate? }
 
-fn ahead_in(field: Dated, tips: [PostedTip]) -> List<TipAhead> {
+fn ahead_in(schedule: Schedule, tips: [PostedTip]) -> List<TipAhead> {
   claim every it in result {
     tips.has(it.posted)
-      and field.awaits(it.posted)
-      and it.date == (field.dates.get(it.posted.tip.first_stage) else none)
+      and schedule.awaits(it.posted)
+      and it.date == (schedule.dates.get(it.posted.tip.first_stage) else none)
   }
 
   claim every posted in tips {
-    if field.awaits(posted) {
+    if schedule.awaits(posted) {
       any it in result { it.posted == posted }
     }
   }
 
   claim if tips.all_distinct(it => it.id) { result.all_distinct(it => it.posted.id) }
 
-  all = tips.filter(it => field.awaits(it)).map(posted => TipAhead {
-    field_name: field.found.field.name,
+  all = tips.filter(it => schedule.awaits(it)).map(posted => TipAhead {
+    field_name: schedule.outlook.field.name,
     posted,
-    stage_name: field.found.crop.stages[posted.tip.first_stage].name,
-    date: field.dates[posted.tip.first_stage],
+    stage_name: schedule.outlook.crop.stages[posted.tip.first_stage].name,
+    date: schedule.dates[posted.tip.first_stage],
   })
 
   all.sorted_by(it => (it.posted.tip.first_stage, unicode.name_key(it.posted.tip.title)))
@@ -121,13 +121,14 @@ export query for_field(user: User, db: State, now: Now, id: Text) -> List<TipAhe
   claim if succeeds { result.all_distinct(it => it.posted.id) }
 
   var expected = Almanac()
-  field = dated(db, access.visible_field(db, user, id), db.district.date_at(now), edit expected)
-  tips = posted_tips.for_crop(db, field.found.field.crop_id)
-  prove every posted in tips { field.agrees_about(db, day, posted) } by {
-    follows_the_rules(db, day, field, posted)
+  visible = access.visible_field(db, user, id)
+  schedule = schedule_of(db, visible, db.district.date_at(now), edit expected)
+  tips = posted_tips.for_crop(db, schedule.outlook.field.crop_id)
+  prove every posted in tips { schedule.agrees_about(db, day, posted) } by {
+    follows_the_rules(db, day, schedule, posted)
   }
 
-  ahead_in(field, tips)
+  ahead_in(schedule, tips)
 }
 
 // ## Today
@@ -139,44 +140,44 @@ pub data FieldDate { key field_id: Text, field_name: Text, date: ExpectedDate }
 // A tip is sent once, however many fields it's coming up in. Its soonest field comes first.
 pub data Upcoming { posted: PostedTip, rows: List<FieldDate> } where not rows.is_empty()
 
-fn dated_fields(db: State, user: User, today: Date) -> List<Dated> {
+fn own_schedules(db: State, user: User, today: Date) -> List<Schedule> {
   claim if db.fields_have_stages() { succeeds }
   claim if succeeds {
     every it in result {
-      is_farmer_of(db, user, it.found.id) and it.is_up_to_date(db, today)
+      is_farmer_of(db, user, it.outlook.id) and it.is_up_to_date(db, today)
     }
   }
 
   claim if succeeds {
     every id: Text {
       if is_farmer_of(db, user, id) {
-        any it in result { it.found.id == id }
+        any it in result { it.outlook.id == id }
       }
     }
   }
 
   own = access.own_fields(db, user)
-  var all = List<Dated>(), expected = Almanac()
-  for done, field in own {
+  var all = List<Schedule>(), expected = Almanac()
+  for done, visible in own {
     invariant all.size == done and expected.is_up_to_date(db, today)
-    invariant every i, it in all { it.found.id == own[i].id and it.is_up_to_date(db, today) }
+    invariant every i, it in all { it.outlook.id == own[i].id and it.is_up_to_date(db, today) }
 
-    all.push(dated(db, field, today, edit expected))
+    all.push(schedule_of(db, visible, today, edit expected))
   }
 
   all
 }
 
 // A tip's date in this field, if it's ahead there and near enough to be shown on Today.
-pub fn Dated.date_if_soon(self, posted: PostedTip, today: Date) -> ExpectedDate? {
+pub fn Schedule.date_if_soon(self, posted: PostedTip, today: Date) -> ExpectedDate? {
   if not @awaits(posted) { return none }
   date = try @dates[posted.tip.first_stage]
   if time.days_between(today, date.day) <= days_shown { date } else { none }
 }
 
-fn row_for(field: Dated, posted: PostedTip, today: Date) -> FieldDate? {
-  date = try field.date_if_soon(posted, today)
-  FieldDate { field_id: field.found.id, field_name: field.found.field.name, date }
+fn row_for(schedule: Schedule, posted: PostedTip, today: Date) -> FieldDate? {
+  date = try schedule.date_if_soon(posted, today)
+  FieldDate { field_id: schedule.outlook.id, field_name: schedule.outlook.field.name, date }
 }
 
 // Whether this is a saved tip, with a row for just those of the user's fields where it's soon due.
@@ -225,7 +226,7 @@ export query mine(user: User, db: State, now: Now) -> List<Upcoming> {
   claim if succeeds { result.all_distinct(it => it.posted.id) }
 
   today = db.district.date_at(now)
-  (fields, tips) = (dated_fields(db, user, today), posted_tips.all(db))
+  (schedules, tips) = (own_schedules(db, user, today), posted_tips.all(db))
   var all = List<Upcoming>()
   for done, posted in tips {
     invariant every it in all { it.is_right(db, user, day) }
@@ -240,11 +241,11 @@ export query mine(user: User, db: State, now: Now) -> List<Upcoming> {
       }
     }
 
-    prove every field in fields { field.agrees_about(db, day, posted) } by {
-      follows_the_rules(db, day, field, posted)
+    prove every schedule in schedules { schedule.agrees_about(db, day, posted) } by {
+      follows_the_rules(db, day, schedule, posted)
     }
 
-    rows = fields.filter_map(field => row_for(field, posted, today))
+    rows = schedules.filter_map(schedule => row_for(schedule, posted, today))
     prove if rows.is_empty() { not is_soon_for(db, user, day, posted.id) }
     if rows.is_empty() { continue }
     soon = Upcoming { posted, rows: rows.sorted_by(row => row.date.day) }
