@@ -9,11 +9,12 @@ import ../share/temperature { Degrees, Reading, Tenths, Unit }
 pub fn read(text: Str, unit: Unit) -> Map<Date, Reading> {
   rows = csv.rows(text, csv.guess_separator(text)) catch e { fail mistake("{e}") }
   var readings = Map<Date, Reading>()
-  for index, cells in rows {
+  for cells in below_headings(rows, unit) {
     if cells.all(cell => cell.is_blank()) { continue }
     (day, reading) = read_row(cells) else {
-      for cell in cells { check_unit(cell, unit) }
-      if index == 0 and is_heading(cells) { continue }
+      // This may be headings that weren't taken for such. If they name the other unit, say that
+      // first, or the adviser would just delete the line and save the figures below it.
+      check_unit(cells, unit)
       fail mistake("“{cells.join(", ")}” should be like “2027-05-14, 78, 55”.")
     }
 
@@ -25,11 +26,32 @@ pub fn read(text: Str, unit: Unit) -> Map<Date, Reading> {
   readings
 }
 
+// Leaves out the first row if it's headings, which then mustn't name the other unit.
+fn below_headings(rows: [List<Text>], unit: Unit) -> [List<Text>] {
+  first = rows.first() else return rows
+  if not are_headings(first) { return rows }
+  check_unit(first, unit)
+  rows[1..]
+}
+
+// The first heading has no digit at all, so that a mistyped date is never taken for one. The others
+// may have one, as in "temperature_2m_max", but don't begin with a number.
+fn are_headings(cells: [Text]) -> Bool {
+  not cells[0].bytes.any(byte => byte.is_digit())
+    and not cells.any(cell => begins_with_number(cell))
+}
+
+fn begins_with_number(cell: Str) -> Bool {
+  cell.chars.first_where(it => it is not ' ' | '+' | '-' | '−')?.is_digit() == true
+}
+
 // Nothing is converted, so figures in the other unit would give the wrong warmth with no warning.
-fn check_unit(heading: Str, unit: Unit) {
-  for other in Unit.all {
-    if other != unit and names_unit(heading.lower_ascii(), other) {
-      fail mistake("“{heading.trim()}” is in {other.title}, but this board uses {unit.title}.")
+fn check_unit(cells: [Text], unit: Unit) {
+  for cell in cells {
+    for other in Unit.all {
+      if other != unit and names_unit(cell.lower_ascii(), other) {
+        fail mistake("“{cell.trim()}” is in {other.title}, but this board uses {unit.title}.")
+      }
     }
   }
 }
@@ -41,16 +63,6 @@ fn names_unit(lowercase: Str, unit: Unit) -> Bool {
   }
 
   marks.any(mark => lowercase.contains(mark))
-}
-
-// A heading may have a digit in it, as in "temperature_2m_max", but doesn't begin with a number.
-fn is_heading(cells: [Text]) -> Bool {
-  not cells[0].bytes.any(byte => byte.is_digit())
-    and not cells.any(cell => begins_with_number(cell))
-}
-
-fn begins_with_number(cell: Str) -> Bool {
-  cell.chars.first_where(it => it is not ' ' | '+' | '-' | '−')?.is_digit() == true
 }
 
 fn read_row(cells: [Text]) -> (Date, Reading)? {
