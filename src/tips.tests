@@ -92,6 +92,20 @@ test "a first stage that's picked by mistake doesn't stay as the tip's last" wit
   })
 }
 
+test "what's typed and picked in a tip's form is back after a reload" with test_tabs {
+  play(() => {
+    admin = signed_in("admin")
+    id = post_tip(admin, "Scout", admin.send(Server.crops.add(quick_corn)), 1, 2)
+    desk = admin.open_tab("/tips/{id}")
+    desk.type("Title", "Spray")
+    desk.type("Until the end of", "Mature")
+    desk.reload()
+    desk.type("From the start of", "Planted")
+    desk.click("Save")
+    expect desk.texts(css("tbody td"))[..3] == ["Spray", "Corn", "Planted to Mature"]
+  })
+}
+
 type CornStage = Int where 0 <= it < 5
 type Pick = first(CornStage) | last(CornStage) | other_crop
 type Picks = List<Pick> where it.size <= 6

@@ -3,13 +3,14 @@ import calls
 import editing { Draft }
 import router
 import widgets/dialog
-import ../../share/crop { Stage, StageNumber }
+import ../../share/crop { StageNumber }
 import ../../share/tip { Tip, Topic }
 import ../../src/account
 import ../../src/crops { ListedCrop }
 import ../../src/tips
 import ./layout { AdviserShell, Field }
 import ./tip_reach { WhereItApplies }
+import ./tip_stages { CropAndStages }
 
 view NewTipScreen() at "/tips/new" in AdviserShell {
   live all_crops = await Server.crops.list()
@@ -85,90 +86,18 @@ view EditTipScreen(id: Text) at "/tips/{id}" in AdviserShell {
 }
 
 view TipFields(edit tip: Draft<Tip>, all_crops: List<ListedCrop>, saved_last: StageNumber? = none) {
-  live stages: List<Stage> =
-    all_crops.first_where(it => it.id == @tip.crop_id.text())?.crop.stages else []
-  var chosen_last: StageNumber? = none
-
-  // What this view last put in the box. Any other stage there is a colleague's.
-  var placed_last: StageNumber? = saved_last
-
-  fn choose_last() {
-    @chosen_last = @tip.last_stage.value()
-    @placed_last = @chosen_last
-  }
-
-  // The old crop's stages mean nothing for the new one, whose last stage just follows its first.
-  fn clear_stages() {
-    @tip.first_stage = Draft<StageNumber>.blank()
-    @tip.last_stage = Draft<StageNumber>.blank()
-    @chosen_last = 0
-    @placed_last = none
-  }
-
-  // The last stage is the chosen one, or else the saved one, and only moves to keep up.
-  fn keep_stages_in_order() {
-    first = @tip.first_stage.value() else return
-    last = max(first, @chosen_last else saved_last else 0)
-    @tip.last_stage.set(last)
-    @placed_last = last
-  }
-
-  task follow_stages {
-    restart on @tip.first_stage.value(), saved_last
-
-    await next_draw()  // The draft takes in a colleague's change just after it's drawn.
-    keep_stages_in_order()
-  }
-
-  // No handler runs when the form puts a colleague's stage in the box, as for "Use theirs".
-  task drop_replaced_choice {
-    restart on @tip.last_stage.value()
-
-    if @tip.last_stage.value() == @placed_last { return }
-    @chosen_last = none
-    keep_stages_in_order()
-  }
-
   <Field label="Title" placeholder="Side-dress nitrogen" value={edit @tip.title} required/>
-  <div class="pair">
-    <div>
-      <label>
-        "Crop"
-        <select aria-label="Crop" value={edit @tip.crop_id} on.change={clear_stages()} required>
-          <option value="">"Choose…"</option>
-          for listed in all_crops { <option value={listed.id}>{listed.crop.name}</option> }
-        </select>
-      </label>
-    </div>
+  <CropAndStages tip={edit @tip} all_crops={all_crops} saved_last={saved_last}>
     <label>
       "Topic"
       <select aria-label="Topic" value={edit @tip.topic}>
         for topic in Topic.all { <option value={topic.name}>{topic.label}</option> }
       </select>
     </label>
-    <StageSelect label="From the start of" stages={@stages} stage={edit @tip.first_stage}/>
-    <StageSelect
-      label="Until the end of"
-      stages={@stages}
-      stage={edit @tip.last_stage}
-      on.pick={choose_last()}
-    />
-  </div>
+  </CropAndStages>
   <div>
     <label>
       "Advice" <textarea aria-label="Advice" rows="5" value={edit @tip.body}></textarea>
-    </label>
-  </div>
-}
-
-view StageSelect(label: Str, stages: List<Stage>, edit stage: Draft<StageNumber>, on.pick) {
-  <div>
-    <label>
-      {label}
-      <select aria-label={label} value={edit @stage} on.change={on.pick()} required>
-        <option value="">"Choose…"</option>
-        for number, choice in stages key number { <option value={number}>{choice.name}</option> }
-      </select>
     </label>
   </div>
 }
