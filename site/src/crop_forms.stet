@@ -39,7 +39,7 @@ view NewCropScreen() at "/crops/new" in AdviserShell {
         </button>
       }
     </div>
-    <CropFields crop={edit @draft} unit={@me.unit} is_new={true}/>
+    <CropFields crop={edit @draft} unit={@me.unit}/>
     <p class="muted">
       "You can correct names and totals later, but you can't add or remove a stage once the crop is saved."
     </p>
@@ -80,7 +80,7 @@ view EditCropScreen(id: Text) at "/crops/{id}" in AdviserShell {
       router.push("/crops")
     }
   >
-    <CropFields crop={edit @draft} unit={@me.unit} is_new={false} saved={@saved.crop.stages}/>
+    <CropFields crop={edit @draft} unit={@me.unit} saved={@saved.crop.stages}/>
     <footer>
       <button class="primary">"Save"</button>
       <button type="button" on.click={router.push("/crops")}>"Cancel"</button>
@@ -94,7 +94,12 @@ fn blank_stage(id: Int) -> Draft<KeyedStage> {
   row
 }
 
-view CropFields(edit crop: Draft<KeyedCrop>, unit: Unit, is_new: Bool, saved: List<Stage> = []) {
+// A row's key mustn't be one that another has had, even a row that's been removed, so its position
+// won't do. Among this many keys, a random one is as good as certain to be new.
+fn unused_key() -> Int { Random.below(1 << 50) }
+
+// A new crop has no `saved` stages, and only it can gain or lose one.
+view CropFields(edit crop: Draft<KeyedCrop>, unit: Unit, saved: List<Stage>? = none) {
   // The pressed button goes with its row, so the keyboard moves on to the next row's.
   fn remove_stage(i: Int) {
     _ = @crop.stages.remove(i)
@@ -142,18 +147,18 @@ view CropFields(edit crop: Draft<KeyedCrop>, unit: Unit, is_new: Bool, saved: Li
           placeholder="How to recognize it"
           value={edit @crop.stages[i].stage.signs}
         />
-        if saved.get(i) is some(stage) {
+        if saved?.get(i) is some(stage) {
           <ChangedSigns saved={stage.signs} typed={@crop.stages[i].stage.signs.text()}/>
         }
       </div>
-      if is_new {
+      if saved is none {
         <div class="tools">
           <button
             type="button"
             class="ghost icon"
             aria-label="Add a stage after stage {i + 1}"
             disabled={@crop.stages.size >= max_stages}
-            on.click={@crop.stages.insert(i + 1, blank_stage(Random.below(1 << 50)))}
+            on.click={@crop.stages.insert(i + 1, blank_stage(unused_key()))}
           >
             <Icon name={icons.plus}/>
           </button>
