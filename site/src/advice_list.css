@@ -3,7 +3,7 @@
 .done { margin-top: 0.75rem }
 
 .tip { display: grid; grid-template-columns: auto minmax(0, 1fr); gap: 0.6rem 0.8rem; align-items: center; margin: 0; padding: 1rem; overflow-wrap: anywhere }
-.tip > p, .tip > ul { grid-column: 1 / -1; margin: 0 }
+.tip > :global(p), .tip > ul { grid-column: 1 / -1; margin: 0 }
 .tip > ul { padding: 0; list-style: none }
 .tip > ul > li { flex-wrap: nowrap; margin: 0; padding-block: 0.5rem; border-top: 1px solid var(--border) }
 .tip > ul > li:last-child { padding-bottom: 0 }

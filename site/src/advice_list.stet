@@ -1,14 +1,9 @@
 // The tips that are due. One that's due in several fields is shown once, with a row for each.
 import icons { Icon }
-import ../../share/tip { Topic }
 import ../../src/advice
-import ../../src/outlook { Countdown }
 import ../../src/posted_tips { PostedTip }
 import ../../src/timing { Advice }
-import ./wording { expiry }
-
-// A tip that has this many days left, or fewer, stands out.
-const urgent_days = 3
+import ./tip_parts { ExpiryBadge, TipText, TopicIcon, is_urgent }
 
 data Group { key id: Text, posted: PostedTip, rows: List<Advice> }
 
@@ -25,12 +20,6 @@ fn grouped(all: [Advice]) -> List<Group> {
 
   groups.values()
 }
-
-pub fn ends_soon(expires_in: Countdown?) -> Bool {
-  expires_in?.days is some(days) and days <= urgent_days
-}
-
-fn is_urgent(row: Advice) -> Bool { not row.is_done and ends_soon(row.expires_in) }
 
 pub view AdviceList(all: List<Advice>, may_change: Bool) {
   live to_do = all.filter(row => not row.is_done)
@@ -53,15 +42,9 @@ pub view AdviceList(all: List<Advice>, may_change: Bool) {
 }
 
 view TipCard(group: Group, may_change: Bool) {
-  live tip = group.posted.tip
-
-  <li class="card tip" class.urgent={group.rows.any(row => is_urgent(row))}>
-    <span class="topic"><TopicIcon topic={@tip.topic}/></span>
-    <hgroup>
-      <h3>{@tip.title}</h3>
-      <small>"{@tip.topic.label} · {group.posted.author}"</small>
-    </hgroup>
-    if not @tip.body.is_blank() { <p class="prose">{@tip.body}</p> }
+  <li class="card tip" class.urgent={group.rows.any(row => is_urgent(row.expires_in, row.is_done))}>
+    <span class="topic"><TopicIcon topic={group.posted.tip.topic}/></span>
+    <TipText posted={group.posted}/>
     <ul>
       for row in group.rows key row.field_id { <FieldRow row={row} may_change={may_change}/> }
     </ul>
@@ -74,7 +57,7 @@ view FieldRow(row: Advice, may_change: Bool) {
   <li class="row">
     <div class="row">
       <a href="/fields/{row.field_id}">{row.field_name}</a>
-      <span class="badge" class.danger={is_urgent(row)}>{expiry(row.expires_in)}</span>
+      <ExpiryBadge expires_in={row.expires_in} is_done={row.is_done}/>
     </div>
     if may_change {
       <button
@@ -87,16 +70,4 @@ view FieldRow(row: Advice, may_change: Bool) {
       </button>
     }
   </li>
-}
-
-pub view TopicIcon(topic: Topic) {
-  match topic {
-    :scouting => <Icon name={icons.bug}/>
-    :weeds => <Icon name={icons.shovel}/>
-    :disease => <Icon name={icons.microscope}/>
-    :nutrients => <Icon name={icons.flask_conical}/>
-    :water => <Icon name={icons.droplets}/>
-    :harvest => <Icon name={icons.tractor}/>
-    :general => <Icon name={icons.lightbulb}/>
-  }
 }

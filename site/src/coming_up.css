@@ -13,8 +13,8 @@
   overflow-wrap: anywhere;
 }
 .stack { gap: 0.4rem }
-h3 { font-size: 1rem }
-.prose { color: var(--muted-foreground) }
+.upcoming :global(h3) { font-size: 1rem }
+.upcoming :global(.prose) { color: var(--muted-foreground) }
 ul { padding: 0; list-style: none }
 .row { margin: 0; padding-block: 0.15rem }
 a { font-weight: 600 }

@@ -2,8 +2,8 @@
 import time { Date }
 import ../../src/posted_tips { PostedTip }
 import ../../src/upcoming { TipAhead, Upcoming }
-import ./advice_list { TopicIcon }
-import ./wording { around }
+import ./tip_parts { TipText, TopicIcon }
+import ./wording { due_around }
 
 // What's expected soon in any of a person's fields.
 pub view ComingUp(all: List<Upcoming>, today: Date) {
@@ -18,7 +18,7 @@ pub view ComingUp(all: List<Upcoming>, today: Date) {
           for row in soon.rows {
             <li class="row">
               <a href="/fields/{row.field_id}">{row.field_name}</a>
-              <span class="when">"Due {around(row.date, today)}"</span>
+              <span class="when">{due_around(row.date, today)}</span>
             </li>
           }
         </ul>
@@ -36,7 +36,7 @@ pub view TipsAhead(all: List<TipAhead>, today: Date) {
       <UpcomingCard posted={ahead.posted}>
         <p class="when">
           if ahead.date is some(date) {
-            "Due {around(date, today)}"
+            {due_around(date, today)}
           } else {
             "Due at {ahead.stage_name}"
           }
@@ -50,11 +50,7 @@ view UpcomingCard(posted: PostedTip, children: view()) {
   <li class="upcoming">
     <span class="muted"><TopicIcon topic={posted.tip.topic}/></span>
     <div class="stack">
-      <hgroup>
-        <h3>{posted.tip.title}</h3>
-        <small>"{posted.tip.topic.label} · {posted.author}"</small>
-      </hgroup>
-      if not posted.tip.body.is_blank() { <p class="prose">{posted.tip.body}</p> }
+      <TipText posted={posted}/>
       children()
     </div>
   </li>

@@ -2,8 +2,8 @@
 import time { Date }
 import extra/data_table
 import ../../src/reach { TipStatus }
-import ./advice_list { ends_soon }
-import ./wording { around, expiry }
+import ./tip_parts { ExpiryBadge }
+import ./wording { due_around }
 
 // The list isn't awaited, so the tip can be edited while it's being worked out.
 pub view WhereItApplies(tip_id: Str, today: Date) {
@@ -38,10 +38,8 @@ pub view WhereItApplies(tip_id: Str, today: Date) {
 
 view StatusCell(status: TipStatus, today: Date) {
   match status {
-    :due(expires_in) => <span class="badge" class.danger={ends_soon(expires_in)}>
-      {expiry(expires_in)}
-    </span>
-    :coming_up(date) => "Due {around(date, today)}"
+    :due(expires_in) => <ExpiryBadge expires_in={expires_in}/>
+    :coming_up(date) => "{due_around(date, today)}"
     :done => <span class="muted">"Done"</span>
   }
 }

@@ -13,10 +13,10 @@ pub const pace_mark = "at the recent pace"
 // As in "around Mar 9".
 pub fn around_day(day: Date, today: Date) -> Text { "around {short_date(day, today)}" }
 
-// The same, with its mark if it needs one.
-pub fn around(date: ExpectedDate, today: Date) -> Text {
+// When a tip is expected, as in "Due around Mar 9", with its mark if it needs one.
+pub fn due_around(date: ExpectedDate, today: Date) -> Text {
   mark = if date.is_at_recent_pace { ", {pace_mark}" } else { "" }
-  "{around_day(date.day, today)}{mark}"
+  "Due {around_day(date.day, today)}{mark}"
 }
 
 // As in "about 3 days". What's further off is less certain, so that's given in weeks, and then only
@@ -32,11 +32,6 @@ pub fn how_long(countdown: Countdown) -> Text {
 expect how_long(Countdown { warmth: 420, days: 21 }) == "about 21 days"
 expect how_long(Countdown { warmth: 500, days: 25 }) == "about 4 weeks"
 expect how_long(Countdown { warmth: 1_700, days: 85 }) == "1,700 degree days"
-
-// How long a tip that's due will last.
-pub fn expiry(expires_in: Countdown?) -> Text {
-  if expires_in is some(left) { "Expires in {how_long(left)}" } else { "Until harvest" }
-}
 
 // Joins days that follow one another, as in "Feb 3, Feb 10 to Feb 12".
 pub fn list_of_days(days: [Date], today: Date) -> Text {
