@@ -34,7 +34,7 @@ None.
 - A correction can bring a tip back: a report that the crop is behind the estimate, or a corrected temperature, planting date, observation or crop. It never comes back for a stage that a saved observation shows the crop past.
 - Once a field's planting date has been moved later, no tip is done in it until its farmer marks it again.
 - No tip or observation ever loses its stage. So a saved crop can't be deleted, and can't gain or lose a stage, though its names and totals can be corrected.
-- Saving a tip or a crop never undoes a colleague's change to a box that the adviser didn't change, except that a tip's last stage keeps up with its first. If a colleague saves after the adviser has begun, the adviser's next save is stopped once. A box that both changed then shows the colleague's value, and "Keep mine" or "Use theirs" settles that box alone. If the changes together put a crop's totals out of order, the save is refused with the reason, and what was typed stays.
+- Saving a tip or a crop never undoes a colleague's change to a box that the adviser didn't change, except that a tip's last stage keeps up with its first. If a colleague saves after the adviser has begun, the adviser's next save is stopped once, and "Keep mine" or "Use theirs" settles each box that both changed. In a crop's form, such a box shows the colleague's value. If the changes together put the crop's totals out of order, the save is refused with the reason, and what was typed stays.
 
 ### Looking ahead, and where a tip applies
 - If each counted day adds what was expected, a field reaches each stage on just the date that was given.
@@ -51,17 +51,17 @@ None.
 - The count begins on the day after planting. Today counts once it's entered, and isn't missing until it's over.
 - A total is shown rounded down, and the warmth that's left rounded up.
 - A Celsius board refuses a high above 60°, and refuses to add a crop, or to save any edit of one, with a cap above 60°. The crop's form says that it's too hot to be in °C, and keeps what was typed. A crop that was saved earlier with such a cap still serves its fields, and can be corrected, retired or offered again.
-- One paste holds up to 100,000 bytes. Pasted days never replace a temperature, and one bad line refuses them all, with a message that quotes it.
-- A paste's first line that isn't empty may be headings, if the first of them has no digit in it and none begins with a number. Otherwise it's a bad line, as are headings on any later line. A line of only spaces or separators is skipped, but isn't empty.
-- A heading names Celsius if it has "°C", "(C)" or "Celsius" in it, and Fahrenheit if it has "°F", "(F)" or "Fahrenheit", whatever the capitals. If a heading or any cell of a bad line names the other unit, the message quotes that and names both units, and the pasted text stays.
+- One paste holds up to 100,000 bytes. Pasted days never replace a temperature, and one bad line refuses them all.
+- A paste's first line that isn't empty may be headings, if the first of them has no digit in it and none begins with a number. Otherwise the paste is refused, as it is for headings on any later line, and the message quotes them. A line of only spaces or separators is skipped, but isn't empty.
+- A heading names Celsius if it has "°C", "(C)" or "Celsius" in it, and Fahrenheit if it has "°F", "(F)" or "Fahrenheit", whatever the capitals. If a heading, or any cell of a line that can't be read, names the other unit, the message quotes that and names both units, and the pasted text stays.
 - The Weather screen lists the months with gaps in the past year, from the first temperature on. A field lists the missing days since its planting or its latest observation.
 - The Weather screen tells advisers how many of the 365 days after today have no history, if any, and that pasting past years improves the dates.
 
 ### Today's date
 - "Today" is the date in the district's time zone. A new board is in UTC and Fahrenheit.
 - If a change of time zone moves today back before an observation or a temperature, that still counts, and a harvest is given its date. Such a temperature can be corrected once its day has come.
-- Such a change can make a field planned again after it has grown. A tip for the stage that it's at is then ahead, with the planting date.
-- An open page follows a change as it's saved, and midnight within ten minutes. What's being typed there stays.
+- Such a change can make a field planned again after it has grown. A tip for the stage that it's at is then ahead, with the planting date, but one whose stage it has passed isn't.
+- An open page follows a change as it's saved, and midnight within ten minutes.
 - A field's dates are shown with their year, unless it's this one.
 
 ### Expected dates
@@ -82,7 +82,7 @@ None.
 
 ### A tip's numbers and its list
 - The Tips table has three numbers of shared fields for each tip, which are the same for every adviser. They can be sorted by, and the search ignores them. Due is where the tip is due and isn't marked done, and Done is where it's due and is. Coming up is where it's ahead with a date at most 14 days after today, planned fields included.
-- A tip's screen lists those fields under "Where it applies", 25 to a page at first, or says that there are none. The list is for the tip as it's saved, and not as it's being edited. A row has a link to the field, its farmer, and the tip's expiry, its date or "Done", worded as on Today.
+- A tip's screen lists those fields under "Where it applies", 25 to a page at first, or says that there are none. The list is for the tip as it's saved, and not as it's being edited, and what's typed stays when the list changes. A row has a link to the field, its farmer, and the tip's expiry, its date or "Done", worded as on Today.
 - Due rows come first, in the order of due tips. Then come those that are coming up, soonest first, and then the done ones. Ties go by farmer and then by field name, whatever their capitals.
 
 ### Setting up crops and tips
