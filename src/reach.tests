@@ -1,5 +1,4 @@
 // Where each tip applies, on a board whose dates can be worked out by hand.
-import calls
 import tasks
 import test_tabs { BrowserTab, css }
 import server/scenarios { move_clock, wait }
