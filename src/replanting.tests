@@ -18,7 +18,7 @@ const warning = "done marks will be cleared"
 // Ann has marked "Count the stand" done in North and South, which both have 150. It's due from 100
 // to 300.
 fn farm_with_marks() -> Farm {
-  farm = open_farm()
+  farm = open_farm(history: :no_years)
   south = plant(farm.ann, "South", farm.crop_id, february(14))
   for id in [farm.north, south] {
     farm.ann.send(Server.advice.set_done(id, farm.tip_ids[1], true))
